@@ -1,0 +1,20 @@
+# Notes
+
+## Open questions
+- **Are two alternatives distinct if they only differ in which copy of a repeated candidate they
+  pick?** We say no, since a user would see the same suggestion twice. So ranking needs `==` on
+  candidates, and counts equal candidates at one position as one.
+- **What is a surviving path?** We take it to be the cheapest path to each reachable candidate of
+  the newest position. Any of those may still win, since the decoder can't know the later prices.
+
+## Rules that must always hold
+1. My answer picks one of my candidates at each position, makes no forbidden transition, and costs
+   what it says it does.
+2. No other sequence is cheaper than my answer.
+3. My ranked alternatives are all different and come cheapest first, and none that is left out is
+   cheaper than one that is listed.
+4. A streamed choice is never taken back: what was emitted, followed by the flush, is exactly the
+   batch answer, even when there are ties.
+5. A position is refused exactly when no allowed sequence reaches it, and a refusal changes nothing.
+6. The work for a position is the product of its candidate count and the one before it, however
+   long the paths have disagreed.

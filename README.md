@@ -1,0 +1,3 @@
+# viterbi
+
+A Stet package that picks one candidate for each position of a sequence, at the lowest total cost.
