@@ -1,3 +1,68 @@
 // Picks one candidate for each position of a sequence, at the lowest total cost.
 
 pub module
+
+import ./trellis { Column }
+
+// A choice for each position, and the sum of their prices and those of the transitions between
+// them.
+pub data Path<Candidate> { choices: List<Candidate>, cost: i128 }
+
+// No allowed sequence reaches this position, which is counted from 0. Either it has no candidates,
+// or every transition into it from a reachable candidate is forbidden.
+pub data Unreachable { position: Size }
+
+Unreachable is Shown {
+  fn text(self) -> Text { "no allowed sequence reaches position {@position}" }
+}
+
+// Returns the cheapest way to pick one candidate from each position. `transition_cost` is given a
+// candidate and one at the next position, and returns none to forbid that pair.
+//
+// A tie goes to the path whose last choice is listed first, then to the one whose choice before
+// that is, and so on.
+pub fn best<Candidate: Copy, E>(
+  positions: [List<Candidate>],
+  candidate_cost: fn(Candidate) -> Int fails E,
+  transition_cost: fn(Candidate, Candidate) -> Int? fails E,
+) -> Path<Candidate> fails Unreachable | E {
+  columns = all_columns(positions, candidate_cost, transition_cost)
+  last = columns.last() else return Path { choices: [], cost: 0 }
+  end = trellis.cheapest_end(last)
+
+  var choices = List<Candidate>(), index = end.parent
+  for position in reverse 0..positions.size {
+    choices.push(positions[position][index])
+    index = trellis.parent_of(columns[position], index)
+  }
+
+  choices.reverse()
+  Path { choices, cost: end.total }
+}
+
+fn all_columns<Candidate, E>(
+  positions: [List<Candidate>],
+  candidate_cost: fn(Candidate) -> Int fails E,
+  transition_cost: fn(Candidate, Candidate) -> Int? fails E,
+) -> List<Column> fails Unreachable | E {
+  var columns = List<Column>()
+  for position, candidates in positions {
+    column = if position == 0 {
+      trellis.next_column([], [], candidates, candidate_cost, transition_cost)
+    } else {
+      before = position - 1
+      trellis.next_column(
+        positions[before],
+        columns[before],
+        candidates,
+        candidate_cost,
+        transition_cost,
+      )
+    }
+
+    if not trellis.is_reachable(column) { fail Unreachable { position } }
+    columns.push(column)
+  }
+
+  columns
+}

@@ -1,0 +1,65 @@
+// One step of the Viterbi algorithm. Every way of decoding goes through it, so that they all break
+// ties alike.
+
+// The cheapest path that ends at some candidate. `parent` is the index of the candidate that the
+// path picks at the position before, and means nothing at the first position.
+//
+// A position adds two Ints to a total, so an i128 has room for 2^63 positions at any prices.
+pub data Cell { total: i128, parent: Size }
+
+// Has a cell for each candidate of a position, or none if no allowed path reaches that candidate.
+pub type Column = List<Cell?>
+
+// Works out a position's column from the candidates and the cells of the position before it, which
+// are both empty at the start of a sequence.
+pub fn next_column<Candidate, E>(
+  previous: [Candidate],
+  previous_cells: [Cell?],
+  candidates: [Candidate],
+  candidate_cost: fn(Candidate) -> Int fails E,
+  transition_cost: fn(Candidate, Candidate) -> Int? fails E,
+) -> Column fails E {
+  require previous.size == previous_cells.size
+
+  var column = Column()
+  column.reserve(candidates.size)
+  for candidate in candidates {
+    arrival =
+      cheapest_arrival(previous_cells, parent => transition_cost(previous[parent], candidate))
+    column.push(match arrival {
+      some(cell) => Cell { ..cell, total: cell.total + candidate_cost(candidate) }
+      none => none
+    })
+  }
+
+  column
+}
+
+// Returns the cheapest way to go on from one of these cells, where `step_cost` prices the step from
+// each index. A tie goes to the lowest index. With no cells, the sequence starts here, for free.
+fn cheapest_arrival<E>(cells: [Cell?], step_cost: fn(Size) -> Int? fails E) -> Cell? fails E {
+  if cells.is_empty() { return Cell { total: 0, parent: 0 } }
+
+  var cheapest: Cell? = none
+  for parent, entry in cells {
+    cell = entry else continue
+    step = step_cost(parent) else continue
+    total = cell.total + step
+    if cheapest is some(found) and found.total <= total { continue }
+    cheapest = Cell { total, parent }
+  }
+
+  cheapest
+}
+
+pub fn is_reachable(cells: [Cell?]) -> Bool { cells.any(cell => cell is not none) }
+
+// Returns the cost of the cheapest path that ends in this column, with its last index as `parent`.
+pub fn cheapest_end(cells: [Cell?]) -> Cell {
+  cheapest_arrival(cells, _ => 0) else panic("an unreachable position is never kept")
+}
+
+// Returns the index that the cheapest path to this candidate picks at the position before.
+pub fn parent_of(cells: [Cell?], index: Size) -> Size {
+  cells[index]?.parent else panic("a path only passes through reachable candidates")
+}
