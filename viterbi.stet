@@ -3,6 +3,7 @@
 pub module
 
 import ./trellis { Column }
+import ./window { Window }
 
 // A choice for each position, and the sum of their prices and those of the transitions between
 // them.
@@ -65,4 +66,46 @@ fn all_columns<Candidate, E>(
   }
 
   columns
+}
+
+// Decodes positions as they arrive. It keeps only those that it hasn't made a choice for, but the
+// paths may disagree for ever, and then those grow without limit.
+pub type Decoder<Candidate: Owned> { window: Window<Candidate>, accepted: Size }
+
+// What a flush gives: the choices that weren't emitted, and the cost of the whole sequence.
+pub data Ending<Candidate> { choices: List<Candidate>, total_cost: i128 }
+
+pub fn Decoder.new() -> Decoder<Candidate> { Decoder { window: Window.new(), accepted: 0 } }
+
+// Adds a position, and returns the choices that no later position can change, oldest first. The
+// functions price this position's candidates and the transitions into them, as in `best`.
+//
+// If the position is refused, or one of the functions fails, nothing changes.
+pub fn Decoder.push<Candidate: Owned + Copy, E>(
+  edit self,
+  take candidates: List<Candidate>,
+  candidate_cost: fn(Candidate) -> Int fails E,
+  transition_cost: fn(Candidate, Candidate) -> Int? fails E,
+) -> List<Candidate> fails Unreachable | E {
+  newest = @window.newest()
+  cells = trellis.next_column(
+    newest.candidates, newest.cells, candidates, candidate_cost, transition_cost,
+  )
+  if not trellis.is_reachable(cells) { fail Unreachable { position: @accepted } }
+
+  @accepted += 1
+  @window.add(candidates, cells)
+  @window.take_agreed()
+}
+
+// Returns how many positions are still waiting for a choice. To bound delay and memory, flush when
+// this gets too large.
+pub fn Decoder.pending(self) -> Size { @window.size() }
+
+// Ends the sequence, and returns the rest of its cheapest path. The next push starts a new one.
+pub fn Decoder.flush<Candidate: Owned + Copy>(edit self) -> Ending<Candidate> {
+  end = trellis.cheapest_end(@window.newest().cells)
+  choices = @window.path_to(end.parent)
+  self = Decoder.new()
+  Ending { choices, total_cost: end.total }
 }

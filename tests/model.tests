@@ -87,3 +87,20 @@ pub fn first_unreachable(positions: [List<Candidate>]) -> Size? {
 
   none
 }
+
+// Returns the choices that the cheapest sequences to each last candidate all begin with.
+pub fn agreed_choices(positions: [List<Candidate>]) -> List<Candidate> {
+  var survivors = List<Sequence>()
+  for sequence in every_sequence(positions) {
+    if not survivors.any(other => other.indexes.last() == sequence.indexes.last()) {
+      survivors.push(sequence)
+    }
+  }
+
+  first = survivors[0]
+  for at, index in first.indexes {
+    if survivors.any(other => other.indexes[at] != index) { return first.choices[..at] }
+  }
+
+  first.choices
+}

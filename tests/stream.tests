@@ -1,0 +1,91 @@
+import viterbi { Decoder, Ending, Path, Unreachable }
+import ./model { Candidate, Prices, price, transition }
+
+fn distance(before: Int, after: Int) -> Int? { (after - before).abs() }
+
+fn only_same(before: Int, after: Int) -> Int? {
+  if before == after { 0 } else { none }
+}
+
+test "a choice waits until the surviving paths agree on it" {
+  var decoder = Decoder<Int>.new()
+  expect decoder.push([1, 50], n => n, only_same) == []
+  expect decoder.push([1, 50], n => n, only_same) == []
+  expect decoder.pending() == 2
+
+  // Both new candidates are best reached from 50, although 1 was far ahead.
+  expect decoder.push([50, 51], _ => 0, (before, after) => 100 * (after - before).abs()) == [50, 50]
+  expect decoder.pending() == 1
+  expect decoder.flush() == Ending { choices: [50], total_cost: 100 }
+}
+
+test "a position with one reachable candidate is emitted at once, and still prices the next" {
+  var decoder = Decoder<Int>.new()
+  expect decoder.push([3], n => n, distance) == [3]
+  expect decoder.push([3, 4], n => n, only_same) == [3]
+  expect decoder.push([10], n => n, distance) == [10]
+  expect decoder.flush() == Ending { choices: [], total_cost: 3 + 3 + 10 + 7 }
+}
+
+test "a flush starts a new sequence" {
+  var decoder = Decoder<Int>.new()
+  expect decoder.flush() == Ending { choices: [], total_cost: 0 }
+  _ = decoder.push([1, 2], n => n, only_same)
+  expect decoder.flush() == Ending { choices: [1], total_cost: 1 }
+  expect decoder.push([], n => n, only_same) fails Unreachable { position: 0 }
+  expect decoder.push([7], n => n, only_same) == [7]
+  expect decoder.flush() == Ending { choices: [], total_cost: 7 }
+}
+
+data NoMap {}
+
+test "a refusal, or a failure halfway through the pricing, changes nothing" {
+  var decoder = Decoder<Int>.new()
+  _ = decoder.push([1, 2], n => n, only_same)
+  expect decoder.push([], n => n, only_same) fails Unreachable { position: 1 }
+  expect decoder.push([3], n => n, only_same) fails Unreachable { position: 1 }
+  expect decoder.push([1, 2], n => if n == 2 { fail NoMap {} } else { n }, only_same) fails NoMap {}
+  expect decoder.pending() == 1
+  expect decoder.push([2], n => n, only_same) == [2, 2]
+  expect decoder.flush() == Ending { choices: [], total_cost: 4 }
+}
+
+test "paths that disagree for a long time are settled by one position" {
+  var decoder = Decoder<Int>.new()
+  for _ in 0..20_000 { expect decoder.push([1, 2], n => n, only_same) == [] }
+  expect decoder.pending() == 20_000
+  expect decoder.push([2], n => n, only_same) == List.filled(20_001, 2)
+  expect decoder.pending() == 0
+}
+
+test "exactly what the surviving paths agree on is emitted" (seed: u32, prices: Prices) {
+  var decoder = Decoder<Candidate>.new()
+  var accepted = List<List<Candidate>>(), emitted = List<Candidate>()
+  for candidates in model.problem(seed, 6, prices) {
+    if model.every_sequence(accepted + [candidates]).is_empty() {
+      expect decoder.push(candidates, price, transition) fails Unreachable {
+        position: accepted.size,
+      }
+    } else {
+      emitted += decoder.push(candidates, price, transition)
+      accepted.push(candidates)
+    }
+
+    expect emitted == model.agreed_choices(accepted)
+    expect decoder.pending() == accepted.size - emitted.size
+  }
+}
+
+test "wherever a stream ends, it gives the batch answer" (seed: u32, prices: Prices) {
+  var decoder = Decoder<Candidate>.new()
+  var accepted = List<List<Candidate>>(), emitted = List<Candidate>()
+  for candidates in model.problem(seed, 60, prices) {
+    emitted += decoder.push(candidates, price, transition) catch _ { continue }
+    accepted.push(candidates)
+
+    var ended = copy decoder
+    ending = ended.flush()
+    streamed = Path { choices: emitted + ending.choices, cost: ending.total_cost }
+    expect streamed == viterbi.best(accepted, price, transition)
+  }
+}
