@@ -2,6 +2,7 @@
 
 pub module
 
+import ./ranking { Ranking }
 import ./trellis { Column }
 import ./window { Window }
 
@@ -39,6 +40,34 @@ pub fn best<Candidate: Copy, E>(
 
   choices.reverse()
   Path { choices, cost: end.total }
+}
+
+// Returns the `count` cheapest paths, or all of them if there are fewer, cheapest first. Ties are
+// ordered as in `best`, whose answer is the first. No two have the same choices, even if a position
+// lists a candidate twice.
+//
+// A transition may be priced a second time, and has to get the same answer.
+pub fn ranked<Candidate: Copy + Equal, E>(
+  positions: [List<Candidate>],
+  count: Int,
+  candidate_cost: fn(Candidate) -> Int fails E,
+  transition_cost: fn(Candidate, Candidate) -> Int? fails E,
+) -> List<Path<Candidate>> fails Unreachable | E {
+  require count >= 0
+
+  columns = all_columns(positions, candidate_cost, transition_cost)
+  if positions.is_empty() {
+    return List.filled(min(count, 1), Path { choices: [], cost: 0 })
+  }
+
+  var search = Ranking.new(positions, columns), paths = List<Path<Candidate>>()
+  for _ in 0..count {
+    (indexes, cost) = search.next(transition_cost) else break
+    choices = List.filled_by(positions.size, at => positions[at][indexes[at]])
+    paths.push(Path { choices, cost })
+  }
+
+  paths
 }
 
 fn all_columns<Candidate, E>(
