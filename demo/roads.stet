@@ -1,0 +1,54 @@
+// Snaps location fixes to roads as they arrive. A highway and a side road run east, 30 m apart, and
+// a ramp joins them. The second fix is nearer the side road, but the car can't have got there yet.
+import viterbi { Decoder, Unreachable }
+
+// Positions are in metres.
+data Fix { east: Int, north: Int }
+
+table Road | north: Int {
+  highway  | 0
+  side     | 30
+}
+
+const ramp_east = 250
+const search_radius = 50
+
+// A place where the car may have been.
+data Spot { road: Road, east: Int }
+
+fn distance(spot: Spot, fix: Fix) -> Int { (spot.road.north - fix.north).abs() }
+
+fn spots_near(fix: Fix) -> List<Spot> {
+  spots = Road.all.map(road => Spot { road, east: fix.east })
+  spots.filter(spot => distance(spot, fix) <= search_radius)
+}
+
+// A car can only change roads by the ramp.
+fn drive(start: Spot, end: Spot) -> Int? {
+  if start.road == end.road { 0 } else if start.east <= ramp_east < end.east { 10 } else { none }
+}
+
+fn describe(spots: [Spot]) -> Text {
+  if spots.is_empty() { return "nothing new" }
+  spots.map(spot => "{spot.road.name} at {spot.east}").join(", ")
+}
+
+fn main() {
+  var decoder = Decoder<Spot>.new()
+  for (east, north) in [(0, 2), (100, 19), (200, 4), (300, 24), (350, 400), (400, 13), (500, 31)] {
+    fix = Fix { east, north }
+    settled = decoder.push(
+      spots_near(fix),
+      spot => distance(spot, fix),
+      drive,
+    ) catch Unreachable(_) {
+      Console.print("fix at {east}: skipped, since no road leads there")
+      continue
+    }
+
+    Console.print("fix at {east}: {describe(settled)}")
+  }
+
+  ending = decoder.flush()
+  Console.print("at the end: {describe(ending.choices)}, for a total cost of {ending.total_cost}")
+}
