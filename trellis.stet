@@ -1,6 +1,10 @@
 // One step of the Viterbi algorithm. Every way of decoding goes through it, so that they all break
 // ties alike.
 
+import ./rules
+
+part proofs/trellis
+
 // The cheapest path that ends at some candidate. `parent` is the index of the candidate that the
 // path picks at the position before, and means nothing at the first position.
 //
@@ -21,9 +25,25 @@ pub fn next_column<Candidate, E>(
 ) -> Column fails E {
   require previous.size == previous_cells.size
 
+  claim if succeeds {
+    is_column(result, previous, previous_cells, candidates, candidate_cost, transition_cost)
+  }
+
   var column = Column()
   column.reserve(candidates.size)
-  for candidate in candidates {
+  for at, candidate in candidates {
+    invariant column.size == at
+    invariant every done in 0..at {
+      is_cell(
+        column[done],
+        previous,
+        previous_cells,
+        candidates[done],
+        candidate_cost,
+        transition_cost,
+      )
+    }
+
     arrival =
       cheapest_arrival(previous_cells, parent => transition_cost(previous[parent], candidate))
     column.push(match arrival {
@@ -38,10 +58,17 @@ pub fn next_column<Candidate, E>(
 // Returns the cheapest way to go on from one of these cells, where `step_cost` prices the step from
 // each index. A tie goes to the lowest index. With no cells, the sequence starts here, for free.
 fn cheapest_arrival<E>(cells: [Cell?], step_cost: fn(Size) -> Int? fails E) -> Cell? fails E {
+  claim if succeeds and cells.size == 0 { result == Cell { total: 0, parent: 0 } }
+  claim if succeeds and cells.size > 0 {
+    is_cheapest(result, cells, cells.size, index => step_cost(index) catch _ { none }, 0)
+  }
+
   if cells.is_empty() { return Cell { total: 0, parent: 0 } }
 
   var cheapest: Cell? = none
   for parent, entry in cells {
+    invariant is_cheapest(cheapest, cells, parent, index => step_cost(index) catch _ { none }, 0)
+
     cell = entry else continue
     step = step_cost(parent) else continue
     total = cell.total + step
@@ -56,10 +83,41 @@ pub fn is_reachable(cells: [Cell?]) -> Bool { cells.any(cell => cell is not none
 
 // Returns the cost of the cheapest path that ends in this column, with its last index as `parent`.
 pub fn cheapest_end(cells: [Cell?]) -> Cell {
+  claim if cells.size == 0 {
+    result.total == 0 and result.parent == 0
+  } else {
+    is_cheapest(result, cells, cells.size, _ => 0, 0)
+  }
+
   cheapest_arrival(cells, _ => 0) else panic("an unreachable position is never kept")
 }
 
 // Returns the index that the cheapest path to this candidate picks at the position before.
 pub fn parent_of(cells: [Cell?], index: Size) -> Size {
   cells[index]?.parent else panic("a path only passes through reachable candidates")
+}
+
+// Returns the choices of the cheapest path that ends at this index of the last position.
+pub fn path_to<Candidate: Copy>(
+  positions: [List<Candidate>],
+  columns: [Column],
+  last_index: Size,
+) -> List<Candidate> {
+  require positions.size == columns.size
+
+  claim identical(result, walk_back(positions, columns, columns.size, last_index))
+
+  var choices = List<Candidate>(), index = last_index
+  for position in reverse 0..positions.size {
+    invariant identical(
+      walk_back(positions, columns, position, index) + choices.reversed(),
+      walk_back(positions, columns, columns.size, last_index),
+    )
+
+    choices.push(positions[position][index])
+    index = parent_of(columns[position], index)
+  }
+
+  choices.reverse()
+  choices
 }

@@ -3,6 +3,7 @@
 pub module
 
 import ./ranking { Ranking }
+import ./rules { cost_of, is_allowed, is_first_unreachable }
 import ./trellis { Column }
 import ./window { Window }
 
@@ -28,17 +29,40 @@ pub fn best<Candidate: Copy, E>(
   candidate_cost: fn(Candidate) -> Int fails E,
   transition_cost: fn(Candidate, Candidate) -> Int? fails E,
 ) -> Path<Candidate> fails Unreachable | E {
+  claim if succeeds {
+    result.choices.size == positions.size
+      and is_allowed(positions, result.choices, transition_cost)
+      and result.cost == cost_of(result.choices, candidate_cost, transition_cost)
+  }
+
+  claim if succeeds {
+    every other: List<Candidate> {
+      if other.size == positions.size and is_allowed(positions, other, transition_cost) {
+        result.cost <= cost_of(other, candidate_cost, transition_cost)
+      }
+    }
+  }
+
+  claim if fails Unreachable(refusal) {
+    is_first_unreachable(positions, refusal.position, transition_cost)
+  }
+
   columns = all_columns(positions, candidate_cost, transition_cost)
   last = columns.last() else return Path { choices: [], cost: 0 }
   end = trellis.cheapest_end(last)
+  choices = trellis.path_to(positions, columns, end.parent)
 
-  var choices = List<Candidate>(), index = end.parent
-  for position in reverse 0..positions.size {
-    choices.push(positions[position][index])
-    index = trellis.parent_of(columns[position], index)
+  proof trellis.walk_is_real(
+    positions, columns, columns.size, end.parent, candidate_cost, transition_cost,
+  )
+  prove every other: List<Candidate> {
+    if other.size == positions.size and is_allowed(positions, other, transition_cost) {
+      end.total <= cost_of(other, candidate_cost, transition_cost)
+    }
+  } by {
+    trellis.nothing_is_cheaper(positions, columns, other, candidate_cost, transition_cost)
   }
 
-  choices.reverse()
   Path { choices, cost: end.total }
 }
 
@@ -75,8 +99,29 @@ fn all_columns<Candidate, E>(
   candidate_cost: fn(Candidate) -> Int fails E,
   transition_cost: fn(Candidate, Candidate) -> Int? fails E,
 ) -> List<Column> fails Unreachable | E {
+  claim if succeeds {
+    result.size == positions.size
+      and trellis.is_trellis(result, positions, candidate_cost, transition_cost)
+  }
+
+  claim if succeeds {
+    every column in result {
+      any cell in column { cell is not none }
+    }
+  }
+
+  claim if fails Unreachable(refusal) {
+    is_first_unreachable(positions, refusal.position, transition_cost)
+  }
+
   var columns = List<Column>()
   for position, candidates in positions {
+    invariant columns.size == position
+      and trellis.is_trellis(columns, positions, candidate_cost, transition_cost)
+    invariant every column in columns {
+      any cell in column { cell is not none }
+    }
+
     column = if position == 0 {
       trellis.next_column([], [], candidates, candidate_cost, transition_cost)
     } else {
@@ -90,7 +135,11 @@ fn all_columns<Candidate, E>(
       )
     }
 
-    if not trellis.is_reachable(column) { fail Unreachable { position } }
+    if not trellis.is_reachable(column) {
+      proof trellis.dead_end_is_real(positions, columns + [column], candidate_cost, transition_cost)
+      fail Unreachable { position }
+    }
+
     columns.push(column)
   }
 

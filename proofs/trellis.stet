@@ -1,0 +1,189 @@
+// What makes a column right, and why a trellis of right columns holds the cheapest sequence.
+
+part of trellis
+
+// `entry` is the cheapest way to go on from one of the first `count` cells and then pay `price`,
+// with a tie going to the lowest index. It's none only if there's no way.
+pub spec fn is_cheapest(
+  entry: Cell?,
+  cells: [Cell?],
+  count: Int,
+  step_cost: fn(Size) -> Int?,
+  price: Int,
+) -> Bool {
+  require 0 <= count <= cells.size
+
+  is_real = if entry is some(way) {
+    way.parent < count
+      and cells[way.parent] is some(cell)
+      and step_cost(way.parent) is some(step)
+      and way.total == cell.total + step + price
+  } else {
+    true
+  }
+
+  is_real and every parent in 0..count {
+    if cells[parent] is some(cell) and step_cost(parent) is some(step) {
+      entry is some(way)
+        and (way.total < cell.total + step + price
+          or (way.total == cell.total + step + price and way.parent <= parent))
+    }
+  }
+}
+
+pub spec fn is_cell<Candidate, E>(
+  entry: Cell?,
+  previous: [Candidate],
+  previous_cells: [Cell?],
+  candidate: Candidate,
+  candidate_cost: fn(Candidate) -> Int fails E,
+  transition_cost: fn(Candidate, Candidate) -> Int? fails E,
+) -> Bool {
+  require previous.size == previous_cells.size
+
+  price = rules.price(candidate, candidate_cost)
+  if previous.size == 0 {
+    return entry is some(cell) and cell.total == price and cell.parent == 0
+  }
+
+  is_cheapest(
+    entry,
+    previous_cells,
+    previous.size,
+    parent => rules.step(previous[parent], candidate, transition_cost),
+    price,
+  )
+}
+
+pub spec fn is_column<Candidate, E>(
+  cells: [Cell?],
+  previous: [Candidate],
+  previous_cells: [Cell?],
+  candidates: [Candidate],
+  candidate_cost: fn(Candidate) -> Int fails E,
+  transition_cost: fn(Candidate, Candidate) -> Int? fails E,
+) -> Bool {
+  cells.size == candidates.size
+    and previous.size == previous_cells.size
+    and every at in 0..cells.size {
+      is_cell(cells[at], previous, previous_cells, candidates[at], candidate_cost, transition_cost)
+    }
+}
+
+// These are the columns of the first positions, and each but the last has a candidate.
+pub spec fn is_trellis<Candidate, E>(
+  columns: [Column],
+  positions: [List<Candidate>],
+  candidate_cost: fn(Candidate) -> Int fails E,
+  transition_cost: fn(Candidate, Candidate) -> Int? fails E,
+) -> Bool {
+  columns.size <= positions.size and every at in 0..columns.size {
+    if at == 0 {
+      is_column(columns[0], [], [], positions[0], candidate_cost, transition_cost)
+    } else {
+      positions[at - 1].size > 0
+        and is_column(
+          columns[at],
+          positions[at - 1],
+          columns[at - 1],
+          positions[at],
+          candidate_cost,
+          transition_cost,
+        )
+    }
+  }
+}
+
+// The choices at the first `count` positions, found by following parents from `index` in the last.
+pub spec fn walk_back<Candidate>(
+  positions: [List<Candidate>],
+  columns: [Column],
+  count: Int,
+  index: Int,
+) -> [Candidate] {
+  if count <= 0 or count > positions.size or count > columns.size { return [] }
+  if not (0 <= index < positions[count - 1].size and index < columns[count - 1].size) { return [] }
+  cell = columns[count - 1][index] else return []
+  walk_back(positions, columns, count - 1, cell.parent) + [positions[count - 1][index]]
+}
+
+// Following parents from a cell gives an allowed sequence, which costs that cell's total.
+pub proof fn walk_is_real<Candidate, E>(
+  positions: [List<Candidate>],
+  columns: [Column],
+  count: Int,
+  index: Int,
+  candidate_cost: fn(Candidate) -> Int fails E,
+  transition_cost: fn(Candidate, Candidate) -> Int? fails E,
+) {
+  spec choices = walk_back(positions, columns, count, index)
+
+  require is_trellis(columns, positions, candidate_cost, transition_cost)
+  require 1 <= count <= columns.size, 0 <= index < columns[count - 1].size
+  require columns[count - 1][index] is not none
+
+  claim choices.size == count and identical(choices[count - 1], positions[count - 1][index])
+  claim rules.is_allowed(positions, choices, transition_cost)
+  claim columns[count - 1][index] is some(cell)
+    and cell.total == rules.cost_of(choices, candidate_cost, transition_cost)
+
+  if count > 1 and columns[count - 1][index] is some(cell) {
+    walk_is_real(positions, columns, count - 1, cell.parent, candidate_cost, transition_cost)
+    prove identical(choices[..count - 1], walk_back(positions, columns, count - 1, cell.parent))
+  }
+}
+
+// An allowed sequence ends at a reachable candidate, whose total is no more than the sequence
+// costs.
+pub proof fn nothing_is_cheaper<Candidate, E>(
+  positions: [List<Candidate>],
+  columns: [Column],
+  choices: [Candidate],
+  candidate_cost: fn(Candidate) -> Int fails E,
+  transition_cost: fn(Candidate, Candidate) -> Int? fails E,
+) {
+  spec last = choices.size - 1
+
+  require is_trellis(columns, positions, candidate_cost, transition_cost)
+  require 1 <= choices.size <= columns.size, rules.is_allowed(positions, choices, transition_cost)
+
+  claim every index, candidate in positions[last] {
+    if identical(candidate, choices[last]) {
+      columns[last][index] is some(cell)
+        and cell.total <= rules.cost_of(choices, candidate_cost, transition_cost)
+    }
+  }
+
+  if last > 0 {
+    nothing_is_cheaper(positions, columns, choices[..last], candidate_cost, transition_cost)
+    prove any candidate in positions[last - 1] { identical(candidate, choices[last - 1]) }
+  }
+}
+
+// The first column that has no cell marks the first position that no sequence reaches.
+pub proof fn dead_end_is_real<Candidate, E>(
+  positions: [List<Candidate>],
+  columns: [Column],
+  candidate_cost: fn(Candidate) -> Int fails E,
+  transition_cost: fn(Candidate, Candidate) -> Int? fails E,
+) {
+  spec last = columns.size - 1
+
+  require last >= 0, is_trellis(columns, positions, candidate_cost, transition_cost)
+  require every cell in columns[last] { cell is none }
+  require last == 0 or any cell in columns[last - 1] { cell is not none }
+
+  claim rules.is_first_unreachable(positions, last, transition_cost)
+
+  if last == 0 {
+    prove rules.is_allowed(positions, walk_back(positions, columns, 0, 0), transition_cost)
+  } else if columns[last - 1].find_where(cell => cell is not none) is some(index) {
+    walk_is_real(positions, columns, last, index, candidate_cost, transition_cost)
+  }
+
+  prove every choices: List<Candidate> {
+    if choices.size == last + 1 { not rules.is_allowed(positions, choices, transition_cost) }
+  } by {
+    nothing_is_cheaper(positions, columns, choices, candidate_cost, transition_cost)
+  }
+}
