@@ -83,11 +83,7 @@ pub fn is_reachable(cells: [Cell?]) -> Bool { cells.any(cell => cell is not none
 
 // Returns the cost of the cheapest path that ends in this column, with its last index as `parent`.
 pub fn cheapest_end(cells: [Cell?]) -> Cell {
-  claim if cells.size == 0 {
-    result.total == 0 and result.parent == 0
-  } else {
-    is_cheapest(result, cells, cells.size, _ => 0, 0)
-  }
+  claim is_cheapest_end(result, cells)
 
   cheapest_arrival(cells, _ => 0) else panic("an unreachable position is never kept")
 }

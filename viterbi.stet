@@ -4,8 +4,10 @@ pub module
 
 import ./ranking { Ranking }
 import ./rules { cost_of, is_allowed, is_first_unreachable }
-import ./trellis { Column }
+import ./trellis { Cell, Column }
 import ./window { Window }
+
+part proofs/viterbi
 
 // A choice for each position, and the sum of their prices and those of the transitions between
 // them.
@@ -47,7 +49,28 @@ pub fn best<Candidate: Copy, E>(
     is_first_unreachable(positions, refusal.position, transition_cost)
   }
 
+  // This settles the ties too, which is what a stream has to match.
+  claim if succeeds {
+    every trellis_columns: List<Column> {
+      if trellis_columns.size == positions.size
+          and trellis.is_trellis(trellis_columns, positions, candidate_cost, transition_cost) {
+        trellis.is_answer(result.choices, result.cost, positions, trellis_columns)
+      }
+    }
+  }
+
   columns = all_columns(positions, candidate_cost, transition_cost)
+  prove every other: List<Column> {
+    if other.size == positions.size
+        and trellis.is_trellis(other, positions, candidate_cost, transition_cost) {
+      other == columns
+    }
+  } by {
+    trellis.trellis_is_unique(
+      positions, other, columns, columns.size, candidate_cost, transition_cost,
+    )
+  }
+
   last = columns.last() else return Path { choices: [], cost: 0 }
   end = trellis.cheapest_end(last)
   choices = trellis.path_to(positions, columns, end.parent)
@@ -153,7 +176,11 @@ pub type Decoder<Candidate: Owned> { window: Window<Candidate>, accepted: Size }
 // What a flush gives: the choices that weren't emitted, and the cost of the whole sequence.
 pub data Ending<Candidate> { choices: List<Candidate>, total_cost: i128 }
 
-pub fn Decoder.new() -> Decoder<Candidate> { Decoder { window: Window.new(), accepted: 0 } }
+pub fn Decoder.new() -> Decoder<Candidate> {
+  claim result.is_new()
+
+  Decoder { window: Window.new(), accepted: 0 }
+}
 
 // Adds a position, and returns the choices that no later position can change, oldest first. The
 // functions price this position's candidates and the transitions into them, as in `best`.
@@ -165,6 +192,15 @@ pub fn Decoder.push<Candidate: Owned + Copy, E>(
   candidate_cost: fn(Candidate) -> Int fails E,
   transition_cost: fn(Candidate, Candidate) -> Int? fails E,
 ) -> List<Candidate> fails Unreachable | E {
+  claim if fails { identical(self, old self) }
+  claim if fails Unreachable(refusal) {
+    refusal.position == @accepted and @cannot_reach(old candidates, candidate_cost, transition_cost)
+  }
+
+  claim if succeeds and (old self).is_valid() {
+    @is_valid() and @follows(old self, old candidates, result, candidate_cost, transition_cost)
+  }
+
   newest = @window.newest()
   cells = trellis.next_column(
     newest.candidates, newest.cells, candidates, candidate_cost, transition_cost,
@@ -182,6 +218,9 @@ pub fn Decoder.pending(self) -> Size { @window.size() }
 
 // Ends the sequence, and returns the rest of its cheapest path. The next push starts a new one.
 pub fn Decoder.flush<Candidate: Owned + Copy>(edit self) -> Ending<Candidate> {
+  claim @is_new()
+  claim (old self).ends_with(result)
+
   end = trellis.cheapest_end(@window.newest().cells)
   choices = @window.path_to(end.parent)
   self = Decoder.new()

@@ -3,6 +3,8 @@
 
 import ./trellis { Cell, Column }
 
+part proofs/window
+
 // `survives` marks the candidates that some surviving path picks.
 pub type Layer<Candidate: Owned> {
   pub readonly candidates: List<Candidate>,
@@ -15,6 +17,8 @@ pub type Layer<Candidate: Owned> {
 pub type Window<Candidate: Owned> { decided: Layer<Candidate>, pending: Deque<Layer<Candidate>> }
 
 pub fn Window.new() -> Window<Candidate> {
+  claim result.is_valid() and result.size() == 0 and result.newest().cells.size == 0
+
   Window { decided: Layer { candidates: [], cells: [], survives: [] }, pending: Deque() }
 }
 
@@ -24,23 +28,59 @@ pub fn Window.newest(self) -> read Layer<Candidate> { @pending.last() else @deci
 
 // Adds a position, and unmarks what was only on the paths that it doesn't continue.
 pub fn Window.add(edit self, take candidates: List<Candidate>, take cells: Column) {
+  spec fits = (old self).is_valid() and (old self).can_add(old candidates, old cells)
+
+  claim identical(@newest().candidates, old candidates) and @newest().cells == old cells
+  claim if fits { @is_valid() }
+  claim if fits {
+    every index, entry in old cells {
+      if entry is some(cell) {
+        identical(@path(index), (old self).path(cell.parent) + [(old candidates)[index]])
+      }
+    }
+  }
+
+  spec before = @pending.items()
   survives = cells.map(cell => cell is not none)
   @pending.push_back(Layer { candidates, cells, survives })
+  spec added = @pending.items()
 
   // Stopping at the first layer that doesn't change keeps a long disagreement cheap. A layer can
   // only change as often as it or the next one has marks to lose, so over a whole stream this loop
   // takes a few steps for each pair of neighbouring candidates.
   for at in reverse 0..@pending.size - 1 {
+    invariant has_same_paths(@pending.items(), added)
+    invariant if fits { is_marked(@pending.items()) }
+
     parents = @pending[at + 1].surviving_parents(@pending[at].cells.size)
     if parents == @pending[at].survives { break }
     @pending[at].survives = parents
+  }
+
+  prove every index in 0..1 << 56 {
+    identical(
+      walk_back(@pending.items(), before.size, index),
+      walk_back(before, before.size, index),
+    )
+  } by {
+    same_walk(@pending.items(), before, before.size, index)
   }
 }
 
 // Marks the candidates that the surviving paths pick at the position before, which has `count`.
 fn Layer.surviving_parents(self, count: Size) -> List<Bool> {
+  claim result.size == count
+  claim every parent in 0..count {
+    result[parent] == any index in 0..@survives.size { @leads_from(parent, index) }
+  }
+
   var marks = List.filled(count, false)
   for index, survives in @survives {
+    invariant marks.size == count
+    invariant every parent in 0..count {
+      marks[parent] == any done in 0..index { @leads_from(parent, done) }
+    }
+
     if survives { marks[trellis.parent_of(@cells, index)] = true }
   }
 
@@ -49,9 +89,26 @@ fn Layer.surviving_parents(self, count: Size) -> List<Bool> {
 
 // Removes the oldest positions for as long as the surviving paths agree, and returns their choices.
 pub fn Window.take_agreed<Candidate: Owned + Copy>(edit self) -> List<Candidate> {
+  claim if (old self).is_valid() { @is_valid() and @continues(old self, result) }
+
   var choices = List<Candidate>()
   while @pending.first() is some(oldest) and only_mark(oldest.survives) is some(index) {
+    invariant if (old self).is_valid() { @is_valid() and @continues(old self, choices) }
+
+    spec before = @pending.items()
     @decided = @pending.remove(0)
+    prove identical(@pending.items(), before[1..])
+    prove every last in 0..before[before.size - 1].cells.size {
+      if is_marked(before) and before[before.size - 1].cells[last] is not none {
+        identical(
+          walk_back(before, before.size, last),
+          [before[0].candidates[index]] + walk_back(before[1..], before.size - 1, last),
+        )
+      }
+    } by {
+      walk_starts_at_mark(before, before.size, last, index)
+    }
+
     choices.push(@decided.candidates[index])
   }
 
@@ -59,14 +116,25 @@ pub fn Window.take_agreed<Candidate: Owned + Copy>(edit self) -> List<Candidate>
 }
 
 fn only_mark(marks: [Bool]) -> Size? {
+  claim if result is some(only) {
+    only < marks.size and every index, mark in marks { mark == (index == only) }
+  }
+
   first = try marks.find(true)
   if marks[first + 1..].has(true) { none } else { first }
 }
 
 // Returns the pending choices of the surviving path that ends at this index.
 pub fn Window.path_to<Candidate: Owned + Copy>(self, last_index: Size) -> List<Candidate> {
+  claim identical(result, @path(last_index))
+
   var choices = List<Candidate>(), index = last_index
   for at in reverse 0..@pending.size {
+    invariant identical(
+      walk_back(@pending.items(), at, index) + choices.reversed(),
+      @path(last_index),
+    )
+
     choices.push(@pending[at].candidates[index])
     index = trellis.parent_of(@pending[at].cells, index)
   }

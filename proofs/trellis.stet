@@ -187,3 +187,71 @@ pub proof fn dead_end_is_real<Candidate, E>(
     nothing_is_cheaper(positions, columns, choices, candidate_cost, transition_cost)
   }
 }
+
+pub spec fn is_cheapest_end(end: Cell, cells: [Cell?]) -> Bool {
+  if cells.size == 0 {
+    end.total == 0 and end.parent == 0
+  } else {
+    is_cheapest(end, cells, cells.size, _ => 0, 0)
+  }
+}
+
+// The choices and the cost are those of the path to the first of the cheapest last cells.
+pub spec fn is_answer<Candidate>(
+  choices: [Candidate],
+  cost: i128,
+  positions: [List<Candidate>],
+  columns: [Column],
+) -> Bool {
+  if columns.size == 0 { return choices.size == 0 and cost == 0 }
+
+  last = columns[columns.size - 1]
+  any index in 0..last.size {
+    is_cheapest_end(Cell { total: cost, parent: index }, last)
+      and identical(choices, walk_back(positions, columns, columns.size, index))
+  }
+}
+
+// The rule for ties leaves only one way to fill in a trellis.
+pub proof fn trellis_is_unique<Candidate, E>(
+  positions: [List<Candidate>],
+  a: [Column],
+  b: [Column],
+  count: Int,
+  candidate_cost: fn(Candidate) -> Int fails E,
+  transition_cost: fn(Candidate, Candidate) -> Int? fails E,
+) {
+  require is_trellis(a, positions, candidate_cost, transition_cost),
+    is_trellis(b, positions, candidate_cost, transition_cost)
+  require 0 <= count <= a.size, count <= b.size
+
+  claim every at in 0..count { a[at] == b[at] }
+
+  if count > 0 {
+    trellis_is_unique(positions, a, b, count - 1, candidate_cost, transition_cost)
+    prove every index in 0..a[count - 1].size { a[count - 1][index] == b[count - 1][index] }
+    prove a[count - 1] == b[count - 1]
+  }
+}
+
+// A new column doesn't change the paths to the ones before it.
+pub proof fn walk_ignores_later<Candidate>(
+  positions: [List<Candidate>],
+  columns: [Column],
+  later: Column,
+  count: Int,
+  index: Int,
+) {
+  require count <= columns.size
+
+  claim identical(
+    walk_back(positions, columns + [later], count, index),
+    walk_back(positions, columns, count, index),
+  )
+
+  if count > 0
+      and 0 <= index < columns[count - 1].size
+      and columns[count - 1][index] is some(cell) {
+    walk_ignores_later(positions, columns, later, count - 1, cell.parent)
+  }
+}

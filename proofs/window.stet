@@ -1,0 +1,119 @@
+// Why the choices that leave a window are on every surviving path.
+
+part of window
+
+// The pending choices of the path that ends at this index of the newest position.
+pub spec fn Window.path(self, index: Int) -> [Candidate] {
+  walk_back(@pending.items(), @pending.size, index)
+}
+
+pub spec fn Window.is_valid(self) -> Bool {
+  @decided.candidates.size == @decided.cells.size and is_marked(@pending.items())
+}
+
+// The cells are for these candidates, and each goes on from a reachable one in the newest layer.
+pub spec fn Window.can_add(self, candidates: [Candidate], cells: [Cell?]) -> Bool {
+  newest = @newest().cells
+  cells.size == candidates.size and cells.size > 0 and every entry in cells {
+    if newest.size > 0 and entry is some(cell) {
+      cell.parent < newest.size and newest[cell.parent] is not none
+    }
+  }
+}
+
+// This is `earlier` after these choices have left it, and every surviving path began with them.
+pub spec fn Window.continues(self, earlier: Window<Candidate>, choices: [Candidate]) -> Bool {
+  identical(@newest(), earlier.newest()) and every index, cell in earlier.newest().cells {
+    if cell is not none { identical(choices + @path(index), earlier.path(index)) }
+  }
+}
+
+spec fn walk_back<Candidate: Owned>(
+  layers: [Layer<Candidate>],
+  count: Int,
+  index: Int,
+) -> [Candidate] {
+  if count <= 0 or count > layers.size { return [] }
+  layer = layers[count - 1]
+  if not (0 <= index < layer.candidates.size and index < layer.cells.size) { return [] }
+  cell = layer.cells[index] else return []
+  walk_back(layers, count - 1, cell.parent) + [layer.candidates[index]]
+}
+
+// No candidate that's on a surviving path has lost its mark.
+spec fn is_marked<Candidate: Owned>(layers: [Layer<Candidate>]) -> Bool {
+  every at, layer in layers {
+    layer.cells.size > 0
+      and layer.cells.size == layer.candidates.size
+      and layer.cells.size == layer.survives.size
+      and every index in 0..layer.cells.size {
+        if layer.survives[index] {
+          layer.cells[index] is some(cell)
+            and (at == 0
+              or (cell.parent < layers[at - 1].survives.size
+                and layers[at - 1].survives[cell.parent]))
+        } else {
+          at < layers.size - 1 or layer.cells[index] is none
+        }
+      }
+  }
+}
+
+spec fn Layer.leads_from(self, parent: Int, index: Int) -> Bool {
+  0 <= index < @survives.size
+    and index < @cells.size
+    and @survives[index]
+    and @cells[index] is some(cell)
+    and cell.parent == parent
+}
+
+// The layers differ only in their marks.
+spec fn has_same_paths<Candidate: Owned>(a: [Layer<Candidate>], b: [Layer<Candidate>]) -> Bool {
+  a.size == b.size and every at in 0..a.size {
+    identical(a[at].candidates, b[at].candidates) and a[at].cells == b[at].cells
+  }
+}
+
+proof fn same_walk<Candidate: Owned>(
+  a: [Layer<Candidate>],
+  b: [Layer<Candidate>],
+  count: Int,
+  index: Int,
+) {
+  require 0 <= count <= a.size, count <= b.size
+  require every at in 0..count {
+    identical(a[at].candidates, b[at].candidates) and a[at].cells == b[at].cells
+  }
+
+  claim identical(walk_back(a, count, index), walk_back(b, count, index))
+
+  if count > 0
+      and 0 <= index < a[count - 1].cells.size
+      and a[count - 1].cells[index] is some(cell) {
+    same_walk(a, b, count - 1, cell.parent)
+  }
+}
+
+// If the oldest layer has only one mark, the path to any marked candidate starts there.
+proof fn walk_starts_at_mark<Candidate: Owned>(
+  layers: [Layer<Candidate>],
+  count: Int,
+  index: Int,
+  only: Int,
+) {
+  require is_marked(layers), 1 <= count <= layers.size
+  require 0 <= index < layers[count - 1].survives.size, layers[count - 1].survives[index]
+  require 0 <= only < layers[0].survives.size
+  require every other, mark in layers[0].survives {
+    if mark { other == only }
+  }
+
+  claim identical(
+    walk_back(layers, count, index),
+    [layers[0].candidates[only]] + walk_back(layers[1..], count - 1, index),
+  )
+
+  if count > 1 and layers[count - 1].cells[index] is some(cell) {
+    walk_starts_at_mark(layers, count - 1, cell.parent, only)
+  }
+}

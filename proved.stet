@@ -1,0 +1,79 @@
+// A law about several calls, stated on a function that makes them. Users can't import this file.
+import ./rules { is_first_unreachable }
+import ./trellis { Cell, Column }
+import ./viterbi { Decoder, Path, Unreachable }
+
+// What a stream emits, followed by its flush, is the batch answer. This holds for every length, so
+// no later position can take back what was emitted.
+pub fn decode_as_stream<Candidate: Owned + Copy>(
+  positions: [List<Candidate>],
+  candidate_cost: fn(Candidate) -> Int,
+  transition_cost: fn(Candidate, Candidate) -> Int?,
+) -> Path<Candidate> fails Unreachable {
+  claim if succeeds and viterbi.best(positions, candidate_cost, transition_cost) returns batch {
+    identical(result, batch)
+  }
+
+  claim if succeeds {
+    result.choices.size == positions.size
+      and rules.is_allowed(positions, result.choices, transition_cost)
+  }
+
+  claim if fails Unreachable(refusal) {
+    is_first_unreachable(positions, refusal.position, transition_cost)
+  }
+
+  var decoder = Decoder<Candidate>.new(), emitted = List<Candidate>()
+  spec var columns: List<Column> = []
+  for position, candidates in positions {
+    invariant columns.size == position
+      and trellis.is_trellis(columns, positions, candidate_cost, transition_cost)
+    invariant decoder.matches(positions, columns, emitted)
+
+    choices = decoder.push(candidates, candidate_cost, transition_cost) catch refusal {
+      spec nothing: Cell? = none
+      proof trellis.dead_end_is_real(
+        positions,
+        columns + [candidates.map(_ => nothing)],
+        candidate_cost,
+        transition_cost,
+      )
+      fail refusal
+    }
+
+    prove every index, entry in decoder.cells() {
+      if entry is some(cell) {
+        identical(
+          trellis.walk_back(positions, columns + [decoder.cells()], position + 1, index),
+          trellis.walk_back(positions, columns, position, cell.parent) + [candidates[index]],
+        )
+      }
+    } by {
+      if entry is some(way) {
+        trellis.walk_ignores_later(positions, columns, decoder.cells(), position, way.parent)
+      }
+    }
+
+    spec columns = columns + [decoder.cells()]
+    emitted += choices
+  }
+
+  ending = decoder.flush()
+  prove trellis.is_answer(emitted + ending.choices, ending.total_cost, positions, columns)
+  prove every index in 0..1 << 56 {
+    if columns.size > 0
+        and index < columns[columns.size - 1].size
+        and columns[columns.size - 1][index] is not none {
+      trellis.walk_back(positions, columns, columns.size, index).size == columns.size
+        and rules.is_allowed(
+          positions,
+          trellis.walk_back(positions, columns, columns.size, index),
+          transition_cost,
+        )
+    }
+  } by {
+    trellis.walk_is_real(positions, columns, columns.size, index, candidate_cost, transition_cost)
+  }
+
+  Path { choices: emitted + ending.choices, cost: ending.total_cost }
+}
