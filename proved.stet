@@ -1,5 +1,5 @@
 // A law about several calls, stated on a function that makes them. Users can't import this file.
-import ./rules { is_first_unreachable }
+import ./rules { is_allowed, is_first_unreachable }
 import ./trellis { Cell, Column }
 import ./viterbi { Decoder, Path, Unreachable }
 
@@ -14,9 +14,9 @@ pub fn decode_as_stream<Candidate: Owned + Copy>(
     identical(result, batch)
   }
 
+  // It's refused just where the batch is.
   claim if succeeds {
-    result.choices.size == positions.size
-      and rules.is_allowed(positions, result.choices, transition_cost)
+    result.choices.size == positions.size and is_allowed(positions, result.choices, transition_cost)
   }
 
   claim if fails Unreachable(refusal) {
@@ -59,21 +59,13 @@ pub fn decode_as_stream<Candidate: Owned + Copy>(
   }
 
   ending = decoder.flush()
-  prove trellis.is_answer(emitted + ending.choices, ending.total_cost, positions, columns)
-  prove every index in 0..1 << 56 {
-    if columns.size > 0
-        and index < columns[columns.size - 1].size
-        and columns[columns.size - 1][index] is not none {
-      trellis.walk_back(positions, columns, columns.size, index).size == columns.size
-        and rules.is_allowed(
-          positions,
-          trellis.walk_back(positions, columns, columns.size, index),
-          transition_cost,
-        )
-    }
-  } by {
-    trellis.walk_is_real(positions, columns, columns.size, index, candidate_cost, transition_cost)
-  }
-
+  proof trellis.answer_is_best(
+    emitted + ending.choices,
+    ending.total_cost,
+    positions,
+    columns,
+    candidate_cost,
+    transition_cost,
+  )
   Path { choices: emitted + ending.choices, cost: ending.total_cost }
 }

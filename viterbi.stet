@@ -51,41 +51,16 @@ pub fn best<Candidate: Copy, E>(
 
   // This settles the ties too, which is what a stream has to match.
   claim if succeeds {
-    every trellis_columns: List<Column> {
-      if trellis_columns.size == positions.size
-          and trellis.is_trellis(trellis_columns, positions, candidate_cost, transition_cost) {
-        trellis.is_answer(result.choices, result.cost, positions, trellis_columns)
-      }
-    }
+    trellis.is_the_answer(result.choices, result.cost, positions, candidate_cost, transition_cost)
   }
 
   columns = all_columns(positions, candidate_cost, transition_cost)
-  prove every other: List<Column> {
-    if other.size == positions.size
-        and trellis.is_trellis(other, positions, candidate_cost, transition_cost) {
-      other == columns
-    }
-  } by {
-    trellis.trellis_is_unique(
-      positions, other, columns, columns.size, candidate_cost, transition_cost,
-    )
-  }
-
   last = columns.last() else return Path { choices: [], cost: 0 }
   end = trellis.cheapest_end(last)
   choices = trellis.path_to(positions, columns, end.parent)
-
-  proof trellis.walk_is_real(
-    positions, columns, columns.size, end.parent, candidate_cost, transition_cost,
+  proof trellis.answer_is_best(
+    choices, end.total, positions, columns, candidate_cost, transition_cost,
   )
-  prove every other: List<Candidate> {
-    if other.size == positions.size and is_allowed(positions, other, transition_cost) {
-      end.total <= cost_of(other, candidate_cost, transition_cost)
-    }
-  } by {
-    trellis.nothing_is_cheaper(positions, columns, other, candidate_cost, transition_cost)
-  }
-
   Path { choices, cost: end.total }
 }
 
@@ -139,11 +114,9 @@ fn all_columns<Candidate, E>(
 
   var columns = List<Column>()
   for position, candidates in positions {
+    // Every column so far is right, so each cell's total is the least that reaches its candidate.
     invariant columns.size == position
       and trellis.is_trellis(columns, positions, candidate_cost, transition_cost)
-    invariant every column in columns {
-      any cell in column { cell is not none }
-    }
 
     column = if position == 0 {
       trellis.next_column([], [], candidates, candidate_cost, transition_cost)
@@ -212,8 +185,7 @@ pub fn Decoder.push<Candidate: Owned + Copy, E>(
   @window.take_agreed()
 }
 
-// Returns how many positions are still waiting for a choice. To bound delay and memory, flush when
-// this gets too large.
+// Returns how many positions are still waiting for a choice.
 pub fn Decoder.pending(self) -> Size { @window.size() }
 
 // Ends the sequence, and returns the rest of its cheapest path. The next push starts a new one.

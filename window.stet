@@ -57,14 +57,7 @@ pub fn Window.add(edit self, take candidates: List<Candidate>, take cells: Colum
     @pending[at].survives = parents
   }
 
-  prove every index in 0..1 << 56 {
-    identical(
-      walk_back(@pending.items(), before.size, index),
-      walk_back(before, before.size, index),
-    )
-  } by {
-    same_walk(@pending.items(), before, before.size, index)
-  }
+  proof same_walks(@pending.items(), before, before.size)
 }
 
 // Marks the candidates that the surviving paths pick at the position before, which has `count`.
@@ -95,20 +88,11 @@ pub fn Window.take_agreed<Candidate: Owned + Copy>(edit self) -> List<Candidate>
   while @pending.first() is some(oldest) and only_mark(oldest.survives) is some(index) {
     invariant if (old self).is_valid() { @is_valid() and @continues(old self, choices) }
 
-    spec before = @pending.items()
-    @decided = @pending.remove(0)
-    prove identical(@pending.items(), before[1..])
-    prove every last in 0..before[before.size - 1].cells.size {
-      if is_marked(before) and before[before.size - 1].cells[last] is not none {
-        identical(
-          walk_back(before, before.size, last),
-          [before[0].candidates[index]] + walk_back(before[1..], before.size - 1, last),
-        )
-      }
-    } by {
-      walk_starts_at_mark(before, before.size, last, index)
+    proof if is_marked(@pending.items()) {
+      walks_start_at_mark(@pending.items(), @pending.size, index)
     }
 
+    @decided = @pending.remove(0)
     choices.push(@decided.candidates[index])
   }
 

@@ -129,7 +129,6 @@ pub proof fn walk_is_real<Candidate, E>(
 
   if count > 1 and columns[count - 1][index] is some(cell) {
     walk_is_real(positions, columns, count - 1, cell.parent, candidate_cost, transition_cost)
-    prove identical(choices[..count - 1], walk_back(positions, columns, count - 1, cell.parent))
   }
 }
 
@@ -156,7 +155,6 @@ pub proof fn nothing_is_cheaper<Candidate, E>(
 
   if last > 0 {
     nothing_is_cheaper(positions, columns, choices[..last], candidate_cost, transition_cost)
-    prove any candidate in positions[last - 1] { identical(candidate, choices[last - 1]) }
   }
 }
 
@@ -175,9 +173,7 @@ pub proof fn dead_end_is_real<Candidate, E>(
 
   claim rules.is_first_unreachable(positions, last, transition_cost)
 
-  if last == 0 {
-    prove rules.is_allowed(positions, walk_back(positions, columns, 0, 0), transition_cost)
-  } else if columns[last - 1].find_where(cell => cell is not none) is some(index) {
+  if last > 0 and columns[last - 1].find_where(cell => cell is not none) is some(index) {
     walk_is_real(positions, columns, last, index, candidate_cost, transition_cost)
   }
 
@@ -229,8 +225,67 @@ pub proof fn trellis_is_unique<Candidate, E>(
 
   if count > 0 {
     trellis_is_unique(positions, a, b, count - 1, candidate_cost, transition_cost)
-    prove every index in 0..a[count - 1].size { a[count - 1][index] == b[count - 1][index] }
-    prove a[count - 1] == b[count - 1]
+  }
+}
+
+// The choices and the cost are the answer of whichever columns are right for these positions.
+pub spec fn is_the_answer<Candidate, E>(
+  choices: [Candidate],
+  cost: i128,
+  positions: [List<Candidate>],
+  candidate_cost: fn(Candidate) -> Int fails E,
+  transition_cost: fn(Candidate, Candidate) -> Int? fails E,
+) -> Bool {
+  every columns: List<Column> {
+    if columns.size == positions.size
+        and is_trellis(columns, positions, candidate_cost, transition_cost) {
+      is_answer(choices, cost, positions, columns)
+    }
+  }
+}
+
+// The answer that's read from a whole trellis is allowed, costs what it says, and can't be beaten.
+pub proof fn answer_is_best<Candidate, E>(
+  choices: [Candidate],
+  cost: i128,
+  positions: [List<Candidate>],
+  columns: [Column],
+  candidate_cost: fn(Candidate) -> Int fails E,
+  transition_cost: fn(Candidate, Candidate) -> Int? fails E,
+) {
+  require columns.size == positions.size, is_answer(choices, cost, positions, columns)
+  require is_trellis(columns, positions, candidate_cost, transition_cost)
+
+  claim choices.size == positions.size and rules.is_allowed(positions, choices, transition_cost)
+  claim cost == rules.cost_of(choices, candidate_cost, transition_cost)
+  claim every other: List<Candidate> {
+    if other.size == positions.size and rules.is_allowed(positions, other, transition_cost) {
+      cost <= rules.cost_of(other, candidate_cost, transition_cost)
+    }
+  } by {
+    if other.size > 0 {
+      nothing_is_cheaper(positions, columns, other, candidate_cost, transition_cost)
+    }
+  }
+
+  claim is_the_answer(choices, cost, positions, candidate_cost, transition_cost)
+
+  prove every other: List<Column> {
+    if other.size == columns.size
+        and is_trellis(other, positions, candidate_cost, transition_cost) {
+      other == columns
+    }
+  } by {
+    trellis_is_unique(positions, other, columns, columns.size, candidate_cost, transition_cost)
+  }
+
+  if columns.size > 0 {
+    last = columns[columns.size - 1]
+    if range_list(0, last.size)
+          .first_where(at => is_cheapest_end(Cell { total: cost, parent: at }, last))
+        is some(index) {
+      walk_is_real(positions, columns, columns.size, index, candidate_cost, transition_cost)
+    }
   }
 }
 

@@ -74,46 +74,32 @@ spec fn has_same_paths<Candidate: Owned>(a: [Layer<Candidate>], b: [Layer<Candid
   }
 }
 
-proof fn same_walk<Candidate: Owned>(
-  a: [Layer<Candidate>],
-  b: [Layer<Candidate>],
-  count: Int,
-  index: Int,
-) {
-  require 0 <= count <= a.size, count <= b.size
-  require every at in 0..count {
-    identical(a[at].candidates, b[at].candidates) and a[at].cells == b[at].cells
+// Marks and later layers make no difference to a path.
+proof fn same_walks<Candidate: Owned>(a: [Layer<Candidate>], b: [Layer<Candidate>], count: Int) {
+  require 0 <= count <= a.size, count <= b.size, has_same_paths(a[..count], b[..count])
+
+  claim every index: Size {
+    identical(walk_back(a, count, index), walk_back(b, count, index))
   }
 
-  claim identical(walk_back(a, count, index), walk_back(b, count, index))
-
-  if count > 0
-      and 0 <= index < a[count - 1].cells.size
-      and a[count - 1].cells[index] is some(cell) {
-    same_walk(a, b, count - 1, cell.parent)
-  }
+  if count > 0 { same_walks(a, b, count - 1) }
 }
 
 // If the oldest layer has only one mark, the path to any marked candidate starts there.
-proof fn walk_starts_at_mark<Candidate: Owned>(
-  layers: [Layer<Candidate>],
-  count: Int,
-  index: Int,
-  only: Int,
-) {
-  require is_marked(layers), 1 <= count <= layers.size
-  require 0 <= index < layers[count - 1].survives.size, layers[count - 1].survives[index]
-  require 0 <= only < layers[0].survives.size
+proof fn walks_start_at_mark<Candidate: Owned>(layers: [Layer<Candidate>], count: Int, only: Int) {
+  require is_marked(layers), 1 <= count <= layers.size, 0 <= only < layers[0].survives.size
   require every other, mark in layers[0].survives {
     if mark { other == only }
   }
 
-  claim identical(
-    walk_back(layers, count, index),
-    [layers[0].candidates[only]] + walk_back(layers[1..], count - 1, index),
-  )
-
-  if count > 1 and layers[count - 1].cells[index] is some(cell) {
-    walk_starts_at_mark(layers, count - 1, cell.parent, only)
+  claim every index, mark in layers[count - 1].survives {
+    if mark {
+      identical(
+        walk_back(layers, count, index),
+        [layers[0].candidates[only]] + walk_back(layers[1..], count - 1, index),
+      )
+    }
   }
+
+  if count > 1 { walks_start_at_mark(layers, count - 1, only) }
 }
