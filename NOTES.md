@@ -16,5 +16,13 @@
 4. A streamed choice is never taken back: what was emitted, followed by the flush, is exactly the
    batch answer, even when there are ties.
 5. A position is refused exactly when no allowed sequence reaches it, and a refusal changes nothing.
-6. The work for a position is the product of its candidate count and the one before it, however
-   long the paths have disagreed.
+6. The work for a position is, on average, the product of its candidate count and the one before
+   it, however long the paths have disagreed.
+
+## Other rules
+- An input with no positions has one path, which is empty and costs 0. Flushing a new decoder gives
+  the same.
+- `ranked` refuses an unreachable position even when `count` is 0. A negative `count` is the caller's
+  mistake, and panics.
+- A stream's `Unreachable` counts only the positions that were accepted since the last flush.
+- A candidate that no allowed path reaches isn't priced, and nor are the transitions out of it.

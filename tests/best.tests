@@ -58,6 +58,23 @@ test "each candidate and each pair of neighbours is priced once" {
   expect candidates == 2 + 3 + 4 and transitions == 2 * 3 + 3 * 4
 }
 
+test "an unreachable candidate isn't priced, and nor are the transitions out of it" {
+  var priced = List<Int>(), left = List<Int>()
+  _ = viterbi.best(
+    [[5], [0, 6], [7]],
+    n => {
+      priced.push(n)
+      n
+    },
+    (before, after) => {
+      left.push(before)
+      only_rising(before, after)
+    },
+  )
+
+  expect priced == [5, 6, 7] and left == [5, 5, 6]
+}
+
 data NoMap {}
 
 test "a pricing function's failure is passed on" {
