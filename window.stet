@@ -5,11 +5,25 @@ import ./trellis { Cell, Column }
 
 part proofs/window
 
-// `survives` marks the candidates that some surviving path picks.
+// `survives` marks the candidates that some surviving path picks, and `agreed` is the marked one if
+// there's just one. That's worked out only when the marks change, since every push asks it of the
+// oldest layer, which may be far wider than the newest.
 pub type Layer<Candidate: Owned> {
   pub readonly candidates: List<Candidate>,
   pub readonly cells: Column,
   survives: List<Bool>,
+  agreed: Size?,
+}
+  claim is_only_mark(@agreed, @survives)
+
+fn Layer.new(take candidates: List<Candidate>, take cells: Column) -> Layer<Candidate> {
+  survives = cells.map(cell => cell is not none)
+  Layer { candidates, cells, agreed: only_mark(survives), survives }
+}
+
+fn Layer.set_marks(edit self, take marks: List<Bool>) {
+  @agreed = only_mark(marks)
+  @survives = marks
 }
 
 // `decided` is the last position that left the window, or an empty one at the start. It's kept
@@ -19,7 +33,7 @@ pub type Window<Candidate: Owned> { decided: Layer<Candidate>, pending: Deque<La
 pub fn Window.new() -> Window<Candidate> {
   claim result.is_valid() and result.size() == 0 and result.newest().cells.size == 0
 
-  Window { decided: Layer { candidates: [], cells: [], survives: [] }, pending: Deque() }
+  Window { decided: Layer.new([], []), pending: Deque() }
 }
 
 pub fn Window.size(self) -> Size { @pending.size }
@@ -41,8 +55,7 @@ pub fn Window.add(edit self, take candidates: List<Candidate>, take cells: Colum
   }
 
   spec before = @pending.items()
-  survives = cells.map(cell => cell is not none)
-  @pending.push_back(Layer { candidates, cells, survives })
+  @pending.push_back(Layer.new(candidates, cells))
   spec added = @pending.items()
 
   // Stopping at the first layer that doesn't change keeps a long disagreement cheap. A layer can
@@ -54,7 +67,7 @@ pub fn Window.add(edit self, take candidates: List<Candidate>, take cells: Colum
 
     parents = @pending[at + 1].surviving_parents(@pending[at].cells.size)
     if parents == @pending[at].survives { break }
-    @pending[at].survives = parents
+    @pending[at].set_marks(parents)
   }
 
   proof same_walks(@pending.items(), before, before.size)
@@ -85,7 +98,7 @@ pub fn Window.take_agreed<Candidate: Owned + Copy>(edit self) -> List<Candidate>
   claim if (old self).is_valid() { @is_valid() and @continues(old self, result) }
 
   var choices = List<Candidate>()
-  while @pending.first() is some(oldest) and only_mark(oldest.survives) is some(index) {
+  while @pending.first() is some(oldest) and oldest.agreed is some(index) {
     invariant if (old self).is_valid() { @is_valid() and @continues(old self, choices) }
 
     proof if is_marked(@pending.items()) {
@@ -100,9 +113,7 @@ pub fn Window.take_agreed<Candidate: Owned + Copy>(edit self) -> List<Candidate>
 }
 
 fn only_mark(marks: [Bool]) -> Size? {
-  claim if result is some(only) {
-    only < marks.size and every index, mark in marks { mark == (index == only) }
-  }
+  claim is_only_mark(result, marks)
 
   first = try marks.find(true)
   if marks[first + 1..].has(true) { none } else { first }

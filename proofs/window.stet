@@ -59,6 +59,19 @@ spec fn is_marked<Candidate: Owned>(layers: [Layer<Candidate>]) -> Bool {
   }
 }
 
+// `only` is the one index that's marked, or none if there are several or none.
+spec fn is_only_mark(only: Size?, marks: [Bool]) -> Bool {
+  if only is some(marked) {
+    marked < marks.size and every index, mark in marks { mark == (index == marked) }
+  } else {
+    every index, mark in marks {
+      if mark {
+        any other in 0..marks.size { other != index and marks[other] }
+      }
+    }
+  }
+}
+
 spec fn Layer.leads_from(self, parent: Int, index: Int) -> Bool {
   0 <= index < @survives.size
     and index < @cells.size

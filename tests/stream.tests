@@ -58,6 +58,49 @@ test "paths that disagree for a long time are settled by one position" {
   expect decoder.pending() == 0
 }
 
+test "a push prices each of its candidates and each pair once, however many are pending" {
+  var decoder = Decoder<Int>.new(), previous = 0
+  for width in [50, 3, 4, 2, 2, 50, 2] {
+    var candidates = 0, transitions = 0
+    emitted = decoder.push(
+      List.filled_by(width, n => n),
+      _ => {
+        candidates += 1
+        0
+      },
+      (before, after) => {
+        transitions += 1
+        Int(before != after)
+      },
+    )
+
+    expect emitted == [] and candidates == width and transitions == previous * width
+    previous = width
+  }
+}
+
+test "a push prices no unreachable candidate, nor the transitions out of one" {
+  var decoder = Decoder<Int>.new(), priced = List<Int>(), left = List<Int>()
+  positions: List<List<Int>> = [[5], [0, 5], [9], [5]]
+  for candidates in positions {
+    _ = decoder.push(
+      candidates,
+      n => {
+        priced.push(n)
+        n
+      },
+      (before, after) => {
+        left.push(before)
+        only_same(before, after)
+      },
+    ) catch Unreachable(_) {
+      continue
+    }
+  }
+
+  expect priced == [5, 5, 5] and left == [5, 5, 5, 5]
+}
+
 test "exactly what the surviving paths agree on is emitted" (seed: u32, prices: Prices) {
   var decoder = Decoder<Candidate>.new()
   var accepted = List<List<Candidate>>(), emitted = List<Candidate>()

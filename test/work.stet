@@ -1,0 +1,93 @@
+// Checks rule 6 of NOTES.md: the work for a position is the product of its candidate count and the
+// one before it. Each input here is shaped to tempt a decoder into looking further back, and has to
+// take about as long for each pair of neighbours as a short, plain input does on this machine.
+import viterbi { Decoder, Unreachable }
+
+// Every shape takes under twice the plain time. Work that grows with the length, or with an old
+// position's width, takes 30 times or more, so this leaves room for a noisy machine.
+const most_times_plain = 10.0
+
+// Each candidate is a lane that can't be left, so the paths only agree once one lane remains.
+fn keep_lane(before: Int, after: Int) -> Int? {
+  if before == after { 0 } else { none }
+}
+
+fn lanes(from: Int, to: Int) -> List<Int> { List.filled_by(to - from, at => from + at) }
+
+fn pair_count(positions: [List<Int>]) -> Int {
+  var pairs = positions[0].size
+  for at in 1..positions.size { pairs += positions[at - 1].size * positions[at].size }
+  pairs
+}
+
+fn batch(positions: [List<Int>]) -> Size { viterbi.best(positions, _ => 0, keep_lane).choices.size }
+
+// Every position is followed by an empty one, which is refused.
+fn stream(positions: [List<Int>]) -> Size {
+  var decoder = Decoder<Int>.new(), emitted: Size = 0
+  for candidates in positions {
+    emitted += decoder.push(candidates, _ => 0, keep_lane).size
+    _ = decoder.push([], _ => 0, keep_lane) catch _ { continue }
+    panic("an empty position was accepted")
+  }
+
+  emitted + decoder.flush().choices.size
+}
+
+// Returns the nanoseconds for each pair in the quickest of a few runs.
+fn time_per_pair(positions: [List<Int>], decode: fn([List<Int>]) -> Size fails Unreachable) -> F64 {
+  var quickest = F64.infinity()
+  for _ in 0..5 {
+    start = Clock.monotonic()
+    if decode(positions) != positions.size { panic("a position got no choice") }
+    quickest = min(quickest, (Clock.monotonic() - start).float_seconds())
+  }
+
+  1e9 * quickest / F64(pair_count(positions))
+}
+
+data Shape { name: Text, positions: List<List<Int>> }
+
+fn shapes() -> List<Shape> {
+  length = 100_000
+  wide = 1_000_000
+  last_two = List.filled(length, lanes(wide - 2, wide))
+  [
+    Shape { name: "two lanes that never agree", positions: last_two },
+    Shape { name: "two lanes that agree at the end", positions: last_two + [[wide - 1]] },
+    Shape { name: "a wide start", positions: [lanes(0, wide)].list() + last_two },
+    Shape {
+      name: "a wide start, whose first two lanes survive",
+      positions: [lanes(0, wide)].list() + List.filled(length, lanes(0, 2)),
+    },
+    Shape {
+      name: "a wide position in the middle",
+      positions: last_two + [lanes(0, wide)] + last_two,
+    },
+    Shape {
+      name: "lanes that end one by one",
+      positions: List.filled_by(length, at => lanes(10 * at / length, 10)),
+    },
+  ]
+}
+
+fn main() -> u8 {
+  plain = time_per_pair(List.filled(2000, lanes(0, 2)), stream)
+  Console.print("a plain stream: {plain.to_fixed(1)} ns a pair")
+
+  var code: u8 = 0
+  for shape in shapes() {
+    for (way, time) in [
+      ("best", time_per_pair(shape.positions, batch)),
+      ("stream", time_per_pair(shape.positions, stream)),
+    ] {
+      Console.print("{shape.name}, {way}: {time.to_fixed(1)} ns a pair")
+      if time > most_times_plain * plain {
+        Log.line("too slow: {shape.name}, {way}")
+        code = 1
+      }
+    }
+  }
+
+  code
+}
