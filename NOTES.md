@@ -26,3 +26,5 @@
   mistake, and panics.
 - A stream's `Unreachable` counts only the positions that were accepted since the last flush.
 - A candidate that no allowed path reaches isn't priced, and nor are the transitions out of it.
+- A stream tells candidates apart by their place in the list. So if a position lists one twice, the
+  paths through the two copies disagree, and the choice waits until one of them ends.

@@ -1,4 +1,4 @@
-// Small problems, and their answers as found by trying every sequence. Nothing here calls the
+// Generated problems, and their answers as found by trying every sequence. Nothing here calls the
 // package.
 
 import random
@@ -16,7 +16,7 @@ const most_candidates = 4
 // Which prices a problem draws from.
 pub type Prices = all_tied | often_tied | varied | extreme
 
-fn draw_price(edit rng: random.Rng, prices: Prices) -> Int {
+pub fn draw_price(edit rng: random.Rng, prices: Prices) -> Int {
   match prices {
     :all_tied => 0
     :often_tied => rng.below(3) - 1
@@ -65,7 +65,7 @@ fn cost_of(choices: [Candidate]) -> i128? {
   cost
 }
 
-// Lists every allowed sequence, cheapest first, with ties in the order that README.md gives.
+// Lists every allowed sequence, in order.
 pub fn every_sequence(positions: [List<Candidate>]) -> List<Sequence> {
   var picks: List<List<Size>> = [[]]
   for candidates in positions {
@@ -77,6 +77,11 @@ pub fn every_sequence(positions: [List<Candidate>]) -> List<Sequence> {
     Sequence { indexes, choices, cost: try cost_of(choices) }
   })
 
+  in_order(sequences)
+}
+
+// Cheapest first, with ties in the order that README.md gives.
+pub fn in_order(sequences: [Sequence]) -> List<Sequence> {
   sequences.sorted_by(sequence => (sequence.cost, sequence.indexes.reversed()))
 }
 
@@ -97,6 +102,11 @@ pub fn agreed_choices(positions: [List<Candidate>]) -> List<Candidate> {
     }
   }
 
+  shared_choices(survivors)
+}
+
+// Returns the choices that all of these sequences begin with.
+pub fn shared_choices(survivors: [Sequence]) -> List<Candidate> {
   first = survivors[0]
   for at, index in first.indexes {
     if survivors.any(other => other.indexes[at] != index) { return first.choices[..at] }

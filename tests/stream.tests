@@ -1,4 +1,5 @@
 import viterbi { Decoder, Ending, Path, Unreachable }
+import ./long_model
 import ./model { Candidate, Prices, price, transition }
 
 fn distance(before: Int, after: Int) -> Int? { (after - before).abs() }
@@ -117,6 +118,49 @@ test "exactly what the surviving paths agree on is emitted" (seed: u32, prices: 
     expect emitted == model.agreed_choices(accepted)
     expect decoder.pending() == accepted.size - emitted.size
   }
+}
+
+// Compares each push, and the flush, with the model. Returns the most choices emitted at once.
+fn check_stream(positions: [List<Candidate>]) -> Size {
+  var decoder = Decoder<Candidate>.new(), survivors = long_model.start()
+  var accepted: Size = 0, emitted = List<Candidate>(), most_at_once: Size = 0
+  for candidates in positions {
+    next = long_model.next_survivors(survivors, candidates)
+    if next.is_empty() {
+      expect decoder.push(candidates, price, transition) fails Unreachable { position: accepted }
+    } else {
+      choices = decoder.push(candidates, price, transition)
+      most_at_once = max(most_at_once, choices.size)
+      emitted += choices
+      accepted += 1
+      survivors = next
+    }
+
+    expect emitted == model.shared_choices(survivors)
+    expect decoder.pending() == accepted - emitted.size
+  }
+
+  cheapest = model.in_order(survivors)[0]
+  ending = decoder.flush()
+  expect emitted + ending.choices == cheapest.choices and ending.total_cost == cheapest.cost
+  most_at_once
+}
+
+test "a long stream emits each choice as soon as the paths agree" (seed: u32, prices: Prices) {
+  _ = check_stream(model.problem(seed, 40, prices))
+  _ = check_stream(long_model.lanes(seed, 80, prices))
+}
+
+test "a choice is emitted on time even after a hundred positions of disagreement" {
+  expect [1, 2, 3, 4]
+    .map(seed => check_stream(long_model.lanes(u32(seed), 300, :often_tied)))
+    .any(most_at_once => most_at_once > 100)
+}
+
+test "two copies of a candidate are different paths, so they hold a choice back" {
+  var decoder = Decoder<Int>.new()
+  expect decoder.push([7, 7], n => n, only_same) == []
+  expect decoder.push([7, 7], n => n, only_same) == [7]
 }
 
 test "wherever a stream ends, it gives the batch answer" (seed: u32, prices: Prices) {
