@@ -58,6 +58,23 @@ pub fn next_survivors(survivors: [Sequence], candidates: [Candidate]) -> List<Se
   next
 }
 
+// Returns the first `count` different sequences. Only that many into each candidate can matter.
+pub fn cheapest(positions: [List<Candidate>], count: Size) -> List<Sequence> {
+  var sequences = start()
+  for candidates in positions {
+    var next = List<Sequence>(), seen = Set<Size>()
+    for index, candidate in candidates {
+      if seen.add(candidate.name) {
+        next.extend(continued(sequences, index, candidate).first_items(count))
+      }
+    }
+
+    sequences = next
+  }
+
+  model.in_order(sequences).first_items(count)
+}
+
 test "the survivors agree as those among every sequence do" (seed: u32, prices: Prices) {
   positions = model.problem(seed, 5, prices)
   var survivors = start()

@@ -1,4 +1,5 @@
 import viterbi { Path, Unreachable }
+import ./long_model
 import ./model { Candidate, Prices, price, transition }
 
 fn free(_before: Int, _after: Int) -> Int? { 0 }
@@ -89,6 +90,28 @@ test "the alternatives are the start of the list of every sequence" (seed: u32, 
       expect viterbi.ranked(positions, count, price, transition) == expected.first_items(count)
     }
   }
+}
+
+fn check_ranking(positions: [List<Candidate>], count: Size) {
+  expected = long_model.cheapest(positions, count)
+  if expected.is_empty() {
+    expect viterbi.ranked(positions, count, price, transition) fails Unreachable { .. }
+  } else {
+    expect viterbi.ranked(positions, count, price, transition)
+      == expected.map(sequence => Path { choices: sequence.choices, cost: sequence.cost })
+  }
+}
+
+test "long and wide inputs are ranked as the model ranks them" (seed: u32, prices: Prices) {
+  check_ranking(model.problem(seed, 12, prices), 60)
+  positions = long_model.lanes(seed, 40, prices).filter(candidates => not candidates.is_empty())
+  check_ranking(positions, 15)
+}
+
+test "the ranking ends when the paths run out, however long they are" {
+  positions = List.filled(3000, [2, 1, 2, 3].list())
+  paths = viterbi.ranked(positions, all, n => n, (a, b) => if a == b { 0 } else { none })
+  expect paths == [1, 2, 3].map(n => Path { choices: List.filled(3000, n), cost: 3000 * n })
 }
 
 test "candidates may be borrowed" {
