@@ -1,4 +1,4 @@
-// A law about several calls, stated on a function that makes them. Users can't import this file.
+// Laws that are stated on functions which call the package. Users can't import this file.
 import ./rules { is_allowed, is_first_unreachable }
 import ./trellis { Cell, Column }
 import ./viterbi { Decoder, Path, Unreachable }
@@ -68,4 +68,30 @@ pub fn decode_as_stream<Candidate: Owned + Copy>(
     transition_cost,
   )
   Path { choices: emitted + ending.choices, cost: ending.total_cost }
+}
+
+// The rest say that each call ends, and doesn't panic. They aren't claims of the package's own
+// functions, where they would also have to hold for a user's pricing function that panics.
+
+pub fn best_returns<Candidate: Copy, E>(
+  positions: [List<Candidate>],
+  candidate_cost: fn(Candidate) -> Int fails E,
+  transition_cost: fn(Candidate, Candidate) -> Int? fails E,
+) -> Path<Candidate> fails Unreachable | E {
+  claim never panics
+  claim terminates
+
+  viterbi.best(positions, candidate_cost, transition_cost)
+}
+
+pub fn push_returns<Candidate: Owned + Copy, E>(
+  edit decoder: Decoder<Candidate>,
+  take candidates: List<Candidate>,
+  candidate_cost: fn(Candidate) -> Int fails E,
+  transition_cost: fn(Candidate, Candidate) -> Int? fails E,
+) -> List<Candidate> fails Unreachable | E {
+  claim never panics except [viterbi.count_position]
+  claim terminates
+
+  decoder.push(candidates, candidate_cost, transition_cost)
 }

@@ -24,6 +24,12 @@ pub fn next_column<Candidate, E>(
   transition_cost: fn(Candidate, Candidate) -> Int? fails E,
 ) -> Column fails E {
   require previous.size == previous_cells.size
+  proved require has_room(previous_cells, 1 << 56)
+
+  // This one holds even if the functions have side effects, or change their answers.
+  claim if succeeds {
+    result.size == candidates.size and is_linked(result, previous_cells)
+  }
 
   claim if succeeds {
     is_column(result, previous, previous_cells, candidates, candidate_cost, transition_cost)
@@ -32,7 +38,7 @@ pub fn next_column<Candidate, E>(
   var column = Column()
   column.reserve(candidates.size)
   for at, candidate in candidates {
-    invariant column.size == at
+    invariant column.size == at and is_linked(column, previous_cells)
     invariant every done in 0..at {
       is_cell(
         column[done],
@@ -58,6 +64,9 @@ pub fn next_column<Candidate, E>(
 // Returns the cheapest way to go on from one of these cells, where `step_cost` prices the step from
 // each index. A tie goes to the lowest index. With no cells, the sequence starts here, for free.
 fn cheapest_arrival<E>(cells: [Cell?], step_cost: fn(Size) -> Int? fails E) -> Cell? fails E {
+  proved require has_room(cells, 1 << 56)
+
+  claim if succeeds and result is some(cell) { continues(cell, cells, 1) }
   claim if succeeds and cells.size == 0 { result == Cell { total: 0, parent: 0 } }
   claim if succeeds and cells.size > 0 {
     is_cheapest(result, cells, cells.size, index => step_cost(index) catch _ { none }, 0)
@@ -67,6 +76,7 @@ fn cheapest_arrival<E>(cells: [Cell?], step_cost: fn(Size) -> Int? fails E) -> C
 
   var cheapest: Cell? = none
   for parent, entry in cells {
+    invariant if cheapest is some(cell) { continues(cell, cells, 1) }
     invariant is_cheapest(cheapest, cells, parent, index => step_cost(index) catch _ { none }, 0)
 
     cell = entry else continue
@@ -83,6 +93,9 @@ pub fn is_reachable(cells: [Cell?]) -> Bool { cells.any(cell => cell is not none
 
 // Returns the cost of the cheapest path that ends in this column, with its last index as `parent`.
 pub fn cheapest_end(cells: [Cell?]) -> Cell {
+  proved require has_room(cells, 1 << 56)
+  proved require cells.size == 0 or any cell in cells { cell is not none }
+
   claim is_cheapest_end(result, cells)
 
   cheapest_arrival(cells, _ => 0) else panic("an unreachable position is never kept")
@@ -100,11 +113,14 @@ pub fn path_to<Candidate: Copy>(
   last_index: Size,
 ) -> List<Candidate> {
   require positions.size == columns.size
+  proved require is_well_formed(columns, positions)
+  proved require columns.size > 0 and has_cell(columns[columns.size - 1], last_index)
 
   claim identical(result, walk_back(positions, columns, columns.size, last_index))
 
   var choices = List<Candidate>(), index = last_index
   for position in reverse 0..positions.size {
+    invariant position == 0 or has_cell(columns[position - 1], index)
     invariant identical(
       walk_back(positions, columns, position, index) + choices.reversed(),
       walk_back(positions, columns, columns.size, last_index),

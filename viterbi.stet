@@ -103,6 +103,10 @@ fn all_columns<Candidate, E>(
   }
 
   claim if succeeds {
+    result.size == positions.size and trellis.is_well_formed(result, positions)
+  }
+
+  claim if succeeds {
     every column in result {
       any cell in column { cell is not none }
     }
@@ -114,6 +118,8 @@ fn all_columns<Candidate, E>(
 
   var columns = List<Column>()
   for position, candidates in positions {
+    invariant columns.size == position and trellis.is_well_formed(columns, positions)
+
     // Every column so far is right, so each cell's total is the least that reaches its candidate.
     invariant columns.size == position
       and trellis.is_trellis(columns, positions, candidate_cost, transition_cost)
@@ -145,6 +151,8 @@ fn all_columns<Candidate, E>(
 // Decodes positions as they arrive. It keeps only those that it hasn't made a choice for, but the
 // paths may disagree for ever, and then those grow without limit.
 pub type Decoder<Candidate: Owned> { window: Window<Candidate>, accepted: Size }
+  claim trellis.has_room(@cells(), @accepted)
+  claim @cells().size == 0 or any cell in @cells() { cell is not none }
 
 // What a flush gives: the choices that weren't emitted, and the cost of the whole sequence.
 pub data Ending<Candidate> { choices: List<Candidate>, total_cost: i128 }
@@ -170,8 +178,8 @@ pub fn Decoder.push<Candidate: Owned + Copy, E>(
     refusal.position == @accepted and @cannot_reach(old candidates, candidate_cost, transition_cost)
   }
 
-  claim if succeeds and (old self).is_valid() {
-    @is_valid() and @follows(old self, old candidates, result, candidate_cost, transition_cost)
+  claim if succeeds {
+    @follows(old self, old candidates, result, candidate_cost, transition_cost)
   }
 
   newest = @window.newest()
@@ -180,9 +188,14 @@ pub fn Decoder.push<Candidate: Owned + Copy, E>(
   )
   if not trellis.is_reachable(cells) { fail Unreachable { position: @accepted } }
 
-  @accepted += 1
+  @accepted = count_position(@accepted)
   @window.add(candidates, cells)
   @window.take_agreed()
+}
+
+// At a position every nanosecond, this limit is over two years away.
+fn count_position(accepted: Size) -> Size {
+  Size.of(accepted + 1) else panic("a stream has room for 2^56 positions between flushes")
 }
 
 // Returns how many positions are still waiting for a choice.
@@ -192,6 +205,8 @@ pub fn Decoder.pending(self) -> Size { @window.size() }
 pub fn Decoder.flush<Candidate: Owned + Copy>(edit self) -> Ending<Candidate> {
   claim @is_new()
   claim (old self).ends_with(result)
+  claim never panics
+  claim terminates
 
   end = trellis.cheapest_end(@window.newest().cells)
   choices = @window.path_to(end.parent)

@@ -29,9 +29,10 @@ fn Layer.set_marks(edit self, take marks: List<Bool>) {
 // `decided` is the last position that left the window, or an empty one at the start. It's kept
 // because the next transitions start from it if nothing is pending.
 pub type Window<Candidate: Owned> { decided: Layer<Candidate>, pending: Deque<Layer<Candidate>> }
+  claim @decided.candidates.size == @decided.cells.size and is_marked(@pending.items())
 
 pub fn Window.new() -> Window<Candidate> {
-  claim result.is_valid() and result.size() == 0 and result.newest().cells.size == 0
+  claim result.size() == 0 and result.newest().cells.size == 0
 
   Window { decided: Layer.new([], []), pending: Deque() }
 }
@@ -42,15 +43,12 @@ pub fn Window.newest(self) -> read Layer<Candidate> { @pending.last() else @deci
 
 // Adds a position, and unmarks what was only on the paths that it doesn't continue.
 pub fn Window.add(edit self, take candidates: List<Candidate>, take cells: Column) {
-  spec fits = (old self).is_valid() and (old self).can_add(old candidates, old cells)
+  proved require @can_add(candidates, cells)
 
   claim identical(@newest().candidates, old candidates) and @newest().cells == old cells
-  claim if fits { @is_valid() }
-  claim if fits {
-    every index, entry in old cells {
-      if entry is some(cell) {
-        identical(@path(index), (old self).path(cell.parent) + [(old candidates)[index]])
-      }
+  claim every index, entry in old cells {
+    if entry is some(cell) {
+      identical(@path(index), (old self).path(cell.parent) + [(old candidates)[index]])
     }
   }
 
@@ -63,7 +61,7 @@ pub fn Window.add(edit self, take candidates: List<Candidate>, take cells: Colum
   // takes a few steps for each pair of neighbouring candidates.
   for at in reverse 0..@pending.size - 1 {
     invariant has_same_paths(@pending.items(), added)
-    invariant if fits { is_marked(@pending.items()) }
+    invariant is_marked(@pending.items())
 
     parents = @pending[at + 1].surviving_parents(@pending[at].cells.size)
     if parents == @pending[at].survives { break }
@@ -75,6 +73,12 @@ pub fn Window.add(edit self, take candidates: List<Candidate>, take cells: Colum
 
 // Marks the candidates that the surviving paths pick at the position before, which has `count`.
 fn Layer.surviving_parents(self, count: Size) -> List<Bool> {
+  proved require every index, survives in @survives {
+    if survives {
+      @cells.get(index) is some(some(cell)) and cell.parent < count
+    }
+  }
+
   claim result.size == count
   claim every parent in 0..count {
     result[parent] == any index in 0..@survives.size { @leads_from(parent, index) }
@@ -95,16 +99,13 @@ fn Layer.surviving_parents(self, count: Size) -> List<Bool> {
 
 // Removes the oldest positions for as long as the surviving paths agree, and returns their choices.
 pub fn Window.take_agreed<Candidate: Owned + Copy>(edit self) -> List<Candidate> {
-  claim if (old self).is_valid() { @is_valid() and @continues(old self, result) }
+  claim @continues(old self, result)
 
   var choices = List<Candidate>()
   while @pending.first() is some(oldest) and oldest.agreed is some(index) {
-    invariant if (old self).is_valid() { @is_valid() and @continues(old self, choices) }
+    invariant is_marked(@pending.items()) and @continues(old self, choices)
 
-    proof if is_marked(@pending.items()) {
-      walks_start_at_mark(@pending.items(), @pending.size, index)
-    }
-
+    proof walks_start_at_mark(@pending.items(), @pending.size, index)
     @decided = @pending.remove(0)
     choices.push(@decided.candidates[index])
   }
@@ -121,10 +122,13 @@ fn only_mark(marks: [Bool]) -> Size? {
 
 // Returns the pending choices of the surviving path that ends at this index.
 pub fn Window.path_to<Candidate: Owned + Copy>(self, last_index: Size) -> List<Candidate> {
+  proved require @size() == 0 or trellis.has_cell(@newest().cells, last_index)
+
   claim identical(result, @path(last_index))
 
   var choices = List<Candidate>(), index = last_index
   for at in reverse 0..@pending.size {
+    invariant at == 0 or @pending[at - 1].survives.get(index) == true
     invariant identical(
       walk_back(@pending.items(), at, index) + choices.reversed(),
       @path(last_index),

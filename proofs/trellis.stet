@@ -2,6 +2,48 @@
 
 part of trellis
 
+pub spec fn has_cell(cells: [Cell?], index: Int) -> Bool {
+  0 <= index < cells.size and cells[index] is not none
+}
+
+// The sum of `count` Ints can be this number.
+pub spec fn is_sum_of(count: Int, total: Int) -> Bool {
+  -count * (1 << 63) <= total <= count * (1 << 63)
+}
+
+// The cell goes on from a reachable one, or starts the sequence, and adds `prices` Ints to it.
+pub spec fn continues(cell: Cell, previous: [Cell?], prices: Int) -> Bool {
+  if previous.size == 0 { return is_sum_of(prices, cell.total) }
+
+  cell.parent < previous.size
+    and previous[cell.parent] is some(parent)
+    and is_sum_of(prices, cell.total - parent.total)
+}
+
+// Following a parent from this column never leads to a missing cell.
+pub spec fn is_linked(cells: [Cell?], previous: [Cell?]) -> Bool {
+  every entry in cells {
+    if entry is some(cell) { continues(cell, previous, 2) }
+  }
+}
+
+// No total is too large for a path through `count` positions, so the next can't overflow.
+pub spec fn has_room(cells: [Cell?], count: Int) -> Bool {
+  every entry in cells {
+    if entry is some(cell) { is_sum_of(2 * count, cell.total) }
+  }
+}
+
+// What keeps a walk through the first positions' columns from panicking, whatever the prices were.
+pub spec fn is_well_formed<Candidate>(columns: [Column], positions: [List<Candidate>]) -> Bool {
+  columns.size <= positions.size and every at, cells in columns {
+    cells.size == positions[at].size
+      and cells.size > 0
+      and has_room(cells, at + 1)
+      and (at == 0 or is_linked(cells, columns[at - 1]))
+  }
+}
+
 // `entry` is the cheapest way to go on from one of the first `count` cells and then pay `price`,
 // with a tie going to the lowest index. It's none only if there's no way.
 pub spec fn is_cheapest(
@@ -158,6 +200,18 @@ pub proof fn nothing_is_cheaper<Candidate, E>(
   }
 }
 
+proof fn is_witness<Candidate, E>(
+  positions: [List<Candidate>],
+  witness: [Candidate],
+  transition_cost: fn(Candidate, Candidate) -> Int? fails E,
+) {
+  require witness.size <= 1 << 48, rules.is_allowed(positions, witness, transition_cost)
+
+  claim any choices: List<Candidate> {
+    choices.size == witness.size and rules.is_allowed(positions, choices, transition_cost)
+  }
+}
+
 // The first column that has no cell marks the first position that no sequence reaches.
 pub proof fn dead_end_is_real<Candidate, E>(
   positions: [List<Candidate>],
@@ -167,6 +221,7 @@ pub proof fn dead_end_is_real<Candidate, E>(
 ) {
   spec last = columns.size - 1
 
+  require positions.size <= 1 << 48
   require last >= 0, is_trellis(columns, positions, candidate_cost, transition_cost)
   require every cell in columns[last] { cell is none }
   require last == 0 or any cell in columns[last - 1] { cell is not none }
@@ -175,6 +230,9 @@ pub proof fn dead_end_is_real<Candidate, E>(
 
   if last > 0 and columns[last - 1].find_where(cell => cell is not none) is some(index) {
     walk_is_real(positions, columns, last, index, candidate_cost, transition_cost)
+    is_witness(positions, walk_back(positions, columns, last, index), transition_cost)
+  } else {
+    is_witness(positions, [], transition_cost)
   }
 
   prove every choices: List<Candidate> {

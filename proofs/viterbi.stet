@@ -2,10 +2,8 @@
 
 part of viterbi
 
-internal spec fn Decoder.is_valid(self) -> Bool { @window.is_valid() }
-
 internal spec fn Decoder.is_new(self) -> Bool {
-  @is_valid() and @accepted == 0 and @window.size() == 0 and @cells().size == 0
+  @accepted == 0 and @window.size() == 0 and @cells().size == 0
 }
 
 // The column of the newest position.
@@ -76,8 +74,7 @@ internal spec fn Decoder.matches(
   count = columns.size
   if count == 0 { return @is_new() and emitted.size == 0 }
 
-  @is_valid()
-    and @accepted == count
+  @accepted == count
     and count <= positions.size
     and identical(@window.newest().candidates, positions[count - 1])
     and @cells() == columns[count - 1]

@@ -7,10 +7,6 @@ pub spec fn Window.path(self, index: Int) -> [Candidate] {
   walk_back(@pending.items(), @pending.size, index)
 }
 
-pub spec fn Window.is_valid(self) -> Bool {
-  @decided.candidates.size == @decided.cells.size and is_marked(@pending.items())
-}
-
 // The cells are for these candidates, and each goes on from a reachable one in the newest layer.
 pub spec fn Window.can_add(self, candidates: [Candidate], cells: [Cell?]) -> Bool {
   newest = @newest().cells
