@@ -152,7 +152,8 @@ fn all_columns<Candidate, E>(
 // paths may disagree for ever, and then those grow without limit.
 pub type Decoder<Candidate: Owned> { window: Window<Candidate>, accepted: Size }
   claim trellis.has_room(@cells(), @accepted)
-  claim @cells().size == 0 or any cell in @cells() { cell is not none }
+  // No choice is held back once the surviving paths agree on it.
+  claim @window.size() == 0 or @window.paths_disagree()
 
 // What a flush gives: the choices that weren't emitted, and the cost of the whole sequence.
 pub data Ending<Candidate> { choices: List<Candidate>, total_cost: i128 }
@@ -181,6 +182,8 @@ pub fn Decoder.push<Candidate: Owned + Copy, E>(
   claim if succeeds {
     @follows(old self, old candidates, result, candidate_cost, transition_cost)
   }
+
+  claim if succeeds { result.size + @pending() == (old self).pending() + 1 }
 
   newest = @window.newest()
   cells = trellis.next_column(

@@ -30,6 +30,8 @@ fn Layer.set_marks(edit self, take marks: List<Bool>) {
 // because the next transitions start from it if nothing is pending.
 pub type Window<Candidate: Owned> { decided: Layer<Candidate>, pending: Deque<Layer<Candidate>> }
   claim @decided.candidates.size == @decided.cells.size and is_marked(@pending.items())
+  claim every at in 1..@pending.size { @pending[at].needs_marks_of(@pending[at - 1]) }
+  claim @newest().cells.size == 0 or any cell in @newest().cells { cell is not none }
 
 pub fn Window.new() -> Window<Candidate> {
   claim result.size() == 0 and result.newest().cells.size == 0
@@ -45,6 +47,7 @@ pub fn Window.newest(self) -> read Layer<Candidate> { @pending.last() else @deci
 pub fn Window.add(edit self, take candidates: List<Candidate>, take cells: Column) {
   proved require @can_add(candidates, cells)
 
+  claim @size() == (old self).size() + 1
   claim identical(@newest().candidates, old candidates) and @newest().cells == old cells
   claim every index, entry in old cells {
     if entry is some(cell) {
@@ -62,6 +65,9 @@ pub fn Window.add(edit self, take candidates: List<Candidate>, take cells: Colum
   for at in reverse 0..@pending.size - 1 {
     invariant has_same_paths(@pending.items(), added)
     invariant is_marked(@pending.items())
+    invariant every other in 1..@pending.size {
+      other == at or @pending[other].needs_marks_of(@pending[other - 1])
+    }
 
     parents = @pending[at + 1].surviving_parents(@pending[at].cells.size)
     if parents == @pending[at].survives { break }
@@ -99,17 +105,21 @@ fn Layer.surviving_parents(self, count: Size) -> List<Bool> {
 
 // Removes the oldest positions for as long as the surviving paths agree, and returns their choices.
 pub fn Window.take_agreed<Candidate: Owned + Copy>(edit self) -> List<Candidate> {
-  claim @continues(old self, result)
+  claim @continues(old self, result) and result.size + @size() == (old self).size()
+  claim @size() == 0 or @paths_disagree()
 
   var choices = List<Candidate>()
   while @pending.first() is some(oldest) and oldest.agreed is some(index) {
     invariant is_marked(@pending.items()) and @continues(old self, choices)
+    invariant choices.size + @size() == (old self).size()
+    invariant every at in 1..@pending.size { @pending[at].needs_marks_of(@pending[at - 1]) }
 
     proof walks_start_at_mark(@pending.items(), @pending.size, index)
     @decided = @pending.remove(0)
     choices.push(@decided.candidates[index])
   }
 
+  proof if @size() > 0 { marks_are_origins(@pending.items(), @pending.size) }
   choices
 }
 

@@ -10,11 +10,13 @@ pub spec fn Window.path(self, index: Int) -> [Candidate] {
 // The cells are for these candidates, and each goes on from a reachable one in the newest layer.
 pub spec fn Window.can_add(self, candidates: [Candidate], cells: [Cell?]) -> Bool {
   newest = @newest().cells
-  cells.size == candidates.size and cells.size > 0 and every entry in cells {
-    if newest.size > 0 and entry is some(cell) {
-      cell.parent < newest.size and newest[cell.parent] is not none
+  cells.size == candidates.size
+    and (any cell in cells { cell is not none })
+    and every entry in cells {
+      if newest.size > 0 and entry is some(cell) {
+        cell.parent < newest.size and newest[cell.parent] is not none
+      }
     }
-  }
 }
 
 // This is `earlier` after these choices have left it, and every surviving path began with them.
@@ -74,6 +76,54 @@ spec fn Layer.leads_from(self, parent: Int, index: Int) -> Bool {
     and @survives[index]
     and @cells[index] is some(cell)
     and cell.parent == parent
+}
+
+// No mark of the layer before is left over from a path that has ended.
+spec fn Layer.needs_marks_of(self, before: Layer<Candidate>) -> Bool {
+  every parent, mark in before.survives {
+    if mark {
+      any index in 0..@survives.size { @leads_from(parent, index) }
+    }
+  }
+}
+
+// The index that the path to this one, in the last of `count` layers, picks in the first.
+spec fn origin<Candidate: Owned>(layers: [Layer<Candidate>], count: Int, index: Int) -> Int {
+  if count <= 1 or count > layers.size { return index }
+  cell = (layers[count - 1].cells.get(index) else none) else return index
+  origin(layers, count - 1, cell.parent)
+}
+
+// Two of the surviving paths pick different candidates at the oldest pending position.
+pub spec fn Window.paths_disagree(self) -> Bool {
+  cells = @newest().cells
+  any a in 0..cells.size {
+    any b in 0..cells.size {
+      cells[a] is not none
+        and cells[b] is not none
+        and origin(@pending.items(), @size(), a) != origin(@pending.items(), @size(), b)
+    }
+  }
+}
+
+// The first layer's marks are exactly where the marked paths start.
+proof fn marks_are_origins<Candidate: Owned>(layers: [Layer<Candidate>], count: Int) {
+  require 1 <= count <= layers.size, is_marked(layers)
+  require every at in 1..layers.size { layers[at].needs_marks_of(layers[at - 1]) }
+
+  claim every index, mark in layers[count - 1].survives {
+    if mark { layers[0].survives.get(origin(layers, count, index)) == true }
+  }
+
+  claim every first, mark in layers[0].survives {
+    if mark {
+      any index in 0..layers[count - 1].survives.size {
+        layers[count - 1].survives[index] and origin(layers, count, index) == first
+      }
+    }
+  }
+
+  if count > 1 { marks_are_origins(layers, count - 1) }
 }
 
 // The layers differ only in their marks.
