@@ -3,6 +3,8 @@ import ./rules { is_allowed, is_first_unreachable }
 import ./trellis { Cell, Column }
 import ./viterbi { Decoder, Path, Unreachable }
 
+part proofs/proved
+
 // What a stream emits, followed by its flush, is the batch answer. This holds for every length, so
 // no later position can take back what was emitted.
 pub fn decode_as_stream<Candidate: Owned + Copy>(
@@ -68,6 +70,108 @@ pub fn decode_as_stream<Candidate: Owned + Copy>(
     transition_cost,
   )
   Path { choices: emitted + ending.choices, cost: ending.total_cost }
+}
+
+// A candidate, with the number of the push that offered it.
+pub data Offered<Candidate> { push: Int, candidate: Candidate }
+
+// The positions that a stream accepted, and what it emitted followed by its flush.
+pub data Run<Candidate> { accepted: List<List<Offered<Candidate>>>, path: Path<Candidate> }
+
+// A stream as README.md and demo/roads.stet use one. The decoder may have been used before its last
+// flush, and a refused position is skipped. Each push has its own functions, since these may give
+// any prices to the candidates that have its number.
+pub fn decode_skipping<Candidate: Owned + Copy>(
+  take used: Decoder<Candidate>,
+  pushes: [List<Candidate>],
+  candidate_cost: fn(Offered<Candidate>) -> Int,
+  transition_cost: fn(Offered<Candidate>, Offered<Candidate>) -> Int?,
+) -> Run<Candidate> {
+  // A position is refused exactly when no allowed sequence reaches it.
+  claim identical(result.accepted, reachable(pushes, pushes.size, transition_cost))
+
+  // The others get the batch answer, as if the refused ones had never been pushed.
+  claim if viterbi.best(result.accepted, candidate_cost, transition_cost) returns batch {
+    identical(result.path.choices, batch.choices.map(offered => offered.candidate))
+      and result.path.cost == batch.cost
+  }
+
+  var decoder = used, emitted = List<Candidate>()
+  var accepted = List<List<Offered<Candidate>>>(), last_push = 0
+  _ = decoder.flush()
+  spec var columns: List<Column> = []
+  spec var plain: List<List<Candidate>> = []
+  for push, candidates in pushes {
+    invariant identical(accepted, reachable(pushes, push, transition_cost))
+    invariant columns.size == accepted.size and is_untagged(plain, accepted)
+    invariant trellis.is_trellis(columns, accepted, candidate_cost, transition_cost)
+    invariant decoder.matches(plain, columns, emitted)
+    invariant if accepted.size > 0 {
+      identical(accepted[accepted.size - 1], numbered(last_push, plain[plain.size - 1]))
+    }
+
+    offers = candidates.map(candidate => Offered { push, candidate })
+    prove identical(offers, numbered(push, candidates))
+    choices = decoder.push(
+      candidates,
+      candidate => candidate_cost(Offered { push, candidate }),
+      (before, after) => transition_cost(
+        Offered { push: last_push, candidate: before },
+        Offered { push, candidate: after },
+      ),
+    ) catch Unreachable(_) {
+      spec nothing: Cell? = none
+      spec dead = candidates.map(_ => nothing)
+      prove trellis.is_next_column(dead, columns, accepted, offers, candidate_cost, transition_cost)
+      proof trellis.trellis_grows(accepted, columns, offers, dead, candidate_cost, transition_cost)
+      proof trellis.dead_end_is_real(
+        accepted + [offers],
+        columns + [dead],
+        candidate_cost,
+        transition_cost,
+      )
+      prove not rules.has_allowed(accepted + [offers], transition_cost)
+      proof reachable_step(pushes, push, accepted, offers, transition_cost)
+      prove identical(accepted, reachable(pushes, push + 1, transition_cost))
+      continue
+    }
+
+    spec cells = decoder.cells()
+    prove trellis.is_next_column(cells, columns, accepted, offers, candidate_cost, transition_cost)
+    proof trellis.trellis_grows(accepted, columns, offers, cells, candidate_cost, transition_cost)
+    proof trellis.walks_grow(plain, columns, candidates, cells)
+    spec columns = columns + [cells]
+    spec plain = plain + [candidates]
+    proof trellis.last_is_reached(accepted + [offers], columns, candidate_cost, transition_cost)
+    proof reachable_step(pushes, push, accepted, offers, transition_cost)
+    accepted.push(offers)
+    prove identical(accepted, reachable(pushes, push + 1, transition_cost))
+    last_push = push
+    emitted += choices
+  }
+
+  ending = decoder.flush()
+  proof walks_are_untagged(plain, accepted, columns, columns.size)
+  Run { accepted, path: Path { choices: emitted + ending.choices, cost: ending.total_cost } }
+}
+
+// Those of the first `count` pushes that some allowed sequence reaches, if the others are left out.
+spec fn reachable<Candidate, E>(
+  pushes: [List<Candidate>],
+  count: Int,
+  transition_cost: fn(Offered<Candidate>, Offered<Candidate>) -> Int? fails E,
+) -> [List<Offered<Candidate>>] {
+  opaque
+
+  if count <= 0 or count > pushes.size { return [] }
+
+  earlier = reachable(pushes, count - 1, transition_cost)
+  longer = earlier + [numbered(count - 1, pushes[count - 1])]
+  if rules.has_allowed(longer, transition_cost) { longer } else { earlier }
+}
+
+spec fn numbered<Candidate>(push: Int, candidates: [Candidate]) -> [Offered<Candidate>] {
+  candidates.map(candidate => Offered { push, candidate })
 }
 
 // The rest say that each call ends, and doesn't panic. They aren't claims of the package's own

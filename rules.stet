@@ -70,3 +70,15 @@ pub spec fn is_first_unreachable<Candidate, E>(
       if choices.size == position + 1 { not is_allowed(positions, choices, transition_cost) }
     })
 }
+
+// Some allowed sequence picks a candidate at every position.
+pub spec fn has_allowed<Candidate, E>(
+  positions: [List<Candidate>],
+  transition_cost: fn(Candidate, Candidate) -> Int? fails E,
+) -> Bool {
+  opaque
+
+  any choices: List<Candidate> {
+    choices.size == positions.size and is_allowed(positions, choices, transition_cost)
+  }
+}

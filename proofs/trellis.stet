@@ -368,3 +368,93 @@ pub proof fn walk_ignores_later<Candidate>(
     walk_ignores_later(positions, columns, later, count - 1, cell.parent)
   }
 }
+
+// After one more position, each path is an earlier one and a new choice.
+pub proof fn walks_grow<Candidate>(
+  positions: [List<Candidate>],
+  columns: [Column],
+  candidates: [Candidate],
+  cells: [Cell?],
+) {
+  require positions.size == columns.size, candidates.size == cells.size
+
+  claim every index, entry in cells {
+    if entry is some(cell) {
+      identical(
+        walk_back(positions + [candidates], columns + [cells], columns.size + 1, index),
+        walk_back(positions, columns, columns.size, cell.parent) + [candidates[index]],
+      )
+    }
+  }
+
+  prove every count in 0..=columns.size {
+    every index: Size {
+      identical(
+        walk_back(positions + [candidates], columns + [cells], count, index),
+        walk_back(positions, columns, count, index),
+      )
+    }
+  }
+}
+
+// A cell in the last column is the end of an allowed sequence.
+pub proof fn last_is_reached<Candidate, E>(
+  positions: [List<Candidate>],
+  columns: [Column],
+  candidate_cost: fn(Candidate) -> Int fails E,
+  transition_cost: fn(Candidate, Candidate) -> Int? fails E,
+) {
+  spec count = columns.size
+
+  require 1 <= count <= 1 << 48, count == positions.size
+  require is_trellis(columns, positions, candidate_cost, transition_cost)
+  require any cell in columns[count - 1] { cell is not none }
+
+  claim rules.has_allowed(positions, transition_cost)
+
+  if columns[count - 1].find_where(cell => cell is not none) is some(index) {
+    walk_is_real(positions, columns, count, index, candidate_cost, transition_cost)
+    is_witness(positions, walk_back(positions, columns, count, index), transition_cost)
+  }
+}
+
+// The cells are right for these candidates, as the position after those that have columns.
+pub spec fn is_next_column<Candidate, E>(
+  cells: [Cell?],
+  columns: [Column],
+  positions: [List<Candidate>],
+  candidates: [Candidate],
+  candidate_cost: fn(Candidate) -> Int fails E,
+  transition_cost: fn(Candidate, Candidate) -> Int? fails E,
+) -> Bool {
+  last = columns.size - 1
+  if last < 0 {
+    return is_column(cells, [], [], candidates, candidate_cost, transition_cost)
+  }
+
+  last < positions.size
+    and positions[last].size > 0
+    and is_column(
+      cells,
+      positions[last],
+      columns[last],
+      candidates,
+      candidate_cost,
+      transition_cost,
+    )
+}
+
+pub proof fn trellis_grows<Candidate, E>(
+  positions: [List<Candidate>],
+  columns: [Column],
+  candidates: [Candidate],
+  cells: [Cell?],
+  candidate_cost: fn(Candidate) -> Int fails E,
+  transition_cost: fn(Candidate, Candidate) -> Int? fails E,
+) {
+  require positions.size == columns.size
+  require is_trellis(columns, positions, candidate_cost, transition_cost)
+  require is_next_column(cells, columns, positions, candidates, candidate_cost, transition_cost)
+
+  claim is_trellis(columns + [cells], positions + [candidates], candidate_cost, transition_cost)
+}

@@ -1,3 +1,4 @@
+import random
 import viterbi { Decoder, Ending, Path, Unreachable }
 import ./long_model
 import ./model { Candidate, Prices, price, transition }
@@ -174,5 +175,42 @@ test "wherever a stream ends, it gives the batch answer" (seed: u32, prices: Pri
     ending = ended.flush()
     streamed = Path { choices: emitted + ending.choices, cost: ending.total_cost }
     expect streamed == viterbi.best(accepted, price, transition)
+  }
+}
+
+// The decoder only sees names, so each push has to bring the prices of its own position.
+test "pushes with their own functions, between failures and flushes, give the batch answer" (
+  seed: u32,
+  prices: Prices,
+) {
+  var rng = random.new(seed), decoder = Decoder<Size>.new()
+  var accepted = List<List<Candidate>>(), emitted = List<Size>()
+  for candidates in model.problem(seed, 60, prices) {
+    names = candidates.map(candidate => candidate.name)
+    broken_name = rng.below(20)
+    emitted += decoder.push(
+      names,
+      name => if name == broken_name { fail NoMap {} } else { candidates[name].price },
+      (before, after) => candidates[after].from[before],
+    ) catch failure {
+      if failure is Unreachable(refusal) {
+        expect viterbi.best(accepted + [candidates], price, transition) fails Unreachable {
+          position: accepted.size,
+        }
+
+        expect refusal.position == accepted.size
+      }
+
+      continue
+    }
+
+    accepted.push(candidates)
+    if rng.below(10) == 0 {
+      batch = viterbi.best(accepted, price, transition)
+      ending = decoder.flush()
+      expect emitted + ending.choices == batch.choices.map(choice => choice.name)
+      expect ending.total_cost == batch.cost
+      (accepted, emitted) = ([], [])
+    }
   }
 }
