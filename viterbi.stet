@@ -78,15 +78,15 @@ pub fn ranked<Candidate: Copy + Equal, E>(
   require count >= 0
 
   columns = all_columns(positions, candidate_cost, transition_cost)
-  if positions.is_empty() {
-    return List.filled(min(count, 1), Path { choices: [], cost: 0 })
-  }
+  if count == 0 { return [] }
+  if positions.is_empty() { return [Path { choices: [], cost: 0 }] }
 
-  var search = Ranking.new(positions, columns), paths = List<Path<Candidate>>()
-  for _ in 0..count {
-    (indexes, cost) = search.next(transition_cost) else break
+  var ranking = Ranking.new(positions, columns), paths = List<Path<Candidate>>()
+  found = ranking.search(count, transition_cost)
+  for way in found {
+    indexes = ranking.indexes_along(way)
     choices = List.filled_by(positions.size, at => positions[at][indexes[at]])
-    paths.push(Path { choices, cost })
+    paths.push(Path { choices, cost: way.cost })
   }
 
   paths
