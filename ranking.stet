@@ -2,22 +2,33 @@
 // enumeration. The next path into a candidate continues some path into one at the position before,
 // so each candidate keeps its own ranked list, which only grows when a later one asks for more.
 
+import ./frontier { Way }
 import ./trellis { Column }
-import ./ways { Way, Ways }
+import ./ways { Ways }
+
+part proofs/ranking
 
 // A candidate, by its place. The end of the sequence is a node too, just past the last position,
 // and every last candidate steps into it for free.
 type Node { position: Size, index: Size }
 
 // A node only gets an entry in `opened` when its second path is needed. Its first is in `columns`.
-pub type Ranking<Candidate> {
-  positions: [List<Candidate>],
-  columns: List<Column>,
+pub type Ranking<Candidate: Equal> {
+  pub readonly positions: [List<Candidate>],
+  pub readonly columns: List<Column>,
   opened: Map<Node, Ways>,
 }
+  claim @columns.size == @positions.size > 0 and trellis.is_well_formed(@columns, @positions)
+  claim every node: Node {
+    if @opened.get(node) is some(entry) { fits(entry, node, @positions, @columns) }
+  }
+  claim are_fed(@opened)
 
 pub fn Ranking.new(positions: [List<Candidate>], take columns: List<Column>) -> Ranking<Candidate> {
   require positions.size == columns.size and columns.size > 0
+  proved require trellis.is_well_formed(columns, positions)
+
+  claim identical(result.positions, positions) and result.columns == columns and result.is_new()
 
   Ranking { positions, columns, opened: Map() }
 }
@@ -28,9 +39,21 @@ pub fn Ranking.search<Candidate: Equal, E>(
   count: Int,
   transition_cost: fn(Candidate, Candidate) -> Int? fails E,
 ) -> List<Way> fails E {
+  proved require @is_new() and count > 0
+
+  claim @has_trellis_of(old self)
+  claim if succeeds { @has_found(result, count) }
+
   end = Node { position: @positions.size, index: 0 }
   @open(end, transition_cost)
   while @ways_of(end).found.size < count and not @ways_of(end).is_exhausted() {
+    invariant @has_trellis_of(old self)
+      and @opened.has(end)
+      and found_count(@opened.get(end)) <= count
+    decreases count
+      - found_count(@opened.get(end))
+      + if has_run_out(@opened.get(end)) { 0 } else { 1 }
+
     @extend(end, transition_cost)
   }
 
@@ -42,14 +65,29 @@ fn Ranking.ways_of(self, node: Node) -> edit Ways {
 }
 
 // Gives a node its entry, with the cheapest way through each parent.
-fn Ranking.open<Candidate, E>(
+fn Ranking.open<Candidate: Equal, E>(
   edit self,
   node: Node,
   transition_cost: fn(Candidate, Candidate) -> Int? fails E,
 ) fails E {
+  proved require is_inner(node, @columns) and not @opened.has(node)
+
+  claim @has_trellis_of(old self) and differ_only_at(@opened, old @opened, node)
+  claim if succeeds {
+    @opened.get(node) is some(entry) and entry.found.size == 1 and not entry.is_exhausted()
+  }
+
   before = node.position - 1
-  var firsts = List<Way>()
+  var cheapest = List<Way>()
+  spec var firsts: List<Way?> = []
   for parent, entry in @columns[before] {
+    invariant firsts.size == parent and frontier.has_heads(cheapest, firsts)
+    invariant every at, first in firsts {
+      if first is some(way) { way.rank == 0 and @columns[before][at] is not none }
+    }
+
+    spec nothing: Way? = none
+    spec firsts = firsts + [nothing]
     cell = entry else continue
     step = if node.position == @positions.size {
       0
@@ -58,11 +96,20 @@ fn Ranking.open<Candidate, E>(
         else continue
     }
 
-    firsts.push(Way { cost: cell.total + step, parent, rank: 0 })
+    way = Way { cost: cell.total + step, parent, rank: 0 }
+    cheapest.push(way)
+    spec firsts = firsts.with_item_at(parent, way)
   }
 
-  @opened[node] =
-    Ways.start(firsts) else panic("transition_cost now forbids a transition that it allowed")
+  started = Ways.start(
+    cheapest,
+    proof_only(firsts),
+    proof_only(ways.repeats_in(@positions[before])),
+  ) else panic("transition_cost now forbids a transition that it allowed")
+  spec earlier = @opened
+  prove is_fed(started, node, earlier)
+  @opened[node] = started
+  proof still_fed(earlier, @opened, node)
 }
 
 // Finds one more way into a node, if it has one. That may need one more into its last way's parent,
@@ -72,32 +119,87 @@ fn Ranking.extend<Candidate: Equal, E>(
   target: Node,
   transition_cost: fn(Candidate, Candidate) -> Int? fails E,
 ) fails E {
+  proved require @opened.has(target) and not has_run_out(@opened.get(target))
+
+  claim @has_trellis_of(old self)
+  claim if succeeds { has_advanced(@opened.get(target), (old @opened).get(target)) }
+
+  spec start = @opened.get(target)
   var waiting = List<Node>(), node = target
   while node.position > 0 {
+    invariant @has_trellis_of(old self) and identical(@opened.get(target), start)
+    invariant is_chain(waiting + [node], target, @opened)
+    decreases node.position
+
+    spec earlier = @opened
+    proof chain_end(waiting, node, target, earlier)
     if not @opened.has(node) { @open(node, transition_cost) }
+    proof chain_is_kept(waiting + [node], target, earlier, @opened)
+    proof chain_end(waiting, node, target, @opened)
     if @ways_of(node).is_exhausted() { break }
     last = @ways_of(node).last()
+    proof chain_grows(
+      waiting,
+      node,
+      Node { position: node.position - 1, index: last.parent },
+      target,
+      @opened,
+    )
     waiting.push(node)
     node = Node { position: node.position - 1, index: last.parent }
     if @successor(node, last) is not none { break }
   }
 
-  for each_node in reverse waiting { @advance(each_node) }
+  proof chain_end(waiting, node, target, @opened)
+  prove waiting.size > 0 and is_ready(waiting[waiting.size - 1], @opened)
+  for at, each_node in reverse waiting {
+    invariant @has_trellis_of(old self) and is_chain(waiting[..at], target, @opened)
+    invariant if at > 0 {
+      is_ready(waiting[at - 1], @opened) and identical(@opened.get(target), start)
+    } else {
+      has_advanced(@opened.get(target), start)
+    }
+
+    spec earlier = @opened
+    @advance(each_node)
+    prove waiting[..at + 1] == waiting[..at] + [each_node]
+    proof chain_unwinds(waiting[..at], each_node, target, earlier, @opened)
+  }
 }
 
 // Returns the cost of taking the same step from the parent's next path, if that has been found.
 fn Ranking.successor(self, parent: Node, way: Way) -> i128? {
+  spec entry = @opened.get(parent)
+
+  claim if result is some(cost) {
+    way.rank + 1 < found_count(entry)
+      and cost == way.cost + extra(entry, way.rank + 1) - extra(entry, way.rank)
+      and way.cost <= cost
+  } else {
+    way.rank + 1 >= found_count(entry)
+  }
+
   found = (try @opened.get(parent)).found
   way.cost + ((try found.get(way.rank + 1)).cost - found[way.rank].cost)
 }
 
 // Finds a node's next way, once its last way's parent has found its own next one or has run out.
-fn Ranking.advance<Candidate: Equal>(edit self, node: Node) {
+fn Ranking.advance(edit self, node: Node) {
+  proved require is_ready(node, @opened)
+
+  claim @has_trellis_of(old self) and differ_only_at(@opened, old @opened, node)
+  claim has_advanced(@opened.get(node), (old @opened).get(node))
+
+  spec earlier = @opened
   before = node.position - 1
   last = @ways_of(node).last()
   successor = @successor(Node { position: before, index: last.parent }, last)
   parents = @positions[before]
   @ways_of(node).advance(successor, parents)
+  proof if earlier.get(node) is some(was) and @opened.get(node) is some(now) {
+    successor_is_fed(now, was, successor, node, earlier)
+    still_fed(earlier, @opened, node)
+  }
 }
 
 // Returns the index at each position of the path that takes this way into the end.

@@ -1,0 +1,65 @@
+// The terms of the claims about a node's ways.
+
+part of ways
+
+// Whether each candidate is equal to an earlier one.
+pub spec fn repeats_in<Candidate: Equal>(candidates: [Candidate]) -> [Bool] {
+  range_list(0, candidates.size).map(index => candidates[..index].has(candidates[index]))
+}
+
+spec fn is_cheapest_first(ways: [Way]) -> Bool {
+  every later, way in ways {
+    every earlier in 0..later { ways[earlier].cost <= way.cost }
+  }
+}
+
+// The way with some parent and rank is at `places[parent][rank]`. So none is found twice, and no
+// parent's ranks have a gap.
+spec fn is_placed(found: [Way], places: [List<Size>]) -> Bool {
+  (every place, way in found {
+    way.parent < places.size
+      and way.rank < places[way.parent].size
+      and places[way.parent][way.rank] == place
+  })
+    and every parent, ranks in places {
+      every rank, place in ranks {
+        place < found.size and found[place].parent == parent and found[place].rank == rank
+      }
+    }
+}
+
+// Each head is its parent's first way that hasn't been found, except the one that was found last.
+spec fn are_next(heads: [Way?], places: [List<Size>], last_parent: Int) -> Bool {
+  heads.size == places.size and every parent, head in heads {
+    if head is some(way) {
+      way.parent == parent
+        and places[parent].size == way.rank + if parent == last_parent { 1 } else { 0 }
+    }
+  }
+}
+
+// This is `earlier` after its last way has been replaced by its successor. Only a repeated
+// candidate can have lost its head besides.
+pub spec fn Ways.follows(self, earlier: Ways, successor: i128?) -> Bool {
+  last = earlier.last()
+  @firsts == earlier.firsts
+    and @repeats == earlier.repeats
+    and @found == (if @is_exhausted() { earlier.found } else { earlier.found + [@last()] })
+    and every parent, head in @frontier.heads {
+      if head is some(way) {
+        if parent == last.parent {
+          successor == way.cost and way.rank == last.rank + 1
+        } else {
+          head == earlier.frontier.heads[parent]
+        }
+      } else {
+        @places[parent] == earlier.places[parent]
+          and (@repeats[parent]
+            or if parent == last.parent {
+              successor is none
+            } else {
+              earlier.frontier.heads[parent] is none
+            })
+      }
+    }
+}
