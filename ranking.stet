@@ -3,10 +3,11 @@
 // so each candidate keeps its own ranked list, which only grows when a later one asks for more.
 
 import ./frontier { Way }
+import ./rules
 import ./trellis { Column }
 import ./ways { Ways }
 
-part proofs/ranking
+part proofs/ranking, proofs/ranked_paths
 
 // A candidate, by its place. The end of the sequence is a node too, just past the last position,
 // and every last candidate steps into it for free.
@@ -34,7 +35,7 @@ pub fn Ranking.new(positions: [List<Candidate>], take columns: List<Column>) -> 
 }
 
 // Finds the `count` cheapest paths, or all if there are fewer, and returns their ways into the end.
-pub fn Ranking.search<Candidate: Equal, E>(
+pub fn Ranking.find<Candidate: Equal, E>(
   edit self,
   count: Int,
   transition_cost: fn(Candidate, Candidate) -> Int? fails E,
@@ -43,6 +44,11 @@ pub fn Ranking.search<Candidate: Equal, E>(
 
   claim @has_trellis_of(old self)
   claim if succeeds { @has_found(result, count) }
+  claim if succeeds {
+    every way in result { @has_path(@positions.size - 1, way.parent, way.rank) }
+  }
+
+  claim if succeeds { @is_priced_by(transition_cost) }
 
   end = Node { position: @positions.size, index: 0 }
   @open(end, transition_cost)
@@ -50,6 +56,7 @@ pub fn Ranking.search<Candidate: Equal, E>(
     invariant @has_trellis_of(old self)
       and @opened.has(end)
       and found_count(@opened.get(end)) <= count
+    invariant @is_priced_by(transition_cost)
     decreases count
       - found_count(@opened.get(end))
       + if has_run_out(@opened.get(end)) { 0 } else { 1 }
@@ -77,11 +84,14 @@ fn Ranking.open<Candidate: Equal, E>(
     @opened.get(node) is some(entry) and entry.found.size == 1 and not entry.is_exhausted()
   }
 
+  claim if (old self).is_priced_by(transition_cost) { @is_priced_by(transition_cost) }
+
   before = node.position - 1
   var cheapest = List<Way>()
   spec var firsts: List<Way?> = []
   for parent, entry in @columns[before] {
     invariant firsts.size == parent and frontier.has_heads(cheapest, firsts)
+    invariant are_firsts(firsts, node, @positions, @columns, transition_cost)
     invariant every at, first in firsts {
       if first is some(way) { way.rank == 0 and @columns[before][at] is not none }
     }
@@ -124,11 +134,14 @@ fn Ranking.extend<Candidate: Equal, E>(
   claim @has_trellis_of(old self)
   claim if succeeds { has_advanced(@opened.get(target), (old @opened).get(target)) }
 
+  claim if (old self).is_priced_by(transition_cost) { @is_priced_by(transition_cost) }
+
   spec start = @opened.get(target)
   var waiting = List<Node>(), node = target
   while node.position > 0 {
     invariant @has_trellis_of(old self) and identical(@opened.get(target), start)
     invariant is_chain(waiting + [node], target, @opened)
+    invariant if (old self).is_priced_by(transition_cost) { @is_priced_by(transition_cost) }
     decreases node.position
 
     spec earlier = @opened
@@ -154,6 +167,7 @@ fn Ranking.extend<Candidate: Equal, E>(
   prove waiting.size > 0 and is_ready(waiting[waiting.size - 1], @opened)
   for at, each_node in reverse waiting {
     invariant @has_trellis_of(old self) and is_chain(waiting[..at], target, @opened)
+    invariant if (old self).is_priced_by(transition_cost) { @is_priced_by(transition_cost) }
     invariant if at > 0 {
       is_ready(waiting[at - 1], @opened) and identical(@opened.get(target), start)
     } else {
@@ -204,8 +218,29 @@ fn Ranking.advance(edit self, node: Node) {
 
 // Returns the index at each position of the path that takes this way into the end.
 pub fn Ranking.indexes_along(self, last: Way) -> List<Size> {
+  proved require @has_path(@positions.size - 1, last.parent, last.rank)
+
+  claim result.size == @positions.size and @whole_path(last).size == @positions.size
+  claim every at, index in result {
+    index < @positions[at].size and identical(@positions[at][index], @whole_path(last)[at])
+  }
+
+  spec whole = @whole_path(last)
   var indexes = List<Size>(), index = last.parent, rank = last.rank
+  proof path_size(self, @positions.size - 1, index, rank)
   for position in reverse 0..@positions.size {
+    invariant indexes.size == @positions.size - position
+    invariant if position > 0 {
+      @has_path(position - 1, index, rank)
+        and identical(@path(position - 1, index, rank), whole[..position])
+    }
+
+    invariant every back, picked in indexes {
+      at = @positions.size - 1 - back
+      picked < @positions[at].size and identical(@positions[at][picked], whole[at])
+    }
+
+    proof path_unfolds(self, position, index, rank)
     indexes.push(index)
     if rank == 0 {
       index = trellis.parent_of(@columns[position], index)

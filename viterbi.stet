@@ -77,14 +77,52 @@ pub fn ranked<Candidate: Copy + Equal, E>(
 ) -> List<Path<Candidate>> fails Unreachable | E {
   require count >= 0
 
+  claim if succeeds {
+    every path in result {
+      path.choices.size == positions.size
+        and is_allowed(positions, path.choices, transition_cost)
+        and path.cost == cost_of(path.choices, candidate_cost, transition_cost)
+    }
+  }
+
+  claim if succeeds {
+    result.size <= count and every later in 0..result.size {
+      every earlier in 0..later {
+        result[earlier].cost <= result[later].cost
+          and result[earlier].choices != result[later].choices
+      }
+    }
+  }
+
+  // A sequence is only left out if the list is full, and has nothing dearer.
+  claim if succeeds {
+    every other: List<Candidate> {
+      if other.size == positions.size and is_allowed(positions, other, transition_cost) {
+        (any path in result { identical(path.choices, other) })
+          or (result.size == count and every path in result {
+            path.cost <= cost_of(other, candidate_cost, transition_cost)
+          })
+      }
+    }
+  }
+
+  claim if fails Unreachable(refusal) {
+    is_first_unreachable(positions, refusal.position, transition_cost)
+  }
+
   columns = all_columns(positions, candidate_cost, transition_cost)
   if count == 0 { return [] }
   if positions.is_empty() { return [Path { choices: [], cost: 0 }] }
 
-  var ranking = Ranking.new(positions, columns), paths = List<Path<Candidate>>()
-  found = ranking.search(count, transition_cost)
-  for way in found {
-    indexes = ranking.indexes_along(way)
+  var search = Ranking.new(positions, columns), paths = List<Path<Candidate>>()
+  found = search.find(count, transition_cost)
+  proof ranking.found_are_cheapest(search, found, count, candidate_cost, transition_cost)
+  for done, way in found {
+    invariant paths.size == done and every rank, path in paths {
+      path.cost == found[rank].cost and identical(path.choices, search.whole_path(found[rank]))
+    }
+
+    indexes = search.indexes_along(way)
     choices = List.filled_by(positions.size, at => positions[at][indexes[at]])
     paths.push(Path { choices, cost: way.cost })
   }
