@@ -14,7 +14,7 @@ pub type Frontier { heap: Heap<Way>, pub readonly heads: ProofOnly<List<Way?>> }
 // has one way for each parent, so this settles every tie.
 fn comes_first(a: Way, b: Way) -> Bool { (a.cost, a.parent) < (b.cost, b.parent) }
 
-pub fn Frontier.new(take ways: List<Way>, heads: ProofOnly<List<Way?>>) -> Frontier {
+internal fn Frontier.new(take ways: List<Way>, heads: ProofOnly<List<Way?>>) -> Frontier {
   proved require has_heads(ways, heads)
 
   claim result.heads == heads
@@ -25,7 +25,7 @@ pub fn Frontier.new(take ways: List<Way>, heads: ProofOnly<List<Way?>>) -> Front
   Frontier { heap, heads }
 }
 
-pub fn Frontier.peek(self) -> Way? {
+pub inline fn Frontier.peek(self) -> Way? {
   claim if result is some(way) {
     is_top(way, @heads)
   } else {
@@ -36,7 +36,7 @@ pub fn Frontier.peek(self) -> Way? {
   @heap.peek()
 }
 
-pub fn Frontier.push(edit self, way: Way) {
+internal fn Frontier.push(edit self, way: Way) {
   proved require way.parent < @heads.size and @heads[way.parent] is none
 
   claim @heads == (old @heads).with_item_at(way.parent, way)
@@ -48,7 +48,7 @@ pub fn Frontier.push(edit self, way: Way) {
 }
 
 // Removes the top way, which the caller has seen.
-pub fn Frontier.remove_top(edit self, top: ProofOnly<Way>) {
+internal inline fn Frontier.remove_top(edit self, top: ProofOnly<Way>) {
   proved require is_top(top, @heads)
 
   claim @heads == (old @heads).with_item_at(top.parent, none)
@@ -61,7 +61,7 @@ pub fn Frontier.remove_top(edit self, top: ProofOnly<Way>) {
   @heads = proof_only(@heads.with_item_at(top.parent, none))
 }
 
-pub fn Frontier.size(self) -> Size {
+pub inline fn Frontier.size(self) -> Size {
   claim (result == 0) == every head in @heads { head is none }
 
   proof top_is_first(@heap.items(), @heads)

@@ -1,4 +1,5 @@
 // Laws that are stated on functions which call the package. Users can't import this file.
+import ./ranking
 import ./rules { is_allowed, is_first_unreachable }
 import ./trellis { Cell, Column }
 import ./viterbi { Decoder, Path, Unreachable }
@@ -188,6 +189,18 @@ pub fn best_returns<Candidate: Copy, E>(
   viterbi.best(positions, candidate_cost, transition_cost)
 }
 
+pub fn ranked_returns<Candidate: Copy + Equal, E>(
+  positions: [List<Candidate>],
+  count: Size,
+  candidate_cost: fn(Candidate) -> Int fails E,
+  transition_cost: fn(Candidate, Candidate) -> Int? fails E,
+) -> List<Path<Candidate>> fails Unreachable | E {
+  claim never panics except [ranking.prices_changed]
+  claim terminates
+
+  viterbi.ranked(positions, count, candidate_cost, transition_cost)
+}
+
 pub fn push_returns<Candidate: Owned + Copy, E>(
   edit decoder: Decoder<Candidate>,
   take candidates: List<Candidate>,
@@ -198,4 +211,20 @@ pub fn push_returns<Candidate: Owned + Copy, E>(
   claim terminates
 
   decoder.push(candidates, candidate_cost, transition_cost)
+}
+
+// The same holds for functions that keep a cache, or do anything else. These give any answers at
+// all, whatever they were asked before.
+pub fn erratic_prices_return(
+  edit decoder: Decoder<Int>,
+  positions: [List<Int>],
+  edit prices: List<Int>,
+  edit steps: List<Int?>,
+) fails Unreachable {
+  claim never panics except [viterbi.count_position]
+
+  _ = viterbi.best(positions, _ => prices.pop() else 0, (_, _) => steps.pop() else none)
+  for candidates in positions {
+    _ = decoder.push(candidates, _ => prices.pop() else 0, (_, _) => steps.pop() else none)
+  }
 }

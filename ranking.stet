@@ -7,7 +7,7 @@ import ./rules
 import ./trellis { Column }
 import ./ways { Ways }
 
-part proofs/ranking, proofs/ranked_paths
+part proofs/ranking, proofs/ranked_paths, proofs/steady_prices
 
 // A candidate, by its place. The end of the sequence is a node too, just past the last position,
 // and every last candidate steps into it for free.
@@ -25,7 +25,10 @@ pub type Ranking<Candidate: Equal> {
   }
   claim are_fed(@opened)
 
-pub fn Ranking.new(positions: [List<Candidate>], take columns: List<Column>) -> Ranking<Candidate> {
+internal fn Ranking.new(
+  positions: [List<Candidate>],
+  take columns: List<Column>,
+) -> Ranking<Candidate> {
   require positions.size == columns.size and columns.size > 0
   proved require trellis.is_well_formed(columns, positions)
 
@@ -35,7 +38,7 @@ pub fn Ranking.new(positions: [List<Candidate>], take columns: List<Column>) -> 
 }
 
 // Finds the `count` cheapest paths, or all if there are fewer, and returns their ways into the end.
-pub fn Ranking.find<Candidate: Equal, E>(
+internal fn Ranking.find<Candidate: Equal, E>(
   edit self,
   count: Int,
   transition_cost: fn(Candidate, Candidate) -> Int? fails E,
@@ -49,18 +52,17 @@ pub fn Ranking.find<Candidate: Equal, E>(
   }
 
   claim if succeeds { @is_priced_by(transition_cost) }
+  claim if (old self).is_steady(transition_cost) { prices_changed never called }
 
   end = Node { position: @positions.size, index: 0 }
   @open(end, transition_cost)
-  while @ways_of(end).found.size < count and not @ways_of(end).is_exhausted() {
+  for found in 1..count {
     invariant @has_trellis_of(old self)
-      and @opened.has(end)
-      and found_count(@opened.get(end)) <= count
     invariant @is_priced_by(transition_cost)
-    decreases count
-      - found_count(@opened.get(end))
-      + if has_run_out(@opened.get(end)) { 0 } else { 1 }
+    invariant @opened.get(end) is some(entry)
+      and (entry.found.size == found or (entry.found.size < found and entry.is_exhausted()))
 
+    if @ways_of(end).is_exhausted() { break }
     @extend(end, transition_cost)
   }
 
@@ -85,6 +87,7 @@ fn Ranking.open<Candidate: Equal, E>(
   }
 
   claim if (old self).is_priced_by(transition_cost) { @is_priced_by(transition_cost) }
+  claim if (old self).is_steady(transition_cost) { prices_changed never called }
 
   before = node.position - 1
   var cheapest = List<Way>()
@@ -111,11 +114,12 @@ fn Ranking.open<Candidate: Equal, E>(
     spec firsts = firsts.with_item_at(parent, way)
   }
 
+  proof if @is_steady(transition_cost) { some_first_is_left(self, node, firsts, transition_cost) }
   started = Ways.start(
     cheapest,
     proof_only(firsts),
     proof_only(ways.repeats_in(@positions[before])),
-  ) else panic("transition_cost now forbids a transition that it allowed")
+  ) else prices_changed()
   spec earlier = @opened
   prove is_fed(started, node, earlier)
   @opened[node] = started
@@ -135,6 +139,9 @@ fn Ranking.extend<Candidate: Equal, E>(
   claim if succeeds { has_advanced(@opened.get(target), (old @opened).get(target)) }
 
   claim if (old self).is_priced_by(transition_cost) { @is_priced_by(transition_cost) }
+  claim if (old self).is_priced_by(transition_cost) and (old self).is_steady(transition_cost) {
+    prices_changed never called
+  }
 
   spec start = @opened.get(target)
   var waiting = List<Node>(), node = target
@@ -160,6 +167,10 @@ fn Ranking.extend<Candidate: Equal, E>(
     )
     waiting.push(node)
     node = Node { position: node.position - 1, index: last.parent }
+    proof if @is_priced_by(transition_cost) and @is_steady(transition_cost) {
+      costs_have_room(self, transition_cost)
+    }
+
     if @successor(node, last) is not none { break }
   }
 
@@ -175,6 +186,10 @@ fn Ranking.extend<Candidate: Equal, E>(
     }
 
     spec earlier = @opened
+    proof if @is_priced_by(transition_cost) and @is_steady(transition_cost) {
+      costs_have_room(self, transition_cost)
+    }
+
     @advance(each_node)
     prove waiting[..at + 1] == waiting[..at] + [each_node]
     proof chain_unwinds(waiting[..at], each_node, target, earlier, @opened)
@@ -193,8 +208,20 @@ fn Ranking.successor(self, parent: Node, way: Way) -> i128? {
     way.rank + 1 >= found_count(entry)
   }
 
+  claim if have_room(@opened) and trellis.is_sum_of(1 << 58, way.cost) {
+    prices_changed never called
+  }
+
   found = (try @opened.get(parent)).found
-  way.cost + ((try found.get(way.rank + 1)).cost - found[way.rank].cost)
+  dearer_by =
+    (try found.get(way.rank + 1)).cost.checked_sub(found[way.rank].cost) else prices_changed()
+  way.cost.checked_add(dearer_by) else prices_changed()
+}
+
+// With one price for each transition, a reachable node has a way, and a way's cost is that of a
+// real path, which can't overflow.
+pub fn prices_changed() -> never {
+  panic("transition_cost gave two different answers for one transition")
 }
 
 // Finds a node's next way, once its last way's parent has found its own next one or has run out.
@@ -203,6 +230,7 @@ fn Ranking.advance(edit self, node: Node) {
 
   claim @has_trellis_of(old self) and differ_only_at(@opened, old @opened, node)
   claim has_advanced(@opened.get(node), (old @opened).get(node))
+  claim if have_room(old @opened) { prices_changed never called }
 
   spec earlier = @opened
   before = node.position - 1
@@ -217,7 +245,7 @@ fn Ranking.advance(edit self, node: Node) {
 }
 
 // Returns the index at each position of the path that takes this way into the end.
-pub fn Ranking.indexes_along(self, last: Way) -> List<Size> {
+internal fn Ranking.indexes_along(self, last: Way) -> List<Size> {
   proved require @has_path(@positions.size - 1, last.parent, last.rank)
 
   claim result.size == @positions.size and @whole_path(last).size == @positions.size

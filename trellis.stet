@@ -16,7 +16,7 @@ pub type Column = List<Cell?>
 
 // Works out a position's column from the candidates and the cells of the position before it, which
 // are both empty at the start of a sequence.
-pub fn next_column<Candidate, E>(
+internal fn next_column<Candidate, E>(
   previous: [Candidate],
   previous_cells: [Cell?],
   candidates: [Candidate],
@@ -92,7 +92,7 @@ fn cheapest_arrival<E>(cells: [Cell?], step_cost: fn(Size) -> Int? fails E) -> C
 pub fn is_reachable(cells: [Cell?]) -> Bool { cells.any(cell => cell is not none) }
 
 // Returns the cost of the cheapest path that ends in this column, with its last index as `parent`.
-pub fn cheapest_end(cells: [Cell?]) -> Cell {
+internal fn cheapest_end(cells: [Cell?]) -> Cell {
   proved require has_room(cells, 1 << 56)
   proved require cells.size == 0 or any cell in cells { cell is not none }
 
@@ -107,7 +107,7 @@ pub fn parent_of(cells: [Cell?], index: Size) -> Size {
 }
 
 // Returns the choices of the cheapest path that ends at this index of the last position.
-pub fn path_to<Candidate: Copy>(
+internal fn path_to<Candidate: Copy>(
   positions: [List<Candidate>],
   columns: [Column],
   last_index: Size,

@@ -110,11 +110,15 @@ pub fn ranked<Candidate: Copy + Equal, E>(
     is_first_unreachable(positions, refusal.position, transition_cost)
   }
 
+  // The one panic that's left (proved.stet) needs a function whose answers change.
+  claim ranking.prices_changed never called
+
   columns = all_columns(positions, candidate_cost, transition_cost)
   if count == 0 { return [] }
   if positions.is_empty() { return [Path { choices: [], cost: 0 }] }
 
   var search = Ranking.new(positions, columns), paths = List<Path<Candidate>>()
+  proof ranking.trellis_is_steady(search, candidate_cost, transition_cost)
   found = search.find(count, transition_cost)
   proof ranking.found_are_cheapest(search, found, count, candidate_cost, transition_cost)
   for done, way in found {
@@ -123,7 +127,14 @@ pub fn ranked<Candidate: Copy + Equal, E>(
     }
 
     indexes = search.indexes_along(way)
-    choices = List.filled_by(positions.size, at => positions[at][indexes[at]])
+    var choices = List<Candidate>()
+    choices.reserve(indexes.size)
+    for at, index in indexes {
+      invariant identical(choices, search.whole_path(way)[..at])
+
+      choices.push(positions[at][index])
+    }
+
     paths.push(Path { choices, cost: way.cost })
   }
 

@@ -29,7 +29,7 @@ pub type Ways {
   claim are_next(@frontier.heads, @places, @found[@found.size - 1].parent)
 
 // Starts from the cheapest way through each parent that has one. Returns none if none has.
-pub fn Ways.start(
+internal fn Ways.start(
   take ways: List<Way>,
   firsts: ProofOnly<List<Way?>>,
   repeats: ProofOnly<List<Bool>>,
@@ -62,7 +62,7 @@ pub fn Ways.last(self) -> Way { @found[@found.size - 1] }
 
 // Finds one more way, or else is exhausted. `successor` is the cost of the next way through the
 // last one's parent, if it has one, and `parents` are the candidates at the position before.
-pub fn Ways.advance<Candidate: Equal>(edit self, successor: i128?, parents: [Candidate]) {
+internal fn Ways.advance<Candidate: Equal>(edit self, successor: i128?, parents: [Candidate]) {
   proved require not @is_exhausted() and @repeats == repeats_in(parents)
   proved require if successor is some(cost) { @last().cost <= cost }
 
@@ -93,5 +93,7 @@ pub fn Ways.advance<Candidate: Equal>(edit self, successor: i128?, parents: [Can
 }
 
 fn is_repeat<Candidate: Equal>(candidates: [Candidate], index: Size) -> Bool {
+  proved require index < candidates.size
+
   candidates[..index].has(candidates[index])
 }

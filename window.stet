@@ -44,7 +44,7 @@ pub fn Window.size(self) -> Size { @pending.size }
 pub fn Window.newest(self) -> read Layer<Candidate> { @pending.last() else @decided }
 
 // Adds a position, and unmarks what was only on the paths that it doesn't continue.
-pub fn Window.add(edit self, take candidates: List<Candidate>, take cells: Column) {
+internal fn Window.add(edit self, take candidates: List<Candidate>, take cells: Column) {
   proved require @can_add(candidates, cells)
 
   claim @size() == (old self).size() + 1
@@ -131,7 +131,7 @@ fn only_mark(marks: [Bool]) -> Size? {
 }
 
 // Returns the pending choices of the surviving path that ends at this index.
-pub fn Window.path_to<Candidate: Owned + Copy>(self, last_index: Size) -> List<Candidate> {
+internal fn Window.path_to<Candidate: Owned + Copy>(self, last_index: Size) -> List<Candidate> {
   proved require @size() == 0 or trellis.has_cell(@newest().cells, last_index)
 
   claim identical(result, @path(last_index))

@@ -38,7 +38,7 @@ pub spec fn has_room(cells: [Cell?], count: Int) -> Bool {
 pub spec fn is_well_formed<Candidate>(columns: [Column], positions: [List<Candidate>]) -> Bool {
   columns.size <= positions.size and every at, cells in columns {
     cells.size == positions[at].size
-      and cells.size > 0
+      and (any cell in cells { cell is not none })
       and has_room(cells, at + 1)
       and (at == 0 or is_linked(cells, columns[at - 1]))
   }
