@@ -1,0 +1,82 @@
+#!/bin/sh
+# Uses the package from a new project, with what the proofs leave out: floats and borrowed text as
+# candidates, and pricing functions that have side effects.
+set -eu
+
+package=$(pwd)
+project=$(mktemp -d)
+trap 'rm -rf "$project"' EXIT
+cd "$project"
+stet new . tool empty > /dev/null
+stet add "$package" me/viterbi > /dev/null
+
+cat > src/main.stet <<'END'
+import me/viterbi { Decoder }
+
+fn price(note: F64) -> Int { note.to_int_clamped(0, 99) }
+
+fn leap(before: F64, after: F64, edit calls: Int) -> Int? {
+  calls += 1
+  size = (after - before).abs()
+  if size <= 5.0 { 2 * price(size) } else { none }
+}
+
+fn main() {
+  positions: List<List<F64>> = [[1.0, 8.0], [9.0], [5.0, 9.0]]
+  var calls = 0, decoder = Decoder<F64>.new()
+  path = viterbi.best(positions, price, (a, b) => leap(a, b, edit calls))
+  Console.print("{path.choices} costs {path.cost}")
+  for other in viterbi.ranked(positions, 5, price, (a, b) => leap(a, b, edit calls)) {
+    Console.print("{other.choices} costs {other.cost}")
+  }
+
+  for candidates in positions {
+    Console.print("{decoder.push(candidates, price, (a, b) => leap(a, b, edit calls))}")
+  }
+
+  Console.print("{decoder.flush().choices}")
+  words = "to two,a be".split(',').map(position => position.words().list())
+  Console.print(viterbi.ranked(words, 2, word => word.size, (_, _) => 0)[1].choices.join(" "))
+}
+END
+
+stet run src/main.stet > printed.txt
+diff - printed.txt <<'END'
+[8, 9, 9] costs 28
+[8, 9, 9] costs 28
+[8, 9, 5] costs 32
+[]
+[8, 9]
+[]
+[9]
+two a
+END
+
+# A `proved require` on a `pub` function would make every importer prove much of the package again.
+stet prove -v > proved.txt 2>&1
+if grep 'deps/.*: proved' proved.txt; then
+  echo "an importer has to prove the package's claims" >&2
+  exit 1
+fi
+
+# If transition_cost forbids what it once allowed, ranked has to stop and say why.
+cat > src/main.stet <<'END'
+import me/viterbi
+
+fn main() {
+  var calls = 0
+  paths = viterbi.ranked([[1], [2]], 2, n => n, (_, _) => {
+    calls += 1
+    if calls == 1 { 0 } else { none }
+  })
+
+  Console.print("{paths.size}")
+}
+END
+
+if stet run src/main.stet > printed.txt 2>&1; then
+  echo "a changed price went unnoticed" >&2
+  exit 1
+fi
+
+grep -q 'two different answers for one transition' printed.txt
