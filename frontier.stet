@@ -19,9 +19,7 @@ internal fn Frontier.new(take ways: List<Way>, heads: ProofOnly<List<Way?>>) -> 
 
   claim result.heads == heads
 
-  spec given = ways
   heap = Heap.of(ways, comes_first)
-  proof same_counts(heap.items(), given)
   Frontier { heap, heads }
 }
 
@@ -32,7 +30,6 @@ pub inline fn Frontier.peek(self) -> Way? {
     every head in @heads { head is none }
   }
 
-  proof top_is_first(@heap.items(), @heads)
   @heap.peek()
 }
 
@@ -41,9 +38,7 @@ internal fn Frontier.push(edit self, way: Way) {
 
   claim @heads == (old @heads).with_item_at(way.parent, way)
 
-  spec before = @heap.items()
   @heap.push(way, comes_first)
-  proof same_counts(@heap.items(), before + [way])
   @heads = proof_only(@heads.with_item_at(way.parent, way))
 }
 
@@ -54,16 +49,12 @@ internal inline fn Frontier.remove_top(edit self, top: ProofOnly<Way>) {
   claim @heads == (old @heads).with_item_at(top.parent, none)
   claim @size() < (old self).size()
 
-  spec before = @heap.items()
-  proof top_is_first(before, @heads)
   @heap.pop(comes_first)
-  proof same_counts(@heap.items() + [top], before)
   @heads = proof_only(@heads.with_item_at(top.parent, none))
 }
 
 pub inline fn Frontier.size(self) -> Size {
   claim (result == 0) == every head in @heads { head is none }
 
-  proof top_is_first(@heap.items(), @heads)
   @heap.size
 }

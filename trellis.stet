@@ -38,7 +38,6 @@ internal fn next_column<Candidate, E>(
   var column = Column()
   column.reserve(candidates.size)
   for at, candidate in candidates {
-    invariant column.size == at and is_linked(column, previous_cells)
     invariant every done in 0..at {
       is_cell(
         column[done],
@@ -76,7 +75,6 @@ fn cheapest_arrival<E>(cells: [Cell?], step_cost: fn(Size) -> Int? fails E) -> C
 
   var cheapest: Cell? = none
   for parent, entry in cells {
-    invariant if cheapest is some(cell) { continues(cell, cells, 1) }
     invariant is_cheapest(cheapest, cells, parent, index => step_cost(index) catch _ { none }, 0)
 
     cell = entry else continue

@@ -118,6 +118,8 @@ pub fn ranked<Candidate: Copy + Equal, E>(
   if positions.is_empty() { return [Path { choices: [], cost: 0 }] }
 
   var search = Ranking.new(positions, columns), paths = List<Path<Candidate>>()
+
+  // The search prices transitions again, and gets the prices that the columns were made from.
   proof ranking.trellis_is_steady(search, candidate_cost, transition_cost)
   found = search.find(count, transition_cost)
   proof ranking.found_are_cheapest(search, found, count, candidate_cost, transition_cost)

@@ -24,26 +24,3 @@ pub spec fn is_top(way: Way, heads: [Way?]) -> Bool {
     }
   }
 }
-
-proof fn same_counts(a: [Way], b: [Way]) {
-  require is_permutation(a, b)
-
-  claim every way: Way { a.count_of(way) == b.count_of(way) } by { permutation_count_of(a, b, way) }
-}
-
-proof fn top_is_first(ways: [Way], heads: [Way?]) {
-  require is_heap(ways, comes_first), has_heads(ways, heads)
-
-  claim if ways.size > 0 {
-    is_top(ways[0], heads)
-  } else {
-    every head in heads { head is none }
-  }
-
-  heap_root_is_minimum(ways, comes_first)
-  prove every head in heads {
-    if head is some(way) { ways.count_of(way) == 1 }
-  }
-
-  prove if ways.size > 0 { ways.count_of(ways[0]) > 0 }
-}

@@ -48,6 +48,4 @@ proof fn reachable_step<Candidate, E>(
   } else {
     identical(next, earlier)
   }
-
-  unfold reachable(pushes, push + 1, transition_cost)
 }

@@ -103,12 +103,6 @@ proof fn path_unfolds<Candidate: Equal>(
     ranking.path(position, index, rank),
     ranking.path(position - 1, back.0, back.1) + [ranking.positions[position][index]],
   )
-
-  if rank > 0 and entry_at(ranking.opened, position, index) is some(entry) {
-    node = Node { position, index }
-    prove fits(entry, node, ranking.positions, ranking.columns)
-    prove is_real(entry.found[rank], entry, node, ranking.opened)
-  }
 }
 
 proof fn path_size<Candidate: Equal>(
@@ -123,7 +117,6 @@ proof fn path_size<Candidate: Equal>(
   claim ranking.path(position, index, rank).size == position + 1
 
   back = ranking.step_back(position, index, rank)
-  path_unfolds(ranking, position, index, rank)
   if position > 0 { path_size(ranking, position - 1, back.0, back.1) }
 }
 
@@ -198,7 +191,6 @@ proof fn path_is_real<Candidate: Equal, E>(
     prove is_real(way, entry, node, ranking.opened)
     prove are_firsts(entry.firsts, node, ranking.positions, ranking.columns, transition_cost)
     path_is_real(ranking, position - 1, way.parent, way.rank, candidate_cost, transition_cost)
-    prove identical(choices[..position], ranking.path_before(node, way))
   } else {
     trellis.walk_is_real(
       ranking.positions,
@@ -232,8 +224,6 @@ proof fn way_is_real<Candidate: Equal, E>(
   claim step_into(node, way.parent, ranking.positions, transition_cost) is some(step)
     and way.cost == rules.cost_of(choices, candidate_cost, transition_cost) + step
 
-  prove fits(entry, node, ranking.positions, ranking.columns)
-  prove are_firsts(entry.firsts, node, ranking.positions, ranking.columns, transition_cost)
   path_is_real(ranking, before, way.parent, way.rank, candidate_cost, transition_cost)
 }
 
@@ -259,6 +249,8 @@ proof fn ways_avoid_repeats<Candidate: Equal, E>(
   first = entry.found[0].parent
   prove fits(entry, node, ranking.positions, ranking.columns)
   prove are_firsts(entry.firsts, node, ranking.positions, ranking.columns, transition_cost)
+
+  // An earlier copy would have the same cell and the same step, and would have won the tie.
   prove every earlier in 0..first { parents[earlier] != parents[first] } by {
     trellis.copies_have_same_cell(
       ranking.positions, ranking.columns, before, earlier, first, candidate_cost, transition_cost,
@@ -288,26 +280,13 @@ proof fn paths_differ<Candidate: Equal, E>(
   one = entry.found[a]
   other = entry.found[b]
   prove is_real(one, entry, node, ranking.opened) and is_real(other, entry, node, ranking.opened)
-  way_is_real(ranking, node, entry, one, candidate_cost, transition_cost)
-  way_is_real(ranking, node, entry, other, candidate_cost, transition_cost)
   parent = Node { position: node.position - 1, index: one.parent }
   if one.parent != other.parent {
     ways_avoid_repeats(ranking, node, entry, candidate_cost, transition_cost)
-    prove ranking.path_before(node, one)[parent.position]
-      != ranking.path_before(node, other)[parent.position]
   } else {
-    prove one.rank != other.rank and ranking.opened.get(parent) is not none
     if ranking.opened.get(parent) is some(source) {
       paths_take_ways(ranking, parent, source, candidate_cost, transition_cost)
       paths_differ(ranking, parent, source, one.rank, other.rank, candidate_cost, transition_cost)
-      prove identical(
-        ranking.path_before(node, one)[..parent.position],
-        ranking.path_before(parent, source.found[one.rank]),
-      )
-      prove identical(
-        ranking.path_before(node, other)[..parent.position],
-        ranking.path_before(parent, source.found[other.rank]),
-      )
     }
   }
 }
@@ -371,7 +350,6 @@ proof fn way_is_not_missed<Candidate: Equal, E>(
 
   prove is_fed(entry, node, ranking.opened)
     and fits(entry, node, ranking.positions, ranking.columns)
-  prove are_firsts(entry.firsts, node, ranking.positions, ranking.columns, transition_cost)
   if range_list(0, found_count(source))
         .first_where(at => identical(choices, ranking.path(before, parent, at)))
       is some(rank) {
@@ -381,12 +359,7 @@ proof fn way_is_not_missed<Candidate: Equal, E>(
       path_is_real(ranking, before, parent, rank, candidate_cost, transition_cost)
       prove entry.frontier.heads[parent] is some(head)
         and extra(source, head.rank) <= extra(source, rank)
-      prove not entry.is_exhausted() and entry.last().cost <= cost
     }
-  } else {
-    prove entry.frontier.heads[parent] is some(head)
-      and extra(source, head.rank) <= extra(source, found_count(source) - 1)
-    prove not entry.is_exhausted() and entry.last().cost <= cost
   }
 }
 
@@ -420,7 +393,6 @@ proof fn nothing_is_missed<Candidate: Equal, E>(
   prove fits(entry, node, positions, ranking.columns)
   prove are_firsts(entry.firsts, node, positions, ranking.columns, transition_cost)
   trellis.nothing_is_cheaper(positions, ranking.columns, choices, candidate_cost, transition_cost)
-  prove positions[before].find(choices[before]) is not none
   if positions[before].find(choices[before]) is some(index)
       and ranking.columns[before][index] is some(cell) {
     parent = Node { position: before, index }
@@ -439,12 +411,6 @@ proof fn nothing_is_missed<Candidate: Equal, E>(
           transition_cost,
         )
         paths_take_ways(ranking, parent, source, candidate_cost, transition_cost)
-        prove identical(choices, choices[..before] + [positions[before][index]])
-        if source.found.find_where(
-          way => identical(choices[..before], ranking.path_before(parent, way))
-        ) is some(rank) {
-          prove identical(choices, ranking.path(before, index, rank))
-        }
       } else if before == 0 {
         prove identical(choices, ranking.path(0, index, 0))
       }

@@ -140,9 +140,6 @@ proof fn chain_end(nodes: [Node], last: Node, target: Node, opened: Map<Node, Wa
   } else {
     waits_for(nodes[nodes.size - 1], last, opened)
   }
-
-  prove every at, node in nodes { (nodes + [last])[at] == node }
-  prove (nodes + [last])[nodes.size] == last
 }
 
 proof fn chain_grows(
@@ -155,8 +152,6 @@ proof fn chain_grows(
   require is_chain(nodes + [last], target, opened), waits_for(last, parent, opened)
 
   claim is_chain(nodes + [last] + [parent], target, opened)
-
-  chain_end(nodes, last, target, opened)
 }
 
 // A change at the far end of a chain leaves it whole.
@@ -195,12 +190,7 @@ proof fn chain_unwinds(
     last == target
   }
 
-  chain_end(nodes, last, target, earlier)
   chain_is_kept(nodes + [last], target, earlier, now)
-  chain_end(nodes, last, target, now)
-  if nodes.last() is some(child) and earlier.get(child) is some(entry) {
-    prove is_real(entry.last(), entry, child, earlier)
-  }
 }
 
 proof fn successor_is_fed(

@@ -50,11 +50,6 @@ proof fn some_first_is_left<Candidate: Equal, E>(
   require firsts.size == ranking.columns[node.position - 1].size
 
   claim any first in firsts { first is not none }
-
-  if node.position < ranking.columns.size
-      and ranking.columns[node.position][node.index] is some(cell) {
-    prove cell.parent < firsts.size and firsts[cell.parent] is not none
-  }
 }
 
 spec fn have_room(opened: Map<Node, Ways>) -> Bool {
@@ -79,7 +74,6 @@ proof fn cost_has_room<Candidate: Equal, E>(
   claim trellis.is_sum_of(2 * node.position + 1, way.cost)
 
   parent = Node { position: node.position - 1, index: way.parent }
-  prove fits(entry, node, ranking.positions, ranking.columns)
   prove are_firsts(entry.firsts, node, ranking.positions, ranking.columns, transition_cost)
   if ranking.opened.get(parent) is some(source) {
     prove fits(source, parent, ranking.positions, ranking.columns)

@@ -200,18 +200,6 @@ pub proof fn nothing_is_cheaper<Candidate, E>(
   }
 }
 
-proof fn is_witness<Candidate, E>(
-  positions: [List<Candidate>],
-  witness: [Candidate],
-  transition_cost: fn(Candidate, Candidate) -> Int? fails E,
-) {
-  require witness.size <= 1 << 48, rules.is_allowed(positions, witness, transition_cost)
-
-  claim any choices: List<Candidate> {
-    choices.size == witness.size and rules.is_allowed(positions, choices, transition_cost)
-  }
-}
-
 // The first column that has no cell marks the first position that no sequence reaches.
 pub proof fn dead_end_is_real<Candidate, E>(
   positions: [List<Candidate>],
@@ -230,9 +218,6 @@ pub proof fn dead_end_is_real<Candidate, E>(
 
   if last > 0 and columns[last - 1].find_where(cell => cell is not none) is some(index) {
     walk_is_real(positions, columns, last, index, candidate_cost, transition_cost)
-    is_witness(positions, walk_back(positions, columns, last, index), transition_cost)
-  } else {
-    is_witness(positions, [], transition_cost)
   }
 
   prove every choices: List<Candidate> {
@@ -386,15 +371,6 @@ pub proof fn walks_grow<Candidate>(
       )
     }
   }
-
-  prove every count in 0..=columns.size {
-    every index: Size {
-      identical(
-        walk_back(positions + [candidates], columns + [cells], count, index),
-        walk_back(positions, columns, count, index),
-      )
-    }
-  }
 }
 
 // A cell in the last column is the end of an allowed sequence.
@@ -414,7 +390,6 @@ pub proof fn last_is_reached<Candidate, E>(
 
   if columns[count - 1].find_where(cell => cell is not none) is some(index) {
     walk_is_real(positions, columns, count, index, candidate_cost, transition_cost)
-    is_witness(positions, walk_back(positions, columns, count, index), transition_cost)
   }
 }
 
