@@ -66,23 +66,49 @@ roads as they arrive. Build one with `stet build demo/roads.stet -o tmp/roads`.
   into it is neither priced nor forbidden.
 
 ## What's proved
+rules.stet defines "allowed" and "cost", and proved.stet has the laws about several calls.
+
+**The answers**
 - `best` picks one candidate from each position, makes no forbidden transition, and reports the true
   cost. No allowed sequence is cheaper.
-- If `best` or a stream fails with `Unreachable`, that is the first position that no allowed
-  sequence reaches.
-- What a stream emits, followed by its flush, is exactly `best`'s answer, ties and cost included. That
-  holds wherever the stream ends, so no emitted choice is ever wrong later (proved.stet).
-- A push that's refused, or whose pricing fails, leaves the decoder unchanged.
+- Each path from `ranked` is allowed and has its true cost too. They're all different, come cheapest
+  first, and number at most `count`. An allowed sequence is only left out if there are `count` paths
+  and none of them is dearer.
+- A call fails with `Unreachable` only at the first position that no allowed sequence reaches.
 
-The proofs are checked for Int candidates with any pricing functions that have no side effects, and
-cover the calls that don't panic. rules.stet defines "allowed" and "cost".
+**Streams**
+- What a stream emits, followed by its flush, is exactly `best`'s answer, ties and cost included. That
+  holds wherever the stream ends, so no emitted choice is ever wrong later.
+- It also holds if each push has its own functions, if the decoder is reused after a flush, and if
+  the stream goes on after refusals. The answer is then `best`'s for the accepted positions, and a
+  position is refused exactly when no allowed sequence through those before it reaches it.
+- A push that's refused, or whose pricing fails, leaves the decoder unchanged.
+- No choice is held back: while any is pending, two surviving paths differ at the oldest pending
+  position. `pending()` is the number of positions accepted since the last flush, less the choices
+  that were emitted.
+
+**Panics**
+- `best`, `ranked`, `push` and `flush` end, and don't panic, if your functions do the same and memory
+  lasts. The exceptions are a negative `count`, and over 2^56 positions between two flushes.
+- `best` and `push` don't panic even if your functions have side effects and change their answers.
+  `ranked` may then panic, with a message that says so.
+- `stet add` still counts 5 calls of `panic` and 25 unproved guards, since it doesn't use these
+  proofs. They stay in a build as checks at run time.
+
+**Where the proofs stop.** They're checked for Int candidates, with any pricing functions that have
+no side effects, and the answers also for the types and functions in demo/ and test/. They aren't
+checked again for your own types. "Different" there means by `==`, so they say nothing of a type
+whose `==` calls unlike candidates equal. The laws that compare a stream with `best` take functions
+that can't fail.
 
 ## What's only tested
-These are compared with trying every sequence, on small generated inputs full of ties, forbidden
-transitions, repeated candidates and extreme prices:
-- everything about `ranked`: its paths are distinct, in order, and the cheapest that there are;
-- that a stream emits each choice as soon as the surviving paths agree, and what `pending()` returns;
-- the order of ties, and that nothing panics.
-
-test/large.stet runs up to 200,000 positions, 1,000 candidates a position and 100,000 alternatives,
-and a stream whose paths never agree. It prints the times, which are each under a second.
+- **The order of ties,** and so that `ranked` starts with the very path that `best` gives. They're
+  compared with trying every sequence, on small generated inputs full of ties, forbidden transitions,
+  repeated candidates and extreme prices. A second model, which carries whole sequences forward,
+  checks rankings of up to 40 positions, and each push of streams of up to 300.
+- **Time.** Tests count the pricing calls of `best`, `ranked` and `push`. test/work.stet times `best`
+  and a stream on awkward shapes, such as one wide position before a long disagreement, and fails if
+  a pair of neighbours takes ten times as long as in a plain stream. test/large.stet runs up to
+  200,000 positions, 1,000 candidates a position and 100,000 alternatives, each in under a second.
+- **Other candidates and functions.** test/importer.sh uses the package from a new project, with
+  floats, borrowed text and functions that have side effects.

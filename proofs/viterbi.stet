@@ -3,7 +3,7 @@
 part of viterbi
 
 internal spec fn Decoder.is_new(self) -> Bool {
-  @accepted == 0 and @window.size() == 0 and @cells().size == 0
+  @accepted == 0 and @pending() == 0 and @window.size() == 0 and @cells().size == 0
 }
 
 // The column of the newest position.
