@@ -91,15 +91,14 @@ rules.stet defines "allowed" and "cost", and proved.stet has the laws about seve
 - `best`, `ranked`, `push` and `flush` end, and don't panic, if your functions do the same and memory
   lasts. The exceptions are a negative `count`, and over 2^56 positions between two flushes.
 - `best` and `push` don't panic even if your functions have side effects and change their answers.
-  `ranked` may then panic, with a message that says so.
+  `ranked` needs each transition to keep its price.
 - `stet add` still counts 5 calls of `panic` and 25 unproved guards, since it doesn't use these
   proofs. They stay in a build as checks at run time.
 
 **Where the proofs stop.** They're checked for Int candidates, with any pricing functions that have
-no side effects, and the answers also for the types and functions in demo/ and test/. They aren't
-checked again for your own types. "Different" there means by `==`, so they say nothing of a type
-whose `==` calls unlike candidates equal. The laws that compare a stream with `best` take functions
-that can't fail.
+no side effects, and the answers also for the types and functions in demo/ and test/large.stet. They
+aren't checked again for your own types, so they say nothing of one whose `==` calls unlike
+candidates equal. The laws that compare a stream with `best` take functions that can't fail.
 
 ## What's only tested
 - **The order of ties,** and so that `ranked` starts with the very path that `best` gives. They're
