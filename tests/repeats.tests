@@ -1,6 +1,7 @@
 // Ranks candidates that are equal, but that the pricing functions can tell apart.
 
 import viterbi
+import ./model { Candidate, Prices, price, transition }
 
 // Two dictionaries may list one word, each with its own rarity.
 type Word { text: Text, rarity: Int }
@@ -32,4 +33,69 @@ test "a candidate isn't lost because an equal one can't be reached" {
     (_, after) => if after.bits() == 0 { none } else { Int(after == 0.0) },
   )
   expect paths.map(path => path.choices) == [[1.0, 2.0], [1.0, -0.0]]
+}
+
+// The model's candidates, with names 0 and 1 counted as equal, and 2 and 3.
+type Twin { candidate: Candidate }
+
+Twin is Equal {
+  fn equals(self, other: Twin) -> Bool { @candidate.name / 2 == other.candidate.name / 2 }
+}
+
+data Ranked { choices: List<Candidate>, cost: i128 }
+
+fn ranked_as_twins(positions: [List<Candidate>], count: Int) -> List<Ranked> {
+  paths = viterbi.ranked(
+    positions.map(candidates => candidates.map(candidate => Twin { candidate })),
+    count,
+    twin => price(twin.candidate),
+    (before, after) => transition(before.candidate, after.candidate),
+  )
+  paths.map(path => Ranked { choices: path.choices.map(twin => twin.candidate), cost: path.cost })
+}
+
+fn every_path(positions: [List<Candidate>]) -> List<Ranked> {
+  model.every_sequence(positions)
+    .map(sequence => Ranked { choices: sequence.choices, cost: sequence.cost })
+}
+
+// Keeps the first of the paths that a user would see as the same.
+fn without_repeats(paths: [Ranked]) -> List<Ranked> {
+  var seen = Set<List<Int>>()
+  paths.filter(path => seen.add(path.choices.map(choice => choice.name / 2)))
+}
+
+// Twins keep their own prices and those of the transitions out of them.
+fn with_same_ways_in(candidates: [Candidate]) -> List<Candidate> {
+  candidates.map(candidate => {
+    first = candidates.first_where(other => other.name / 2 == candidate.name / 2) else candidate
+    Candidate { ..candidate, from: first.from }
+  })
+}
+
+test "each alternative is listed once, through its cheapest copies" (seed: u32, prices: Prices) {
+  for length in 1..=4 {
+    positions = model.problem(seed, length, prices).map(with_same_ways_in)
+    expected = without_repeats(every_path(positions))
+    if expected.is_empty() { continue }
+    for count in [1, 2, 5, 99] {
+      expect ranked_as_twins(positions, count) == expected.first_items(count)
+    }
+  }
+}
+
+test "however twins are priced, paths are real, different and in order" (
+  seed: u32,
+  prices: Prices,
+) {
+  for length in 1..=4 {
+    positions = model.problem(seed, length, prices)
+    real = every_path(positions)
+    if real.is_empty() { continue }
+    paths = ranked_as_twins(positions, 99)
+    expect paths[0] == real[0]
+    expect paths == without_repeats(paths)
+    places = paths.filter_map(path => real.find(path))
+    expect places.size == paths.size and places.is_sorted()
+  }
 }
