@@ -1,6 +1,7 @@
 // Checks rule 6 of NOTES.md: the work for a position is the product of its candidate count and the
 // one before it. Each input here is shaped to tempt a decoder into looking further back, and has to
-// take about as long for each pair of neighbours as a short, plain input does on this machine.
+// take about as long for each pair of neighbours as a short, plain input does on this machine. It
+// checks the time that README.md gives for a ranking in the same way.
 import viterbi { Decoder, Unreachable }
 
 // Every shape takes under twice the plain time. Work that grows with the length, or with an old
@@ -34,8 +35,8 @@ fn stream(positions: [List<Int>]) -> Size {
   emitted + decoder.flush().choices.size
 }
 
-// Returns the nanoseconds for each pair in the quickest of a few runs.
-fn time_per_pair(positions: [List<Int>], decode: fn([List<Int>]) -> Size fails Unreachable) -> F64 {
+// Returns the nanoseconds that the quickest of a few runs took.
+fn quickest_time(positions: [List<Int>], decode: fn([List<Int>]) -> Size fails Unreachable) -> F64 {
   var quickest = F64.infinity()
   for _ in 0..5 {
     start = Clock.monotonic()
@@ -43,7 +44,24 @@ fn time_per_pair(positions: [List<Int>], decode: fn([List<Int>]) -> Size fails U
     quickest = min(quickest, (Clock.monotonic() - start).float_seconds())
   }
 
-  1e9 * quickest / F64(pair_count(positions))
+  1e9 * quickest
+}
+
+fn time_per_pair(positions: [List<Int>], decode: fn([List<Int>]) -> Size fails Unreachable) -> F64 {
+  quickest_time(positions, decode) / F64(pair_count(positions))
+}
+
+const alternatives = 4
+
+// The highest lane is the cheapest, and any may follow any other.
+fn ranking(positions: [List<Int>]) -> Size {
+  viterbi.ranked(positions, alternatives, lane => -lane, (_, _) => 0)[alternatives - 1].choices.size
+}
+
+// A ranking may take a step for each pair, and for each candidate once for every path.
+fn time_per_ranking_step(positions: [List<Int>]) -> F64 {
+  steps = pair_count(positions) + alternatives * positions.sum(candidates => candidates.size)
+  quickest_time(positions, ranking) / F64(steps)
 }
 
 data Shape { name: Text, positions: List<List<Int>> }
@@ -71,6 +89,12 @@ fn shapes() -> List<Shape> {
   ]
 }
 
+fn ranking_shapes() -> List<Shape> {
+  half = 100_000
+  copies_last = lanes(0, half) + List.filled(half, half)
+  [Shape { name: "copies of the cheapest, listed last", positions: [copies_last] }]
+}
+
 fn main() -> u8 {
   plain = time_per_pair(List.filled(2000, lanes(0, 2)), stream)
   Console.print("a plain stream: {plain.to_fixed(1)} ns a pair")
@@ -86,6 +110,15 @@ fn main() -> u8 {
         Log.line("too slow: {shape.name}, {way}")
         code = 1
       }
+    }
+  }
+
+  for shape in ranking_shapes() {
+    time = time_per_ranking_step(shape.positions)
+    Console.print("{shape.name}, ranked: {time.to_fixed(1)} ns a step")
+    if time > most_times_plain * plain {
+      Log.line("too slow: {shape.name}, ranked")
+      code = 1
     }
   }
 
