@@ -89,10 +89,25 @@ fn shapes() -> List<Shape> {
   ]
 }
 
+// Puts each kind of wide position in each kind of place.
 fn ranking_shapes() -> List<Shape> {
   half = 100_000
-  copies_last = lanes(0, half) + List.filled(half, half)
-  [Shape { name: "copies of the cheapest, listed last", positions: [copies_last] }]
+  rising = lanes(0, half)
+  copies = List.filled(half, half)
+  var found = List<Shape>()
+  for (name, wide) in [
+    ("no copies", lanes(0, 2 * half)),
+    ("each candidate twice", rising + rising.reversed()),
+    ("copies of the cheapest, listed first", copies + rising),
+    ("copies of the cheapest, listed last", rising + copies),
+    ("copies of the two cheapest, in turn", rising + List.filled_by(half, at => half + at % 2)),
+  ] {
+    found.push(Shape { name: "{name}, alone", positions: [wide] })
+    found.push(Shape { name: "{name}, at the start", positions: [wide, [0], [0]] })
+    found.push(Shape { name: "{name}, between others", positions: [[0], wide, [0, 0], wide, [0]] })
+  }
+
+  found
 }
 
 fn main() -> u8 {
