@@ -4,6 +4,10 @@
 - **Are two alternatives distinct if they only differ in which copy of a repeated candidate they
   pick?** We say no, since a user would see the same suggestion twice. So ranking needs `==` on
   candidates, and counts equal candidates at one position as one.
+- **What if the transitions into two equal candidates have different prices?** `ranked` goes on from
+  whichever copy is cheapest, so its paths are still real, different and in order, and start with the
+  best. But it may leave out one that needs the other copy, or list it at a dearer price, against
+  rule 3. The alternative is to count every copy as a candidate of its own, and show repeats.
 - **What is a surviving path?** We take it to be the cheapest path to each reachable candidate of
   the newest position. Any of those may still win, since the decoder can't know the later prices.
 

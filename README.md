@@ -56,11 +56,14 @@ roads as they arrive. Build one with `stet build demo/roads.stet -o tmp/roads`.
   `Unreachable { position }`, counted from 0. A decoder is left as it was, so you can skip that
   position, or flush and push it again to start a new sequence.
 - **The functions may be closures** that keep a cache or fail, and their failures are passed on.
-  Each push takes its own, so they can use the latest observation. Within one call of `ranked`, equal
-  candidates have to get the same prices every time.
+  Each push takes its own, so they can use the latest observation. Within one call of `ranked`, a
+  transition has to get the same price every time.
+- **Equal candidates** at one position are one choice to `ranked`, and a path goes through the
+  cheapest copy. Give the transitions into them the same prices, or it may miss an alternative that
+  needs another copy.
 - **Time** for a position is its number of candidates times that of the position before, averaged
   over a stream, and `best` and `push` price each pair at most once. Each further path from `ranked`
-  takes about one pass over the candidates, unless many of them are repeats.
+  takes about one pass over the candidates, on average.
 - **A stream's delay and memory have no limit,** since the paths may disagree for ever. To set one,
   flush when `pending()` gets too large. The next position then starts afresh, and the transition
   into it is neither priced nor forbidden.
@@ -105,9 +108,11 @@ candidates equal. The laws that compare a stream with `best` take functions that
   compared with trying every sequence, on small generated inputs full of ties, forbidden transitions,
   repeated candidates and extreme prices. A second model, which carries whole sequences forward,
   checks rankings of up to 40 positions, and each push of streams of up to 300.
-- **Time.** Tests count the pricing calls of `best`, `ranked` and `push`. test/work.stet times `best`
-  and a stream on awkward shapes, such as one wide position before a long disagreement, and fails if
-  a pair of neighbours takes ten times as long as in a plain stream. test/large.stet runs up to
-  200,000 positions, 1,000 candidates a position and 100,000 alternatives, each in under a second.
+- **Time.** Tests count the pricing calls of `best`, `ranked` and `push`. test/work.stet times them on
+  awkward shapes, such as one wide position before a long disagreement, or one that's full of
+  repeats, and fails if a step takes ten times as long as in a plain stream. test/large.stet runs up
+  to 200,000 positions, 1,000 candidates a position and 100,000 alternatives, each in under a second.
+- **Equal candidates with different prices.** tests/repeats.tests compares their rankings with trying
+  every sequence.
 - **Other candidates and functions.** test/importer.sh uses the package from a new project, with
   floats, borrowed text and functions that have side effects.

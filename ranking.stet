@@ -115,11 +115,7 @@ fn Ranking.open<Candidate: Equal, E>(
   }
 
   proof if @is_steady(transition_cost) { some_first_is_left(self, node, firsts, transition_cost) }
-  started = Ways.start(
-    cheapest,
-    proof_only(firsts),
-    proof_only(ways.repeats_in(@positions[before])),
-  ) else prices_changed()
+  started = Ways.start(cheapest, proof_only(firsts)) else prices_changed()
   spec earlier = @opened
   prove is_fed(started, node, earlier)
   @opened[node] = started

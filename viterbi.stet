@@ -66,7 +66,8 @@ pub fn best<Candidate: Copy, E>(
 
 // Returns the `count` cheapest paths, or all of them if there are fewer, cheapest first. Ties are
 // ordered as in `best`, whose answer is the first. No two have the same choices, even if a position
-// lists a candidate twice.
+// lists a candidate twice. A path goes through the cheapest of equal candidates, which may have
+// their own prices, but should share those of the transitions into them.
 //
 // A transition may be priced a second time, and has to get the same answer.
 pub fn ranked<Candidate: Copy + Equal, E>(

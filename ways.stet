@@ -8,8 +8,8 @@ part proofs/ways
 // `found` is the node's cheapest ways, in order. `frontier` has the last of those on top, above the
 // next way through each other parent, and is empty once the node has no more.
 //
-// The other fields have an item for each parent: its cheapest way, whether it repeats an earlier
-// candidate, and where in `found` its ways are.
+// The other fields have an item for each parent: its cheapest way, whether it was skipped as a
+// repeat, and where in `found` its ways are.
 pub type Ways {
   pub readonly found: List<Way>,
   pub readonly frontier: Frontier,
@@ -23,25 +23,23 @@ pub type Ways {
   claim @found.size > 0 and is_top(@found[0], @firsts) and @found[0].rank == 0
   claim is_cheapest_first(@found) and is_placed(@found, @places)
   claim every parent, repeats in @repeats {
-    if repeats and parent != @found[0].parent { @places[parent].size == 0 }
+    if repeats {
+      @places[parent].size == 0 and @frontier.heads[parent] is none
+    }
   }
   claim @frontier.size() == 0 or is_top(@found[@found.size - 1], @frontier.heads)
   claim are_next(@frontier.heads, @places, @found[@found.size - 1].parent)
 
 // Starts from the cheapest way through each parent that has one. Returns none if none has.
-internal fn Ways.start(
-  take ways: List<Way>,
-  firsts: ProofOnly<List<Way?>>,
-  repeats: ProofOnly<List<Bool>>,
-) -> Ways? {
-  proved require frontier.has_heads(ways, firsts) and repeats.size == firsts.size
+internal fn Ways.start(take ways: List<Way>, firsts: ProofOnly<List<Way?>>) -> Ways? {
+  proved require frontier.has_heads(ways, firsts)
   proved require every first in firsts {
     if first is some(way) { way.rank == 0 }
   }
 
   claim if result is some(started) {
     started.firsts == firsts
-      and started.repeats == repeats
+      and not started.repeats.has(true)
       and started.frontier.heads == firsts
       and started.found.size == 1
       and not started.is_exhausted()
@@ -53,7 +51,13 @@ internal fn Ways.start(
   first = try next.peek()
   spec nowhere: List<Size> = []
   spec places = firsts.map(_ => nowhere).with_item_at(first.parent, [0])
-  Ways { found: [first], frontier: next, firsts, repeats, places: proof_only(places) }
+  Ways {
+    found: [first],
+    frontier: next,
+    firsts,
+    repeats: proof_only(firsts.map(_ => false)),
+    places: proof_only(places),
+  }
 }
 
 pub fn Ways.is_exhausted(self) -> Bool { @frontier.size() == 0 }
@@ -63,10 +67,10 @@ pub fn Ways.last(self) -> Way { @found[@found.size - 1] }
 // Finds one more way, or else is exhausted. `successor` is the cost of the next way through the
 // last one's parent, if it has one, and `parents` are the candidates at the position before.
 internal fn Ways.advance<Candidate: Equal>(edit self, successor: i128?, parents: [Candidate]) {
-  proved require not @is_exhausted() and @repeats == repeats_in(parents)
+  proved require not @is_exhausted() and @takes_one_of_each(parents)
   proved require if successor is some(cost) { @last().cost <= cost }
 
-  claim @follows(old self, successor)
+  claim @follows(old self, successor) and @takes_one_of_each(parents)
 
   last = @last()
   @frontier.remove_top(proof_only(last))
@@ -80,20 +84,37 @@ internal fn Ways.advance<Candidate: Equal>(edit self, successor: i128?, parents:
       head == offered[parent] or (head is none and @repeats[parent])
     }
 
+    invariant @repeats.size == offered.size and every parent, repeats in @repeats {
+      if repeats {
+        @places[parent].size == 0
+          and @frontier.heads[parent] is none
+          and any taken in @found { parents[taken.parent] == parents[parent] }
+      } else {
+        not (old @repeats)[parent]
+      }
+    }
+
     decreases @frontier.size()
 
-    // A path through a repeated candidate would look like the one through its first copy.
-    if way.rank > 0 or not is_repeat(parents, way.parent) {
+    if way.rank > 0 or not is_repeat(@found, parents, way.parent) {
+      // A parent that offers its second way has had its first taken.
+      prove if way.rank > 0 { @found[@places[way.parent][0]].parent == way.parent }
       @places = proof_only(@places.with_item_at(way.parent, @places[way.parent] + [@found.size]))
       return @found.push(way)
     }
 
     @frontier.remove_top(proof_only(way))
+    @repeats = proof_only(@repeats.with_item_at(way.parent, true))
   }
 }
 
-fn is_repeat<Candidate: Equal>(candidates: [Candidate], index: Size) -> Bool {
-  proved require index < candidates.size
+// A path through this parent would look like one through an equal parent that's already in use.
+// Equal candidates may have different prices, so the copy to keep is the cheapest, which was found
+// first, and not the one that's listed first.
+fn is_repeat<Candidate: Equal>(found: [Way], parents: [Candidate], parent: Size) -> Bool {
+  proved require parent < parents.size and every way in found { way.parent < parents.size }
 
-  candidates[..index].has(candidates[index])
+  claim result == any way in found { parents[way.parent] == parents[parent] }
+
+  found.any(way => parents[way.parent] == parents[parent])
 }

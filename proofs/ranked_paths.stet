@@ -227,39 +227,6 @@ proof fn way_is_real<Candidate: Equal, E>(
   path_is_real(ranking, before, way.parent, way.rank, candidate_cost, transition_cost)
 }
 
-// No way goes through a repeated candidate. Not even the first does, since a tie goes to the
-// earlier copy.
-proof fn ways_avoid_repeats<Candidate: Equal, E>(
-  ranking: Ranking<Candidate>,
-  node: Node,
-  entry: Ways,
-  candidate_cost: fn(Candidate) -> Int fails E,
-  transition_cost: fn(Candidate, Candidate) -> Int? fails E,
-) {
-  spec before = node.position - 1
-  spec parents = ranking.positions[before]
-
-  require ranking.is_right_for(candidate_cost, transition_cost)
-  require identical(ranking.opened.get(node), entry)
-
-  claim every way in entry.found {
-    every earlier in 0..way.parent { parents[earlier] != parents[way.parent] }
-  }
-
-  first = entry.found[0].parent
-  prove fits(entry, node, ranking.positions, ranking.columns)
-  prove are_firsts(entry.firsts, node, ranking.positions, ranking.columns, transition_cost)
-
-  // An earlier copy would have the same cell and the same step, and would have won the tie.
-  prove every earlier in 0..first { parents[earlier] != parents[first] } by {
-    trellis.copies_have_same_cell(
-      ranking.positions, ranking.columns, before, earlier, first, candidate_cost, transition_cost,
-    )
-  }
-
-  prove every way in entry.found { way.parent == first or not entry.repeats[way.parent] }
-}
-
 // Two of a node's ways never have the same choices.
 proof fn paths_differ<Candidate: Equal, E>(
   ranking: Ranking<Candidate>,
@@ -282,7 +249,9 @@ proof fn paths_differ<Candidate: Equal, E>(
   prove is_real(one, entry, node, ranking.opened) and is_real(other, entry, node, ranking.opened)
   parent = Node { position: node.position - 1, index: one.parent }
   if one.parent != other.parent {
-    ways_avoid_repeats(ranking, node, entry, candidate_cost, transition_cost)
+    prove fits(entry, node, ranking.positions, ranking.columns)
+    way_is_real(ranking, node, entry, one, candidate_cost, transition_cost)
+    way_is_real(ranking, node, entry, other, candidate_cost, transition_cost)
   } else {
     if ranking.opened.get(parent) is some(source) {
       paths_take_ways(ranking, parent, source, candidate_cost, transition_cost)
@@ -393,7 +362,15 @@ proof fn nothing_is_missed<Candidate: Equal, E>(
   prove fits(entry, node, positions, ranking.columns)
   prove are_firsts(entry.firsts, node, positions, ranking.columns, transition_cost)
   trellis.nothing_is_cheaper(positions, ranking.columns, choices, candidate_cost, transition_cost)
-  if positions[before].find(choices[before]) is some(index)
+
+  // Some copy of the last choice wasn't skipped.
+  prove any at, candidate in positions[before] {
+    candidate == choices[before] and not entry.repeats[at]
+  }
+
+  if range_list(0, positions[before].size)
+          .first_where(at => positions[before][at] == choices[before] and not entry.repeats[at])
+        is some(index)
       and ranking.columns[before][index] is some(cell) {
     parent = Node { position: before, index }
     so_far = rules.cost_of(choices, candidate_cost, transition_cost)

@@ -55,7 +55,7 @@ spec fn fits<Candidate: Equal>(
   is_inner(node, columns)
     and positions.size == columns.size
     and entry.firsts.size == columns[node.position - 1].size
-    and entry.repeats == ways.repeats_in(positions[node.position - 1])
+    and entry.takes_one_of_each(positions[node.position - 1])
     and every parent, first in entry.firsts {
       if first is not none { columns[node.position - 1][parent] is not none }
     }

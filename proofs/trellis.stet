@@ -433,22 +433,3 @@ pub proof fn trellis_grows<Candidate, E>(
 
   claim is_trellis(columns + [cells], positions + [candidates], candidate_cost, transition_cost)
 }
-
-// Two copies of a candidate at one position have the same cell.
-pub proof fn copies_have_same_cell<Candidate, E>(
-  positions: [List<Candidate>],
-  columns: [Column],
-  position: Int,
-  a: Int,
-  b: Int,
-  candidate_cost: fn(Candidate) -> Int fails E,
-  transition_cost: fn(Candidate, Candidate) -> Int? fails E,
-) {
-  require is_trellis(columns, positions, candidate_cost, transition_cost),
-    0 <= position < columns.size
-  require 0 <= a < positions[position].size, 0 <= b < positions[position].size
-
-  claim if identical(positions[position][a], positions[position][b]) {
-    columns[position][a] == columns[position][b]
-  }
-}

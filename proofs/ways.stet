@@ -2,9 +2,20 @@
 
 part of ways
 
-// Whether each candidate is equal to an earlier one.
-pub spec fn repeats_in<Candidate: Equal>(candidates: [Candidate]) -> [Bool] {
-  range_list(0, candidates.size).map(index => candidates[..index].has(candidates[index]))
+// The found ways go through no two parents that are equal, and through an equal of each that was
+// skipped.
+pub spec fn Ways.takes_one_of_each<Candidate: Equal>(self, parents: [Candidate]) -> Bool {
+  parents.size == @firsts.size
+    and (every one in @found {
+      every other in @found {
+        one.parent == other.parent or parents[one.parent] != parents[other.parent]
+      }
+    })
+    and every parent, repeats in @repeats {
+      if repeats {
+        any way in @found { parents[way.parent] == parents[parent] }
+      }
+    }
 }
 
 spec fn is_cheapest_first(ways: [Way]) -> Bool {
@@ -43,7 +54,9 @@ spec fn are_next(heads: [Way?], places: [List<Size>], last_parent: Int) -> Bool 
 pub spec fn Ways.follows(self, earlier: Ways, successor: i128?) -> Bool {
   last = earlier.last()
   @firsts == earlier.firsts
-    and @repeats == earlier.repeats
+    and (every parent, repeats in earlier.repeats {
+      if repeats { @repeats[parent] }
+    })
     and @found == (if @is_exhausted() { earlier.found } else { earlier.found + [@last()] })
     and every parent, head in @frontier.heads {
       if head is some(way) {
