@@ -1,14 +1,14 @@
 // `ranked` prices some transitions twice. These tests give it a different answer the second time.
 
+import random
 import runtime
 import sim
 import tasks
-import viterbi { Path }
+import viterbi { Path, Unreachable }
+import ./model { Candidate, Prices }
 
 // Returns none if the ranking stops, and says that a price changed.
-fn unless_stopped(
-  rank: concurrent fn() -> List<Path<Int>> fails viterbi.Unreachable,
-) -> List<Path<Int>>? {
+fn unless_stopped<R: Copy + Owned>(rank: concurrent fn() -> R fails Unreachable) -> R? {
   sim.allow_panics(1000)
   tasks.isolated(rank) catch tasks.StopReport(_) {
     expect runtime.last_stop() is some(stop)
@@ -40,4 +40,51 @@ test "a price that changes which path is best stops the ranking" {
 
 test "a change to the best path's price stops the ranking" {
   expect ranked_with_second_prices(5, 10) is none
+}
+
+// Ranks the places of a problem's candidates. This percentage of the transitions that are asked
+// about again get a new price. Returns the paths, and the problem with its prices as last given.
+fn ranked_with_drift(
+  take problem: List<List<Candidate>>,
+  percent: Int,
+  seed: u32,
+  prices: Prices,
+) -> (List<Path<Size>>, List<List<Candidate>>) {
+  var rng = random.new(seed), latest = copy problem, asked = Set<(Int, Int, Int)>()
+  paths = viterbi.ranked(
+    List.filled_by(problem.size, at => List.filled_by(problem[at].size, index => (at, index))),
+    20,
+    ((at, index)) => problem[at][index].price,
+    ((_, before), (at, index)) => {
+      edit step = latest[at][index].from[before]
+      if not asked.add((at, index, before)) and rng.below(100) < percent {
+        step = if rng.below(4) == 0 { none } else { model.draw_price(edit rng, prices) }
+      }
+
+      step
+    },
+  )
+
+  (paths.map(path => Path { choices: path.choices.map(place => place.1), cost: path.cost }), latest)
+}
+
+test "a ranking either stops, or is right for the prices last given" (seed: u32, prices: Prices) {
+  problem = model.problem(seed, 4, prices)
+    .map(candidates => List.filled_by(candidates.size, name => Candidate {
+      ..candidates[name],
+      name,
+    }))
+
+  if model.every_sequence(problem).is_empty() { return }
+
+  for percent in [0, 5, 20, 100] {
+    (paths, latest) = unless_stopped(() => ranked_with_drift(problem, percent, seed, prices)) else {
+      expect percent > 0
+      continue
+    }
+
+    expected = model.every_sequence(latest).first_items(20)
+    expect paths
+      == expected.map(sequence => Path { choices: sequence.indexes, cost: sequence.cost })
+  }
 }
