@@ -32,5 +32,5 @@
 - A candidate that no allowed path reaches isn't priced, and nor are the transitions out of it.
 - A stream tells candidates apart by their place in the list. So if a position lists one twice, the
   paths through the two copies disagree, and the choice waits until one of them ends.
-- If `transition_cost` forbids a transition that it allowed earlier in the same call of `ranked`,
-  and that leaves no way into a candidate, `ranked` panics. It doesn't look for other changed prices.
+- `ranked` asks for no price more than twice. If the second answer changes the cheapest path into a
+  candidate, or its cost, `ranked` panics. Otherwise it uses the second answer.

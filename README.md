@@ -56,8 +56,8 @@ roads as they arrive. Build one with `stet build demo/roads.stet -o tmp/roads`.
   `Unreachable { position }`, counted from 0. A decoder is left as it was, so you can skip that
   position, or flush and push it again to start a new sequence.
 - **The functions may be closures** that keep a cache or fail, and their failures are passed on.
-  Each push takes its own, so they can use the latest observation. Within one call of `ranked`, a
-  transition has to get the same price every time.
+  Each push takes its own, so they can use the latest observation. `ranked` may ask for a price
+  twice, and has to get the same answer. It panics at a change that would make its list wrong.
 - **Equal candidates** at one position are one choice to `ranked`, and a path goes through the
   cheapest copy. Give the transitions into them the same prices, or it may miss an alternative that
   needs another copy.
@@ -94,7 +94,7 @@ rules.stet defines "allowed" and "cost", and proved.stet has the laws about seve
 - `best`, `ranked`, `push` and `flush` end, and don't panic, if your functions do the same and memory
   lasts. The exceptions are a negative `count`, and over 2^56 positions between two flushes.
 - `best` and `push` don't panic even if your functions have side effects and change their answers.
-  `ranked` needs each transition to keep its price.
+  `ranked` needs each candidate and transition to keep its price.
 - `stet add` still counts 5 calls of `panic` and 25 unproved guards, since it doesn't use these
   proofs. They stay in a build as checks at run time.
 
@@ -114,5 +114,7 @@ candidates equal. The laws that compare a stream with `best` take functions that
   to 200,000 positions, 1,000 candidates a position and 100,000 alternatives, each in under a second.
 - **Equal candidates with different prices.** tests/repeats.tests compares their rankings with trying
   every sequence.
+- **Prices that change during a ranking.** tests/changed_prices.tests checks that `ranked` either
+  panics, or is right for the prices as they were last given.
 - **Other candidates and functions.** test/importer.sh uses the package from a new project, with
   floats, borrowed text and functions that have side effects.

@@ -41,6 +41,7 @@ internal fn Ranking.new(
 internal fn Ranking.find<Candidate: Equal, E>(
   edit self,
   count: Int,
+  candidate_cost: fn(Candidate) -> Int fails E,
   transition_cost: fn(Candidate, Candidate) -> Int? fails E,
 ) -> List<Way> fails E {
   proved require @is_new() and count > 0
@@ -52,10 +53,10 @@ internal fn Ranking.find<Candidate: Equal, E>(
   }
 
   claim if succeeds { @is_priced_by(transition_cost) }
-  claim if (old self).is_steady(transition_cost) { prices_changed never called }
+  claim if (old self).is_steady(candidate_cost, transition_cost) { prices_changed never called }
 
   end = Node { position: @positions.size, index: 0 }
-  @open(end, transition_cost)
+  @open(end, candidate_cost, transition_cost)
   for found in 1..count {
     invariant @has_trellis_of(old self)
     invariant @is_priced_by(transition_cost)
@@ -63,7 +64,7 @@ internal fn Ranking.find<Candidate: Equal, E>(
       and (entry.found.size == found or (entry.found.size < found and entry.is_exhausted()))
 
     if @ways_of(end).is_exhausted() { break }
-    @extend(end, transition_cost)
+    @extend(end, candidate_cost, transition_cost)
   }
 
   @ways_of(end).found
@@ -77,6 +78,7 @@ fn Ranking.ways_of(self, node: Node) -> edit Ways {
 fn Ranking.open<Candidate: Equal, E>(
   edit self,
   node: Node,
+  candidate_cost: fn(Candidate) -> Int fails E,
   transition_cost: fn(Candidate, Candidate) -> Int? fails E,
 ) fails E {
   proved require is_inner(node, @columns) and not @opened.has(node)
@@ -87,7 +89,7 @@ fn Ranking.open<Candidate: Equal, E>(
   }
 
   claim if (old self).is_priced_by(transition_cost) { @is_priced_by(transition_cost) }
-  claim if (old self).is_steady(transition_cost) { prices_changed never called }
+  claim if (old self).is_steady(candidate_cost, transition_cost) { prices_changed never called }
 
   before = node.position - 1
   var cheapest = List<Way>()
@@ -114,8 +116,20 @@ fn Ranking.open<Candidate: Equal, E>(
     spec firsts = firsts.with_item_at(parent, way)
   }
 
-  proof if @is_steady(transition_cost) { some_first_is_left(self, node, firsts, transition_cost) }
+  proof if @is_steady(candidate_cost, transition_cost) {
+    some_first_is_left(self, node, firsts, candidate_cost, transition_cost)
+  }
+
   started = Ways.start(cheapest, proof_only(firsts)) else prices_changed()
+
+  // A node's first path is read from its cell, and the others from its ways. If those disagreed, a
+  // path could be listed twice, or at the wrong cost.
+  if node.position < @columns.size and @columns[node.position][node.index] is some(cell) {
+    first = started.last()
+    total = first.cost + candidate_cost(@positions[node.position][node.index])
+    if first.parent != cell.parent or total != cell.total { prices_changed() }
+  }
+
   spec earlier = @opened
   prove is_fed(started, node, earlier)
   @opened[node] = started
@@ -127,6 +141,7 @@ fn Ranking.open<Candidate: Equal, E>(
 fn Ranking.extend<Candidate: Equal, E>(
   edit self,
   target: Node,
+  candidate_cost: fn(Candidate) -> Int fails E,
   transition_cost: fn(Candidate, Candidate) -> Int? fails E,
 ) fails E {
   proved require @opened.has(target) and not has_run_out(@opened.get(target))
@@ -135,9 +150,7 @@ fn Ranking.extend<Candidate: Equal, E>(
   claim if succeeds { has_advanced(@opened.get(target), (old @opened).get(target)) }
 
   claim if (old self).is_priced_by(transition_cost) { @is_priced_by(transition_cost) }
-  claim if (old self).is_priced_by(transition_cost) and (old self).is_steady(transition_cost) {
-    prices_changed never called
-  }
+  claim if (old self).is_right_for(candidate_cost, transition_cost) { prices_changed never called }
 
   spec start = @opened.get(target)
   var waiting = List<Node>(), node = target
@@ -149,7 +162,7 @@ fn Ranking.extend<Candidate: Equal, E>(
 
     spec earlier = @opened
     proof chain_end(waiting, node, target, earlier)
-    if not @opened.has(node) { @open(node, transition_cost) }
+    if not @opened.has(node) { @open(node, candidate_cost, transition_cost) }
     proof chain_is_kept(waiting + [node], target, earlier, @opened)
     proof chain_end(waiting, node, target, @opened)
     if @ways_of(node).is_exhausted() { break }
@@ -163,8 +176,8 @@ fn Ranking.extend<Candidate: Equal, E>(
     )
     waiting.push(node)
     node = Node { position: node.position - 1, index: last.parent }
-    proof if @is_priced_by(transition_cost) and @is_steady(transition_cost) {
-      costs_have_room(self, transition_cost)
+    proof if @is_right_for(candidate_cost, transition_cost) {
+      costs_have_room(self, candidate_cost, transition_cost)
     }
 
     if @successor(node, last) is not none { break }
@@ -182,8 +195,8 @@ fn Ranking.extend<Candidate: Equal, E>(
     }
 
     spec earlier = @opened
-    proof if @is_priced_by(transition_cost) and @is_steady(transition_cost) {
-      costs_have_room(self, transition_cost)
+    proof if @is_right_for(candidate_cost, transition_cost) {
+      costs_have_room(self, candidate_cost, transition_cost)
     }
 
     @advance(each_node)
@@ -214,10 +227,10 @@ fn Ranking.successor(self, parent: Node, way: Way) -> i128? {
   way.cost.checked_add(dearer_by) else prices_changed()
 }
 
-// With one price for each transition, a reachable node has a way, and a way's cost is that of a
-// real path, which can't overflow.
+// With one price for each candidate and transition, a reachable node's first way is the one in its
+// cell, and a way's cost is that of a real path, which can't overflow.
 pub fn prices_changed() -> never {
-  panic("transition_cost gave two different answers for one transition")
+  panic("a pricing function gave two different answers to one question")
 }
 
 // Finds a node's next way, once its last way's parent has found its own next one or has run out.

@@ -69,7 +69,8 @@ pub fn best<Candidate: Copy, E>(
 // lists a candidate twice. A path goes through the cheapest of equal candidates, which may have
 // their own prices, but should share those of the transitions into them.
 //
-// A transition may be priced a second time, and has to get the same answer.
+// A candidate or a transition may be priced a second time, and has to get the same answer. A change
+// that would make the ranking wrong panics.
 pub fn ranked<Candidate: Copy + Equal, E>(
   positions: [List<Candidate>],
   count: Int,
@@ -120,9 +121,7 @@ pub fn ranked<Candidate: Copy + Equal, E>(
 
   var search = Ranking.new(positions, columns), paths = List<Path<Candidate>>()
 
-  // The search prices transitions again, and gets the prices that the columns were made from.
-  proof ranking.trellis_is_steady(search, candidate_cost, transition_cost)
-  found = search.find(count, transition_cost)
+  found = search.find(count, candidate_cost, transition_cost)
   proof ranking.found_are_cheapest(search, found, count, candidate_cost, transition_cost)
   for done, way in found {
     invariant paths.size == done and every rank, path in paths {

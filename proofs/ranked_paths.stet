@@ -55,8 +55,7 @@ pub spec fn Ranking.is_right_for<Candidate: Equal, E>(
   candidate_cost: fn(Candidate) -> Int fails E,
   transition_cost: fn(Candidate, Candidate) -> Int? fails E,
 ) -> Bool {
-  trellis.is_trellis(@columns, @positions, candidate_cost, transition_cost)
-    and @is_priced_by(transition_cost)
+  @is_steady(candidate_cost, transition_cost) and @is_priced_by(transition_cost)
 }
 
 // The choices of the path of this rank into a candidate, up to and including that one.

@@ -79,4 +79,4 @@ if stet run src/main.stet > printed.txt 2>&1; then
   exit 1
 fi
 
-grep -q 'two different answers for one transition' printed.txt
+grep -q 'two different answers to one question' printed.txt

@@ -1,4 +1,4 @@
-// `ranked` prices some transitions twice. These tests give it a different answer the second time.
+// `ranked` asks for some prices twice. These tests give it a different answer the second time.
 
 import random
 import runtime
@@ -12,7 +12,7 @@ fn unless_stopped<R: Copy + Owned>(rank: concurrent fn() -> R fails Unreachable)
   sim.allow_panics(1000)
   tasks.isolated(rank) catch tasks.StopReport(_) {
     expect runtime.last_stop() is some(stop)
-      and stop.message.contains("two different answers for one transition")
+      and stop.message.contains("two different answers to one question")
     return none
   }
 }
@@ -42,19 +42,27 @@ test "a change to the best path's price stops the ranking" {
   expect ranked_with_second_prices(5, 10) is none
 }
 
-// Ranks the places of a problem's candidates. This percentage of the transitions that are asked
-// about again get a new price. Returns the paths, and the problem with its prices as last given.
+// Ranks the places of a problem's candidates. This percentage of the prices that are asked for
+// again have changed. Returns the paths, and the problem with its prices as last given.
 fn ranked_with_drift(
-  take problem: List<List<Candidate>>,
+  problem: [List<Candidate>],
   percent: Int,
   seed: u32,
   prices: Prices,
 ) -> (List<Path<Size>>, List<List<Candidate>>) {
   var rng = random.new(seed), latest = copy problem, asked = Set<(Int, Int, Int)>()
+  var price_rng = random.new(seed ^ 1), repriced = copy problem, priced = Set<(Int, Int)>()
   paths = viterbi.ranked(
     List.filled_by(problem.size, at => List.filled_by(problem[at].size, index => (at, index))),
     20,
-    ((at, index)) => problem[at][index].price,
+    ((at, index)) => {
+      edit price = repriced[at][index].price
+      if not priced.add((at, index)) and price_rng.below(100) < percent {
+        price = model.draw_price(edit price_rng, prices)
+      }
+
+      price
+    },
     ((_, before), (at, index)) => {
       edit step = latest[at][index].from[before]
       if not asked.add((at, index, before)) and rng.below(100) < percent {
@@ -65,6 +73,7 @@ fn ranked_with_drift(
     },
   )
 
+  for (at, index) in priced { latest[at][index].price = repriced[at][index].price }
   (paths.map(path => Path { choices: path.choices.map(place => place.1), cost: path.cost }), latest)
 }
 

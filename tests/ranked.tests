@@ -40,19 +40,22 @@ test "an unreachable position is refused, even if no paths are asked for" {
   }
 }
 
-test "a few of 2^5000 paths are found without pricing any transition more than twice" {
-  var priced = 0
+test "a few of 2^5000 paths are found without asking for any price more than twice" {
+  var candidates = 0, priced = 0
   paths = viterbi.ranked(
     List.filled(5000, [0, 1].list()),
     20,
-    n => n,
+    n => {
+      candidates += 1
+      n
+    },
     (_, _) => {
       priced += 1
       0
     },
   )
   expect paths.map(path => path.cost) == [i128(0)].list() + List.filled(19, i128(1))
-  expect priced <= 2 * 4 * 4999
+  expect candidates <= 2 * 2 * 5000 and priced <= 2 * 4 * 4999
 }
 
 data NoMap {}
@@ -68,6 +71,16 @@ test "a failure in the second pricing of a transition is passed on" {
       if priced == 2 { fail NoMap {} }
       0
     },
+  ) fails NoMap {}
+}
+
+test "a failure in the second pricing of a candidate is passed on" {
+  var priced = Set<Int>()
+  expect viterbi.ranked(
+    [[1], [2]],
+    2,
+    n => if priced.add(n) { n } else { fail NoMap {} },
+    free,
   ) fails NoMap {}
 }
 
