@@ -207,7 +207,7 @@ pub fn push_returns<Candidate: Owned + Copy, E>(
   candidate_cost: fn(Candidate) -> Int fails E,
   transition_cost: fn(Candidate, Candidate) -> Int? fails E,
 ) -> List<Candidate> fails Unreachable | E {
-  claim never panics except [viterbi.count_position]
+  claim never panics except [viterbi.stream_is_full]
   claim terminates
 
   decoder.push(candidates, candidate_cost, transition_cost)
@@ -215,16 +215,23 @@ pub fn push_returns<Candidate: Owned + Copy, E>(
 
 // The same holds for functions that keep a cache, or do anything else. These give any answers at
 // all, whatever they were asked before.
-pub fn erratic_prices_return(
-  edit decoder: Decoder<Int>,
+pub fn erratic_best_returns(
   positions: [List<Int>],
   edit prices: List<Int>,
   edit steps: List<Int?>,
-) fails Unreachable {
-  claim never panics except [viterbi.count_position]
+) -> Path<Int> fails Unreachable {
+  claim never panics
 
-  _ = viterbi.best(positions, _ => prices.pop() else 0, (_, _) => steps.pop() else none)
-  for candidates in positions {
-    _ = decoder.push(candidates, _ => prices.pop() else 0, (_, _) => steps.pop() else none)
-  }
+  viterbi.best(positions, _ => prices.pop() else 0, (_, _) => steps.pop() else none)
+}
+
+pub fn erratic_push_returns(
+  edit decoder: Decoder<Int>,
+  take candidates: List<Int>,
+  edit prices: List<Int>,
+  edit steps: List<Int?>,
+) -> List<Int> fails Unreachable {
+  claim never panics except [viterbi.stream_is_full]
+
+  decoder.push(candidates, _ => prices.pop() else 0, (_, _) => steps.pop() else none)
 }

@@ -236,20 +236,23 @@ pub fn Decoder.push<Candidate: Owned + Copy, E>(
 
   claim if succeeds { result.size + @pending() == (old self).pending() + 1 }
 
+  // The one panic that's left (proved.stet) needs a stream that's really this long.
+  claim if (old @accepted) < 1 << 56 { stream_is_full never called }
+
   newest = @window.newest()
   cells = trellis.next_column(
     newest.candidates, newest.cells, candidates, candidate_cost, transition_cost,
   )
   if not trellis.is_reachable(cells) { fail Unreachable { position: @accepted } }
 
-  @accepted = count_position(@accepted)
+  @accepted = Size.of(@accepted + 1) else stream_is_full()
   @window.add(candidates, cells)
   @window.take_agreed()
 }
 
 // At a position every nanosecond, this limit is over two years away.
-fn count_position(accepted: Size) -> Size {
-  Size.of(accepted + 1) else panic("a stream has room for 2^56 positions between flushes")
+fn stream_is_full() -> never {
+  panic("a stream has room for 2^56 positions between flushes")
 }
 
 // Returns how many positions are still waiting for a choice.
