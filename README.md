@@ -76,7 +76,7 @@ rules.stet defines "allowed" and "cost", and proved.stet has the laws about seve
   cost. No allowed sequence is cheaper.
 - Each path from `ranked` is allowed and has its true cost too. They're all different, come cheapest
   first, and number at most `count`. An allowed sequence is only left out if there are `count` paths
-  and none of them is dearer.
+  and none of them is dearer. The first is the very path that `best` gives.
 - A call fails with `Unreachable` only at the first position that no allowed sequence reaches.
 
 **Streams**
@@ -104,10 +104,10 @@ aren't checked again for your own types, so they say nothing of one whose `==` c
 candidates equal. The laws that compare a stream with `best` take functions that can't fail.
 
 ## What's only tested
-- **The order of ties,** and so that `ranked` starts with the very path that `best` gives. They're
-  compared with trying every sequence, on small generated inputs full of ties, forbidden transitions,
-  repeated candidates and extreme prices. A second model, which carries whole sequences forward,
-  checks rankings of up to 40 positions, and each push of streams of up to 300.
+- **The order of ties.** It's compared with trying every sequence, on small generated inputs full of
+  ties, forbidden transitions, repeated candidates and extreme prices. A second model, which carries
+  whole sequences forward, checks rankings of up to 40 positions, and each push of streams of up to
+  300.
 - **Time.** Tests count the pricing calls of `best`, `ranked` and `push`. test/work.stet times them on
   awkward shapes, such as one wide position before a long disagreement, or one that's full of
   repeats, and fails if a step takes ten times as long as in a plain stream. test/large.stet runs up

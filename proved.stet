@@ -73,6 +73,22 @@ pub fn decode_as_stream<Candidate: Owned + Copy>(
   Path { choices: emitted + ending.choices, cost: ending.total_cost }
 }
 
+// Even if there's a tie, a ranking starts with the path that `best` gives.
+pub fn ranking_starts_with_best<Candidate: Copy + Equal>(
+  positions: [List<Candidate>],
+  count: Int,
+  candidate_cost: fn(Candidate) -> Int,
+  transition_cost: fn(Candidate, Candidate) -> Int?,
+) -> Path<Candidate> fails Unreachable {
+  require count > 0
+
+  claim if succeeds and viterbi.best(positions, candidate_cost, transition_cost) returns batch {
+    identical(result, batch)
+  }
+
+  viterbi.ranked(positions, count, candidate_cost, transition_cost)[0]
+}
+
 // A candidate, with the number of the push that offered it.
 pub data Offered<Candidate> { push: Int, candidate: Candidate }
 

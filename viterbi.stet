@@ -108,6 +108,12 @@ pub fn ranked<Candidate: Copy + Equal, E>(
     }
   }
 
+  // The first settles its ties as `best` does.
+  claim if succeeds and count > 0 {
+    result.first() is some(path)
+      and trellis.is_the_answer(path.choices, path.cost, positions, candidate_cost, transition_cost)
+  }
+
   claim if fails Unreachable(refusal) {
     is_first_unreachable(positions, refusal.position, transition_cost)
   }
@@ -123,6 +129,7 @@ pub fn ranked<Candidate: Copy + Equal, E>(
 
   found = search.find(count, candidate_cost, transition_cost)
   proof ranking.found_are_cheapest(search, found, count, candidate_cost, transition_cost)
+  proof ranking.first_is_answer(search, found, count, candidate_cost, transition_cost)
   for done, way in found {
     invariant paths.size == done and every rank, path in paths {
       path.cost == found[rank].cost and identical(path.choices, search.whole_path(found[rank]))

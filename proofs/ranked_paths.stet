@@ -449,6 +449,44 @@ pub proof fn found_are_cheapest<Candidate: Equal, E>(
   }
 }
 
+// The first way into the end comes from the first of the cheapest last cells.
+pub proof fn first_is_answer<Candidate: Equal, E>(
+  ranking: Ranking<Candidate>,
+  found: [Way],
+  count: Int,
+  candidate_cost: fn(Candidate) -> Int fails E,
+  transition_cost: fn(Candidate, Candidate) -> Int? fails E,
+) {
+  require ranking.is_right_for(candidate_cost, transition_cost), ranking.has_found(found, count)
+
+  claim found.size > 0
+    and trellis.is_the_answer(
+      ranking.whole_path(found[0]),
+      found[0].cost,
+      ranking.positions,
+      candidate_cost,
+      transition_cost,
+    )
+
+  end = Node { position: ranking.positions.size, index: 0 }
+  if ranking.opened.get(end) is some(entry) {
+    prove fits(entry, end, ranking.positions, ranking.columns)
+    prove are_firsts(entry.firsts, end, ranking.positions, ranking.columns, transition_cost)
+    prove trellis.is_cheapest_end(
+      trellis.Cell { total: found[0].cost, parent: found[0].parent },
+      ranking.columns[end.position - 1],
+    )
+    trellis.answer_is_best(
+      ranking.whole_path(found[0]),
+      found[0].cost,
+      ranking.positions,
+      ranking.columns,
+      candidate_cost,
+      transition_cost,
+    )
+  }
+}
+
 // The choices of the path that takes this way into the end.
 pub spec fn Ranking.whole_path(self, way: Way) -> [Candidate] {
   @path(@positions.size - 1, way.parent, way.rank)
