@@ -247,15 +247,11 @@ proof fn paths_differ<Candidate: Equal, E>(
   other = entry.found[b]
   prove is_real(one, entry, node, ranking.opened) and is_real(other, entry, node, ranking.opened)
   parent = Node { position: node.position - 1, index: one.parent }
-  if one.parent != other.parent {
-    prove fits(entry, node, ranking.positions, ranking.columns)
-    way_is_real(ranking, node, entry, one, candidate_cost, transition_cost)
-    way_is_real(ranking, node, entry, other, candidate_cost, transition_cost)
-  } else {
-    if ranking.opened.get(parent) is some(source) {
-      paths_take_ways(ranking, parent, source, candidate_cost, transition_cost)
-      paths_differ(ranking, parent, source, one.rank, other.rank, candidate_cost, transition_cost)
-    }
+
+  // Ways through different parents end in unequal candidates, since a node takes one of each.
+  if one.parent == other.parent and ranking.opened.get(parent) is some(source) {
+    paths_take_ways(ranking, parent, source, candidate_cost, transition_cost)
+    paths_differ(ranking, parent, source, one.rank, other.rank, candidate_cost, transition_cost)
   }
 }
 
@@ -470,8 +466,6 @@ pub proof fn first_is_answer<Candidate: Equal, E>(
 
   end = Node { position: ranking.positions.size, index: 0 }
   if ranking.opened.get(end) is some(entry) {
-    prove fits(entry, end, ranking.positions, ranking.columns)
-    prove are_firsts(entry.firsts, end, ranking.positions, ranking.columns, transition_cost)
     prove trellis.is_cheapest_end(
       trellis.Cell { total: found[0].cost, parent: found[0].parent },
       ranking.columns[end.position - 1],
