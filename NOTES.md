@@ -10,6 +10,10 @@
   rule 3. The alternative is to count every copy as a candidate of its own, and show repeats.
 - **What is a surviving path?** We take it to be the cheapest path to each reachable candidate of
   the newest position. Any of those may still win, since the decoder can't know the later prices.
+- **Does "the product of neighbouring candidate counts at each step" bind every single push?** We
+  take it as an average. A push that ends a long-lived path goes back over all that's pending, even
+  if it emits nothing: 60 ms for a million positions. Avoiding that needs a tree of just the places
+  where the paths branch.
 
 ## Rules that must always hold
 1. My answer picks one of my candidates at each position, makes no forbidden transition, and costs

@@ -49,7 +49,8 @@ roads as they arrive. Build one with `stet build demo/roads.stet -o tmp/roads`.
 | `decoder.flush()` | Returns `Ending { choices, total_cost }`, with the remaining choices and the whole sequence's cost, and starts a new sequence. |
 
 - **Prices are Ints,** and may be negative. Totals are i128s, so they're exact and can't overflow.
-  Scale and round a float, as in `(-1000.0 * probability.ln()).round().to_int()`.
+  Scale and round a float, as in `(-1000.0 * probability.ln()).round().to_int()`. That's none for a
+  probability of 0, which forbids a transition. Leave such a candidate out of its list.
 - **A tie** goes to the path whose last choice is listed first, then to the one whose choice before
   that is, and so on.
 - **A position that no allowed sequence reaches,** such as an empty one, fails with
@@ -62,8 +63,11 @@ roads as they arrive. Build one with `stet build demo/roads.stet -o tmp/roads`.
   cheapest copy. Give the transitions into them the same prices, or it may miss an alternative that
   needs another copy.
 - **Time** for a position is its number of candidates times that of the position before, averaged
-  over a stream, and `best` and `push` price each pair at most once. Each further path from `ranked`
-  takes about one pass over the candidates, on average.
+  over a stream, and `best` and `push` price each pair at most once. One push may still go back over
+  every pending position. Each further path from `ranked` takes about one pass over the candidates, on
+  average, so listing all of a very wide position takes the square of its width.
+- **Memory** for `ranked` can grow by about 50 bytes a candidate for each further path, if the paths
+  have little in common. 100 separate paths through 1,000 positions of 300 candidates take 1.6 GB.
 - **A stream's delay and memory have no limit,** since the paths may disagree for ever. To set one,
   flush when `pending()` gets too large. The next position then starts afresh, and the transition
   into it is neither priced nor forbidden.
@@ -77,7 +81,8 @@ rules.stet defines "allowed" and "cost", and proved.stet has the laws about seve
 - Each path from `ranked` is allowed and has its true cost too. They're all different, come cheapest
   first, and number at most `count`. An allowed sequence is only left out if there are `count` paths
   and none of them is dearer. The first is the very path that `best` gives.
-- A call fails with `Unreachable` only at the first position that no allowed sequence reaches.
+- A call fails with `Unreachable` only at the first position that no allowed sequence reaches, unless
+  it's passing on one that your own function failed with, as a nested decoding may.
 
 **Streams**
 - What a stream emits, followed by its flush, is exactly `best`'s answer, ties and cost included. That
@@ -86,28 +91,30 @@ rules.stet defines "allowed" and "cost", and proved.stet has the laws about seve
   the stream goes on after refusals. The answer is then `best`'s for the accepted positions, and a
   position is refused exactly when no allowed sequence through those before it reaches it.
 - A push that's refused, or whose pricing fails, leaves the decoder unchanged.
-- No choice is held back: while any is pending, two surviving paths differ at the oldest pending
-  position. `pending()` is the number of positions accepted since the last flush, less the choices
-  that were emitted.
+- No choice is held back: while any is pending, two surviving paths pick different places in the
+  oldest pending position's list, though those may hold equal candidates. `pending()` is the number
+  of positions accepted since the last flush, less the choices that were emitted.
 
 **Panics**
 - `best`, `ranked`, `push` and `flush` end, and don't panic, if your functions do the same and memory
   lasts. The exceptions are a negative `count`, and over 2^56 positions between two flushes.
 - `best` and `push` don't panic even if your functions have side effects and change their answers.
   `ranked` needs each candidate and transition to keep its price.
-- `stet add` still counts 5 calls of `panic` and 25 unproved guards, since it doesn't use these
+- `stet add` still counts 5 calls of `panic` and 28 unproved guards, since it doesn't use these
   proofs. They stay in a build as checks at run time.
 
 **Where the proofs stop.** They're checked for Int candidates, with any pricing functions that have
 no side effects, and the answers also for the types and functions in demo/ and test/large.stet. They
 aren't checked again for your own types, so they say nothing of one whose `==` calls unlike
-candidates equal. The laws that compare a stream with `best` take functions that can't fail.
+candidates equal. The laws that compare a stream or a ranking with `best` take functions that can't
+fail.
 
 ## What's only tested
 - **The order of ties.** It's compared with trying every sequence, on small generated inputs full of
   ties, forbidden transitions, repeated candidates and extreme prices. A second model, which carries
   whole sequences forward, checks rankings of up to 40 positions, and each push of streams of up to
   300.
+- **That your functions' failures are passed on.** The claims would let a call ignore one.
 - **Time.** Tests count the pricing calls of `best`, `ranked` and `push`. test/work.stet times them on
   awkward shapes, such as one wide position before a long disagreement, or one that's full of
   repeats, and fails if a step takes ten times as long as in a plain stream. test/large.stet runs up

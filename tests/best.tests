@@ -82,6 +82,14 @@ test "a pricing function's failure is passed on" {
   expect viterbi.best([[1], [2]], _ => fail NoMap {}, distance) fails NoMap {}
 }
 
+test "a nested decoding's Unreachable is passed on as it is" {
+  expect viterbi.best(
+    [[1]],
+    n => viterbi.best([[n], [2], [0]], _ => 0, only_rising).choices[0],
+    distance,
+  ) fails Unreachable { position: 2 }
+}
+
 test "the answer is the best of every sequence" (seed: u32, prices: Prices) {
   for length in 0..=5 {
     positions = model.problem(seed, length, prices)

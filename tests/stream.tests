@@ -47,6 +47,11 @@ test "a refusal, or a failure halfway through the pricing, changes nothing" {
   expect decoder.push([], n => n, only_same) fails Unreachable { position: 1 }
   expect decoder.push([3], n => n, only_same) fails Unreachable { position: 1 }
   expect decoder.push([1, 2], n => if n == 2 { fail NoMap {} } else { n }, only_same) fails NoMap {}
+  expect decoder.push(
+    [1, 2],
+    n => n,
+    (_, n) => if n == 2 { fail NoMap {} } else { 0 },
+  ) fails NoMap {}
   expect decoder.pending() == 1
   expect decoder.push([2], n => n, only_same) == [2, 2]
   expect decoder.flush() == Ending { choices: [], total_cost: 4 }
