@@ -46,6 +46,7 @@ roads as they arrive. Build one with `stet build demo/roads.stet -o tmp/roads`.
 | `Decoder<Candidate>.new()` | Starts a stream. Its candidates own their data, so use Text and not Str. |
 | `decoder.push(candidates, candidate_cost, transition_cost)` | Adds a position, and returns the choices that are now final, oldest first. |
 | `decoder.pending()` | Counts the positions that have no choice yet. |
+| `decoder.guess()` | Returns what a flush would give now, and changes nothing. |
 | `decoder.flush()` | Returns `Ending { choices, total_cost }`, with the remaining choices and the whole sequence's cost, and starts a new sequence. |
 
 - **Prices are Ints,** and may be negative. Totals are i128s, so they're exact and can't overflow.

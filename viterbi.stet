@@ -213,7 +213,7 @@ pub type Decoder<Candidate: Owned> { window: Window<Candidate>, accepted: Size }
   // No choice is held back once the surviving paths agree on it.
   claim @window.size() == 0 or @window.paths_disagree()
 
-// What a flush gives: the choices that weren't emitted, and the cost of the whole sequence.
+// What a guess or a flush gives: the choices that weren't emitted, and the whole sequence's cost.
 pub data Ending<Candidate> { choices: List<Candidate>, total_cost: i128 }
 
 pub fn Decoder.new() -> Decoder<Candidate> {
@@ -265,6 +265,16 @@ fn stream_is_full() -> never {
 // Returns how many positions are still waiting for a choice.
 pub fn Decoder.pending(self) -> Size { @window.size() }
 
+// Returns what a flush would give now. Later positions may still change those choices.
+pub fn Decoder.guess<Candidate: Owned + Copy>(self) -> Ending<Candidate> {
+  claim @ends_with(result)
+  claim never panics
+  claim terminates
+
+  end = trellis.cheapest_end(@window.newest().cells)
+  Ending { choices: @window.path_to(end.parent), total_cost: end.total }
+}
+
 // Ends the sequence, and returns the rest of its cheapest path. The next push starts a new one.
 pub fn Decoder.flush<Candidate: Owned + Copy>(edit self) -> Ending<Candidate> {
   claim @is_new()
@@ -272,8 +282,7 @@ pub fn Decoder.flush<Candidate: Owned + Copy>(edit self) -> Ending<Candidate> {
   claim never panics
   claim terminates
 
-  end = trellis.cheapest_end(@window.newest().cells)
-  choices = @window.path_to(end.parent)
+  ending = @guess()
   self = Decoder.new()
-  Ending { choices, total_cost: end.total }
+  ending
 }

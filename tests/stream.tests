@@ -39,6 +39,20 @@ test "a flush starts a new sequence" {
   expect decoder.flush() == Ending { choices: [], total_cost: 7 }
 }
 
+test "a guess is what a flush would give, and changes nothing" {
+  var decoder = Decoder<Int>.new()
+  expect decoder.guess() == Ending { choices: [], total_cost: 0 }
+  for _ in 0..2 { _ = decoder.push([1, 2], n => n, only_same) }
+  expect decoder.guess() == Ending { choices: [1, 1], total_cost: 2 }
+  expect decoder.push([1, 2], n => if n == 1 { 9 } else { 0 }, only_same) == []
+  for _ in 0..2 {
+    expect decoder.guess() == Ending { choices: [2, 2, 2], total_cost: 4 }
+  }
+
+  expect decoder.flush() == Ending { choices: [2, 2, 2], total_cost: 4 }
+  expect decoder.guess() == Ending { choices: [], total_cost: 0 }
+}
+
 data NoMap {}
 
 test "a refusal, or a failure halfway through the pricing, changes nothing" {
@@ -178,6 +192,7 @@ test "wherever a stream ends, it gives the batch answer" (seed: u32, prices: Pri
 
     var ended = copy decoder
     ending = ended.flush()
+    expect decoder.guess() == ending
     streamed = Path { choices: emitted + ending.choices, cost: ending.total_cost }
     expect streamed == viterbi.best(accepted, price, transition)
   }
