@@ -87,6 +87,11 @@ fn cheapest_arrival<E>(cells: [Cell?], step_cost: fn(Size) -> Int? fails E) -> C
   cheapest
 }
 
+// Returns the column with every candidate but this one ruled out.
+pub fn only(cells: [Cell?], place: Size) -> Column {
+  List.filled_by(cells.size, index => if index == place { cells[index] } else { none })
+}
+
 pub fn is_reachable(cells: [Cell?]) -> Bool { cells.any(cell => cell is not none) }
 
 // Returns the cost of the cheapest path that ends in this column, with its last index as `parent`.

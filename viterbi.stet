@@ -2,12 +2,13 @@
 
 pub module
 
+import ./priced { Priced }
 import ./ranking { Ranking }
 import ./rules { cost_of, is_allowed, is_first_unreachable }
 import ./trellis { Cell, Column }
 import ./window { Window }
 
-part proofs/viterbi
+part limited, proofs/viterbi
 
 // A choice for each position, and the sum of their prices and those of the transitions between
 // them.

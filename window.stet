@@ -151,3 +151,86 @@ internal fn Window.path_to<Candidate: Owned + Copy>(self, last_index: Size) -> L
   choices.reverse()
   choices
 }
+
+// Decides the pending position `at` as the cheapest surviving path does, and returns the choices
+// that are then agreed.
+internal fn Window.keep_guess<Candidate: Owned + Copy>(
+  edit self,
+  at: Size,
+  candidate_cost: fn(Candidate) -> Int,
+  transition_cost: fn(Candidate, Candidate) -> Int?,
+) -> List<Candidate> {
+  var place = trellis.cheapest_end(@newest().cells).parent
+  for later in reverse at + 1..@pending.size {
+    place = trellis.parent_of(@pending[later].cells, place)
+  }
+
+  @keep_only(at, place, candidate_cost, transition_cost)
+    else panic("a surviving path keeps every choice that was emitted")
+}
+
+// Rules out the other candidates of the pending position `at`, and returns the choices that are
+// then agreed, which include that one. Returns none, and changes nothing, if that would leave no
+// path.
+internal fn Window.keep_only<Candidate: Owned + Copy>(
+  edit self,
+  at: Size,
+  place: Size,
+  candidate_cost: fn(Candidate) -> Int,
+  transition_cost: fn(Candidate, Candidate) -> Int?,
+) -> List<Candidate>? {
+  @set_columns(try @columns_through(at, place, candidate_cost, transition_cost))
+  @take_agreed()
+}
+
+// Works out the columns again, from the decided position's to the newest, for just the sequences
+// that keep the emitted choices and pick `place` at the pending position `at`. Returns none if none
+// does.
+//
+// It can't start at `at`. A cell that no surviving path uses may be for a path that doesn't keep
+// the emitted choices, where a dearer one does.
+fn Window.columns_through(
+  self,
+  at: Size,
+  place: Size,
+  candidate_cost: fn(Candidate) -> Int,
+  transition_cost: fn(Candidate, Candidate) -> Int?,
+) -> List<Column>? {
+  start = if @decided.agreed is some(emitted) { trellis.only(@decided.cells, emitted) } else { [] }
+  var columns: List<Column> = [start]
+  for position, layer in @pending {
+    var cells = trellis.next_column(
+      @before(position).candidates,
+      columns[position],
+      layer.candidates,
+      candidate_cost,
+      transition_cost,
+    )
+    if position == at { cells = trellis.only(cells, place) }
+    if not trellis.is_reachable(cells) { return none }
+    columns.push(cells)
+  }
+
+  columns
+}
+
+fn Window.before(self, at: Size) -> read Layer<Candidate> {
+  if at == 0 { @decided } else { @pending[at - 1] }
+}
+
+// Replaces every column, from the decided position's on, and marks the paths that now survive.
+fn Window.set_columns(edit self, take columns: List<Column>) {
+  for at in reverse 0..@pending.size {
+    cells = columns.remove(at + 1)
+    marks = if at == @pending.size - 1 {
+      cells.map(cell => cell is not none)
+    } else {
+      @pending[at + 1].surviving_parents(cells.size)
+    }
+
+    @pending[at].cells = cells
+    @pending[at].set_marks(marks)
+  }
+
+  @decided.cells = columns.remove(0)
+}

@@ -1,0 +1,139 @@
+// Worked cases of streams with a limit. tests/limited_model.tests has the generated ones.
+import viterbi { Decoder, Ending, LimitedDecoder, Pushed, Unreachable }
+
+// Each position lists its candidates' names and prices. A transition that isn't given is forbidden.
+data Problem { positions: List<List<(Char, Int)>>, transitions: List<(Char, Char, Int)> }
+
+const roads = Problem {
+  positions: [[('H', 1), ('S', 2)], [('H', 1), ('S', 2)], [('H', 9), ('S', 0)]],
+  transitions: [('H', 'H', 0), ('S', 'S', 0)],
+}
+
+const fork = Problem {
+  positions: [[('A', 0), ('B', 1)], [('C', 0), ('D', 0)], [('E', 0)]],
+  transitions: [('A', 'C', 0), ('A', 'D', 5), ('B', 'D', 0), ('D', 'E', 0)],
+}
+
+fn Problem.names(self, at: Size) -> List<Char> { @positions[at].map(((name, _)) => name) }
+
+fn Problem.price(self, at: Size, name: Char) -> Int {
+  @positions[at].first_where(offer => offer.0 == name)?.1 else panic("not at this position")
+}
+
+fn Problem.step(self, before: Char, after: Char) -> Int? {
+  @transitions.first_where(pair => pair.0 == before and pair.1 == after)?.2
+}
+
+fn push(edit stream: LimitedDecoder<Char>, problem: Problem, at: Size) -> Pushed<Char> {
+  stream.push(problem.names(at), name => problem.price(at, name), (a, b) => problem.step(a, b))
+}
+
+fn agreed(names: Str) -> Pushed<Char> { Pushed { choices: names.char_list(), forced: false } }
+
+fn forced(names: Str) -> Pushed<Char> { Pushed { choices: names.char_list(), forced: true } }
+
+fn ending(names: Str, cost: Int) -> Ending<Char> {
+  Ending { choices: names.char_list(), total_cost: cost }
+}
+
+test "a limit that isn't reached makes no difference" {
+  var stream = LimitedDecoder<Char>.new(each(3, Int.max_value())), plain = Decoder<Char>.new()
+  for at in 0..3 {
+    expect push(edit stream, roads, at) == agreed("")
+    expect plain.push(roads.names(at), c => roads.price(at, c), (a, b) => roads.step(a, b)) == []
+  }
+
+  for _ in 0..2 {
+    expect stream.guess() == ending("SSS", 4) and plain.guess() == ending("SSS", 4)
+  }
+
+  expect stream.flush() == ending("SSS", 4) and plain.flush() == ending("SSS", 4)
+  expect stream.guess() == ending("", 0) and plain.guess() == ending("", 0)
+}
+
+test "a forced choice is kept, even when it turns out to be wrong" {
+  var stream = LimitedDecoder<Char>.new(1)
+  expect push(edit stream, roads, 0) == agreed("")
+  expect push(edit stream, roads, 1) == forced("HH")
+  expect push(edit stream, roads, 2) == agreed("H")
+  expect stream.flush() == ending("", 11)
+}
+
+test "a forced choice may leave a later position unreachable" {
+  var stream = LimitedDecoder<Char>.new(1)
+  for at in 0..2 { _ = push(edit stream, roads, at) }
+  expect stream.push(['S'], _ => 0, (a, b) => roads.step(a, b)) fails Unreachable { position: 2 }
+  expect stream.guess() == ending("", 2)
+  expect push(edit stream, roads, 2) == agreed("H")
+  expect stream.flush() == ending("", 11)
+}
+
+test "a sequence that had lost counts again once the winner is ruled out" {
+  var stream = LimitedDecoder<Char>.new(1)
+  expect push(edit stream, fork, 0) == agreed("")
+  expect push(edit stream, fork, 1) == forced("A")
+  expect stream.pending() == 1 and stream.guess() == ending("C", 0)
+  expect push(edit stream, fork, 2) == agreed("DE")
+  expect stream.flush() == ending("", 5)
+
+  batch = viterbi.best(fork.positions, offer => offer.1, (a, b) => fork.step(a.0, b.0))
+  expect batch.choices.map(offer => offer.0) == "BDE".char_list() and batch.cost == 1
+}
+
+test "a forced tie goes as the guess's does, and the limit lasts across flushes" {
+  ties = Problem {
+    positions: [[('A', 0), ('B', 0)], [('C', 0), ('D', 0)]],
+    transitions: [('A', 'D', 0), ('B', 'C', 0)],
+  }
+
+  var one = LimitedDecoder<Char>.new(1), zero = LimitedDecoder<Char>.new(0)
+  for _ in 0..2 {
+    expect push(edit one, ties, 0) == agreed("")
+    expect push(edit one, ties, 1) == forced("BC")
+    expect push(edit zero, ties, 0) == forced("A")
+    expect push(edit zero, ties, 1) == agreed("D")
+    expect one.flush() == ending("", 0) and zero.flush() == ending("", 0)
+  }
+}
+
+data NoMap {}
+
+test "a push that's refused, or whose pricing fails, forces nothing" {
+  var stream = LimitedDecoder<Char>.new(1)
+  _ = push(edit stream, roads, 0)
+  names = roads.names(1)
+  expect stream.push([], _ => 0, (_, _) => 0) fails Unreachable { position: 1 }
+  expect stream.push(names, _ => 0, (_, _) => none) fails Unreachable { position: 1 }
+  expect stream.push(
+    names,
+    c => if c == 'S' { fail NoMap {} } else { 0 },
+    (_, _) => 0,
+  ) fails NoMap {}
+  expect stream.push(
+    names,
+    _ => 0,
+    (_, c) => if c == 'S' { fail NoMap {} } else { 0 },
+  ) fails NoMap {}
+  expect stream.pending() == 1 and stream.guess() == ending("H", 1)
+  expect stream.push(['S'], _ => 0, (a, b) => roads.step(a, b)) == agreed("SS")
+}
+
+test "a push that forces asks for each price once, and for none that's been ruled out" {
+  var stream = LimitedDecoder<Char>.new(1), asked = List<Text>(), steps = List<Text>()
+  for at in 0..3 {
+    _ = stream.push(
+      roads.names(at),
+      name => {
+        asked.push("{name}{at}")
+        roads.price(at, name)
+      },
+      (before, after) => {
+        steps.push("{before}{after}{at}")
+        roads.step(before, after)
+      },
+    )
+  }
+
+  expect asked.join(" ") == "H0 S0 H1 S1 H2"
+  expect steps.join(" ") == "HH1 SH1 HS1 SS1 HH2 HS2"
+}
