@@ -11,6 +11,21 @@ pub type LimitedDecoder<Candidate: Owned> { limit: Int, decoder: Decoder<Priced<
 // What a push emitted, oldest first, and whether the limit forced one of those choices.
 pub data Pushed<Candidate> { choices: List<Candidate>, forced: Bool }
 
+// Why a pick was refused. `unreachable` means that no allowed sequence keeps the emitted choices
+// and runs through that candidate to the newest position.
+pub type PickRefusal = not_pending | not_in_list | unreachable
+
+PickRefusal is Shown {
+  fn text(self) -> Text {
+    match self {
+      :not_pending => "that position isn't pending"
+      :not_in_list => "that place isn't in the position's list"
+      :unreachable =>
+        "no allowed sequence that keeps the emitted choices runs through that candidate"
+    }
+  }
+}
+
 pub fn LimitedDecoder.new(limit: Int) -> LimitedDecoder<Candidate> {
   require limit >= 0
 
@@ -32,13 +47,38 @@ pub fn LimitedDecoder.push<Candidate: Owned + Copy, E>(
   offers =
     priced.price_all(newest.candidates, newest.cells, candidates, candidate_cost, transition_cost)
 
-  var choices = @decoder.push(offers, priced.price, priced.step)
+  var choices = priced.unpriced(@decoder.push(offers, priced.price, priced.step))
   forced = @pending() > @limit
-  if forced {
-    choices += @decoder.window.keep_guess(0, priced.price, priced.step)
-  }
+  if forced { choices += @settle(1) }
+  Pushed { choices, forced }
+}
 
-  Pushed { choices: priced.unpriced(choices), forced }
+// Emits the `count` oldest pending choices as the guess has them, or all if there are fewer, and
+// then whatever has become agreed.
+pub fn LimitedDecoder.settle<Candidate: Owned + Copy>(edit self, count: Int) -> List<Candidate> {
+  require count >= 0
+
+  settled = min(count, @pending())
+  if settled == 0 { return [] }
+  priced.unpriced(@decoder.window.keep_guess(settled - 1, priced.price, priced.step))
+}
+
+// Rules out the other candidates of a pending position, and emits whatever is then agreed, which
+// includes everything up to the pick. `position` is counted as in `Unreachable`, and `place` is an
+// index in that position's list. A refusal changes nothing.
+pub fn LimitedDecoder.pick<Candidate: Owned + Copy>(
+  edit self,
+  position: Int,
+  place: Int,
+) -> List<Candidate> fails PickRefusal {
+  oldest = @decoder.accepted - @pending()
+  if not (oldest <= position < @decoder.accepted) { fail :not_pending }
+
+  at = position - oldest
+  if not (0 <= place < @decoder.window.width(at)) { fail :not_in_list }
+
+  choices = @decoder.window.keep_only(at, place, priced.price, priced.step) else fail :unreachable
+  priced.unpriced(choices)
 }
 
 // Returns how many positions are still waiting for a choice.

@@ -41,6 +41,9 @@ pub fn Window.new() -> Window<Candidate> {
 
 pub fn Window.size(self) -> Size { @pending.size }
 
+// Returns how many candidates a pending position has.
+pub fn Window.width(self, at: Size) -> Size { @pending[at].candidates.size }
+
 pub fn Window.newest(self) -> read Layer<Candidate> { @pending.last() else @decided }
 
 // Adds a position, and unmarks what was only on the paths that it doesn't continue.

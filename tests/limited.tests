@@ -137,3 +137,80 @@ test "a push that forces asks for each price once, and for none that's been rule
   expect asked.join(" ") == "H0 S0 H1 S1 H2"
   expect steps.join(" ") == "HH1 SH1 HS1 SS1 HH2 HS2"
 }
+
+fn started(problem: Problem, count: Size) -> LimitedDecoder<Char> {
+  var stream = LimitedDecoder<Char>.new(9)
+  for at in 0..count { expect push(edit stream, problem, at) == agreed("") }
+  stream
+}
+
+test "settling emits the oldest choices as the guess has them" {
+  var stream = started(fork, 2)
+  expect stream.settle(0) == []
+  expect stream.settle(1) == ['A']
+  expect stream.guess() == ending("C", 0)
+  expect stream.settle(each(5, Int.max_value())) == ['C']
+  expect stream.settle(1) == []
+  expect push(edit stream, fork, 2) fails Unreachable { position: 2 }
+}
+
+test "a pick emits everything up to it" {
+  var stream = started(fork, 2)
+  expect stream.pick(1, 1) == ['B', 'D']
+  expect stream.guess() == ending("", 1)
+}
+
+test "a pick has to be pending and in its list, and keeps what was settled" {
+  var stream = started(fork, 2)
+  expect stream.settle(1) == ['A']
+  for position in [0, 2, -1, Int.min_value(), Int.max_value()] {
+    expect stream.pick(position, 0) fails :not_pending
+  }
+
+  for place in [2, -1, Int.min_value(), Int.max_value()] {
+    expect stream.pick(1, place) fails :not_in_list
+  }
+
+  expect stream.pick(1, 1) == ['D']
+  expect stream.guess() == ending("", 5)
+}
+
+test "a pick keeps a choice that was agreed, though the cheapest path to the pick didn't" {
+  detour = Problem {
+    positions: [
+      [('A', 0), ('B', 1)],
+      [('C', 0), ('D', 0), ('X', 0), ('Y', 0)],
+      [('E', 0), ('F', 0)],
+    ],
+    transitions: [
+      ('A', 'C', 0),
+      ('A', 'D', 0),
+      ('B', 'X', 0),
+      ('B', 'Y', 0),
+      ('C', 'E', 0),
+      ('D', 'F', 0),
+      ('A', 'X', 7),
+      ('X', 'E', 9),
+      ('Y', 'F', 3),
+    ],
+  }
+
+  var stream = started(detour, 2)
+  expect push(edit stream, detour, 2) == agreed("A")
+  expect stream.pick(1, 3) fails :unreachable
+  expect stream.guess() == ending("CE", 0)
+  expect stream.pick(1, 2) == ['X', 'E']
+  expect stream.flush() == ending("", 16)
+}
+
+test "a pick is refused if its paths end before the newest position" {
+  dead_end = Problem {
+    positions: [[('A', 0), ('B', 1), ('X', 0)], [('C', 0), ('D', 0)]],
+    transitions: [('A', 'C', 0), ('B', 'D', 0)],
+  }
+
+  var stream = started(dead_end, 2)
+  expect stream.pick(0, 2) fails :unreachable
+  expect stream.pending() == 2 and stream.guess() == ending("AC", 0)
+  expect stream.pick(0, 1) == ['B', 'D']
+}
