@@ -2,7 +2,7 @@
 // they agree, and prints how long each took. Work that grew with the square of the length would
 // keep this from finishing.
 import random
-import viterbi { Decoder, Path }
+import viterbi { Decoder, LimitedDecoder, Path }
 
 data Point { lane: Int, price: Int }
 
@@ -57,9 +57,58 @@ fn run(length: Size, width: Size, count: Size, transition: fn(Point, Point) -> I
   if not paths.all(path => costs_what_it_says(path, transition)) { panic("a cost is wrong") }
 }
 
+// A point that knows its position, since a lane can only be changed at every 30th.
+data Stop { position: Size, point: Point }
+
+fn change_rarely(before: Stop, after: Stop) -> Int? {
+  if after.position % 30 == 0 {
+    change_lane(before.point, after.point)
+  } else {
+    keep_lane(before.point, after.point)
+  }
+}
+
+fn run_limited(length: Size, width: Size, limit: Size) {
+  Console.print("{length} positions of {width} candidates, with a limit of {limit}")
+  var rng = random.new(1), decoder = LimitedDecoder<Stop>.new(limit)
+  var choices = List<Stop>(), forced = 0
+  start = Clock.monotonic()
+  for position in 0..length {
+    stops = List.filled_by(width, lane => Stop {
+      position,
+      point: Point { lane, price: rng.below(1000) },
+    })
+
+    pushed = decoder.push(stops, stop => stop.point.price, change_rarely)
+    choices += pushed.choices
+    forced += Int(pushed.forced)
+    if position + 1 - choices.size > limit { panic("too many positions are pending") }
+  }
+
+  ending = decoder.flush()
+  choices += ending.choices
+  time = Clock.monotonic() - start
+  Console.print("  stream: {time.ms()} ms, with {forced} choices forced")
+
+  var cost = choices.sum(stop => stop.point.price)
+  for at in 1..choices.size {
+    cost += change_rarely(choices[at - 1], choices[at]) else panic("a transition is forbidden")
+  }
+
+  if choices.map(stop => stop.position) != List.filled_by(length, at => Size(at)) {
+    panic("a position's choice is missing")
+  }
+
+  if cost != ending.total_cost { panic("the cost is wrong") }
+  if forced == 0 { panic("the limit was never reached") }
+  if time > 10s { panic("the limited stream is too slow") }
+}
+
 fn main() {
   run(200_000, 8, 5, change_lane)
   run(200_000, 4, 4, keep_lane)
   run(30, 1000, 10, change_lane)
   run(20, 10, 100_000, change_lane)
+  run_limited(200_000, 8, 10)
+  run_limited(40, 500, 3)
 }

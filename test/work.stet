@@ -2,7 +2,7 @@
 // one before it. Each input here is shaped to tempt a decoder into looking further back, and has to
 // take about as long for each pair of neighbours as a short, plain input does on this machine. It
 // checks the time that README.md gives for a ranking in the same way.
-import viterbi { Decoder, Unreachable }
+import viterbi { Decoder, LimitedDecoder, Unreachable }
 
 // Every shape takes under twice the plain time. Work that grows with the length, or with an old
 // position's width, takes 30 times or more, so this leaves room for a noisy machine.
@@ -33,6 +33,26 @@ fn stream(positions: [List<Int>]) -> Size {
   }
 
   emitted + decoder.flush().choices.size
+}
+
+// The limit is never reached, so no push may redo the pending positions' work.
+fn limited(positions: [List<Int>]) -> Size {
+  var decoder = LimitedDecoder<Int>.new(Int.max_value()), emitted: Size = 0
+  for candidates in positions {
+    emitted += decoder.push(candidates, _ => 0, keep_lane).choices.size + decoder.settle(0).size
+  }
+
+  emitted + decoder.flush().choices.size
+}
+
+// Settles half of what's pending at the end, which may only redo their work once.
+fn settled(positions: [List<Int>]) -> Size {
+  var decoder = LimitedDecoder<Int>.new(Int.max_value()), emitted: Size = 0
+  for candidates in positions {
+    emitted += decoder.push(candidates, _ => 0, keep_lane).choices.size
+  }
+
+  emitted + decoder.settle(decoder.pending() / 2).size + decoder.flush().choices.size
 }
 
 // Returns the nanoseconds that the quickest of a few runs took.
@@ -122,6 +142,22 @@ fn main() -> u8 {
     ] {
       Console.print("{shape.name}, {way}: {time.to_fixed(1)} ns a pair")
       if time > most_times_plain * plain {
+        Log.line("too slow: {shape.name}, {way}")
+        code = 1
+      }
+    }
+  }
+
+  // Keeping the prices costs more for each pair, so these have their own plain time.
+  plain_limited = time_per_pair(List.filled(2000, lanes(0, 2)), limited)
+  Console.print("a plain stream with a limit: {plain_limited.to_fixed(1)} ns a pair")
+  for shape in shapes() {
+    for (way, time) in [
+      ("limited", time_per_pair(shape.positions, limited)),
+      ("settled", time_per_pair(shape.positions, settled)),
+    ] {
+      Console.print("{shape.name}, {way}: {time.to_fixed(1)} ns a pair")
+      if time > most_times_plain * plain_limited {
         Log.line("too slow: {shape.name}, {way}")
         code = 1
       }
