@@ -1,6 +1,7 @@
 // Snaps location fixes to roads as they arrive. A highway and a side road run east, 30 m apart, and
 // a ramp joins them. The second fix is nearer the side road, but the car can't have got there yet.
-import viterbi { Decoder, Unreachable }
+// The drive is decoded twice: once waiting for as long as it takes, and once with a limit.
+import viterbi { Decoder, LimitedDecoder, Unreachable }
 
 // Positions are in metres.
 data Fix { east: Int, north: Int }
@@ -33,9 +34,11 @@ fn describe(spots: [Spot]) -> Text {
   spots.map(spot => "{spot.road.name} at {spot.east}").join(", ")
 }
 
-fn main() {
+const fixes = [(0, 2), (100, 19), (200, 4), (300, 24), (350, 400), (400, 13), (500, 31)]
+
+fn snap_without_limit() {
   var decoder = Decoder<Spot>.new()
-  for (east, north) in [(0, 2), (100, 19), (200, 4), (300, 24), (350, 400), (400, 13), (500, 31)] {
+  for (east, north) in fixes {
     fix = Fix { east, north }
     settled = decoder.push(
       spots_near(fix),
@@ -51,4 +54,36 @@ fn main() {
 
   ending = decoder.flush()
   Console.print("at the end: {describe(ending.choices)}, for a total cost of {ending.total_cost}")
+}
+
+// A forced choice may be wrong, and may leave a later fix unreachable.
+fn snap_with_limit(limit: Int) {
+  var decoder = LimitedDecoder<Spot>.new(limit)
+  for (east, north) in fixes {
+    fix = Fix { east, north }
+    pushed = decoder.push(
+      spots_near(fix),
+      spot => distance(spot, fix),
+      drive,
+    ) catch Unreachable(_) {
+      Console.print("fix at {east}: skipped, since no road leads there")
+      continue
+    }
+
+    note = if pushed.forced { " (forced)" } else { "" }
+    Console.print("fix at {east}: {describe(pushed.choices)}{note}")
+    if decoder.guess().choices.last() is some(spot) {
+      Console.print("  probably on {spot.road.name}")
+    }
+  }
+
+  ending = decoder.flush()
+  Console.print("at the end: {describe(ending.choices)}, for a total cost of {ending.total_cost}")
+}
+
+fn main() {
+  Console.print("With no limit:")
+  snap_without_limit()
+  Console.print("With a limit of 2:")
+  snap_with_limit(2)
 }
