@@ -37,7 +37,8 @@ fn main() {
 ```
 
 demo/keyboard.stet turns sounds into ranked sentences, and demo/roads.stet snaps location fixes to
-roads as they arrive. Build one with `stet build demo/roads.stet -o tmp/roads`.
+roads as they arrive, with and without a limit. Build one with
+`stet build demo/roads.stet -o tmp/roads`.
 
 | Call | What it does |
 |-|-|
@@ -69,9 +70,47 @@ roads as they arrive. Build one with `stet build demo/roads.stet -o tmp/roads`.
   average, so listing all of a very wide position takes the square of its width.
 - **Memory** for `ranked` can grow by about 50 bytes a candidate for each further path, if the paths
   have little in common. 100 separate paths through 1,000 positions of 300 candidates take 1.6 GB.
-- **A stream's delay and memory have no limit,** since the paths may disagree for ever. To set one,
-  flush when `pending()` gets too large. The next position then starts afresh, and the transition
-  into it is neither priced nor forbidden.
+- **A `Decoder`'s delay and memory have no limit,** since the paths may disagree for ever. To set one,
+  use a `LimitedDecoder`.
+
+## Deciding early
+A `LimitedDecoder` never leaves more positions pending than its limit. It makes a choice early if it
+has to, and the sequence goes on from that choice.
+
+**An early choice may be wrong, and may leave a later position unreachable** that a `Decoder` would
+have accepted. It's never taken back, so the total may be dearer than `best`'s.
+
+```stet
+var live = LimitedDecoder<Int>.new(1)
+notes: List<List<Int>> = [[1, 8], [2, 9], [12]]
+for candidates in notes {
+  pushed = live.push(candidates, price, leap) catch Unreachable(_) {
+    Console.print("skipped")  // 12 is too far from 2, though `best` gives [8, 9, 12]
+    continue
+  }
+
+  Console.print("{pushed.choices} {pushed.forced}")  // [] false, then [1, 2] true
+}
+```
+
+| Call | What it does |
+|-|-|
+| `LimitedDecoder<Candidate>.new(limit)` | Starts a stream with a limit of 0 or more, which lasts across flushes. A huge one reserves no memory. |
+| `live.push(candidates, candidate_cost, transition_cost)` | Emits what is agreed. If too many are still pending, it forces the oldest to the guess's choice, and emits that and whatever has become agreed. Returns `Pushed { choices, forced }`. |
+| `live.settle(count)` | Emits the `count` oldest pending choices as the guess has them, or all if there are fewer, and then whatever has become agreed. |
+| `live.pick(position, place)` | Rules out that position's other candidates, and emits whatever is then agreed, which includes everything up to the pick. Positions are counted as in `Unreachable`, and places from 0. |
+| `live.pending()`, `live.guess()`, `live.flush()` | The same as a `Decoder`'s. |
+
+- **Only the allowed sequences that keep every emitted choice count,** for agreement, the guess,
+  refusals and the flush. All of those do, even one that had lost to a path that is now ruled out.
+- **A pick may fail with a `PickRefusal`,** and then changes nothing. It's `:not_pending`,
+  `:not_in_list`, or `:unreachable` if no sequence that counts runs through that candidate to the
+  newest position. A negative `limit` or `count` is your mistake, and panics.
+- **Your functions are only used during their own push,** at most once for each candidate and pair.
+  The stream keeps the pending positions' prices, at about 16 bytes a pair, so its memory depends on
+  its limit and its lists' sizes, and not on its length.
+- **Forcing, settling or picking** goes over the pending positions' pairs once more. Other pushes
+  have a `Decoder`'s bound.
 
 ## What's proved
 rules.stet defines "allowed" and "cost", and proved.stet has the laws about several calls.

@@ -208,7 +208,7 @@ fn all_columns<Candidate, E>(
 }
 
 // Decodes positions as they arrive. It keeps only those that it hasn't made a choice for, but the
-// paths may disagree for ever, and then those grow without limit.
+// paths may disagree for ever, and then those grow without limit. A LimitedDecoder has one.
 pub type Decoder<Candidate: Owned> { window: Window<Candidate>, accepted: Size }
   claim trellis.has_room(@cells(), @accepted)
   // No choice is held back once the surviving paths agree on it.

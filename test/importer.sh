@@ -11,7 +11,7 @@ stet new . tool empty > /dev/null
 stet add "$package" me/viterbi > /dev/null
 
 cat > src/main.stet <<'END'
-import me/viterbi { Decoder }
+import me/viterbi { Decoder, LimitedDecoder, Unreachable }
 
 fn price(note: F64) -> Int { note.to_int_clamped(0, 99) }
 
@@ -37,6 +37,23 @@ fn main() {
   Console.print("{decoder.flush().choices}")
   words = "to two,a be".split(',').map(position => position.words().list())
   Console.print(viterbi.ranked(words, 2, word => word.size, (_, _) => 0)[1].choices.join(" "))
+
+  var live = LimitedDecoder<F64>.new(1)
+  notes: List<List<F64>> = [[1.0, 8.0], [2.0, 9.0], [12.0], [3.0, 4.0]]
+  for candidates in notes {
+    pushed = live.push(candidates, price, (a, b) => leap(a, b, edit calls)) catch Unreachable(_) {
+      Console.print("skipped")
+      continue
+    }
+
+    Console.print("{pushed.choices} {pushed.forced}")
+  }
+
+  _ = live.pick(0, 0) catch refusal { Console.print("{refusal}") }
+  Console.print("{live.guess().choices}")
+  Console.print("{live.pick(2, 1)}")
+  Console.print("{live.settle(1)}")
+  Console.print("{live.flush().total_cost}")
 }
 END
 
@@ -50,6 +67,15 @@ diff - printed.txt <<'END'
 []
 [9]
 two a
+[] false
+[1, 2] true
+skipped
+[] false
+that position isn't pending
+[3]
+[4]
+[]
+13
 END
 
 # A `proved require` on a `pub` function would make every importer prove much of the package again.
@@ -80,3 +106,25 @@ if stet run src/main.stet > printed.txt 2>&1; then
 fi
 
 grep -q 'two different answers to one question' printed.txt
+
+# A negative limit or number to settle is the caller's mistake, and stops it at that line.
+cat > src/main.stet <<'END'
+import me/viterbi { LimitedDecoder }
+
+fn main() {
+  numbers = Env.args().map(word => word.to_int() else panic("not a number"))
+  var live = LimitedDecoder<Int>.new(numbers[0])
+  Console.print("{live.settle(numbers[1])}")
+}
+END
+
+stet run src/main.stet -- 0 0 > printed.txt
+for mistake in 'limit -1 0 5' 'count 0 -1 6'; do
+  set -- $mistake
+  if stet run src/main.stet -- "$2" "$3" > printed.txt 2>&1; then
+    echo "a negative $1 went unnoticed" >&2
+    exit 1
+  fi
+
+  grep -q "Requires at src/main.stet:$4" printed.txt
+done
