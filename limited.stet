@@ -7,6 +7,8 @@ part of viterbi
 //
 // A choice that's made early may be wrong, and may leave a later position unreachable.
 pub type LimitedDecoder<Candidate: Owned> { limit: Int, decoder: Decoder<Priced<Candidate>> }
+  claim @decoder.pending() <= @limit
+  claim @decoder.window.has_room(@decoder.accepted) and can_be_redone(@decoder.window)
 
 // What a push emitted, oldest first, and whether the limit forced one of those choices.
 pub data Pushed<Candidate> { choices: List<Candidate>, forced: Bool }
@@ -29,6 +31,8 @@ PickRefusal is Shown {
 pub fn LimitedDecoder.new(limit: Int) -> LimitedDecoder<Candidate> {
   require limit >= 0
 
+  claim result.is_new() and result.most_pending() == limit
+
   LimitedDecoder { limit, decoder: Decoder.new() }
 }
 
@@ -43,13 +47,48 @@ pub fn LimitedDecoder.push<Candidate: Owned + Copy, E>(
   candidate_cost: fn(Candidate) -> Int fails E,
   transition_cost: fn(Candidate, Candidate) -> Int? fails E,
 ) -> Pushed<Candidate> fails Unreachable | E {
+  claim @most_pending() == (old self).most_pending()
+  claim if fails { identical(self, old self) }
+  claim if fails Unreachable(refusal) {
+    refusal.position == @accepted() and @cannot_reach(old candidates, transition_cost)
+  }
+
+  claim if succeeds {
+    @follows(old self, old candidates, result, candidate_cost, transition_cost)
+  }
+
+  claim if succeeds { result.choices.size + @pending() == (old self).pending() + 1 }
+  claim if (old self).accepted() < 1 << 56 { stream_is_full never called }
+
   newest = @decoder.window.newest()
   offers =
     priced.price_all(newest.candidates, newest.cells, candidates, candidate_cost, transition_cost)
 
-  var choices = priced.unpriced(@decoder.push(offers, priced.price, priced.step))
-  forced = @pending() > @limit
-  if forced { choices += @settle(1) }
+  spec earlier = @decoder.window
+  taken = @decoder.push(offers, priced.price, priced.step)
+  spec agreed = @decoder.window
+  proof priced_push(
+    agreed,
+    earlier,
+    @decoder.accepted,
+    old candidates,
+    taken,
+    candidate_cost,
+    transition_cost,
+  )
+
+  var choices = priced.unpriced(taken)
+  spec first = choices
+  forced = @decoder.pending() > @limit
+  if forced {
+    choices += priced.unpriced(@decoder.window.keep_guess(0, priced.price, priced.step))
+  }
+
+  prove first.size == earlier.size() + 1 - agreed.size() and identical(choices[..first.size], first)
+  prove if forced {
+    has_ruled_out(@decoder.window, agreed, choices[first.size..])
+  }
+
   Pushed { choices, forced }
 }
 
@@ -57,6 +96,12 @@ pub fn LimitedDecoder.push<Candidate: Owned + Copy, E>(
 // then whatever has become agreed.
 pub fn LimitedDecoder.settle<Candidate: Owned + Copy>(edit self, count: Int) -> List<Candidate> {
   require count >= 0
+
+  claim @is_narrowed(old self, result)
+  claim result.size >= min(count, (old self).pending())
+  claim (old self).guess_starts_with(result[..min(count, (old self).pending())])
+  claim never panics
+  claim terminates
 
   settled = min(count, @pending())
   if settled == 0 { return [] }
@@ -71,6 +116,22 @@ pub fn LimitedDecoder.pick<Candidate: Owned + Copy>(
   position: Int,
   place: Int,
 ) -> List<Candidate> fails PickRefusal {
+  spec waiting = position - (old self).emitted()
+  spec offers = (old self).window().layer(waiting + 1).candidates
+
+  claim (fails :not_pending) == not (0 <= waiting < (old self).pending())
+  claim (fails :not_in_list)
+    == (0 <= waiting < (old self).pending() and not (0 <= place < offers.size))
+  claim if fails { identical(self, old self) }
+  claim if succeeds {
+    @is_narrowed(old self, result)
+      and waiting < result.size
+      and identical(result[waiting], offers[place].candidate)
+  }
+
+  claim never panics
+  claim terminates
+
   oldest = @decoder.accepted - @pending()
   if not (oldest <= position < @decoder.accepted) { fail :not_pending }
 
@@ -86,6 +147,10 @@ pub fn LimitedDecoder.pending(self) -> Size { @decoder.pending() }
 
 // Returns what a flush would give now. Later calls may still change those choices.
 pub fn LimitedDecoder.guess<Candidate: Owned + Copy>(self) -> Ending<Candidate> {
+  claim @ends_with(result)
+  claim never panics
+  claim terminates
+
   ending = @decoder.guess()
   Ending { choices: priced.unpriced(ending.choices), total_cost: ending.total_cost }
 }
@@ -93,6 +158,11 @@ pub fn LimitedDecoder.guess<Candidate: Owned + Copy>(self) -> Ending<Candidate> 
 // Ends the sequence, and returns the rest of its cheapest path. The next push starts a new one,
 // with the same limit.
 pub fn LimitedDecoder.flush<Candidate: Owned + Copy>(edit self) -> Ending<Candidate> {
+  claim @is_new() and @most_pending() == (old self).most_pending()
+  claim (old self).ends_with(result)
+  claim never panics
+  claim terminates
+
   ending = @guess()
   @decoder = Decoder.new()
   ending

@@ -1,7 +1,10 @@
 // A candidate that carries its own prices. A push's functions are gone once it returns, so a stream
 // with a limit keeps their answers, for when it has to work out its paths again.
 
+import ./rules
 import ./trellis { Cell }
+
+part proofs/priced
 
 // `place` is the candidate's index in its list, and `steps` prices the transition from each place
 // at the position before. What no path reaches isn't priced: a step from there is none, and its
@@ -24,12 +27,28 @@ internal fn price_all<Candidate: Owned, E>(
 ) -> List<Priced<Candidate>> fails E {
   require previous.size == previous_cells.size
 
+  claim if succeeds { are_for(result, old candidates) and are_placed(result) }
+  claim if succeeds and are_placed(previous) {
+    are_right(result, previous, previous_cells, candidate_cost, transition_cost)
+  }
+
   var all = List<Priced<Candidate>>()
   all.reserve(candidates.size)
   for place, candidate in take candidates {
+    invariant are_for(all, (old candidates)[..place]) and are_placed(all)
+    invariant if are_placed(previous) {
+      are_right(all, previous, previous_cells, candidate_cost, transition_cost)
+    }
+
     var steps = List<Int?>()
     steps.reserve(previous.size)
     for parent, before in previous {
+      invariant steps.size == parent and every done in 0..parent {
+        if previous_cells[done] is not none {
+          steps[done] == rules.step(previous[done].candidate, candidate, transition_cost)
+        }
+      }
+
       is_reached = previous_cells[parent] is not none
       steps.push(if is_reached { transition_cost(before.candidate, candidate) } else { none })
     }
@@ -43,5 +62,7 @@ internal fn price_all<Candidate: Owned, E>(
 }
 
 pub fn unpriced<Candidate: Copy>(choices: [Priced<Candidate>]) -> List<Candidate> {
+  claim identical(result, candidates_of(choices))
+
   choices.map(choice => choice.candidate)
 }

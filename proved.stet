@@ -2,7 +2,7 @@
 import ./ranking
 import ./rules { is_allowed, is_first_unreachable }
 import ./trellis { Cell, Column }
-import ./viterbi { Decoder, Path, Unreachable }
+import ./viterbi { Decoder, LimitedDecoder, Path, Pushed, Unreachable }
 
 part proofs/proved
 
@@ -223,6 +223,18 @@ pub fn push_returns<Candidate: Owned + Copy, E>(
   candidate_cost: fn(Candidate) -> Int fails E,
   transition_cost: fn(Candidate, Candidate) -> Int? fails E,
 ) -> List<Candidate> fails Unreachable | E {
+  claim never panics except [viterbi.stream_is_full]
+  claim terminates
+
+  decoder.push(candidates, candidate_cost, transition_cost)
+}
+
+pub fn limited_push_returns<Candidate: Owned + Copy, E>(
+  edit decoder: LimitedDecoder<Candidate>,
+  take candidates: List<Candidate>,
+  candidate_cost: fn(Candidate) -> Int fails E,
+  transition_cost: fn(Candidate, Candidate) -> Int? fails E,
+) -> Pushed<Candidate> fails Unreachable | E {
   claim never panics except [viterbi.stream_is_full]
   claim terminates
 

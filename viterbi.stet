@@ -8,7 +8,7 @@ import ./rules { cost_of, is_allowed, is_first_unreachable }
 import ./trellis { Cell, Column }
 import ./window { Window }
 
-part limited, proofs/viterbi
+part limited, proofs/viterbi, proofs/limited
 
 // A choice for each position, and the sum of their prices and those of the transitions between
 // them.
@@ -242,6 +242,7 @@ pub fn Decoder.push<Candidate: Owned + Copy, E>(
     @follows(old self, old candidates, result, candidate_cost, transition_cost)
   }
 
+  claim if succeeds { @window.is_pushed(old @window, result) }
   claim if succeeds { result.size + @pending() == (old self).pending() + 1 }
 
   // The one panic that's left (proved.stet) needs a stream that's really this long.

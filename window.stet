@@ -1,9 +1,10 @@
 // The positions of a stream that have no choice yet, and where the surviving paths run through
 // them. A surviving path is the cheapest one to a reachable candidate of the newest position.
 
+import ./rules
 import ./trellis { Cell, Column }
 
-part proofs/window
+part proofs/window, proofs/redo
 
 // `survives` marks the candidates that some surviving path picks, and `agreed` is the marked one if
 // there's just one. That's worked out only when the marks change, since every push asks it of the
@@ -32,6 +33,7 @@ pub type Window<Candidate: Owned> { decided: Layer<Candidate>, pending: Deque<La
   claim @decided.candidates.size == @decided.cells.size and is_marked(@pending.items())
   claim every at in 1..@pending.size { @pending[at].needs_marks_of(@pending[at - 1]) }
   claim @newest().cells.size == 0 or any cell in @newest().cells { cell is not none }
+  claim @decided.is_start_of(@pending.items())
 
 pub fn Window.new() -> Window<Candidate> {
   claim result.size() == 0 and result.newest().cells.size == 0
@@ -50,7 +52,7 @@ pub fn Window.newest(self) -> read Layer<Candidate> { @pending.last() else @deci
 internal fn Window.add(edit self, take candidates: List<Candidate>, take cells: Column) {
   proved require @can_add(candidates, cells)
 
-  claim @size() == (old self).size() + 1
+  claim @size() == (old self).size() + 1 and @extends(old self)
   claim identical(@newest().candidates, old candidates) and @newest().cells == old cells
   claim every index, entry in old cells {
     if entry is some(cell) {
@@ -67,7 +69,7 @@ internal fn Window.add(edit self, take candidates: List<Candidate>, take cells: 
   // takes a few steps for each pair of neighbouring candidates.
   for at in reverse 0..@pending.size - 1 {
     invariant has_same_paths(@pending.items(), added)
-    invariant is_marked(@pending.items())
+    invariant is_marked(@pending.items()) and @decided.is_start_of(@pending.items())
     invariant every other in 1..@pending.size {
       other == at or @pending[other].needs_marks_of(@pending[other - 1])
     }
@@ -110,14 +112,18 @@ fn Layer.surviving_parents(self, count: Size) -> List<Bool> {
 pub fn Window.take_agreed<Candidate: Owned + Copy>(edit self) -> List<Candidate> {
   claim @continues(old self, result) and result.size + @size() == (old self).size()
   claim @size() == 0 or @paths_disagree()
+  claim @is_rest_of(old self) and identical(result, @taken_from(old self))
 
   var choices = List<Candidate>()
   while @pending.first() is some(oldest) and oldest.agreed is some(index) {
     invariant is_marked(@pending.items()) and @continues(old self, choices)
     invariant choices.size + @size() == (old self).size()
     invariant every at in 1..@pending.size { @pending[at].needs_marks_of(@pending[at - 1]) }
+    invariant @decided.is_start_of(@pending.items()) and @is_end_of(old self)
+    invariant identical(choices, @taken_from(old self))
 
     proof walks_start_at_mark(@pending.items(), @pending.size, index)
+    proof taken_grows(old self, choices.size, index)
     @decided = @pending.remove(0)
     choices.push(@decided.candidates[index])
   }
@@ -163,8 +169,19 @@ internal fn Window.keep_guess<Candidate: Owned + Copy>(
   candidate_cost: fn(Candidate) -> Int,
   transition_cost: fn(Candidate, Candidate) -> Int?,
 ) -> List<Candidate> {
+  proved require at < @size() and @can_redo(candidate_cost, transition_cost)
+
+  claim @is_narrowed(old self, at, result, candidate_cost, transition_cost)
+  claim (old self).guess_starts_with(result[..at + 1])
+
   var place = trellis.cheapest_end(@newest().cells).parent
+  spec end = place
+  proof walk_size(@pending.items(), @size())
   for later in reverse at + 1..@pending.size {
+    invariant @survives(later, place)
+    invariant later <= @path(end).size and identical(@path_at(later, place), @path(end)[..later])
+
+    proof walk_size(@pending.items(), later + 1)
     place = trellis.parent_of(@pending[later].cells, place)
   }
 
@@ -182,13 +199,34 @@ internal fn Window.keep_only<Candidate: Owned + Copy>(
   candidate_cost: fn(Candidate) -> Int,
   transition_cost: fn(Candidate, Candidate) -> Int?,
 ) -> List<Candidate>? {
-  @set_columns(try @columns_through(at, place, candidate_cost, transition_cost))
-  @take_agreed()
+  proved require at < @size() and place < @width(at) and @can_redo(candidate_cost, transition_cost)
+
+  claim if result is some(choices) {
+    @is_narrowed(old self, at, choices, candidate_cost, transition_cost)
+      and identical(choices[at], (old self).layer(at + 1).candidates[place])
+  } else {
+    identical(self, old self)
+  }
+
+  claim if (old self).survives(at + 1, place) {
+    result is some(choices) and identical(choices[..at + 1], (old self).path_at(at + 1, place))
+  }
+
+  columns = @columns_through(at, place, candidate_cost, transition_cost)
+  proof redo_narrows(self, columns, at, place, @size(), candidate_cost, transition_cost)
+  if not trellis.is_reachable(columns[@pending.size]) { return none }
+
+  spec earlier = self
+  spec redone = columns
+  @set_columns(columns)
+  spec middle = self
+  choices = @take_agreed()
+  proof redo_is_taken(self, middle, earlier, redone, at, place, candidate_cost, transition_cost)
+  choices
 }
 
 // Works out the columns again, from the decided position's to the newest, for just the sequences
-// that keep the emitted choices and pick `place` at the pending position `at`. Returns none if none
-// does.
+// that keep the emitted choices and pick `place` at the pending position `at`.
 //
 // It can't start at `at`. A cell that no surviving path uses may be for a path that doesn't keep
 // the emitted choices, where a dearer one does.
@@ -198,20 +236,26 @@ fn Window.columns_through(
   place: Size,
   candidate_cost: fn(Candidate) -> Int,
   transition_cost: fn(Candidate, Candidate) -> Int?,
-) -> List<Column>? {
+) -> List<Column> {
+  proved require @has_room(1 << 56)
+
+  claim result.size == @size() + 1 and @is_redo(result, at, place, candidate_cost, transition_cost)
+
   start = if @decided.agreed is some(emitted) { trellis.only(@decided.cells, emitted) } else { [] }
   var columns: List<Column> = [start]
   for position, layer in @pending {
-    var cells = trellis.next_column(
+    invariant columns.size == position + 1
+      and @is_redo(columns, at, place, candidate_cost, transition_cost)
+    invariant trellis.has_room(columns[position], (1 << 56) - @size() + position)
+
+    cells = trellis.next_column(
       @before(position).candidates,
       columns[position],
       layer.candidates,
       candidate_cost,
       transition_cost,
     )
-    if position == at { cells = trellis.only(cells, place) }
-    if not trellis.is_reachable(cells) { return none }
-    columns.push(cells)
+    columns.push(if position == at { trellis.only(cells, place) } else { cells })
   }
 
   columns
@@ -221,9 +265,24 @@ fn Window.before(self, at: Size) -> read Layer<Candidate> {
   if at == 0 { @decided } else { @pending[at - 1] }
 }
 
-// Replaces every column, from the decided position's on, and marks the paths that now survive.
+// Replaces the pending positions' columns, which follow the decided one's in `columns`, and marks
+// the paths that now survive.
 fn Window.set_columns(edit self, take columns: List<Column>) {
+  proved require @can_set(columns)
+
+  claim @has_columns(old self, old columns)
+
+  spec before = @pending.items()
+  spec all = columns
   for at in reverse 0..@pending.size {
+    invariant @pending.size == before.size and columns == all[..at + 1]
+    invariant every other, layer in @pending.items() {
+      identical(layer.candidates, before[other].candidates)
+        and (other < at or layer.cells == all[other + 1])
+    }
+
+    invariant is_marked_from(@pending.items(), at)
+
     cells = columns.remove(at + 1)
     marks = if at == @pending.size - 1 {
       cells.map(cell => cell is not none)
@@ -234,6 +293,4 @@ fn Window.set_columns(edit self, take columns: List<Column>) {
     @pending[at].cells = cells
     @pending[at].set_marks(marks)
   }
-
-  @decided.cells = columns.remove(0)
 }

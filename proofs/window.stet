@@ -162,3 +162,93 @@ proof fn walks_start_at_mark<Candidate: Owned>(layers: [Layer<Candidate>], count
 
   if count > 1 { walks_start_at_mark(layers, count - 1, only) }
 }
+
+// Layer 0 is the decided position, and the pending ones follow it.
+pub spec fn Window.layer(self, at: Int) -> Layer<Candidate> {
+  if 1 <= at <= @pending.size { @pending[at - 1] } else { @decided }
+}
+
+// The place of the last choice that was emitted.
+pub spec fn Window.last_place(self) -> Size? { @decided.agreed }
+
+// Some surviving path picks this index in this layer.
+pub spec fn Window.survives(self, at: Int, index: Int) -> Bool {
+  0 <= index < @layer(at).survives.size and @layer(at).survives[index]
+}
+
+// The pending choices of the path that ends at this index of this layer.
+pub spec fn Window.path_at(self, at: Int, index: Int) -> [Candidate] {
+  walk_back(@pending.items(), at, index)
+}
+
+// Every surviving path goes on from the choice that was emitted for this layer, if there is one.
+spec fn Layer.is_start_of(self, later: [Layer<Candidate>]) -> Bool {
+  place = @agreed else return @cells.size == 0
+  if not (@survives.size == @cells.size and trellis.has_cell(@cells, place)) { return false }
+
+  if later.size == 0 {
+    every index, cell in @cells { cell is none or index == place }
+  } else {
+    every index, entry in later[0].cells {
+      if later[0].survives.get(index) == true and entry is some(cell) { cell.parent == place }
+    }
+  }
+}
+
+// This is `earlier` with one more position, and perhaps fewer marks.
+pub spec fn Window.extends(self, earlier: Window<Candidate>) -> Bool {
+  @size() == earlier.size() + 1
+    and identical(@decided, earlier.decided)
+    and every at in 0..=earlier.size() {
+      identical(@layer(at).candidates, earlier.layer(at).candidates)
+        and @layer(at).cells == earlier.layer(at).cells
+    }
+}
+
+// This is `earlier` after some of its oldest positions, which were agreed, have left it.
+pub spec fn Window.is_end_of(self, earlier: Window<Candidate>) -> Bool {
+  taken = earlier.size() - @size()
+  taken >= 0
+    and (every at in 0..=@size() { identical(@layer(at), earlier.layer(taken + at)) })
+    and every at in 1..=taken { earlier.layer(at).agreed is not none }
+}
+
+// This is `earlier` after all that was agreed has left it.
+pub spec fn Window.is_rest_of(self, earlier: Window<Candidate>) -> Bool {
+  @is_end_of(earlier) and (@size() == 0 or @layer(1).agreed is none)
+}
+
+// The choices for the positions that have left since `earlier`.
+pub spec fn Window.taken_from(self, earlier: Window<Candidate>) -> [Candidate] {
+  earlier.path_at(earlier.size() - @size(), @decided.agreed else 0)
+}
+
+// This is `earlier` after it has gained a position, and then given up these choices.
+pub spec fn Window.is_pushed(self, earlier: Window<Candidate>, choices: [Candidate]) -> Bool {
+  any longer: Window<Candidate> {
+    longer.extends(earlier) and @is_rest_of(longer) and identical(choices, @taken_from(longer))
+  }
+}
+
+proof fn walk_size<Candidate: Owned>(layers: [Layer<Candidate>], count: Int) {
+  require is_marked(layers), 1 <= count <= layers.size
+
+  claim every index, mark in layers[count - 1].survives {
+    if mark { walk_back(layers, count, index).size == count }
+  }
+
+  if count > 1 { walk_size(layers, count - 1) }
+}
+
+// The path to an agreed candidate goes on from the agreed one before it.
+proof fn taken_grows<Candidate: Owned>(window: Window<Candidate>, taken: Int, index: Size) {
+  require 0 <= taken < window.size(), window.layer(taken + 1).agreed == index
+  require taken == 0 or window.layer(taken).agreed is not none
+
+  claim index < window.layer(taken + 1).candidates.size
+    and identical(
+      window.path_at(taken + 1, index),
+      window.path_at(taken, window.layer(taken).agreed else 0)
+        + [window.layer(taken + 1).candidates[index]],
+    )
+}

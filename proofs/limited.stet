@@ -1,0 +1,184 @@
+// The terms of a LimitedDecoder's claims.
+
+part of viterbi
+
+internal spec fn LimitedDecoder.most_pending(self) -> Int { @limit }
+
+internal spec fn LimitedDecoder.accepted(self) -> Int { @decoder.accepted }
+
+internal spec fn LimitedDecoder.emitted(self) -> Int { @decoder.accepted - @pending() }
+
+internal spec fn LimitedDecoder.window(self) -> Window<Priced<Candidate>> { @decoder.window }
+
+internal spec fn LimitedDecoder.is_new(self) -> Bool { @decoder.is_new() }
+
+// The columns are those of the prices that the candidates carry.
+internal spec fn can_be_redone<Candidate: Owned>(window: Window<Priced<Candidate>>) -> Bool {
+  window.is_trellis(priced.price, priced.step)
+    and every at in 0..=window.size() { priced.are_placed(window.layer(at).candidates) }
+}
+
+// Every transition from a reachable candidate into these is forbidden.
+internal spec fn LimitedDecoder.cannot_reach<Candidate: Owned, E>(
+  self,
+  candidates: [Candidate],
+  transition_cost: fn(Candidate, Candidate) -> Int? fails E,
+) -> Bool {
+  newest = @decoder.window.newest()
+  every candidate in candidates {
+    newest.cells.size > 0 and every parent, cell in newest.cells {
+      cell is none
+        or rules.step(newest.candidates[parent].candidate, candidate, transition_cost) is none
+    }
+  }
+}
+
+// `window` is `earlier` after it has accepted these candidates, and emitted what was agreed.
+internal spec fn has_accepted<Candidate: Owned, E>(
+  window: Window<Priced<Candidate>>,
+  earlier: Window<Priced<Candidate>>,
+  candidates: [Candidate],
+  emitted: [Candidate],
+  candidate_cost: fn(Candidate) -> Int fails E,
+  transition_cost: fn(Candidate, Candidate) -> Int? fails E,
+) -> Bool {
+  any longer: Window<Priced<Candidate>> {
+    longer.extends(earlier)
+      and can_be_redone(longer)
+      and priced.are_for(longer.newest().candidates, candidates)
+      and priced.are_right(
+        longer.newest().candidates,
+        earlier.newest().candidates,
+        earlier.newest().cells,
+        candidate_cost,
+        transition_cost,
+      )
+      and window.is_rest_of(longer)
+      and identical(emitted, priced.candidates_of(window.taken_from(longer)))
+  }
+}
+
+// `window` is `earlier` after some of its paths were ruled out, and it emitted what was then
+// agreed.
+internal spec fn has_ruled_out<Candidate: Owned>(
+  window: Window<Priced<Candidate>>,
+  earlier: Window<Priced<Candidate>>,
+  emitted: [Candidate],
+) -> Bool {
+  any redone: Window<Priced<Candidate>> {
+    redone.is_within(earlier)
+      and redone.is_joined(priced.price, priced.step)
+      and window.is_rest_of(redone)
+      and identical(emitted, priced.candidates_of(window.taken_from(redone)))
+  }
+}
+
+// This is `earlier` after a push, which forced a choice just if too many were still pending.
+internal spec fn LimitedDecoder.follows<Candidate: Owned, E>(
+  self,
+  earlier: LimitedDecoder<Candidate>,
+  candidates: [Candidate],
+  pushed: Pushed<Candidate>,
+  candidate_cost: fn(Candidate) -> Int fails E,
+  transition_cost: fn(Candidate, Candidate) -> Int? fails E,
+) -> Bool {
+  @accepted() == earlier.accepted() + 1 and any agreed: Window<Priced<Candidate>> {
+    count = earlier.pending() + 1 - agreed.size()
+    0 <= count <= pushed.choices.size
+      and has_accepted(
+        agreed,
+        earlier.window(),
+        candidates,
+        pushed.choices[..count],
+        candidate_cost,
+        transition_cost,
+      )
+      and pushed.forced == (agreed.size() > @limit)
+      and if pushed.forced {
+        has_ruled_out(@window(), agreed, pushed.choices[count..])
+      } else {
+        identical(@window(), agreed) and count == pushed.choices.size
+      }
+  }
+}
+
+// This is `earlier` after these choices, if there are any, were made early.
+internal spec fn LimitedDecoder.is_narrowed(
+  self,
+  earlier: LimitedDecoder<Candidate>,
+  emitted: [Candidate],
+) -> Bool {
+  if emitted.size == 0 { return identical(self, earlier) }
+
+  @limit == earlier.limit
+    and @accepted() == earlier.accepted()
+    and has_ruled_out(@window(), earlier.window(), emitted)
+}
+
+// The ending is the rest of the cheapest surviving path.
+internal spec fn LimitedDecoder.ends_with(self, ending: Ending<Candidate>) -> Bool {
+  cells = @decoder.cells()
+  any index in 0..max(cells.size, 1) {
+    trellis.is_cheapest_end(Cell { total: ending.total_cost, parent: index }, cells)
+      and identical(ending.choices, priced.candidates_of(@window().path(index)))
+  }
+}
+
+// The guess starts with these choices.
+internal spec fn LimitedDecoder.guess_starts_with(self, choices: [Candidate]) -> Bool {
+  cells = @decoder.cells()
+  choices.size == 0 or any index in 0..cells.size {
+    path = priced.candidates_of(@window().path(index))
+    cells[index] is some(cell)
+      and trellis.is_cheapest_end(Cell { total: cell.total, parent: index }, cells)
+      and choices.size <= path.size
+      and identical(choices, path[..choices.size])
+  }
+}
+
+// Pushing candidates that carry the right prices keeps what a redo needs.
+proof fn priced_push<Candidate: Owned, E>(
+  window: Window<Priced<Candidate>>,
+  earlier: Window<Priced<Candidate>>,
+  count: Int,
+  candidates: [Candidate],
+  taken: [Priced<Candidate>],
+  candidate_cost: fn(Candidate) -> Int fails E,
+  transition_cost: fn(Candidate, Candidate) -> Int? fails E,
+) {
+  spec offers = window.newest().candidates
+  spec previous = earlier.newest()
+
+  require can_be_redone(earlier), earlier.has_room(count - 1), window.is_pushed(earlier, taken)
+  require priced.are_placed(offers), priced.are_for(offers, candidates)
+  require priced.are_right(
+    offers, previous.candidates, previous.cells, candidate_cost, transition_cost,
+  )
+  require trellis.has_room(window.newest().cells, count)
+  require trellis.is_column(
+    window.newest().cells,
+    previous.candidates,
+    previous.cells,
+    offers,
+    priced.price,
+    priced.step,
+  )
+
+  claim can_be_redone(window) and window.has_room(count)
+  claim has_accepted(
+    window,
+    earlier,
+    candidates,
+    priced.candidates_of(taken),
+    candidate_cost,
+    transition_cost,
+  )
+
+  prove every longer: Window<Priced<Candidate>> {
+    if longer.extends(earlier) and window.is_rest_of(longer) {
+      identical(longer.newest(), window.newest())
+        and can_be_redone(longer)
+        and longer.has_room(count)
+    }
+  }
+}

@@ -1,0 +1,444 @@
+// What a window holds after its columns are worked out again, for fewer sequences.
+
+part of window
+
+// No total is too large, if the newest position is the last of `count`.
+pub spec fn Window.has_room(self, count: Int) -> Bool {
+  @size() <= count
+    and every at in 0..=@size() { trellis.has_room(@layer(at).cells, count - @size() + at) }
+}
+
+// The cells are right for this layer's candidates, given the column before it.
+pub spec fn Window.is_column<Candidate: Owned, E>(
+  self,
+  at: Int,
+  cells: [Cell?],
+  previous: [Cell?],
+  candidate_cost: fn(Candidate) -> Int fails E,
+  transition_cost: fn(Candidate, Candidate) -> Int? fails E,
+) -> Bool {
+  trellis.is_column(
+    cells,
+    @layer(at - 1).candidates,
+    previous,
+    @layer(at).candidates,
+    candidate_cost,
+    transition_cost,
+  )
+}
+
+// Each pending column is right, given the one before it.
+pub spec fn Window.is_trellis<Candidate: Owned, E>(
+  self,
+  candidate_cost: fn(Candidate) -> Int fails E,
+  transition_cost: fn(Candidate, Candidate) -> Int? fails E,
+) -> Bool {
+  every at in 1..=@size() {
+    @is_column(at, @layer(at).cells, @layer(at - 1).cells, candidate_cost, transition_cost)
+  }
+}
+
+pub spec fn Window.can_redo<Candidate: Owned, E>(
+  self,
+  candidate_cost: fn(Candidate) -> Int fails E,
+  transition_cost: fn(Candidate, Candidate) -> Int? fails E,
+) -> Bool {
+  @has_room(1 << 56) and @is_trellis(candidate_cost, transition_cost)
+}
+
+// Each cell is right, given the column before it, but only this place may have one if `is_picked`.
+pub spec fn Window.is_redone<Candidate: Owned, E>(
+  self,
+  at: Int,
+  cells: [Cell?],
+  previous: [Cell?],
+  is_picked: Bool,
+  place: Int,
+  candidate_cost: fn(Candidate) -> Int fails E,
+  transition_cost: fn(Candidate, Candidate) -> Int? fails E,
+) -> Bool {
+  cells.size == @layer(at).candidates.size
+    and previous.size == @layer(at - 1).candidates.size
+    and every index in 0..cells.size {
+      if is_picked and index != place {
+        cells[index] is none
+      } else {
+        trellis.is_cell(
+          cells[index],
+          @layer(at - 1).candidates,
+          previous,
+          @layer(at).candidates[index],
+          candidate_cost,
+          transition_cost,
+        )
+      }
+    }
+}
+
+// These are the first layers' columns, for the sequences that keep the emitted choices and pick
+// `place` at the pending position `picked`.
+pub spec fn Window.is_redo<Candidate: Owned, E>(
+  self,
+  columns: [Column],
+  picked: Int,
+  place: Int,
+  candidate_cost: fn(Candidate) -> Int fails E,
+  transition_cost: fn(Candidate, Candidate) -> Int? fails E,
+) -> Bool {
+  1 <= columns.size <= @size() + 1
+    and columns[0].size == @decided.cells.size
+    and (every index, entry in columns[0] {
+      if @decided.agreed == index { entry == @decided.cells[index] } else { entry is none }
+    })
+    and every at in 1..columns.size {
+      @is_redone(
+        at,
+        columns[at],
+        columns[at - 1],
+        at == picked + 1,
+        place,
+        candidate_cost,
+        transition_cost,
+      )
+    }
+}
+
+// Each of these cells has one in `wider` that's no dearer.
+pub spec fn is_within(cells: [Cell?], wider: [Cell?]) -> Bool {
+  cells.size == wider.size and every index, entry in cells {
+    if entry is some(cell) { wider[index] is some(other) and other.total <= cell.total }
+  }
+}
+
+// Ruling out paths makes nothing reachable or cheaper, and leaves the surviving paths that it
+// doesn't rule out.
+proof fn redo_narrows<Candidate: Owned, E>(
+  window: Window<Candidate>,
+  columns: [Column],
+  picked: Int,
+  place: Int,
+  count: Int,
+  candidate_cost: fn(Candidate) -> Int fails E,
+  transition_cost: fn(Candidate, Candidate) -> Int? fails E,
+) {
+  require 0 <= count < columns.size, 0 <= picked, window.is_trellis(candidate_cost, transition_cost)
+  require window.is_redo(columns, picked, place, candidate_cost, transition_cost)
+
+  claim every at in 0..=count { is_within(columns[at], window.layer(at).cells) }
+  claim every at in 0..=count {
+    every index in 0..columns[at].size {
+      if window.survives(at, index) and (at <= picked or (at == picked + 1 and index == place)) {
+        columns[at][index] == window.layer(at).cells[index]
+      }
+    }
+  }
+
+  claim if count > picked and window.survives(picked + 1, place) {
+    any index in 0..columns[count].size {
+      window.survives(count, index) and columns[count][index] is not none
+    }
+  }
+
+  if count > 0 {
+    redo_narrows(window, columns, picked, place, count - 1, candidate_cost, transition_cost)
+    prove every parent in 0..columns[count - 1].size {
+      if count > picked + 1
+          and window.survives(count - 1, parent)
+          and columns[count - 1][parent] is not none {
+        any index in 0..columns[count].size {
+          window.survives(count, index) and columns[count][index] is not none
+        }
+      }
+    } by {
+      prove any index in 0..columns[count].size { window.layer(count).leads_from(parent, index) }
+    }
+  }
+}
+
+spec fn Window.can_set(self, columns: [Column]) -> Bool {
+  columns.size == @size() + 1
+    and @size() > 0
+    and (any cell in columns[@size()] { cell is not none })
+    and (every index, cell in columns[0] { cell is none or @decided.agreed == index })
+    and (every at, cells in columns { cells.size == @layer(at).candidates.size })
+    and every at in 1..columns.size { trellis.is_linked(columns[at], columns[at - 1]) }
+}
+
+// This is `earlier` with these columns for its pending positions.
+pub spec fn Window.has_columns(self, earlier: Window<Candidate>, columns: [Column]) -> Bool {
+  @size() == earlier.size()
+    and columns.size == @size() + 1
+    and identical(@decided, earlier.decided)
+    and every at in 1..=@size() {
+      identical(@layer(at).candidates, earlier.layer(at).candidates)
+        and @layer(at).cells == columns[at]
+    }
+}
+
+// The layers from `first` on have just the marks that their paths need.
+spec fn is_marked_from<Candidate: Owned>(layers: [Layer<Candidate>], first: Int) -> Bool {
+  every at, layer in layers {
+    if at >= first {
+      layer.cells.size == layer.survives.size
+        and (every index in 0..layer.cells.size {
+          if layer.survives[index] {
+            layer.cells[index] is some(cell)
+              and (at <= first
+                or at == 0
+                or (cell.parent < layers[at - 1].survives.size
+                  and layers[at - 1].survives[cell.parent]))
+          } else {
+            at < layers.size - 1 or layer.cells[index] is none
+          }
+        })
+        and (at <= first or at == 0 or layer.needs_marks_of(layers[at - 1]))
+    }
+  }
+}
+
+// Each cell is the cost of some way to its candidate from the column before, if not the cheapest.
+pub spec fn Window.is_joined<Candidate: Owned, E>(
+  self,
+  candidate_cost: fn(Candidate) -> Int fails E,
+  transition_cost: fn(Candidate, Candidate) -> Int? fails E,
+) -> Bool {
+  every at in 1..=@size() {
+    every index, entry in @layer(at).cells {
+      if @survives(at, index) and entry is some(cell) {
+        before = @layer(at - 1)
+        candidate = @layer(at).candidates[index]
+        if before.cells.size == 0 {
+          cell.total == rules.price(candidate, candidate_cost)
+        } else {
+          before.cells.get(cell.parent) is some(some(parent))
+            and rules.step(before.candidates[cell.parent], candidate, transition_cost) is some(step)
+            and cell.total == parent.total + step + rules.price(candidate, candidate_cost)
+        }
+      }
+    }
+  }
+}
+
+// This has the positions of `earlier`, and reaches no candidate that it didn't.
+pub spec fn Window.is_within(self, earlier: Window<Candidate>) -> Bool {
+  @size() == earlier.size() and identical(@decided, earlier.decided) and every at in 0..=@size() {
+    identical(@layer(at).candidates, earlier.layer(at).candidates)
+      and is_within(@layer(at).cells, earlier.layer(at).cells)
+  }
+}
+
+// This is `earlier` after some of its paths were ruled out, and it then gave up these choices.
+pub spec fn Window.is_ruled_out<Candidate: Owned, E>(
+  self,
+  earlier: Window<Candidate>,
+  candidate_cost: fn(Candidate) -> Int fails E,
+  transition_cost: fn(Candidate, Candidate) -> Int? fails E,
+  choices: [Candidate],
+) -> Bool {
+  any redone: Window<Candidate> {
+    redone.is_within(earlier)
+      and redone.is_joined(candidate_cost, transition_cost)
+      and @is_rest_of(redone)
+      and identical(choices, @taken_from(redone))
+  }
+}
+
+// This is `earlier` after these choices were made early, up to the pending position `at` at least.
+pub spec fn Window.is_narrowed<Candidate: Owned, E>(
+  self,
+  earlier: Window<Candidate>,
+  at: Int,
+  choices: [Candidate],
+  candidate_cost: fn(Candidate) -> Int fails E,
+  transition_cost: fn(Candidate, Candidate) -> Int? fails E,
+) -> Bool {
+  choices.size > at
+    and choices.size + @size() == earlier.size()
+    and (@size() == 0 or @paths_disagree())
+    and @is_trellis(candidate_cost, transition_cost)
+    and (every count: Size {
+      if earlier.has_room(count) { @has_room(count) }
+    })
+    and (every layer in 0..=@size() {
+      identical(@layer(layer).candidates, earlier.layer(choices.size + layer).candidates)
+    })
+    and @is_ruled_out(earlier, candidate_cost, transition_cost, choices)
+}
+
+// The cheapest surviving path starts with these choices.
+pub spec fn Window.guess_starts_with(self, choices: [Candidate]) -> Bool {
+  any index in 0..@newest().cells.size {
+    @newest().cells[index] is some(cell)
+      and trellis.is_cheapest_end(Cell { total: cell.total, parent: index }, @newest().cells)
+      and choices.size <= @path(index).size
+      and identical(choices, @path(index)[..choices.size])
+  }
+}
+
+// If one layer has a single mark, so has each before it.
+proof fn agreement_goes_back<Candidate: Owned>(window: Window<Candidate>, at: Int, place: Int) {
+  require 1 <= at <= window.size()
+  require every index, mark in window.layer(at).survives {
+    if mark { index == place }
+  }
+
+  claim every earlier in 1..=at { window.layer(earlier).agreed is not none }
+
+  some_path_survives(window, at)
+  if at > 1 and window.layer(at).cells.get(place) is some(some(cell)) {
+    agreement_goes_back(window, at - 1, cell.parent)
+  }
+}
+
+proof fn some_path_survives<Candidate: Owned>(window: Window<Candidate>, at: Int) {
+  require 1 <= at <= window.size()
+
+  claim any index in 0..window.layer(at).survives.size { window.layer(at).survives[index] }
+
+  decreases window.size() - at
+
+  if at < window.size() { some_path_survives(window, at + 1) }
+}
+
+// The path to an agreed candidate begins with the agreed one of each layer before it.
+proof fn agreed_walks<Candidate: Owned>(
+  window: Window<Candidate>,
+  count: Int,
+  at: Int,
+  place: Size,
+) {
+  require 1 <= at <= count <= window.size(), window.layer(at).agreed == place
+
+  claim every index, mark in window.layer(count).survives {
+    if mark {
+      window.path_at(count, index).size == count
+        and identical(window.path_at(count, index)[..at], window.path_at(at, place))
+    }
+  }
+
+  walk_size(window.pending.items(), count)
+  if count > at { agreed_walks(window, count - 1, at, place) }
+}
+
+// A surviving path is the same in a window that has kept its cells.
+proof fn kept_walk<Candidate: Owned>(
+  a: Window<Candidate>,
+  b: Window<Candidate>,
+  count: Int,
+  index: Int,
+) {
+  require 1 <= count <= a.size(), a.size() == b.size(), a.survives(count, index)
+  require every at in 1..=count { identical(a.layer(at).candidates, b.layer(at).candidates) }
+  require a.layer(count).cells[index] == b.layer(count).cells[index]
+  require every at in 1..count {
+    every other in 0..a.layer(at).cells.size {
+      if a.survives(at, other) { a.layer(at).cells[other] == b.layer(at).cells[other] }
+    }
+  }
+
+  claim identical(a.path_at(count, index), b.path_at(count, index))
+
+  if count > 1 and a.layer(count).cells[index] is some(cell) {
+    kept_walk(a, b, count - 1, cell.parent)
+  }
+}
+
+proof fn redo_has_room<Candidate: Owned>(
+  window: Window<Candidate>,
+  columns: [Column],
+  count: Int,
+  upto: Int,
+) {
+  require window.has_room(count), window.can_set(columns), 0 <= upto < columns.size
+  require every index, entry in columns[0] { entry is none or entry == window.decided.cells[index] }
+
+  claim every at in 0..=upto { trellis.has_room(columns[at], count - window.size() + at) }
+
+  if upto > 0 { redo_has_room(window, columns, count, upto - 1) }
+}
+
+// The columns after the pick's were worked out as a push does.
+proof fn rest_is_trellis<Candidate: Owned, E>(
+  rest: Window<Candidate>,
+  redone: Window<Candidate>,
+  earlier: Window<Candidate>,
+  columns: [Column],
+  picked: Int,
+  place: Size,
+  candidate_cost: fn(Candidate) -> Int fails E,
+  transition_cost: fn(Candidate, Candidate) -> Int? fails E,
+) {
+  spec taken = redone.size() - rest.size()
+
+  require earlier.is_redo(columns, picked, place, candidate_cost, transition_cost)
+  require redone.has_columns(earlier, columns), rest.is_end_of(redone), 0 <= picked < taken
+
+  claim rest.is_trellis(candidate_cost, transition_cost)
+
+  prove every at in 1..=rest.size() {
+    rest.is_column(
+      at,
+      rest.layer(at).cells,
+      rest.layer(at - 1).cells,
+      candidate_cost,
+      transition_cost,
+    )
+  } by {
+    prove rest.layer(at).cells == columns[taken + at]
+      and rest.layer(at - 1).cells == columns[taken + at - 1]
+    prove identical(rest.layer(at).candidates, earlier.layer(taken + at).candidates)
+    prove identical(rest.layer(at - 1).candidates, earlier.layer(taken + at - 1).candidates)
+    prove earlier.is_redone(
+      taken + at,
+      columns[taken + at],
+      columns[taken + at - 1],
+      false,
+      place,
+      candidate_cost,
+      transition_cost,
+    )
+  }
+}
+
+// Once the columns are replaced, everything up to the pick is agreed.
+proof fn redo_is_taken<Candidate: Owned, E>(
+  rest: Window<Candidate>,
+  redone: Window<Candidate>,
+  earlier: Window<Candidate>,
+  columns: [Column],
+  picked: Int,
+  place: Size,
+  candidate_cost: fn(Candidate) -> Int fails E,
+  transition_cost: fn(Candidate, Candidate) -> Int? fails E,
+) {
+  spec choices = rest.taken_from(redone)
+
+  require 0 <= picked < earlier.size(), earlier.is_trellis(candidate_cost, transition_cost)
+  require earlier.is_redo(columns, picked, place, candidate_cost, transition_cost)
+  require earlier.can_set(columns), redone.has_columns(earlier, columns)
+  require rest.is_rest_of(redone), rest.size() == 0 or rest.paths_disagree()
+
+  claim rest.is_narrowed(earlier, picked, choices, candidate_cost, transition_cost)
+  claim identical(choices[picked], earlier.layer(picked + 1).candidates[place])
+  claim if earlier.survives(picked + 1, place) {
+    identical(choices[..picked + 1], earlier.path_at(picked + 1, place))
+  }
+
+  taken = earlier.size() - rest.size()
+  redo_narrows(earlier, columns, picked, place, earlier.size(), candidate_cost, transition_cost)
+  agreement_goes_back(redone, picked + 1, place)
+  prove taken > picked
+  prove redone.layer(picked + 1).agreed == place
+  agreed_walks(redone, taken, picked + 1, place)
+  prove choices.size == taken
+    and identical(choices[..picked + 1], redone.path_at(picked + 1, place))
+  if earlier.survives(picked + 1, place) { kept_walk(earlier, redone, picked + 1, place) }
+  prove redone.is_within(earlier)
+  prove redone.is_joined(candidate_cost, transition_cost)
+  rest_is_trellis(rest, redone, earlier, columns, picked, place, candidate_cost, transition_cost)
+  prove every count: Size {
+    if earlier.has_room(count) { rest.has_room(count) }
+  } by {
+    redo_has_room(earlier, columns, count, earlier.size())
+  }
+}
