@@ -1,10 +1,12 @@
 // Laws that are stated on functions which call the package. Users can't import this file.
+import ./priced { Priced }
 import ./ranking
-import ./rules { is_allowed, is_first_unreachable }
+import ./rules { cost_of, is_allowed, is_first_unreachable }
 import ./trellis { Cell, Column }
-import ./viterbi { Decoder, LimitedDecoder, Path, Pushed, Unreachable }
+import ./viterbi { Decoder, Ending, LimitedDecoder, Path, Pushed, Unreachable }
+import ./window { Layer, Window }
 
-part proofs/proved
+part proofs/proved, proofs/kept_choices
 
 // What a stream emits, followed by its flush, is the batch answer. This holds for every length, so
 // no later position can take back what was emitted.
@@ -189,6 +191,109 @@ spec fn reachable<Candidate, E>(
 
 spec fn numbered<Candidate>(push: Int, candidates: [Candidate]) -> [Offered<Candidate>] {
   candidates.map(candidate => Offered { push, candidate })
+}
+
+// What can be asked of a stream with a limit. A guess changes nothing, so it isn't listed.
+pub type Call<Candidate> = push(List<Candidate>) | settle(Size) | pick(Int, Int) | flush
+
+// The positions that a stream has accepted since its last flush, what it has emitted for them, and
+// its guess at the rest.
+pub data Progress<Candidate> {
+  accepted: List<List<Candidate>>,
+  emitted: List<Candidate>,
+  guess: Ending<Candidate>,
+}
+
+// Makes any calls at all on a stream with a limit, and goes on after those that are refused. This
+// holds for every list of calls, and so after each one of them.
+pub fn decode_with_limit<Candidate: Owned + Copy>(
+  limit: Int,
+  calls: [Call<Candidate>],
+  candidate_cost: fn(Candidate) -> Int,
+  transition_cost: fn(Candidate, Candidate) -> Int?,
+) -> Progress<Candidate> {
+  require limit >= 0
+
+  claim result.accepted.size - result.emitted.size <= limit
+
+  // What was emitted, followed by the guess, is allowed, and costs what the guess says.
+  claim result.emitted.size + result.guess.choices.size == result.accepted.size
+    and is_allowed(result.accepted, result.emitted + result.guess.choices, transition_cost)
+    and result.guess.total_cost
+      == cost_of(result.emitted + result.guess.choices, candidate_cost, transition_cost)
+
+  // No sequence that keeps the emitted choices is cheaper.
+  claim every other: List<Candidate> {
+    if counts(other, result.accepted, result.emitted, transition_cost) {
+      result.guess.total_cost <= cost_of(other, candidate_cost, transition_cost)
+    }
+  }
+
+  var decoder = LimitedDecoder<Candidate>.new(limit)
+  var accepted = List<List<Candidate>>(), emitted = List<Candidate>()
+  for call in calls {
+    invariant decoder.most_pending() == limit
+    invariant tracks(decoder.window(), accepted, emitted, candidate_cost, transition_cost)
+
+    spec earlier = decoder
+    match call {
+      :push(candidates) => {
+        pushed = decoder.push(candidates, candidate_cost, transition_cost) catch Unreachable(_) {
+          // A position is only refused if no sequence that keeps the emitted choices reaches it.
+          prove every other: List<Candidate> {
+            not counts(other, accepted + [candidates], emitted, transition_cost)
+          } by {
+            refusal_is_right(
+              decoder, accepted, emitted, candidates, other, candidate_cost, transition_cost,
+            )
+          }
+
+          continue
+        }
+
+        proof push_tracks(
+          decoder, earlier, accepted, emitted, candidates, pushed, candidate_cost, transition_cost,
+        )
+        accepted.push(candidates)
+        emitted += pushed.choices
+      }
+      :settle(count) => {
+        choices = decoder.settle(count)
+        proof narrowing_tracks(
+          decoder, earlier, accepted, emitted, choices, candidate_cost, transition_cost,
+        )
+        emitted += choices
+      }
+      :pick(position, place) => {
+        choices = decoder.pick(position, place) catch _ { continue }
+        proof narrowing_tracks(
+          decoder, earlier, accepted, emitted, choices, candidate_cost, transition_cost,
+        )
+        emitted += choices
+      }
+      :flush => {
+        _ = decoder.flush()
+        proof new_tracks(decoder, candidate_cost, transition_cost)
+        (accepted, emitted) = ([], [])
+      }
+    }
+  }
+
+  guess = decoder.guess()
+  proof ending_is_best(decoder, accepted, emitted, guess, candidate_cost, transition_cost)
+  Progress { accepted, emitted, guess }
+}
+
+// The sequence is allowed, has a choice for every position, and keeps the emitted choices.
+spec fn counts<Candidate, E>(
+  sequence: [Candidate],
+  positions: [List<Candidate>],
+  emitted: [Candidate],
+  transition_cost: fn(Candidate, Candidate) -> Int? fails E,
+) -> Bool {
+  emitted.size <= sequence.size == positions.size
+    and identical(sequence[..emitted.size], emitted)
+    and is_allowed(positions, sequence, transition_cost)
 }
 
 // The rest say that each call ends, and doesn't panic. They aren't claims of the package's own

@@ -43,19 +43,32 @@ internal spec fn has_accepted<Candidate: Owned, E>(
   transition_cost: fn(Candidate, Candidate) -> Int? fails E,
 ) -> Bool {
   any longer: Window<Priced<Candidate>> {
-    longer.extends(earlier)
-      and can_be_redone(longer)
-      and priced.are_for(longer.newest().candidates, candidates)
-      and priced.are_right(
-        longer.newest().candidates,
-        earlier.newest().candidates,
-        earlier.newest().cells,
-        candidate_cost,
-        transition_cost,
-      )
-      and window.is_rest_of(longer)
-      and identical(emitted, priced.candidates_of(window.taken_from(longer)))
+    accepts_by(longer, window, earlier, candidates, emitted, candidate_cost, transition_cost)
   }
+}
+
+// The same, where `longer` is the window before anything left it.
+internal spec fn accepts_by<Candidate: Owned, E>(
+  longer: Window<Priced<Candidate>>,
+  window: Window<Priced<Candidate>>,
+  earlier: Window<Priced<Candidate>>,
+  candidates: [Candidate],
+  emitted: [Candidate],
+  candidate_cost: fn(Candidate) -> Int fails E,
+  transition_cost: fn(Candidate, Candidate) -> Int? fails E,
+) -> Bool {
+  longer.extends(earlier)
+    and can_be_redone(longer)
+    and priced.are_for(longer.newest().candidates, candidates)
+    and priced.are_right(
+      longer.newest().candidates,
+      earlier.newest().candidates,
+      earlier.newest().cells,
+      candidate_cost,
+      transition_cost,
+    )
+    and window.is_rest_of(longer)
+    and identical(emitted, priced.candidates_of(window.taken_from(longer)))
 }
 
 // `window` is `earlier` after some of its paths were ruled out, and it emitted what was then
@@ -83,23 +96,36 @@ internal spec fn LimitedDecoder.follows<Candidate: Owned, E>(
   transition_cost: fn(Candidate, Candidate) -> Int? fails E,
 ) -> Bool {
   @accepted() == earlier.accepted() + 1 and any agreed: Window<Priced<Candidate>> {
-    count = earlier.pending() + 1 - agreed.size()
-    0 <= count <= pushed.choices.size
-      and has_accepted(
-        agreed,
-        earlier.window(),
-        candidates,
-        pushed.choices[..count],
-        candidate_cost,
-        transition_cost,
-      )
-      and pushed.forced == (agreed.size() > @limit)
-      and if pushed.forced {
-        has_ruled_out(@window(), agreed, pushed.choices[count..])
-      } else {
-        identical(@window(), agreed) and count == pushed.choices.size
-      }
+    @follows_by(agreed, earlier, candidates, pushed, candidate_cost, transition_cost)
   }
+}
+
+// The same, where `agreed` is the window before anything was forced.
+internal spec fn LimitedDecoder.follows_by<Candidate: Owned, E>(
+  self,
+  agreed: Window<Priced<Candidate>>,
+  earlier: LimitedDecoder<Candidate>,
+  candidates: [Candidate],
+  pushed: Pushed<Candidate>,
+  candidate_cost: fn(Candidate) -> Int fails E,
+  transition_cost: fn(Candidate, Candidate) -> Int? fails E,
+) -> Bool {
+  count = earlier.pending() + 1 - agreed.size()
+  0 <= count <= pushed.choices.size
+    and has_accepted(
+      agreed,
+      earlier.window(),
+      candidates,
+      pushed.choices[..count],
+      candidate_cost,
+      transition_cost,
+    )
+    and pushed.forced == (agreed.size() > @limit)
+    and if pushed.forced {
+      has_ruled_out(@window(), agreed, pushed.choices[count..])
+    } else {
+      identical(@window(), agreed) and count == pushed.choices.size
+    }
 }
 
 // This is `earlier` after these choices, if there are any, were made early.
