@@ -6,7 +6,7 @@ import ./trellis { Cell, Column }
 import ./viterbi { Decoder, Ending, LimitedDecoder, Path, Pushed, Unreachable }
 import ./window { Layer, Window }
 
-part proofs/proved, proofs/kept_choices
+part proofs/proved, proofs/kept_choices, proofs/side_by_side
 
 // What a stream emits, followed by its flush, is the batch answer. This holds for every length, so
 // no later position can take back what was emitted.
@@ -294,6 +294,77 @@ spec fn counts<Candidate, E>(
   emitted.size <= sequence.size == positions.size
     and identical(sequence[..emitted.size], emitted)
     and is_allowed(positions, sequence, transition_cost)
+}
+
+// What a call gave, and what the stream then says of itself.
+pub data Answer<Candidate> { reply: Reply<Candidate>, pending: Size, guess: Ending<Candidate> }
+
+pub type Reply<Candidate> =
+  | pushed(Pushed<Candidate>)
+  | refused(Unreachable)
+  | flushed(Ending<Candidate>)
+
+// Makes the same calls on a stream without a limit and a stream with one, and returns the answers
+// of each. It stops at a settle or a pick, or once the first has more positions pending than the
+// limit.
+pub fn decode_side_by_side<Candidate: Owned + Copy>(
+  limit: Int,
+  calls: [Call<Candidate>],
+  candidate_cost: fn(Candidate) -> Int,
+  transition_cost: fn(Candidate, Candidate) -> Int?,
+) -> (List<Answer<Candidate>>, List<Answer<Candidate>>) {
+  require limit >= 0
+
+  claim identical(result.0, result.1)
+
+  var plain = Decoder<Candidate>.new(), limited = LimitedDecoder<Candidate>.new(limit)
+  var expected = List<Answer<Candidate>>(), answers = List<Answer<Candidate>>()
+  proof new_twins(plain, limited)
+  for call in calls {
+    invariant identical(expected, answers) and limited.most_pending() == limit
+    invariant are_twins(plain, limited)
+
+    spec plain_before = plain
+    spec limited_before = limited
+    (wanted, reply) = match call {
+      :push(candidates) => {
+        plain_reply: Reply<Candidate> = :pushed(Pushed {
+          choices: plain.push(candidates, candidate_cost, transition_cost),
+          forced: false,
+        }) catch refusal {
+          :refused(refusal)
+        }
+
+        if plain.pending() > limit { break }
+
+        limited_reply: Reply<Candidate> = :pushed(
+          limited.push(candidates, candidate_cost, transition_cost)
+        ) catch refusal {
+          :refused(refusal)
+        }
+
+        proof pushed_twins(
+          plain, limited, plain_before, limited_before, candidates, plain_reply, limited_reply,
+          candidate_cost, transition_cost,
+        )
+        (plain_reply, limited_reply)
+      }
+      :flush => {
+        (plain_ending, ending) = (plain.flush(), limited.flush())
+        proof same_endings(plain_before, limited_before, plain_ending, ending)
+        proof new_twins(plain, limited)
+        (Reply<Candidate>.flushed(plain_ending), Reply<Candidate>.flushed(ending))
+      }
+      :settle(_) | :pick(_, _) => break
+    }
+
+    (plain_guess, guess) = (plain.guess(), limited.guess())
+    proof same_endings(plain, limited, plain_guess, guess)
+    expected.push(Answer { reply: wanted, pending: plain.pending(), guess: plain_guess })
+    answers.push(Answer { reply, pending: limited.pending(), guess })
+  }
+
+  (expected, answers)
 }
 
 // The rest say that each call ends, and doesn't panic. They aren't claims of the package's own

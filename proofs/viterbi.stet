@@ -6,6 +6,10 @@ internal spec fn Decoder.is_new(self) -> Bool {
   @accepted == 0 and @pending() == 0 and @window.size() == 0 and @cells().size == 0
 }
 
+internal spec fn Decoder.accepted_count(self) -> Int { @accepted }
+
+internal spec fn Decoder.current_window(self) -> Window<Candidate> { @window }
+
 // The column of the newest position.
 internal spec fn Decoder.cells(self) -> [Cell?] { @window.newest().cells }
 

@@ -252,3 +252,54 @@ proof fn taken_grows<Candidate: Owned>(window: Window<Candidate>, taken: Int, in
         + [window.layer(taken + 1).candidates[index]],
     )
 }
+
+// The windows have the same columns, whatever their candidates are.
+pub spec fn have_same_cells<A: Owned, B: Owned>(a: Window<A>, b: Window<B>) -> Bool {
+  a.size() == b.size() and every at in 0..=a.size() { a.layer(at).cells == b.layer(at).cells }
+}
+
+proof fn only_mark_is_unique(a: Size?, b: Size?, marks: [Bool]) {
+  require is_only_mark(a, marks), is_only_mark(b, marks)
+
+  claim a == b
+
+  prove if a is some(index) { marks[index] }
+  prove if b is some(index) { marks[index] }
+}
+
+// The columns alone settle the marks.
+proof fn same_marks<A: Owned, B: Owned>(a: Window<A>, b: Window<B>, from: Int) {
+  require have_same_cells(a, b), 1 <= from <= a.size()
+
+  claim every at in from..=a.size() {
+    a.layer(at).survives == b.layer(at).survives and a.layer(at).agreed == b.layer(at).agreed
+  }
+
+  decreases a.size() - from
+
+  if from < a.size() { same_marks(a, b, from + 1) }
+  prove every index in 0..a.layer(from).cells.size {
+    a.layer(from).survives[index] == b.layer(from).survives[index]
+  }
+
+  prove a.layer(from).survives == b.layer(from).survives
+  only_mark_is_unique(a.layer(from).agreed, b.layer(from).agreed, a.layer(from).survives)
+}
+
+// So they also settle how many positions are agreed, and on which places.
+pub proof fn same_rest<A: Owned, B: Owned>(
+  a_rest: Window<A>,
+  a: Window<A>,
+  b_rest: Window<B>,
+  b: Window<B>,
+) {
+  require have_same_cells(a, b), a.size() > 0, a_rest.is_rest_of(a), b_rest.is_rest_of(b)
+
+  claim have_same_cells(a_rest, b_rest)
+  claim a_rest.size() == a.size() or a_rest.last_place() == b_rest.last_place()
+
+  same_marks(a, b, 1)
+  prove a_rest.size() == 0 or a.layer(a.size() - a_rest.size() + 1).agreed is none
+  prove b_rest.size() == 0 or b.layer(b.size() - b_rest.size() + 1).agreed is none
+  prove a_rest.size() == b_rest.size()
+}

@@ -1,0 +1,285 @@
+// Why a stream with a limit answers as one without, until it decides something early.
+
+part of proved
+
+// The windows differ only in the prices that the second one's candidates carry.
+spec fn are_alike<Candidate: Owned>(
+  plain: Window<Candidate>,
+  limited: Window<Priced<Candidate>>,
+) -> Bool {
+  window.have_same_cells(plain, limited) and every at in 0..=plain.size() {
+    priced.are_for(limited.layer(at).candidates, plain.layer(at).candidates)
+  }
+}
+
+spec fn are_twins<Candidate: Owned>(
+  plain: Decoder<Candidate>,
+  limited: LimitedDecoder<Candidate>,
+) -> Bool {
+  plain.accepted_count() == limited.accepted()
+    and are_alike(plain.current_window(), limited.window())
+}
+
+proof fn new_twins<Candidate: Owned>(
+  plain: Decoder<Candidate>,
+  limited: LimitedDecoder<Candidate>,
+) {
+  require plain.is_new(), limited.is_new()
+
+  claim are_twins(plain, limited)
+}
+
+proof fn same_paths<Candidate: Owned>(
+  plain: Window<Candidate>,
+  limited: Window<Priced<Candidate>>,
+  at: Int,
+  index: Int,
+) {
+  require are_alike(plain, limited), 0 <= at <= plain.size()
+
+  claim identical(plain.path_at(at, index), priced.candidates_of(limited.path_at(at, index)))
+
+  prove plain.layer(at).cells == limited.layer(at).cells
+  prove priced.are_for(limited.layer(at).candidates, plain.layer(at).candidates)
+
+  if at > 0 and plain.layer(at).cells.get(index) is some(some(cell)) {
+    same_paths(plain, limited, at - 1, cell.parent)
+    prove identical(
+      limited.path_at(at, index),
+      limited.path_at(at - 1, cell.parent) + [limited.layer(at).candidates[index]],
+    )
+    prove identical(
+      plain.path_at(at, index),
+      plain.path_at(at - 1, cell.parent) + [plain.layer(at).candidates[index]],
+    )
+  } else {
+    prove plain.path_at(at, index).size == 0 and limited.path_at(at, index).size == 0
+  }
+}
+
+proof fn same_whole_paths<Candidate: Owned>(
+  plain: Window<Candidate>,
+  limited: Window<Priced<Candidate>>,
+) {
+  require are_alike(plain, limited)
+
+  claim every index: Size {
+    identical(plain.path(index), priced.candidates_of(limited.path(index)))
+  } by {
+    same_paths(plain, limited, plain.size(), index)
+  }
+}
+
+proof fn same_endings<Candidate: Owned>(
+  plain: Decoder<Candidate>,
+  limited: LimitedDecoder<Candidate>,
+  expected: Ending<Candidate>,
+  ending: Ending<Candidate>,
+) {
+  require are_twins(plain, limited), plain.ends_with(expected), limited.ends_with(ending)
+
+  claim identical(expected, ending) and plain.pending() == limited.pending()
+
+  same_whole_paths(plain.current_window(), limited.window())
+  prove plain.cells() == limited.window().newest().cells
+}
+
+// The prices that the candidates carry give the same column as the functions do.
+proof fn same_column<Candidate: Owned, E>(
+  plain: Window<Candidate>,
+  limited: Window<Priced<Candidate>>,
+  longer: Window<Priced<Candidate>>,
+  candidates: [Candidate],
+  candidate_cost: fn(Candidate) -> Int fails E,
+  transition_cost: fn(Candidate, Candidate) -> Int? fails E,
+) {
+  spec offers = longer.newest().candidates
+  spec cells = longer.newest().cells
+  spec previous = limited.newest()
+
+  require are_alike(plain, limited), longer.extends(limited), viterbi.can_be_redone(longer)
+  require priced.are_for(offers, candidates)
+  require priced.are_right(
+    offers, previous.candidates, previous.cells, candidate_cost, transition_cost,
+  )
+
+  claim trellis.is_column(
+    cells,
+    plain.newest().candidates,
+    plain.newest().cells,
+    candidates,
+    candidate_cost,
+    transition_cost,
+  )
+  claim any cell in cells { cell is not none }
+
+  prove previous.cells == plain.newest().cells
+    and priced.are_for(previous.candidates, plain.newest().candidates)
+  prove trellis.is_column(
+    cells, previous.candidates, previous.cells, offers, priced.price, priced.step,
+  )
+  prove every index in 0..cells.size {
+    trellis.is_cell(
+      cells[index],
+      plain.newest().candidates,
+      previous.cells,
+      candidates[index],
+      candidate_cost,
+      transition_cost,
+    )
+  } by {
+    prove trellis.is_cell(
+      cells[index],
+      previous.candidates,
+      previous.cells,
+      offers[index],
+      priced.price,
+      priced.step,
+    )
+  }
+}
+
+// Both windows accept the position, and give up the same choices.
+proof fn same_agreement<Candidate: Owned, E>(
+  plain: Decoder<Candidate>,
+  agreed: Window<Priced<Candidate>>,
+  plain_before: Decoder<Candidate>,
+  before: Window<Priced<Candidate>>,
+  candidates: [Candidate],
+  expected: [Candidate],
+  choices: [Candidate],
+  candidate_cost: fn(Candidate) -> Int fails E,
+  transition_cost: fn(Candidate, Candidate) -> Int? fails E,
+) {
+  spec rest = plain.current_window()
+
+  require are_alike(plain_before.current_window(), before)
+  require plain.follows(plain_before, candidates, expected, candidate_cost, transition_cost)
+  require rest.is_pushed(plain_before.current_window(), expected)
+  require viterbi.has_accepted(agreed, before, candidates, choices, candidate_cost, transition_cost)
+
+  claim are_alike(rest, agreed) and identical(expected, choices)
+
+  prove every longer: Window<Priced<Candidate>> {
+    if viterbi.accepts_by(
+      longer, agreed, before, candidates, choices, candidate_cost, transition_cost,
+    ) {
+      are_alike(rest, agreed) and identical(expected, choices)
+    }
+  } by {
+    same_column(
+      plain_before.current_window(),
+      before,
+      longer,
+      candidates,
+      candidate_cost,
+      transition_cost,
+    )
+    prove longer.newest().cells == plain.cells()
+    prove every other: Window<Candidate> {
+      if other.extends(plain_before.current_window())
+          and rest.is_rest_of(other)
+          and identical(expected, rest.taken_from(other)) {
+        are_alike(rest, agreed) and identical(expected, choices)
+      }
+    } by {
+      prove identical(other.newest(), rest.newest())
+      prove are_alike(other, longer)
+      window.same_rest(rest, other, agreed, longer)
+      same_paths(other, longer, other.size() - rest.size(), rest.last_place() else 0)
+    }
+  }
+}
+
+proof fn pushed_twins<Candidate: Owned, E>(
+  plain: Decoder<Candidate>,
+  limited: LimitedDecoder<Candidate>,
+  plain_before: Decoder<Candidate>,
+  before: LimitedDecoder<Candidate>,
+  candidates: [Candidate],
+  expected: Reply<Candidate>,
+  reply: Reply<Candidate>,
+  candidate_cost: fn(Candidate) -> Int fails E,
+  transition_cost: fn(Candidate, Candidate) -> Int? fails E,
+) {
+  require are_twins(plain_before, before), plain.pending() <= limited.most_pending()
+  require match expected {
+    :pushed(pushed) => not pushed.forced
+      and plain.follows(plain_before, candidates, pushed.choices, candidate_cost, transition_cost)
+      and plain.current_window().is_pushed(plain_before.current_window(), pushed.choices)
+    :refused(refusal) => identical(plain, plain_before)
+      and refusal.position == plain.accepted_count()
+      and plain.cannot_reach(candidates, candidate_cost, transition_cost)
+    :flushed(_) => false
+  }
+
+  require match reply {
+    :pushed(pushed) => limited.follows(before, candidates, pushed, candidate_cost, transition_cost)
+    :refused(refusal) => identical(limited, before)
+      and refusal.position == limited.accepted()
+      and limited.cannot_reach(candidates, transition_cost)
+    :flushed(_) => false
+  }
+
+  claim are_twins(plain, limited) and identical(expected, reply)
+
+  earlier = plain_before.current_window()
+  prove earlier.newest().cells == before.window().newest().cells
+  prove priced.are_for(before.window().newest().candidates, earlier.newest().candidates)
+  if reply is :pushed(pushed) {
+    prove every agreed: Window<Priced<Candidate>> {
+      if limited.follows_by(agreed, before, candidates, pushed, candidate_cost, transition_cost) {
+        are_twins(plain, limited) and identical(expected, reply)
+      }
+    } by {
+      choices = pushed.choices[..before.pending() + 1 - agreed.size()]
+      if expected is :pushed(wanted) {
+        same_agreement(
+          plain,
+          agreed,
+          plain_before,
+          before.window(),
+          candidates,
+          wanted.choices,
+          choices,
+          candidate_cost,
+          transition_cost,
+        )
+        prove not pushed.forced and identical(choices, pushed.choices)
+      } else {
+        prove every longer: Window<Priced<Candidate>> {
+          not viterbi.accepts_by(
+            longer,
+            agreed,
+            before.window(),
+            candidates,
+            choices,
+            candidate_cost,
+            transition_cost,
+          )
+        } by {
+          if viterbi.accepts_by(
+            longer,
+            agreed,
+            before.window(),
+            candidates,
+            choices,
+            candidate_cost,
+            transition_cost,
+          ) {
+            same_column(
+              earlier,
+              before.window(),
+              longer,
+              candidates,
+              candidate_cost,
+              transition_cost,
+            )
+          }
+        }
+      }
+    }
+  } else {
+    prove expected is not :pushed(_)
+  }
+}
