@@ -67,15 +67,8 @@ pub fn LimitedDecoder.push<Candidate: Owned + Copy, E>(
   spec earlier = @decoder.window
   taken = @decoder.push(offers, priced.price, priced.step)
   spec agreed = @decoder.window
-  proof priced_push(
-    agreed,
-    earlier,
-    @decoder.accepted,
-    old candidates,
-    taken,
-    candidate_cost,
-    transition_cost,
-  )
+  proof push_can_be_redone(agreed, earlier, @decoder.accepted, taken)
+  proof push_is_accepted(agreed, earlier, old candidates, taken, candidate_cost, transition_cost)
 
   var choices = priced.unpriced(taken)
   spec first = choices

@@ -439,3 +439,14 @@ pub fn erratic_push_returns(
 
   decoder.push(candidates, _ => prices.pop() else 0, (_, _) => steps.pop() else none)
 }
+
+pub fn erratic_limited_push_returns(
+  edit decoder: LimitedDecoder<Int>,
+  take candidates: List<Int>,
+  edit prices: List<Int>,
+  edit steps: List<Int?>,
+) -> Pushed<Int> fails Unreachable {
+  claim never panics except [viterbi.stream_is_full]
+
+  decoder.push(candidates, _ => prices.pop() else 0, (_, _) => steps.pop() else none)
+}

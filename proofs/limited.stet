@@ -162,25 +162,18 @@ internal spec fn LimitedDecoder.guess_starts_with(self, choices: [Candidate]) ->
   }
 }
 
-// Pushing candidates that carry the right prices keeps what a redo needs.
-proof fn priced_push<Candidate: Owned, E>(
+// A push keeps what a redo needs, whatever prices the candidates carry.
+proof fn push_can_be_redone<Candidate: Owned>(
   window: Window<Priced<Candidate>>,
   earlier: Window<Priced<Candidate>>,
   count: Int,
-  candidates: [Candidate],
   taken: [Priced<Candidate>],
-  candidate_cost: fn(Candidate) -> Int fails E,
-  transition_cost: fn(Candidate, Candidate) -> Int? fails E,
 ) {
   spec offers = window.newest().candidates
   spec previous = earlier.newest()
 
   require can_be_redone(earlier), earlier.has_room(count - 1), window.is_pushed(earlier, taken)
-  require priced.are_placed(offers), priced.are_for(offers, candidates)
-  require priced.are_right(
-    offers, previous.candidates, previous.cells, candidate_cost, transition_cost,
-  )
-  require trellis.has_room(window.newest().cells, count)
+  require priced.are_placed(offers), trellis.has_room(window.newest().cells, count)
   require trellis.is_column(
     window.newest().cells,
     previous.candidates,
@@ -191,6 +184,36 @@ proof fn priced_push<Candidate: Owned, E>(
   )
 
   claim can_be_redone(window) and window.has_room(count)
+  claim every longer: Window<Priced<Candidate>> {
+    if longer.extends(earlier) and window.is_rest_of(longer) {
+      identical(longer.newest(), window.newest())
+        and can_be_redone(longer)
+        and longer.has_room(count)
+    }
+  }
+}
+
+proof fn push_is_accepted<Candidate: Owned, E>(
+  window: Window<Priced<Candidate>>,
+  earlier: Window<Priced<Candidate>>,
+  candidates: [Candidate],
+  taken: [Priced<Candidate>],
+  candidate_cost: fn(Candidate) -> Int fails E,
+  transition_cost: fn(Candidate, Candidate) -> Int? fails E,
+) {
+  spec offers = window.newest().candidates
+  spec previous = earlier.newest()
+
+  require window.is_pushed(earlier, taken), priced.are_for(offers, candidates)
+  require priced.are_right(
+    offers, previous.candidates, previous.cells, candidate_cost, transition_cost,
+  )
+  require every longer: Window<Priced<Candidate>> {
+    if longer.extends(earlier) and window.is_rest_of(longer) {
+      identical(longer.newest(), window.newest()) and can_be_redone(longer)
+    }
+  }
+
   claim has_accepted(
     window,
     earlier,
@@ -199,12 +222,4 @@ proof fn priced_push<Candidate: Owned, E>(
     candidate_cost,
     transition_cost,
   )
-
-  prove every longer: Window<Priced<Candidate>> {
-    if longer.extends(earlier) and window.is_rest_of(longer) {
-      identical(longer.newest(), window.newest())
-        and can_be_redone(longer)
-        and longer.has_room(count)
-    }
-  }
 }
