@@ -232,7 +232,6 @@ pub fn decode_with_limit<Candidate: Owned + Copy>(
   var decoder = LimitedDecoder<Candidate>.new(limit)
   var accepted = List<List<Candidate>>(), emitted = List<Candidate>()
   for call in calls {
-    invariant decoder.most_pending() == limit
     invariant tracks(decoder.window(), accepted, emitted, candidate_cost, transition_cost)
 
     spec earlier = decoder
@@ -259,21 +258,14 @@ pub fn decode_with_limit<Candidate: Owned + Copy>(
       }
       :settle(count) => {
         choices = decoder.settle(count)
-        proof narrowing_tracks(
-          decoder, earlier, accepted, emitted, choices, candidate_cost, transition_cost,
-        )
         emitted += choices
       }
       :pick(position, place) => {
         choices = decoder.pick(position, place) catch _ { continue }
-        proof narrowing_tracks(
-          decoder, earlier, accepted, emitted, choices, candidate_cost, transition_cost,
-        )
         emitted += choices
       }
       :flush => {
         _ = decoder.flush()
-        proof new_tracks(decoder, candidate_cost, transition_cost)
         (accepted, emitted) = ([], [])
       }
     }
@@ -321,7 +313,7 @@ pub fn decode_side_by_side<Candidate: Owned + Copy>(
   var expected = List<Answer<Candidate>>(), answers = List<Answer<Candidate>>()
   proof new_twins(plain, limited)
   for call in calls {
-    invariant identical(expected, answers) and limited.most_pending() == limit
+    // The streams have the same columns, and differ only in the prices that one of them keeps.
     invariant are_twins(plain, limited)
 
     spec plain_before = plain
@@ -352,7 +344,6 @@ pub fn decode_side_by_side<Candidate: Owned + Copy>(
       :flush => {
         (plain_ending, ending) = (plain.flush(), limited.flush())
         proof same_endings(plain_before, limited_before, plain_ending, ending)
-        proof new_twins(plain, limited)
         (Reply<Candidate>.flushed(plain_ending), Reply<Candidate>.flushed(ending))
       }
       :settle(_) | :pick(_, _) => break

@@ -128,7 +128,7 @@ pub fn Window.take_agreed<Candidate: Owned + Copy>(edit self) -> List<Candidate>
     choices.push(@decided.candidates[index])
   }
 
-  proof if @size() > 0 { marks_are_origins(@pending.items(), @pending.size) }
+  proof unagreed_paths_disagree(self)
   choices
 }
 

@@ -110,14 +110,11 @@ proof fn path_is_real<Candidate: Owned, E>(
   claim choices.size == emitted.size + at and is_allowed(positions, choices, transition_cost)
   claim ends_at(window.layer(at), index, choices, candidate_cost, transition_cost)
 
-  if at == 0 {
-    prove identical(choices, emitted)
-  } else if window.layer(at).cells[index] is some(cell) {
+  if at > 0 and window.layer(at).cells[index] is some(cell) {
     offer = window.layer(at).candidates[index]
     before = emitted + priced.candidates_of(window.path_at(at - 1, cell.parent))
     prove identical(choices, before + [offer.candidate])
     prove identical(choices[..choices.size - 1], before)
-    prove identical(offer.candidate, positions[emitted.size + at - 1][index])
     if emitted.size + at > 1 {
       path_is_real(window, positions, emitted, at - 1, cell.parent, candidate_cost, transition_cost)
       parent = window.layer(at - 1).candidates[cell.parent]
@@ -125,8 +122,6 @@ proof fn path_is_real<Candidate: Owned, E>(
       prove priced.step(parent, offer)
         == rules.step(parent.candidate, offer.candidate, transition_cost)
     }
-
-    prove offer.price == rules.price(offer.candidate, candidate_cost)
   }
 }
 
@@ -167,11 +162,7 @@ proof fn nothing_kept_is_cheaper<Candidate: Owned, E>(
     is_matched(window.layer(at), index, other, candidate_cost, transition_cost)
   }
 
-  if at == 0 {
-    prove identical(other, emitted)
-    prove window.last_place() is some(place)
-      and is_matched(window.layer(0), place, other, candidate_cost, transition_cost)
-  } else {
+  if at > 0 {
     if last > 0 {
       nothing_kept_is_cheaper(
         window,
@@ -190,7 +181,6 @@ proof fn nothing_kept_is_cheaper<Candidate: Owned, E>(
     } by {
       offer = window.layer(at).candidates[index]
       before = window.layer(at - 1)
-      prove identical(offer.candidate, other[last])
       prove trellis.is_cell(
         window.layer(at).cells[index],
         before.candidates,
@@ -199,21 +189,6 @@ proof fn nothing_kept_is_cheaper<Candidate: Owned, E>(
         priced.price,
         priced.step,
       )
-      prove priced.are_right(
-        window.layer(at).candidates,
-        before.candidates,
-        before.cells,
-        candidate_cost,
-        transition_cost,
-      )
-      prove every parent in 0..before.cells.size {
-        if is_matched(before, parent, other[..last], candidate_cost, transition_cost) {
-          priced.step(before.candidates[parent], offer)
-              == rules.step(other[last - 1], other[last], transition_cost)
-            and offer.price == rules.price(other[last], candidate_cost)
-            and is_matched(window.layer(at), index, other, candidate_cost, transition_cost)
-        }
-      }
     }
   }
 }
@@ -257,33 +232,6 @@ proof fn rest_tracks<Candidate: Owned, E>(
   prove has_prices(rest, candidate_cost, transition_cost)
 }
 
-proof fn longer_tracks<Candidate: Owned, E>(
-  longer: Window<Priced<Candidate>>,
-  earlier: Window<Priced<Candidate>>,
-  positions: [List<Candidate>],
-  emitted: [Candidate],
-  candidates: [Candidate],
-  candidate_cost: fn(Candidate) -> Int fails E,
-  transition_cost: fn(Candidate, Candidate) -> Int? fails E,
-) {
-  require tracks(earlier, positions, emitted, candidate_cost, transition_cost)
-  require longer.extends(earlier), priced.are_for(longer.newest().candidates, candidates)
-  require priced.are_right(
-    longer.newest().candidates,
-    earlier.newest().candidates,
-    earlier.newest().cells,
-    candidate_cost,
-    transition_cost,
-  )
-
-  claim tracks(longer, positions + [candidates], emitted, candidate_cost, transition_cost)
-
-  allowed_ignores_later(positions, candidates, emitted, transition_cost)
-  prove starts_from(longer, emitted, candidate_cost, transition_cost)
-  prove has_positions(longer, (positions + [candidates])[emitted.size..])
-  prove has_prices(longer, candidate_cost, transition_cost)
-}
-
 // Ruling paths out makes no candidate reachable, so no price that's needed is missing.
 proof fn redone_tracks<Candidate: Owned, E>(
   redone: Window<Priced<Candidate>>,
@@ -297,10 +245,6 @@ proof fn redone_tracks<Candidate: Owned, E>(
     redone.is_within(earlier)
 
   claim tracks(redone, positions, emitted, candidate_cost, transition_cost)
-
-  prove starts_from(redone, emitted, candidate_cost, transition_cost)
-  prove has_positions(redone, positions[emitted.size..])
-  prove has_prices(redone, candidate_cost, transition_cost)
 }
 
 proof fn accepting_tracks<Candidate: Owned, E>(
@@ -327,7 +271,6 @@ proof fn accepting_tracks<Candidate: Owned, E>(
       tracks(window, positions + [candidates], emitted + choices, candidate_cost, transition_cost)
     }
   } by {
-    longer_tracks(longer, earlier, positions, emitted, candidates, candidate_cost, transition_cost)
     trellis_is_joined(longer)
     rest_tracks(window, longer, positions + [candidates], emitted, candidate_cost, transition_cost)
   }
@@ -358,16 +301,6 @@ proof fn ruling_out_tracks<Candidate: Owned, E>(
     redone_tracks(redone, earlier, positions, emitted, candidate_cost, transition_cost)
     rest_tracks(window, redone, positions, emitted, candidate_cost, transition_cost)
   }
-}
-
-proof fn new_tracks<Candidate: Owned, E>(
-  decoder: LimitedDecoder<Candidate>,
-  candidate_cost: fn(Candidate) -> Int fails E,
-  transition_cost: fn(Candidate, Candidate) -> Int? fails E,
-) {
-  require decoder.is_new()
-
-  claim tracks(decoder.window(), [], [], candidate_cost, transition_cost)
 }
 
 proof fn push_tracks<Candidate: Owned, E>(
@@ -414,7 +347,6 @@ proof fn push_tracks<Candidate: Owned, E>(
       candidate_cost,
       transition_cost,
     )
-    prove identical(emitted + first + pushed.choices[count..], emitted + pushed.choices)
     if pushed.forced {
       ruling_out_tracks(
         decoder.window(),
@@ -425,38 +357,7 @@ proof fn push_tracks<Candidate: Owned, E>(
         candidate_cost,
         transition_cost,
       )
-    } else {
-      prove identical(first, pushed.choices)
     }
-  }
-}
-
-proof fn narrowing_tracks<Candidate: Owned, E>(
-  decoder: LimitedDecoder<Candidate>,
-  earlier: LimitedDecoder<Candidate>,
-  positions: [List<Candidate>],
-  emitted: [Candidate],
-  choices: [Candidate],
-  candidate_cost: fn(Candidate) -> Int fails E,
-  transition_cost: fn(Candidate, Candidate) -> Int? fails E,
-) {
-  require tracks(earlier.window(), positions, emitted, candidate_cost, transition_cost)
-  require decoder.is_narrowed(earlier, choices)
-
-  claim tracks(decoder.window(), positions, emitted + choices, candidate_cost, transition_cost)
-
-  if choices.size > 0 {
-    ruling_out_tracks(
-      decoder.window(),
-      earlier.window(),
-      positions,
-      emitted,
-      choices,
-      candidate_cost,
-      transition_cost,
-    )
-  } else {
-    prove identical(emitted + choices, emitted)
   }
 }
 

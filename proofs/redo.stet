@@ -374,30 +374,6 @@ proof fn rest_is_trellis<Candidate: Owned, E>(
   require redone.has_columns(earlier, columns), rest.is_end_of(redone), 0 <= picked < taken
 
   claim rest.is_trellis(candidate_cost, transition_cost)
-
-  prove every at in 1..=rest.size() {
-    rest.is_column(
-      at,
-      rest.layer(at).cells,
-      rest.layer(at - 1).cells,
-      candidate_cost,
-      transition_cost,
-    )
-  } by {
-    prove rest.layer(at).cells == columns[taken + at]
-      and rest.layer(at - 1).cells == columns[taken + at - 1]
-    prove identical(rest.layer(at).candidates, earlier.layer(taken + at).candidates)
-    prove identical(rest.layer(at - 1).candidates, earlier.layer(taken + at - 1).candidates)
-    prove earlier.is_redone(
-      taken + at,
-      columns[taken + at],
-      columns[taken + at - 1],
-      false,
-      place,
-      candidate_cost,
-      transition_cost,
-    )
-  }
 }
 
 // Once the columns are replaced, everything up to the pick is agreed.

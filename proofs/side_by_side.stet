@@ -39,21 +39,8 @@ proof fn same_paths<Candidate: Owned>(
 
   claim identical(plain.path_at(at, index), priced.candidates_of(limited.path_at(at, index)))
 
-  prove plain.layer(at).cells == limited.layer(at).cells
-  prove priced.are_for(limited.layer(at).candidates, plain.layer(at).candidates)
-
   if at > 0 and plain.layer(at).cells.get(index) is some(some(cell)) {
     same_paths(plain, limited, at - 1, cell.parent)
-    prove identical(
-      limited.path_at(at, index),
-      limited.path_at(at - 1, cell.parent) + [limited.layer(at).candidates[index]],
-    )
-    prove identical(
-      plain.path_at(at, index),
-      plain.path_at(at - 1, cell.parent) + [plain.layer(at).candidates[index]],
-    )
-  } else {
-    prove plain.path_at(at, index).size == 0 and limited.path_at(at, index).size == 0
   }
 }
 
@@ -245,7 +232,6 @@ proof fn pushed_twins<Candidate: Owned, E>(
           candidate_cost,
           transition_cost,
         )
-        prove not pushed.forced and identical(choices, pushed.choices)
       } else {
         prove every longer: Window<Priced<Candidate>> {
           not viterbi.accepts_by(

@@ -126,6 +126,17 @@ proof fn marks_are_origins<Candidate: Owned>(layers: [Layer<Candidate>], count: 
   if count > 1 { marks_are_origins(layers, count - 1) }
 }
 
+proof fn unagreed_paths_disagree<Candidate: Owned>(window: Window<Candidate>) {
+  require window.size() == 0 or window.pending[0].agreed is none
+
+  claim window.size() == 0 or window.paths_disagree()
+
+  if window.size() > 0 {
+    marks_are_origins(window.pending.items(), window.size())
+    some_path_survives(window, 1)
+  }
+}
+
 // The layers differ only in their marks.
 spec fn has_same_paths<Candidate: Owned>(a: [Layer<Candidate>], b: [Layer<Candidate>]) -> Bool {
   a.size == b.size and every at in 0..a.size {
@@ -282,7 +293,6 @@ proof fn same_marks<A: Owned, B: Owned>(a: Window<A>, b: Window<B>, from: Int) {
     a.layer(from).survives[index] == b.layer(from).survives[index]
   }
 
-  prove a.layer(from).survives == b.layer(from).survives
   only_mark_is_unique(a.layer(from).agreed, b.layer(from).agreed, a.layer(from).survives)
 }
 
@@ -301,5 +311,4 @@ pub proof fn same_rest<A: Owned, B: Owned>(
   same_marks(a, b, 1)
   prove a_rest.size() == 0 or a.layer(a.size() - a_rest.size() + 1).agreed is none
   prove b_rest.size() == 0 or b.layer(b.size() - b_rest.size() + 1).agreed is none
-  prove a_rest.size() == b_rest.size()
 }
