@@ -107,8 +107,8 @@ for candidates in notes {
   `:not_in_list`, or `:unreachable` if no sequence that counts runs through that candidate to the
   newest position. A negative `limit` or `count` is your mistake, and panics.
 - **Your functions are only used during their own push,** at most once for each candidate and pair.
-  The stream keeps the pending positions' prices, at about 16 bytes a pair, so its memory depends on
-  its limit and its lists' sizes, and not on its length.
+  The stream keeps the pending positions' prices, at about 16 bytes a pair and 60 more a candidate, so
+  its memory depends on its limit and its lists' sizes, and not on its length.
 - **Forcing, settling or picking** goes over the pending positions' pairs once more. Other pushes
   have a `Decoder`'s bound.
 
@@ -124,9 +124,9 @@ rules.stet defines "allowed" and "cost", and proved.stet has the laws about seve
 - A call fails with `Unreachable` only at the first position that no allowed sequence reaches, unless
   it's passing on one that your own function failed with, as a nested decoding may.
 
-**Streams**
-- What a stream emits, followed by its flush, is exactly `best`'s answer, ties and cost included. That
-  holds wherever the stream ends, so no emitted choice is ever wrong later.
+**Streams without a limit**
+- What a stream emits, followed by its guess or its flush, is exactly `best`'s answer, ties and cost
+  included. That holds wherever the stream ends, so no emitted choice is ever wrong later.
 - It also holds if each push has its own functions, if the decoder is reused after a flush, and if
   the stream goes on after refusals. The answer is then `best`'s for the accepted positions, and a
   position is refused exactly when no allowed sequence through those before it reaches it.
@@ -135,30 +135,52 @@ rules.stet defines "allowed" and "cost", and proved.stet has the laws about seve
   oldest pending position's list, though those may hold equal candidates. `pending()` is the number
   of positions accepted since the last flush, less the choices that were emitted.
 
+**Streams with a limit,** after any pushes, settles, picks, flushes and refusals
+- No more positions are pending than the limit.
+- What was emitted, followed by the guess or the flush, is allowed and costs what it says. No allowed
+  sequence that keeps the emitted choices is cheaper.
+- A position is refused exactly when no such sequence reaches it. A push that's refused, or whose
+  pricing fails, changes nothing, and nor does a refused pick.
+- Until you settle or pick, or a `Decoder` would have more pending than the limit, nothing is forced,
+  and each push, guess, flush and `pending()` gives just what that `Decoder`'s does.
+- What `settle` emits starts with the guess's choices for the positions that you asked for.
+- What `pick` emits has your candidate at your position. It fails with `:not_pending` exactly when the
+  position isn't, and otherwise with `:not_in_list` exactly when the place isn't.
+
 **Panics**
-- `best`, `ranked`, `push` and `flush` end, and don't panic, if your functions do the same and memory
-  lasts. The exceptions are a negative `count`, and over 2^56 positions between two flushes.
-- `best` and `push` don't panic even if your functions have side effects and change their answers.
-  `ranked` needs each candidate and transition to keep its price.
-- `stet add` still counts 5 calls of `panic` and 28 unproved guards, since it doesn't use these
+- `best`, `ranked`, `push`, `guess`, `settle`, `pick` and `flush` end, and don't panic, if your
+  functions do the same and memory lasts. The exceptions are a negative `count` or `limit`, and over
+  2^56 positions between two flushes.
+- `best` and either `push` don't panic even if your functions have side effects and change their
+  answers. `ranked` needs each candidate and transition to keep its price.
+- `stet add` still counts 6 calls of `panic` and 34 unproved guards, since it doesn't use these
   proofs. They stay in a build as checks at run time.
 
 **Where the proofs stop.** They're checked for Int candidates, with any pricing functions that have
 no side effects, and the answers also for the types and functions in demo/ and test/large.stet. They
 aren't checked again for your own types, so they say nothing of one whose `==` calls unlike
 candidates equal. The laws that compare a stream or a ranking with `best` take functions that can't
-fail.
+fail. So do the laws about several calls on a stream with a limit, which also give every push the same
+two functions.
 
 ## What's only tested
 - **The order of ties.** It's compared with trying every sequence, on small generated inputs full of
   ties, forbidden transitions, repeated candidates and extreme prices. A second model, which carries
   whole sequences forward, checks rankings of up to 40 positions, and each push of streams of up to
   300.
+- **Which choices are made early:** that a forced choice is the guess's, that nothing else is emitted
+  before it's agreed or held back after, that those before a pick are the cheapest way to it, and when
+  a pick is `:unreachable`. tests/limited_model.tests compares each call, ties included, with trying
+  every sequence, and with the second model for 20 positions. tests/limited.tests gives each push its
+  own functions.
 - **That your functions' failures are passed on.** The claims would let a call ignore one.
 - **Time.** Tests count the pricing calls of `best`, `ranked` and `push`. test/work.stet times them on
   awkward shapes, such as one wide position before a long disagreement, or one that's full of
   repeats, and fails if a step takes ten times as long as in a plain stream. test/large.stet runs up
-  to 200,000 positions, 1,000 candidates a position and 100,000 alternatives, each in under a second.
+  to 200,000 positions, 1,000 candidates a position and 100,000 alternatives, each in under a second,
+  and 200,000 positions with a limit of 10.
+- **A limited stream's memory** was only measured by hand. With 8 candidates a position and a limit of
+  10, it's no more after 20 million positions than after 200,000.
 - **Equal candidates with different prices.** tests/repeats.tests compares their rankings with trying
   every sequence.
 - **Prices that change during a ranking.** tests/changed_prices.tests checks that `ranked` either
