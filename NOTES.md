@@ -1,7 +1,13 @@
 # Notes
 
 ## Open questions
-None.
+- **Should a drop be able to undo an emitted choice?** The backspace ticket asks that any stream go on
+  as if its newest position had never been pushed, but that position may be why a choice was emitted,
+  and rule 4 never takes one back. Rule 4 is kept, so just those drops are refused (rule 12), even if
+  the position itself is still pending. A stream with a limit of 0 can therefore never drop.
+- **Is it enough that some later call would have emitted the choice?** Say a push emits A and a pick
+  then emits B, where without that push the pick would have emitted both. Rule 12 goes call by call,
+  and refuses the drop. To allow it, every stream would have to keep positions that it has emitted.
 
 ## Rules that must always hold
 1. My answer picks one of my candidates at each position, makes no forbidden transition, and costs
@@ -15,14 +21,18 @@ None.
 5. A position is refused exactly when no allowed sequence reaches it, and a refusal changes nothing.
    In a stream with a limit, only the sequences that keep every emitted choice count.
 6. The work for a position is, on average, the product of its candidate count and the one before
-   it, however long the paths have disagreed. Forcing, settling or picking may also redo the pending
-   positions' work once.
+   it, however long the paths have disagreed. Forcing, settling, picking or dropping may also redo the
+   pending positions' work once.
 7. After every call, no more positions are pending than my limit.
 8. With a limit, what was emitted, followed by the guess or the flush, makes no forbidden transition,
    costs what it says, and is the cheapest sequence that keeps the emitted choices.
 9. Until something is forced, settled or picked, a stream with a limit answers exactly as one without.
 10. The memory of a stream with a limit depends on that limit and its lists' sizes, and never on its
     length. A huge limit reserves none.
+11. After a drop, my stream answers exactly as if that position had never been pushed.
+12. A drop is refused exactly when the sequence has no position, or an emitted choice depends on the
+    newest one: its push emitted something, or a settle or a pick since then would have answered
+    differently without it. A refused drop changes nothing.
 
 ## Other rules
 - An input with no positions has one path, which is empty and costs 0. Flushing a new decoder gives
@@ -38,8 +48,10 @@ None.
 - `ranked` may keep memory for every candidate on each further path.
 - A surviving path is the cheapest one to a reachable candidate of the newest position.
 - The bound on work is an average. A push that ends a long-lived path may go back over all that's
-  pending, even if it emits nothing.
-- A stream's `Unreachable` and `pick` count only the positions that were accepted since the last flush.
+  pending, even if it emits nothing. Dropping that position brings the path back, so the next push may
+  do so again.
+- A stream's `Unreachable` and `pick` count only the positions that were accepted since the last flush,
+  and haven't been dropped.
 - A candidate that no allowed path reaches isn't priced, and nor are the transitions out of it. With a
   limit, that goes by the paths that count when the push begins.
 - A stream tells candidates apart by their place in the list. So if a position lists one twice, the
@@ -51,3 +63,4 @@ None.
 - A pick is checked for its position, then its place, and then for a sequence through it, and is
   refused for the first of those that's wrong. A negative position or place is refused, and doesn't
   panic.
+- A drop doesn't try a refused push or pick again, even if only the dropped position stood in its way.
