@@ -209,7 +209,9 @@ fn all_columns<Candidate, E>(
 
 // Decodes positions as they arrive. It keeps only those that it hasn't made a choice for, but the
 // paths may disagree for ever, and then those grow without limit. A LimitedDecoder has one.
-pub type Decoder<Candidate: Owned> { window: Window<Candidate>, accepted: Size }
+//
+// `droppable` counts the newest positions that no emitted choice depends on.
+pub type Decoder<Candidate: Owned> { window: Window<Candidate>, accepted: Size, droppable: Size }
   claim trellis.has_room(@cells(), @accepted)
   // No choice is held back once the surviving paths agree on it.
   claim @window.size() == 0 or @window.paths_disagree()
@@ -217,10 +219,22 @@ pub type Decoder<Candidate: Owned> { window: Window<Candidate>, accepted: Size }
 // What a guess or a flush gives: the choices that weren't emitted, and the whole sequence's cost.
 pub data Ending<Candidate> { choices: List<Candidate>, total_cost: i128 }
 
+// Why a drop was refused. `relied_on` means that an emitted choice depends on the newest position.
+pub type DropRefusal = no_position | relied_on
+
+DropRefusal is Shown {
+  fn text(self) -> Text {
+    match self {
+      :no_position => "the sequence has no position to drop"
+      :relied_on => "a choice that was emitted depends on the newest position"
+    }
+  }
+}
+
 pub fn Decoder.new() -> Decoder<Candidate> {
   claim result.is_new()
 
-  Decoder { window: Window.new(), accepted: 0 }
+  Decoder { window: Window.new(), accepted: 0, droppable: 0 }
 }
 
 // Adds a position, and returns the choices that no later position can change, oldest first. The
@@ -256,12 +270,28 @@ pub fn Decoder.push<Candidate: Owned + Copy, E>(
 
   @accepted = Size.of(@accepted + 1) else stream_is_full()
   @window.add(candidates, cells)
-  @window.take_agreed()
+  choices = @window.take_agreed()
+  @droppable = if choices.is_empty() { @droppable + 1 } else { 0 }
+  choices
 }
 
 // At a position every nanosecond, this limit is over two years away.
 fn stream_is_full() -> never {
   panic("a stream has room for 2^56 positions between flushes")
+}
+
+// Removes the newest position, and goes on as if it had never been pushed. A choice is never taken
+// back, so this is refused if that position's push emitted any. A refusal changes nothing.
+pub fn Decoder.drop_newest(edit self) fails DropRefusal {
+  claim (fails :no_position) == (old @accepted == 0)
+  claim if fails { identical(self, old self) }
+
+  if @accepted == 0 { fail :no_position }
+  if @droppable == 0 { fail :relied_on }
+
+  @window.remove_newest()
+  @accepted -= 1
+  @droppable -= 1
 }
 
 // Returns how many positions are still waiting for a choice.

@@ -62,24 +62,33 @@ internal fn Window.add(edit self, take candidates: List<Candidate>, take cells: 
 
   spec before = @pending.items()
   @pending.push_back(Layer.new(candidates, cells))
-  spec added = @pending.items()
-
-  // Stopping at the first layer that doesn't change keeps a long disagreement cheap. A layer can
-  // only change as often as it or the next one has marks to lose, so over a whole stream this loop
-  // takes a few steps for each pair of neighbouring candidates.
-  for at in reverse 0..@pending.size - 1 {
-    invariant has_same_paths(@pending.items(), added)
-    invariant is_marked(@pending.items()) and @decided.is_start_of(@pending.items())
-    invariant every other in 1..@pending.size {
-      other == at or @pending[other].needs_marks_of(@pending[other - 1])
-    }
-
-    parents = @pending[at + 1].surviving_parents(@pending[at].cells.size)
-    if parents == @pending[at].survives { break }
-    @pending[at].set_marks(parents)
-  }
-
+  update_marks(edit @pending)
   proof same_walks(@pending.items(), before, before.size)
+}
+
+// Removes the newest position, and marks again the paths that it had ended.
+internal fn Window.remove_newest(edit self) {
+  proved require @size() > 0
+
+  claim (old self).extends(self)
+
+  _ = @pending.pop_back()
+  edit newest = @pending.last() else return
+  newest.set_marks(newest.cells.map(cell => cell is not none))
+  update_marks(edit @pending)
+}
+
+// Brings the earlier layers' marks into line with the last one's.
+//
+// Stopping at the first layer that doesn't change keeps a long disagreement cheap. While positions
+// are only added, a layer can only change as often as it or the next one has marks to lose, so over
+// a whole stream this takes a few steps for each pair of neighbouring candidates.
+fn update_marks<Candidate: Owned>(edit layers: Deque<Layer<Candidate>>) {
+  for at in reverse 0..layers.size - 1 {
+    parents = layers[at + 1].surviving_parents(layers[at].cells.size)
+    if parents == layers[at].survives { break }
+    layers[at].set_marks(parents)
+  }
 }
 
 // Marks the candidates that the surviving paths pick at the position before, which has `count`.

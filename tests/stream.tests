@@ -234,3 +234,40 @@ test "pushes with their own functions, between failures and flushes, give the ba
     }
   }
 }
+
+test "after drops, a stream answers as one that was never given those positions" (
+  seed: u32,
+  prices: Prices,
+) {
+  var rng = random.new(seed), decoder = Decoder<Candidate>.new()
+
+  // A stream that never drops, as it was after each position, and whether that emitted anything.
+  var history: List<(Decoder<Candidate>, Bool)> = [(Decoder.new(), false)]
+  for candidates in each(model.problem(seed, 40, prices), long_model.lanes(seed, 40, prices)) {
+    var fresh = copy history[history.size - 1].0
+    expected: List<Candidate>? = fresh.push(candidates, price, transition) catch _ { none }
+    if expected is some(choices) {
+      expect decoder.push(candidates, price, transition) == choices
+      history.push((fresh, not choices.is_empty()))
+    } else {
+      expect decoder.push(candidates, price, transition) fails Unreachable {
+        position: history.size - 1,
+      }
+    }
+
+    loop {
+      (twin, has_emitted) = history[history.size - 1]
+      expect decoder.pending() == twin.pending() and decoder.guess() == twin.guess()
+      if rng.below(5) >= 2 { break }
+
+      if history.size == 1 {
+        expect decoder.drop_newest() fails :no_position
+      } else if has_emitted {
+        expect decoder.drop_newest() fails :relied_on
+      } else {
+        decoder.drop_newest()
+        _ = history.pop()
+      }
+    }
+  }
+}
