@@ -74,6 +74,7 @@ pub fn LimitedDecoder.push<Candidate: Owned + Copy, E>(
   spec first = choices
   forced = @decoder.pending() > @limit
   if forced {
+    @decoder.droppable = 0
     choices += priced.unpriced(@decoder.window.keep_guess(0, priced.price, priced.step))
   }
 
@@ -98,6 +99,8 @@ pub fn LimitedDecoder.settle<Candidate: Owned + Copy>(edit self, count: Int) -> 
 
   settled = min(count, @pending())
   if settled == 0 { return [] }
+
+  @decoder.droppable = 0
   priced.unpriced(@decoder.window.keep_guess(settled - 1, priced.price, priced.step))
 }
 
@@ -132,7 +135,18 @@ pub fn LimitedDecoder.pick<Candidate: Owned + Copy>(
   if not (0 <= place < @decoder.window.width(at)) { fail :not_in_list }
 
   choices = @decoder.window.keep_only(at, place, priced.price, priced.step) else fail :unreachable
+  @decoder.droppable = 0
   priced.unpriced(choices)
+}
+
+// Removes the newest position, and goes on as if it had never been pushed. A choice is never taken
+// back, so this is refused if any was emitted by that position's push, or since. A refusal changes
+// nothing.
+pub fn LimitedDecoder.drop_newest(edit self) fails DropRefusal {
+  claim (fails :no_position) == ((old self).accepted() == 0)
+  claim if fails { identical(self, old self) }
+
+  @decoder.drop_newest()
 }
 
 // Returns how many positions are still waiting for a choice.

@@ -1,16 +1,20 @@
-// Worked cases of dropping a stream's newest position.
-import viterbi { Decoder, Ending, Unreachable }
+// Worked cases of dropping a stream's newest position. tests/limited.tests has those that need a
+// limit.
+import viterbi { Decoder, Ending, LimitedDecoder, Unreachable }
 
 // A letter and its price.
 type Offer = (Char, Int)
 
 const roads: List<List<Offer>> = [[('H', 1), ('S', 2)], [('H', 1), ('S', 2)], [('H', 9), ('S', 0)]]
 
-// A letter may follow itself for free. Any other transition is forbidden, unless it's in `changes`.
-data Stream { decoder: Decoder<Offer>, changes: List<(Char, Char, Int)> }
+type Kind = plain(Decoder<Offer>) | limited(LimitedDecoder<Offer>)
 
-fn each_stream(changes: [(Char, Char, Int)] = []) -> Stream {
-  Stream { decoder: Decoder.new(), changes }
+// A letter may follow itself for free. Any other transition is forbidden, unless it's in `changes`.
+data Stream { kind: Kind, changes: List<(Char, Char, Int)> }
+
+// The test runs with no limit, and with one that it doesn't reach.
+fn each_stream(changes: [(Char, Char, Int)] = [], limit: Int = 9) -> Stream {
+  Stream { kind: each(Kind.plain(Decoder.new()), Kind.limited(LimitedDecoder.new(limit))), changes }
 }
 
 fn step(changes: [(Char, Char, Int)], before: Offer, after: Offer) -> Int? {
@@ -31,20 +35,47 @@ fn shown(ending: Ending<Offer>) -> (Text, i128) { (letters(ending.choices), endi
 
 // Returns the letters that were emitted.
 fn Stream.push(edit self, offers: [Offer]) -> Text {
-  letters(@decoder.push(offers, price, (a, b) => step(@changes, a, b)))
+  match edit @kind {
+    :plain(decoder) => letters(decoder.push(offers, price, (a, b) => step(@changes, a, b)))
+    :limited(decoder) => {
+      pushed = decoder.push(offers, price, (a, b) => step(@changes, a, b))
+      expect not pushed.forced
+      letters(pushed.choices)
+    }
+  }
 }
 
 fn Stream.push_quietly(edit self, positions: [List<Offer>]) {
   for offers in positions { expect @push(offers) == "" }
 }
 
-fn Stream.drop_newest(edit self) { @decoder.drop_newest() }
+fn Stream.drop_newest(edit self) {
+  match edit @kind {
+    :plain(decoder) => decoder.drop_newest()
+    :limited(decoder) => decoder.drop_newest()
+  }
+}
 
-fn Stream.pending(self) -> Size { @decoder.pending() }
+fn Stream.pending(self) -> Size {
+  match @kind {
+    :plain(decoder) => decoder.pending()
+    :limited(decoder) => decoder.pending()
+  }
+}
 
-fn Stream.guess(self) -> (Text, i128) { shown(@decoder.guess()) }
+fn Stream.guess(self) -> (Text, i128) {
+  match @kind {
+    :plain(decoder) => shown(decoder.guess())
+    :limited(decoder) => shown(decoder.guess())
+  }
+}
 
-fn Stream.flush(edit self) -> (Text, i128) { shown(@decoder.flush()) }
+fn Stream.flush(edit self) -> (Text, i128) {
+  match edit @kind {
+    :plain(decoder) => shown(decoder.flush())
+    :limited(decoder) => shown(decoder.flush())
+  }
+}
 
 test "holding the key down drops each position in turn, and is then refused" {
   var stream = each_stream()
@@ -130,7 +161,7 @@ test "a position whose push emitted a choice can't be dropped, though it's still
 }
 
 test "1,999 of 2,000 positions are dropped, one by one" {
-  var stream = each_stream()
+  var stream = each_stream(limit: 2000)
   offers = List.filled_by(8, at => (Char("ABCDEFGH"[at]), Int(at) + 1))
   stream.push_quietly(List.filled(2000, offers))
   for left in reverse 1..2000 {

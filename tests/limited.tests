@@ -214,3 +214,25 @@ test "a pick is refused if its paths end before the newest position" {
   expect stream.pending() == 2 and stream.guess() == ending("AC", 0)
   expect stream.pick(0, 1) == ['B', 'D']
 }
+
+test "a dropped position can't be picked in, and doesn't count toward the limit" {
+  var stream = LimitedDecoder<Char>.new(2)
+  for at in 0..2 { expect push(edit stream, roads, at) == agreed("") }
+  stream.drop_newest()
+  expect stream.pick(1, 0) fails :not_pending
+  expect push(edit stream, roads, 1) == agreed("")
+  expect push(edit stream, roads, 2) == forced("SSS")
+  expect stream.flush() == ending("", 4)
+}
+
+test "a position that forced a choice can't be dropped" {
+  var one = LimitedDecoder<Char>.new(1), zero = LimitedDecoder<Char>.new(0)
+  expect push(edit one, fork, 0) == agreed("")
+  expect push(edit one, fork, 1) == forced("A")
+  expect one.drop_newest() fails :relied_on
+  expect one.pending() == 1 and one.guess() == ending("C", 0)
+
+  expect zero.drop_newest() fails :no_position
+  expect push(edit zero, fork, 0) == forced("A")
+  expect zero.drop_newest() fails :relied_on
+}
