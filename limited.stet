@@ -100,8 +100,10 @@ pub fn LimitedDecoder.settle<Candidate: Owned + Copy>(edit self, count: Int) -> 
   settled = min(count, @pending())
   if settled == 0 { return [] }
 
-  @decoder.droppable = 0
-  priced.unpriced(@decoder.window.keep_guess(settled - 1, priced.price, priced.step))
+  @decoder.droppable = min(@decoder.droppable, @decoder.window.spare_for_guess(settled - 1))
+  choices = @decoder.window.keep_guess(settled - 1, priced.price, priced.step)
+  @decoder.droppable = min(@decoder.droppable, @decoder.window.spare_for_agreement())
+  priced.unpriced(choices)
 }
 
 // Rules out the other candidates of a pending position, and emits whatever is then agreed, which
@@ -135,13 +137,13 @@ pub fn LimitedDecoder.pick<Candidate: Owned + Copy>(
   if not (0 <= place < @decoder.window.width(at)) { fail :not_in_list }
 
   choices = @decoder.window.keep_only(at, place, priced.price, priced.step) else fail :unreachable
-  @decoder.droppable = 0
+  @decoder.droppable = min(@decoder.droppable, @decoder.window.spare_for_agreement())
   priced.unpriced(choices)
 }
 
 // Removes the newest position, and goes on as if it had never been pushed. A choice is never taken
-// back, so this is refused if any was emitted by that position's push, or since. A refusal changes
-// nothing.
+// back, so this is refused if that position's push emitted any, or if a settle or a pick since then
+// would have answered differently without it. A refusal changes nothing.
 pub fn LimitedDecoder.drop_newest(edit self) fails DropRefusal {
   claim (fails :no_position) == ((old self).accepted() == 0)
   claim if fails { identical(self, old self) }

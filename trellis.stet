@@ -92,6 +92,17 @@ pub fn only(cells: [Cell?], place: Size) -> Column {
   List.filled_by(cells.size, index => if index == place { cells[index] } else { none })
 }
 
+// Returns the index of each reachable candidate, for `follow` to carry forward.
+pub fn own_places(cells: [Cell?]) -> List<Size?> {
+  List.filled_by(cells.size, index => if cells[index] is none { none } else { index })
+}
+
+// Given the place that each path to the position before picks at some earlier one, returns the same
+// for the paths to these cells.
+pub fn follow(places: [Size?], cells: [Cell?]) -> List<Size?> {
+  cells.map(entry => if entry is some(cell) { places[cell.parent] } else { none })
+}
+
 pub fn is_reachable(cells: [Cell?]) -> Bool { cells.any(cell => cell is not none) }
 
 // Returns the cost of the cheapest path that ends in this column, with its last index as `parent`.

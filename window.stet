@@ -170,6 +170,36 @@ internal fn Window.path_to<Candidate: Owned + Copy>(self, last_index: Size) -> L
   choices
 }
 
+// Counts the newest positions that could be removed, with the surviving paths still agreeing on
+// every choice that has left the window.
+pub fn Window.spare_for_agreement(self) -> Size {
+  var places = trellis.own_places(@decided.cells)
+  for at, layer in @pending {
+    if places.all(place => place is none or place == @decided.agreed) { return @size() - at }
+    places = trellis.follow(places, layer.cells)
+  }
+
+  0
+}
+
+// Counts the newest positions that could be removed, one by one, without ever changing the place
+// that the cheapest surviving path picks at the pending position `at`.
+internal fn Window.spare_for_guess(self, at: Size) -> Size {
+  proved require at < @size() and @has_room(1 << 56)
+
+  var places = trellis.own_places(@pending[at].cells)
+  var guessed = places[trellis.cheapest_end(@pending[at].cells).parent], spare: Size = 0
+  for later in at + 1..@pending.size {
+    cells = @pending[later].cells
+    places = trellis.follow(places, cells)
+    place = places[trellis.cheapest_end(cells).parent]
+    spare = if place == guessed { spare + 1 } else { 0 }
+    guessed = place
+  }
+
+  spare
+}
+
 // Decides the pending position `at` as the cheapest surviving path does, and returns the choices
 // that are then agreed.
 internal fn Window.keep_guess<Candidate: Owned + Copy>(

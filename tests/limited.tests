@@ -236,3 +236,87 @@ test "a position that forced a choice can't be dropped" {
   expect push(edit zero, fork, 0) == forced("A")
   expect zero.drop_newest() fails :relied_on
 }
+
+// Either first choice leads to both C and D, which never meet again. A is the cheaper way to C, and
+// B to D. The guess starts with A, until the fourth position turns it to B, and the sixth back.
+const swing = Problem {
+  positions: [
+    [('A', 0), ('B', 1)],
+    [('C', 0), ('D', 0)],
+    [('C', 0), ('D', 0)],
+    [('C', 9), ('D', 0)],
+    [('C', 0), ('D', 0)],
+    [('C', 0), ('D', 9)],
+  ],
+  transitions: [
+    ('A', 'C', 0),
+    ('A', 'D', 5),
+    ('B', 'C', 5),
+    ('B', 'D', 0),
+    ('C', 'C', 0),
+    ('D', 'D', 0),
+  ],
+}
+
+test "after a pick, the later positions can still be dropped" {
+  var stream = started(swing, 3)
+  expect stream.pick(0, 1) == ['B']
+  stream.drop_newest()
+  expect stream.guess() == ending("D", 1)
+  stream.drop_newest()
+  expect stream.drop_newest() fails :relied_on
+  expect stream.pending() == 0 and stream.flush() == ending("", 1)
+}
+
+test "after a settle, drops stop at the position that turned the guess" {
+  var stream = started(swing, 5)
+  expect stream.settle(1) == ['B']
+  stream.drop_newest()
+  expect stream.drop_newest() fails :relied_on
+  expect stream.flush() == ending("DDD", 1)
+}
+
+test "a position that turned the guess back to an earlier one can't be dropped after a settle" {
+  var stream = started(swing, 6)
+  expect stream.settle(1) == ['A']
+  expect stream.drop_newest() fails :relied_on
+}
+
+test "settling nothing, or a refused pick, doesn't stop a drop" {
+  var stream = started(roads, 3)
+  expect stream.settle(0) == []
+  expect stream.pick(2, 2) fails :not_in_list
+  stream.drop_newest()
+  expect stream.guess() == ending("HH", 2)
+}
+
+// Only the last position ends the path through D, so without it the first call would emit just A.
+test "a position can't be dropped if it made more choices agreed after an early one" {
+  late = Problem {
+    positions: [
+      [('A', 0), ('B', 1)],
+      [('C', 0), ('D', 0), ('B', 0)],
+      [('E', 0), ('F', 0), ('D', 0), ('B', 0)],
+      [('E', 0), ('F', 0), ('G', 0), ('B', 0)],
+    ],
+    transitions: [
+      ('A', 'C', 0),
+      ('A', 'D', 0),
+      ('B', 'B', 0),
+      ('C', 'E', 0),
+      ('C', 'F', 0),
+      ('D', 'D', 0),
+      ('E', 'E', 0),
+      ('E', 'G', 0),
+      ('F', 'F', 0),
+    ],
+  }
+
+  var stream = started(late, 4)
+  expect (if each(true, false) { stream.settle(1) } else { stream.pick(0, 0) }) == ['A', 'C']
+  expect stream.drop_newest() fails :relied_on
+
+  // This pick doesn't depend on the last position, but the first call still does.
+  expect stream.pick(2, 0) == ['E']
+  expect stream.drop_newest() fails :relied_on
+}

@@ -1,7 +1,7 @@
 // Runs generated calls on a stream with a limit, and compares each answer with a model that keeps
 // every position, and works out afresh which sequences count.
 import random
-import viterbi { Decoder, Ending, LimitedDecoder, PickRefusal, Pushed, Unreachable }
+import viterbi { Decoder, DropRefusal, Ending, LimitedDecoder, PickRefusal, Pushed, Unreachable }
 import ./long_model
 import ./model { Candidate, Prices, Sequence, price, transition }
 
@@ -15,8 +15,17 @@ fn runs_through(sequence: Sequence, pick: Pick?) -> Bool {
 // How the model finds its sequences.
 type Search = try_every_sequence | carry_forward
 
-// `emitted` has the place of each choice that was emitted.
-data Model { search: Search, limit: Int, accepted: List<List<Candidate>>, emitted: List<Size> }
+type Call = push | settle(Int) | pick(Pick)
+
+// `emitted` has the place of each choice that was emitted. `log` has each call that wasn't refused
+// or dropped, and how many choices had been emitted when it returned.
+data Model {
+  search: Search,
+  limit: Int,
+  accepted: List<List<Candidate>> = [],
+  emitted: List<Size> = [],
+  log: List<(Call, Size)> = [],
+}
 
 // Returns the surviving paths among the sequences that count and run through the pick, best first.
 fn Model.survivors(self, pick: Pick? = none) -> List<Sequence> {
@@ -65,11 +74,18 @@ fn Model.push(edit self, candidates: [Candidate]) -> Pushed<Candidate>? {
 
   var choices = @emit_agreed(survivors)
   forced = @pending() > @limit
-  if forced { choices += @settle(1) }
+  if forced { choices += @keep_guess(1) }
+  @log.push((:push, @emitted.size))
   Pushed { choices, forced }
 }
 
 fn Model.settle(edit self, count: Int) -> List<Candidate> {
+  choices = @keep_guess(count)
+  @log.push((:settle(count), @emitted.size))
+  choices
+}
+
+fn Model.keep_guess(edit self, count: Int) -> List<Candidate> {
   settled = @emit(@survivors()[0], @emitted.size + min(count, @pending()))
   settled + @emit_agreed(@survivors())
 }
@@ -79,7 +95,30 @@ fn Model.pick(edit self, pick: Pick) -> List<Candidate> fails PickRefusal {
   if @accepted[pick.position].get(pick.place) is none { fail :not_in_list }
   survivors = @survivors(pick)
   if survivors.is_empty() { fail :unreachable }
-  @emit_agreed(survivors)
+  choices = @emit_agreed(survivors)
+  @log.push((:pick(pick), @emitted.size))
+  choices
+}
+
+// Goes back to before the newest position's push, and makes the later calls again. Each has to emit
+// just what it did the first time.
+fn Model.drop_newest(edit self) fails DropRefusal {
+  pushed = @log.find_last_where(entry => entry.0 is :push) else fail :no_position
+  var replay = copy self
+  _ = replay.accepted.pop()
+  replay.log.truncate(pushed)
+  replay.emitted.truncate(replay.log.last()?.1 else 0)
+  for (call, emitted) in @log[pushed..] {
+    match call {
+      :push => {}
+      :settle(count) => _ = replay.settle(count)
+      :pick(pick) => _ = replay.pick(pick) catch _ { fail :relied_on }
+    }
+
+    if replay.emitted != @emitted[..emitted] { fail :relied_on }
+  }
+
+  self = replay
 }
 
 fn Model.guess(self) -> Ending<Candidate> {
@@ -93,10 +132,33 @@ fn outcome(pick: fn() -> List<Candidate> fails PickRefusal) -> Picked {
   :emitted(pick() catch reason { return :refused(reason) })
 }
 
-// Pushes each position. After about one in `rarity`, it settles, picks or flushes too.
-fn check_calls(search: Search, positions: [List<Candidate>], limit: Int, rarity: Size, seed: u32) {
+fn refusal_of(drop: fn() fails DropRefusal) -> DropRefusal? {
+  drop() catch reason { return reason }
+  none
+}
+
+// Holds the key down on copies, so that each position that can be dropped is tried.
+fn check_drops(take stream: LimitedDecoder<Candidate>, take expected: Model) {
+  loop {
+    refusal = refusal_of(() => expected.drop_newest())
+    expect refusal_of(() => stream.drop_newest()) == refusal
+    expect stream.pending() == expected.pending() and stream.guess() == expected.guess()
+    if refusal is not none { break }
+  }
+}
+
+// Pushes each position. After about one in `rarity`, it settles, picks or flushes too. If it
+// `drops`, it does that half as often.
+fn check_calls(
+  search: Search,
+  positions: [List<Candidate>],
+  limit: Int,
+  rarity: Size,
+  seed: u32,
+  drops: Bool = false,
+) {
   var rng = random.new(seed), stream = LimitedDecoder<Candidate>.new(limit)
-  var expected = Model { search, limit, accepted: [], emitted: [] }
+  var expected = Model { search, limit }
   for candidates in positions {
     if expected.push(candidates) is some(pushed) {
       expect stream.push(candidates, price, transition) == pushed
@@ -112,17 +174,22 @@ fn check_calls(search: Search, positions: [List<Candidate>], limit: Int, rarity:
       match rng.below(10 * rarity) {
         0 => {
           expect stream.flush() == expected.guess()
-          (expected.accepted, expected.emitted) = ([], [])
+          expected = Model { search, limit }
         }
         1..=3 => {
           count = rng.below(4)
           expect stream.settle(count) == expected.settle(count)
+          if drops { check_drops(stream, expected) }
         }
         4..=9 => {
           position = expected.emitted.size - 1 + rng.below(expected.pending() + 2)
           place = rng.below((expected.accepted.get(position)?.size else 1) + 2) - 1
           expect outcome(() => stream.pick(position, place))
             == outcome(() => expected.pick(Pick { position, place }))
+          if drops { check_drops(stream, expected) }
+        }
+        10..=14 if drops => {
+          expect refusal_of(() => stream.drop_newest()) == refusal_of(() => expected.drop_newest())
         }
         else => break
       }
@@ -143,6 +210,23 @@ test "each call of a long stream answers as the model does" (
 ) {
   check_calls(:carry_forward, model.problem(seed, 20, prices), limit, 3, ~seed)
   check_calls(:carry_forward, long_model.lanes(seed, 20, prices), 2 * limit, 5, ~seed)
+}
+
+test "with drops, each call answers as trying every sequence does" (
+  seed: u32,
+  prices: Prices,
+  limit: Limit,
+) {
+  check_calls(:try_every_sequence, model.problem(seed, 5, prices), limit, 2, ~seed, drops: true)
+}
+
+test "with drops, each call of a long stream answers as the model does" (
+  seed: u32,
+  prices: Prices,
+  limit: Limit,
+) {
+  check_calls(:carry_forward, model.problem(seed, 14, prices), limit, 3, ~seed, drops: true)
+  check_calls(:carry_forward, long_model.lanes(seed, 14, prices), 2 * limit, 4, ~seed, drops: true)
 }
 
 // Which question a pricing function failed at.
