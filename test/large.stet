@@ -104,6 +104,26 @@ fn run_limited(length: Size, width: Size, limit: Size) {
   if time > 10s { panic("the limited stream is too slow") }
 }
 
+// Drops all but the first position, and asks for the guess each time, as a keyboard would.
+fn run_drops(length: Size, width: Size) {
+  Console.print("{length} positions of {width} candidates, dropped one by one")
+  points = List.filled_by(width, lane => Point { lane, price: lane + 1 })
+  var decoder = Decoder<Point>.new()
+  start = Clock.monotonic()
+  for _ in 0..length { _ = decoder.push(points, price, keep_lane) }
+  for left in reverse 1..length {
+    decoder.drop_newest()
+    guess = decoder.guess()
+    if guess.choices != List.filled(left, points[0]) or guess.total_cost != left {
+      panic("the guess is wrong after a drop")
+    }
+  }
+
+  time = Clock.monotonic() - start
+  Console.print("  stream: {time.ms()} ms")
+  if time > 10s { panic("dropping is too slow") }
+}
+
 fn main() {
   run(200_000, 8, 5, change_lane)
   run(200_000, 4, 4, keep_lane)
@@ -111,4 +131,5 @@ fn main() {
   run(20, 10, 100_000, change_lane)
   run_limited(200_000, 8, 10)
   run_limited(40, 500, 3)
+  run_drops(2000, 8)
 }

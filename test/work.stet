@@ -35,6 +35,19 @@ fn stream(positions: [List<Int>]) -> Size {
   emitted + decoder.flush().choices.size
 }
 
+// Holds the key down until a drop is refused. A drop only goes back as far as its push did, so
+// this takes no longer than the pushes.
+fn dropped(positions: [List<Int>]) -> Size {
+  var decoder = Decoder<Int>.new(), gone: Size = 0
+  for candidates in positions { gone += decoder.push(candidates, _ => 0, keep_lane).size }
+  loop {
+    decoder.drop_newest() catch _ { break }
+    gone += 1
+  }
+
+  gone + decoder.flush().choices.size
+}
+
 // The limit is never reached, so no push may redo the pending positions' work.
 fn limited(positions: [List<Int>]) -> Size {
   var decoder = LimitedDecoder<Int>.new(Int.max_value()), emitted: Size = 0
@@ -139,6 +152,7 @@ fn main() -> u8 {
     for (way, time) in [
       ("best", time_per_pair(shape.positions, batch)),
       ("stream", time_per_pair(shape.positions, stream)),
+      ("dropped", time_per_pair(shape.positions, dropped)),
     ] {
       Console.print("{shape.name}, {way}: {time.to_fixed(1)} ns a pair")
       if time > most_times_plain * plain {
