@@ -58,6 +58,10 @@ pub fn LimitedDecoder.push<Candidate: Owned + Copy, E>(
   }
 
   claim if succeeds { result.choices.size + @pending() == (old self).pending() + 1 }
+  claim if succeeds {
+    @droppable() == if result.choices.size == 0 { (old self).droppable() + 1 } else { 0 }
+  }
+
   claim if (old self).accepted() < 1 << 56 { stream_is_full never called }
 
   newest = @decoder.window.newest()
@@ -100,6 +104,7 @@ pub fn LimitedDecoder.settle<Candidate: Owned + Copy>(edit self, count: Int) -> 
   settled = min(count, @pending())
   if settled == 0 { return [] }
 
+  proof window.can_spare_fewer(@decoder.window, @decoder.droppable)
   @decoder.droppable = min(@decoder.droppable, @decoder.window.spare_for_guess(settled - 1))
   choices = @decoder.window.keep_guess(settled - 1, priced.price, priced.step)
   @decoder.droppable = min(@decoder.droppable, @decoder.window.spare_for_agreement())
@@ -146,7 +151,11 @@ pub fn LimitedDecoder.pick<Candidate: Owned + Copy>(
 // would have answered differently without it. A refusal changes nothing.
 pub fn LimitedDecoder.drop_newest(edit self) fails DropRefusal {
   claim (fails :no_position) == ((old self).accepted() == 0)
+  claim succeeds == ((old self).droppable() > 0)
+  claim if succeeds { @is_dropped_from(old self) }
   claim if fails { identical(self, old self) }
+  claim never panics
+  claim terminates
 
   @decoder.drop_newest()
 }

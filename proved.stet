@@ -3,7 +3,7 @@ import ./priced { Priced }
 import ./ranking
 import ./rules { cost_of, is_allowed, is_first_unreachable }
 import ./trellis { Cell, Column }
-import ./viterbi { Decoder, Ending, LimitedDecoder, Path, Pushed, Unreachable }
+import ./viterbi { Decoder, DropRefusal, Ending, LimitedDecoder, Path, Pushed, Unreachable }
 import ./window { Layer, Window }
 
 part proofs/proved, proofs/kept_choices, proofs/side_by_side
@@ -194,10 +194,15 @@ spec fn numbered<Candidate>(push: Int, candidates: [Candidate]) -> [Offered<Cand
 }
 
 // What can be asked of a stream with a limit. A guess changes nothing, so it isn't listed.
-pub type Call<Candidate> = push(List<Candidate>) | settle(Size) | pick(Int, Int) | flush
+pub type Call<Candidate> =
+  | push(List<Candidate>)
+  | settle(Size)
+  | pick(Int, Int)
+  | drop_newest
+  | flush
 
-// The positions that a stream has accepted since its last flush, what it has emitted for them, and
-// its guess at the rest.
+// The positions that a stream has accepted since its last flush and not dropped, all that it has
+// emitted since then, and its guess at the rest.
 pub data Progress<Candidate> {
   accepted: List<List<Candidate>>,
   emitted: List<Candidate>,
@@ -264,6 +269,18 @@ pub fn decode_with_limit<Candidate: Owned + Copy>(
         choices = decoder.pick(position, place) catch _ { continue }
         emitted += choices
       }
+      :drop_newest => {
+        decoder.drop_newest() catch _ { continue }
+        proof drop_tracks(
+          decoder.window(),
+          earlier.window(),
+          accepted,
+          emitted,
+          candidate_cost,
+          transition_cost,
+        )
+        _ = accepted.pop()
+      }
       :flush => {
         _ = decoder.flush()
         (accepted, emitted) = ([], [])
@@ -294,6 +311,7 @@ pub data Answer<Candidate> { reply: Reply<Candidate>, pending: Size, guess: Endi
 pub type Reply<Candidate> =
   | pushed(Pushed<Candidate>)
   | refused(Unreachable)
+  | dropped(DropRefusal?)
   | flushed(Ending<Candidate>)
 
 // Makes the same calls on a stream without a limit and a stream with one, and returns the answers
@@ -315,6 +333,7 @@ pub fn decode_side_by_side<Candidate: Owned + Copy>(
   for call in calls {
     // The streams have the same columns, and differ only in the prices that one of them keeps.
     invariant are_twins(plain, limited)
+    invariant plain.droppable_count() == limited.droppable()
 
     spec plain_before = plain
     spec limited_before = limited
@@ -340,6 +359,17 @@ pub fn decode_side_by_side<Candidate: Owned + Copy>(
           candidate_cost, transition_cost,
         )
         (plain_reply, limited_reply)
+      }
+      :drop_newest => {
+        var plain_refusal: DropRefusal? = none, refusal: DropRefusal? = none
+        plain.drop_newest() catch reason { plain_refusal = reason }
+        limited.drop_newest() catch reason { refusal = reason }
+        prove plain_refusal == refusal
+        prove if refusal is none { are_twins(plain, limited) } by {
+          dropped_twins(plain, limited, plain_before, limited_before)
+        }
+
+        (Reply<Candidate>.dropped(plain_refusal), Reply<Candidate>.dropped(refusal))
       }
       :flush => {
         (plain_ending, ending) = (plain.flush(), limited.flush())

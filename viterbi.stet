@@ -212,7 +212,8 @@ fn all_columns<Candidate, E>(
 //
 // `droppable` counts the newest positions that no emitted choice depends on.
 pub type Decoder<Candidate: Owned> { window: Window<Candidate>, accepted: Size, droppable: Size }
-  claim trellis.has_room(@cells(), @accepted)
+  claim trellis.has_room(@cells(), @accepted) and @window.has_room(@accepted)
+  claim @window.can_spare(@droppable)
   // No choice is held back once the surviving paths agree on it.
   claim @window.size() == 0 or @window.paths_disagree()
 
@@ -258,6 +259,9 @@ pub fn Decoder.push<Candidate: Owned + Copy, E>(
 
   claim if succeeds { @window.is_pushed(old @window, result) }
   claim if succeeds { result.size + @pending() == (old self).pending() + 1 }
+  claim if succeeds {
+    @droppable == if result.size == 0 { old @droppable + 1 } else { 0 }
+  }
 
   // The one panic that's left (proved.stet) needs a stream that's really this long.
   claim if (old @accepted) < 1 << 56 { stream_is_full never called }
@@ -270,6 +274,8 @@ pub fn Decoder.push<Candidate: Owned + Copy, E>(
 
   @accepted = Size.of(@accepted + 1) else stream_is_full()
   @window.add(candidates, cells)
+  prove @window.has_room(@accepted)
+  proof window.quiet_push_is_spare(@window, old @window, @droppable)
   choices = @window.take_agreed()
   @droppable = if choices.is_empty() { @droppable + 1 } else { 0 }
   choices
@@ -284,12 +290,18 @@ fn stream_is_full() -> never {
 // back, so this is refused if that position's push emitted any. A refusal changes nothing.
 pub fn Decoder.drop_newest(edit self) fails DropRefusal {
   claim (fails :no_position) == (old @accepted == 0)
+  claim succeeds == (old @droppable > 0)
+  claim if succeeds { @is_dropped_from(old self) }
   claim if fails { identical(self, old self) }
+  claim never panics
+  claim terminates
 
   if @accepted == 0 { fail :no_position }
   if @droppable == 0 { fail :relied_on }
 
+  proof window.can_spare_fewer(@window, @droppable)
   @window.remove_newest()
+  proof window.same_agreement_at(@window, old @window, @window.size() + 1 - @droppable)
   @accepted -= 1
   @droppable -= 1
 }

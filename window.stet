@@ -4,7 +4,7 @@
 import ./rules
 import ./trellis { Cell, Column }
 
-part proofs/window, proofs/redo
+part proofs/window, proofs/redo, proofs/spare
 
 // `survives` marks the candidates that some surviving path picks, and `agreed` is the marked one if
 // there's just one. That's worked out only when the marks change, since every push asks it of the
@@ -34,6 +34,7 @@ pub type Window<Candidate: Owned> { decided: Layer<Candidate>, pending: Deque<La
   claim every at in 1..@pending.size { @pending[at].needs_marks_of(@pending[at - 1]) }
   claim @newest().cells.size == 0 or any cell in @newest().cells { cell is not none }
   claim @decided.is_start_of(@pending.items())
+  claim are_linked(@decided.cells, @pending.items())
 
 pub fn Window.new() -> Window<Candidate> {
   claim result.size() == 0 and result.newest().cells.size == 0
@@ -68,14 +69,23 @@ internal fn Window.add(edit self, take candidates: List<Candidate>, take cells: 
 
 // Removes the newest position, and marks again the paths that it had ended.
 internal fn Window.remove_newest(edit self) {
-  proved require @size() > 0
+  proved require @can_spare(1) and @paths_disagree()
 
   claim (old self).extends(self)
+  claim @size() == 0 or @paths_disagree()
 
+  spec before = @pending.items()
   _ = @pending.pop_back()
   edit newest = @pending.last() else return
   newest.set_marks(newest.cells.map(cell => cell is not none))
   update_marks(edit @pending)
+  proof layer_is_linked(old self, @pending.size)
+  proof same_places(@pending.items(), before, 0, @pending.size)
+  prove if @decided.agreed is not none { @decided.is_start_of(@pending.items()) } by {
+    marks_start_at(@pending.items(), @pending.size, @decided.agreed else 0)
+  }
+
+  proof disagreement_goes_back(old self, self)
 }
 
 // Brings the earlier layers' marks into line with the last one's.
@@ -84,7 +94,21 @@ internal fn Window.remove_newest(edit self) {
 // are only added, a layer can only change as often as it or the next one has marks to lose, so over
 // a whole stream this takes a few steps for each pair of neighbouring candidates.
 fn update_marks<Candidate: Owned>(edit layers: Deque<Layer<Candidate>>) {
+  proved require is_marked_but_for(layers.items(), layers.size - 1)
+  proved require every at in 1..layers.size {
+    trellis.has_parents(layers[at].cells, layers[at - 1].cells)
+  }
+
+  claim has_same_paths(layers.items(), (old layers).items()) and is_marked(layers.items())
+  claim every at in 1..layers.size { layers[at].needs_marks_of(layers[at - 1]) }
+  claim if is_marked((old layers).items()) { layers[0].has_no_more_marks((old layers)[0]) }
+
+  spec before = layers.items()
   for at in reverse 0..layers.size - 1 {
+    invariant has_same_paths(layers.items(), before) and is_marked_but_for(layers.items(), at)
+    invariant every other in 0..at { identical(layers[other], before[other]) }
+    invariant if is_marked(before) { layers[at].has_no_more_marks(before[at]) }
+
     parents = layers[at + 1].surviving_parents(layers[at].cells.size)
     if parents == layers[at].survives { break }
     layers[at].set_marks(parents)
@@ -122,6 +146,7 @@ pub fn Window.take_agreed<Candidate: Owned + Copy>(edit self) -> List<Candidate>
   claim @continues(old self, result) and result.size + @size() == (old self).size()
   claim @size() == 0 or @paths_disagree()
   claim @is_rest_of(old self) and identical(result, @taken_from(old self))
+  claim if result.size == 0 { identical(self, old self) }
 
   var choices = List<Candidate>()
   while @pending.first() is some(oldest) and oldest.agreed is some(index) {
@@ -130,6 +155,8 @@ pub fn Window.take_agreed<Candidate: Owned + Copy>(edit self) -> List<Candidate>
     invariant every at in 1..@pending.size { @pending[at].needs_marks_of(@pending[at - 1]) }
     invariant @decided.is_start_of(@pending.items()) and @is_end_of(old self)
     invariant identical(choices, @taken_from(old self))
+    invariant if choices.size == 0 { identical(self, old self) }
+    invariant are_linked(@decided.cells, @pending.items())
 
     proof walks_start_at_mark(@pending.items(), @pending.size, index)
     proof taken_grows(old self, choices.size, index)
@@ -173,9 +200,19 @@ internal fn Window.path_to<Candidate: Owned + Copy>(self, last_index: Size) -> L
 // Counts the newest positions that could be removed, with the surviving paths still agreeing on
 // every choice that has left the window.
 pub fn Window.spare_for_agreement(self) -> Size {
+  claim @can_just_spare(result)
+
+  emitted = @decided.agreed else return @size()
   var places = trellis.own_places(@decided.cells)
   for at, layer in @pending {
-    if places.all(place => place is none or place == @decided.agreed) { return @size() - at }
+    invariant @has_places(places, 0, at) and every earlier in 0..at { not @agrees_at(earlier) }
+
+    if places.all(place => place is none or place == emitted) {
+      proof agreement_lasts(self, at, @size())
+      return @size() - at
+    }
+
+    proof layer_is_linked(self, at + 1)
     places = trellis.follow(places, layer.cells)
   }
 
@@ -187,9 +224,13 @@ pub fn Window.spare_for_agreement(self) -> Size {
 internal fn Window.spare_for_guess(self, at: Size) -> Size {
   proved require at < @size() and @has_room(1 << 56)
 
+  proof layer_is_linked(self, at + 1)
   var places = trellis.own_places(@pending[at].cells)
   var guessed = places[trellis.cheapest_end(@pending[at].cells).parent], spare: Size = 0
   for later in at + 1..@pending.size {
+    invariant @has_places(places, at + 1, later) and spare < later - at
+
+    proof layer_is_linked(self, later + 1)
     cells = @pending[later].cells
     places = trellis.follow(places, cells)
     place = places[trellis.cheapest_end(cells).parent]

@@ -55,7 +55,7 @@ fn type_in(keys: Str) {
     }
 
     guess = decoder.guess()
-    Console.print("{key}: {sentence(emitted + guess.choices, guess.total_cost)}")
+    Console.print("{key}: {sentence(copy emitted + guess.choices, guess.total_cost)}")
   }
 }
 

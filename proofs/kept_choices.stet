@@ -361,6 +361,26 @@ proof fn push_tracks<Candidate: Owned, E>(
   }
 }
 
+proof fn drop_tracks<Candidate: Owned, E>(
+  window: Window<Priced<Candidate>>,
+  earlier: Window<Priced<Candidate>>,
+  positions: [List<Candidate>],
+  emitted: [Candidate],
+  candidate_cost: fn(Candidate) -> Int fails E,
+  transition_cost: fn(Candidate, Candidate) -> Int? fails E,
+) {
+  spec last = positions.size - 1
+
+  require tracks(earlier, positions, emitted, candidate_cost, transition_cost)
+  require earlier.extends(window)
+
+  claim last >= 0 and tracks(window, positions[..last], emitted, candidate_cost, transition_cost)
+
+  prove last >= emitted.size
+  allowed_ignores_later(positions[..last], positions[last], emitted, transition_cost)
+  prove identical(positions[..last] + [positions[last]], positions)
+}
+
 proof fn refusal_is_right<Candidate: Owned, E>(
   decoder: LimitedDecoder<Candidate>,
   positions: [List<Candidate>],

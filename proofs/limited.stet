@@ -8,6 +8,8 @@ internal spec fn LimitedDecoder.accepted(self) -> Int { @decoder.accepted }
 
 internal spec fn LimitedDecoder.emitted(self) -> Int { @decoder.accepted - @pending() }
 
+internal spec fn LimitedDecoder.droppable(self) -> Int { @decoder.droppable }
+
 internal spec fn LimitedDecoder.window(self) -> Window<Priced<Candidate>> { @decoder.window }
 
 internal spec fn LimitedDecoder.is_new(self) -> Bool { @decoder.is_new() }
@@ -139,6 +141,11 @@ internal spec fn LimitedDecoder.is_narrowed(
   @limit == earlier.limit
     and @accepted() == earlier.accepted()
     and has_ruled_out(@window(), earlier.window(), emitted)
+}
+
+// This is `earlier` without its newest position.
+internal spec fn LimitedDecoder.is_dropped_from(self, earlier: LimitedDecoder<Candidate>) -> Bool {
+  @limit == earlier.limit and @decoder.is_dropped_from(earlier.decoder)
 }
 
 // The ending is the rest of the cheapest surviving path.

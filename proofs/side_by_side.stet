@@ -197,7 +197,7 @@ proof fn pushed_twins<Candidate: Owned, E>(
     :refused(refusal) => identical(plain, plain_before)
       and refusal.position == plain.accepted_count()
       and plain.cannot_reach(candidates, candidate_cost, transition_cost)
-    :flushed(_) => false
+    :dropped(_) | :flushed(_) => false
   }
 
   require match reply {
@@ -205,7 +205,7 @@ proof fn pushed_twins<Candidate: Owned, E>(
     :refused(refusal) => identical(limited, before)
       and refusal.position == limited.accepted()
       and limited.cannot_reach(candidates, transition_cost)
-    :flushed(_) => false
+    :dropped(_) | :flushed(_) => false
   }
 
   claim are_twins(plain, limited) and identical(expected, reply)
@@ -268,4 +268,16 @@ proof fn pushed_twins<Candidate: Owned, E>(
   } else {
     prove expected is not :pushed(_)
   }
+}
+
+proof fn dropped_twins<Candidate: Owned>(
+  plain: Decoder<Candidate>,
+  limited: LimitedDecoder<Candidate>,
+  plain_before: Decoder<Candidate>,
+  before: LimitedDecoder<Candidate>,
+) {
+  require are_twins(plain_before, before)
+  require plain.is_dropped_from(plain_before), limited.is_dropped_from(before)
+
+  claim are_twins(plain, limited)
 }

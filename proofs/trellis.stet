@@ -27,6 +27,13 @@ pub spec fn is_linked(cells: [Cell?], previous: [Cell?]) -> Bool {
   }
 }
 
+// The same, whatever the totals are.
+pub spec fn has_parents(cells: [Cell?], previous: [Cell?]) -> Bool {
+  every entry in cells {
+    if previous.size > 0 and entry is some(cell) { has_cell(previous, cell.parent) }
+  }
+}
+
 // No total is too large for a path through `count` positions, so the next can't overflow.
 pub spec fn has_room(cells: [Cell?], count: Int) -> Bool {
   every entry in cells {

@@ -8,6 +8,8 @@ internal spec fn Decoder.is_new(self) -> Bool {
 
 internal spec fn Decoder.accepted_count(self) -> Int { @accepted }
 
+internal spec fn Decoder.droppable_count(self) -> Int { @droppable }
+
 internal spec fn Decoder.current_window(self) -> Window<Candidate> { @window }
 
 // The column of the newest position.
@@ -57,6 +59,13 @@ internal spec fn Decoder.follows<Candidate: Owned, E>(
         )
       }
     }
+}
+
+// This is `earlier` without its newest position.
+internal spec fn Decoder.is_dropped_from(self, earlier: Decoder<Candidate>) -> Bool {
+  earlier.window.extends(@window)
+    and @accepted == earlier.accepted - 1
+    and @droppable == earlier.droppable - 1
 }
 
 // The ending is the rest of the cheapest surviving path.

@@ -1,0 +1,209 @@
+// Which of a window's newest positions it can do without.
+
+part of window
+
+// Every cell's parent has a cell, whether or not its path survives. `start` is the column before
+// the first layer.
+spec fn are_linked<Candidate: Owned>(start: [Cell?], layers: [Layer<Candidate>]) -> Bool {
+  opaque
+
+  every at, layer in layers {
+    trellis.has_parents(layer.cells, if at == 0 { start } else { layers[at - 1].cells })
+  }
+}
+
+// The place that the path to this index of layer `at` picks in layer `from`. Layers are numbered
+// as in `Window.layer`.
+spec fn place_in<Candidate: Owned>(
+  layers: [Layer<Candidate>],
+  from: Int,
+  at: Int,
+  index: Int,
+) -> Int {
+  if at <= from or at <= 0 or at > layers.size { return index }
+  cell = (layers[at - 1].cells.get(index) else none) else return index
+  place_in(layers, from, at - 1, cell.parent)
+}
+
+// These are the places that the paths to layer `at` pick in layer `from`.
+spec fn Window.has_places(self, places: [Size?], from: Int, at: Int) -> Bool {
+  places.size == @layer(at).cells.size and every index, entry in places {
+    if entry is some(place) {
+      @layer(at).cells[index] is not none and place == place_in(@pending.items(), from, at, index)
+    } else {
+      @layer(at).cells[index] is none
+    }
+  }
+}
+
+// The path to each reachable candidate of this layer keeps the emitted choices.
+pub spec fn Window.agrees_at(self, at: Int) -> Bool {
+  opaque
+
+  every index, cell in @layer(at).cells {
+    if cell is not none and @decided.agreed is some(place) {
+      place_in(@pending.items(), 0, at, index) == place
+    }
+  }
+}
+
+// The emitted choices would be agreed without this many of the newest positions.
+pub spec fn Window.can_spare(self, count: Int) -> Bool {
+  count == 0 or (0 < count <= @size() and @agrees_at(@size() - count))
+}
+
+// They wouldn't be without any more than that.
+pub spec fn Window.can_just_spare(self, count: Int) -> Bool {
+  0 <= count <= @size() and every at in 0..@size() { @agrees_at(at) == (at >= @size() - count) }
+}
+
+// The layer has a cell and a mark for each candidate, and only marks those that are reachable.
+spec fn Layer.is_whole(self) -> Bool {
+  @cells.size > 0
+    and @cells.size == @candidates.size
+    and @cells.size == @survives.size
+    and every index, mark in @survives {
+      if mark { @cells[index] is not none }
+    }
+}
+
+// The layer before has just the marks that this one's paths need.
+spec fn Layer.fits_marks_of(self, before: Layer<Candidate>) -> Bool {
+  @needs_marks_of(before) and every index, entry in @cells {
+    if @survives.get(index) == true and entry is some(cell) {
+      cell.parent < before.survives.size and before.survives[cell.parent]
+    }
+  }
+}
+
+spec fn Layer.has_no_more_marks(self, earlier: Layer<Candidate>) -> Bool {
+  every index, mark in @survives {
+    if mark { earlier.survives.get(index) == true }
+  }
+}
+
+// The marks are right, except that those before `seam` may not fit those from there on.
+spec fn is_marked_but_for<Candidate: Owned>(layers: [Layer<Candidate>], seam: Int) -> Bool {
+  layers.size > 0
+    and (every layer in layers { layer.is_whole() })
+    and (every index, cell in layers[layers.size - 1].cells {
+      cell is none or layers[layers.size - 1].survives.get(index) == true
+    })
+    and every at in 1..layers.size { at == seam or layers[at].fits_marks_of(layers[at - 1]) }
+}
+
+// Candidates, marks and later layers make no difference to the places on a path.
+proof fn same_places<A: Owned, B: Owned>(a: [Layer<A>], b: [Layer<B>], from: Int, at: Int) {
+  require 0 <= at <= a.size, at <= b.size, every other in 0..at { a[other].cells == b[other].cells }
+
+  claim every index: Size { place_in(a, from, at, index) == place_in(b, from, at, index) }
+  claim every index: Size { origin(a, at, index) == origin(b, at, index) }
+
+  if at > 0 { same_places(a, b, from, at - 1) }
+}
+
+pub proof fn same_agreement_at<A: Owned, B: Owned>(a: Window<A>, b: Window<B>, at: Int) {
+  require 0 <= at <= a.size(), at <= b.size(), a.last_place() == b.last_place()
+  require every other in 0..=at { a.layer(other).cells == b.layer(other).cells }
+
+  claim a.agrees_at(at) == b.agrees_at(at)
+
+  prove every other in 0..at { a.pending[other].cells == b.pending[other].cells } by {
+    prove a.layer(other + 1).cells == b.layer(other + 1).cells
+  }
+
+  same_places(a.pending.items(), b.pending.items(), 0, at)
+  prove a.layer(at).cells == b.layer(at).cells
+}
+
+// Once the paths agree, those that go on from them do too.
+proof fn agreement_lasts<Candidate: Owned>(window: Window<Candidate>, from: Int, upto: Int) {
+  require 0 <= from <= upto <= window.size(), window.agrees_at(from)
+
+  claim every at in from..=upto { window.agrees_at(at) }
+
+  if upto > from {
+    agreement_lasts(window, from, upto - 1)
+    layer_is_linked(window, upto)
+    prove window.agrees_at(upto - 1)
+    prove window.agrees_at(upto)
+  }
+}
+
+proof fn layer_is_linked<Candidate: Owned>(window: Window<Candidate>, at: Int) {
+  require 1 <= at <= window.size()
+
+  claim trellis.has_parents(window.layer(at).cells, window.layer(at - 1).cells)
+  claim any cell in window.layer(at).cells { cell is not none }
+
+  some_path_survives(window, at)
+}
+
+// If the marked paths to some layer all go on from this place, so do those to the first.
+proof fn marks_start_at<Candidate: Owned>(layers: [Layer<Candidate>], at: Int, place: Int) {
+  require 1 <= at <= layers.size, is_marked(layers)
+  require every other in 1..layers.size { layers[other].needs_marks_of(layers[other - 1]) }
+  require every index, mark in layers[at - 1].survives {
+    if mark { place_in(layers, 0, at, index) == place }
+  }
+
+  claim every index, entry in layers[0].cells {
+    if layers[0].survives.get(index) == true and entry is some(cell) { cell.parent == place }
+  }
+
+  if at > 1 { marks_start_at(layers, at - 1, place) }
+}
+
+// Paths that disagree did so before the newest position too.
+proof fn disagreement_goes_back<Candidate: Owned>(
+  longer: Window<Candidate>,
+  shorter: Window<Candidate>,
+) {
+  require longer.extends(shorter), longer.paths_disagree()
+
+  claim shorter.size() == 0 or shorter.paths_disagree()
+
+  prove every at in 0..shorter.size() { longer.pending[at].cells == shorter.pending[at].cells } by {
+    prove longer.layer(at + 1).cells == shorter.layer(at + 1).cells
+  }
+
+  same_places(longer.pending.items(), shorter.pending.items(), 0, shorter.size())
+  layer_is_linked(longer, longer.size())
+}
+
+// A push that emits nothing leaves one more position to spare.
+pub proof fn quiet_push_is_spare<Candidate: Owned>(
+  window: Window<Candidate>,
+  earlier: Window<Candidate>,
+  count: Int,
+) {
+  require window.extends(earlier), earlier.can_spare(count)
+
+  claim window.can_spare(count + 1)
+
+  survivors_agree(earlier, earlier.size())
+  prove earlier.agrees_at(earlier.size())
+  same_agreement_at(window, earlier, earlier.size() - count)
+}
+
+proof fn survivors_agree<Candidate: Owned>(window: Window<Candidate>, at: Int) {
+  require 0 <= at <= window.size()
+
+  claim every index, mark in window.layer(at).survives {
+    if mark and window.last_place() is some(place) {
+      place_in(window.pending.items(), 0, at, index) == place
+    }
+  }
+
+  if at > 0 { survivors_agree(window, at - 1) }
+}
+
+pub proof fn can_spare_fewer<Candidate: Owned>(window: Window<Candidate>, count: Int) {
+  require window.can_spare(count)
+
+  claim every fewer in 0..=count { window.can_spare(fewer) }
+
+  if count > 0 {
+    agreement_lasts(window, window.size() - count, window.size())
+  }
+}
