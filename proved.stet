@@ -388,6 +388,38 @@ pub fn decode_side_by_side<Candidate: Owned + Copy>(
   (expected, answers)
 }
 
+// A position can be dropped exactly when its push emitted nothing, and the stream then holds just
+// what it did before that push. So every later call answers alike, and that includes another drop.
+pub fn drop_undoes_push<Candidate: Owned + Copy, E>(
+  before: Decoder<Candidate>,
+  take candidates: List<Candidate>,
+  candidate_cost: fn(Candidate) -> Int fails E,
+  transition_cost: fn(Candidate, Candidate) -> Int? fails E,
+) -> ProofOnly<Bool> fails Unreachable | E {
+  claim if succeeds { result }
+
+  var decoder = copy before
+  choices = decoder.push(candidates, candidate_cost, transition_cost)
+  decoder.drop_newest() catch _ { return proof_only(choices.size > 0) }
+  proof window.same_windows(decoder.current_window(), before.current_window())
+  proof_only(choices.size == 0 and decoder.is_same_as(before))
+}
+
+pub fn limited_drop_undoes_push<Candidate: Owned + Copy, E>(
+  before: LimitedDecoder<Candidate>,
+  take candidates: List<Candidate>,
+  candidate_cost: fn(Candidate) -> Int fails E,
+  transition_cost: fn(Candidate, Candidate) -> Int? fails E,
+) -> ProofOnly<Bool> fails Unreachable | E {
+  claim if succeeds { result }
+
+  var decoder = copy before
+  pushed = decoder.push(candidates, candidate_cost, transition_cost)
+  decoder.drop_newest() catch _ { return proof_only(pushed.choices.size > 0) }
+  proof window.same_windows(decoder.window(), before.window())
+  proof_only(pushed.choices.size == 0 and decoder.is_same_as(before))
+}
+
 // The rest say that each call ends, and doesn't panic. They aren't claims of the package's own
 // functions, where they would also have to hold for a user's pricing function that panics.
 

@@ -143,6 +143,10 @@ internal spec fn LimitedDecoder.is_narrowed(
     and has_ruled_out(@window(), earlier.window(), emitted)
 }
 
+internal spec fn LimitedDecoder.is_same_as(self, other: LimitedDecoder<Candidate>) -> Bool {
+  @limit == other.limit and @decoder.is_same_as(other.decoder)
+}
+
 // This is `earlier` without its newest position.
 internal spec fn LimitedDecoder.is_dropped_from(self, earlier: LimitedDecoder<Candidate>) -> Bool {
   @limit == earlier.limit and @decoder.is_dropped_from(earlier.decoder)

@@ -61,6 +61,10 @@ internal spec fn Decoder.follows<Candidate: Owned, E>(
     }
 }
 
+internal spec fn Decoder.is_same_as(self, other: Decoder<Candidate>) -> Bool {
+  @window.is_same_as(other.window) and @accepted == other.accepted and @droppable == other.droppable
+}
+
 // This is `earlier` without its newest position.
 internal spec fn Decoder.is_dropped_from(self, earlier: Decoder<Candidate>) -> Bool {
   earlier.window.extends(@window)

@@ -296,7 +296,26 @@ proof fn same_marks<A: Owned, B: Owned>(a: Window<A>, b: Window<B>, from: Int) {
   only_mark_is_unique(a.layer(from).agreed, b.layer(from).agreed, a.layer(from).survives)
 }
 
-// So they also settle how many positions are agreed, and on which places.
+// The windows hold the same data. `identical` would also compare the slots that their queues use.
+pub spec fn Window.is_same_as(self, other: Window<Candidate>) -> Bool {
+  identical(@decided, other.decided) and identical(@pending.items(), other.pending.items())
+}
+
+pub proof fn same_windows<Candidate: Owned>(a: Window<Candidate>, b: Window<Candidate>) {
+  require have_same_cells(a, b), identical(a.decided, b.decided)
+  require every at in 1..=a.size() { identical(a.layer(at).candidates, b.layer(at).candidates) }
+
+  claim a.is_same_as(b)
+
+  if a.size() > 0 { same_marks(a, b, 1) }
+  prove every at in 0..a.size() { identical(a.pending[at], b.pending[at]) } by {
+    prove identical(a.layer(at + 1), b.layer(at + 1))
+  }
+
+  prove identical(a.pending.items(), b.pending.items())
+}
+
+// The columns also settle how many positions are agreed, and on which places.
 pub proof fn same_rest<A: Owned, B: Owned>(
   a_rest: Window<A>,
   a: Window<A>,
