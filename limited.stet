@@ -98,6 +98,12 @@ pub fn LimitedDecoder.settle<Candidate: Owned + Copy>(edit self, count: Int) -> 
   claim @is_narrowed(old self, result)
   claim result.size >= min(count, (old self).pending())
   claim (old self).guess_starts_with(result[..min(count, (old self).pending())])
+  claim if min(count, (old self).pending()) > 0 {
+    @has_settled(old self, min(count, (old self).pending()), result)
+  } else {
+    result.size == 0
+  }
+
   claim never panics
   claim terminates
 
@@ -130,6 +136,14 @@ pub fn LimitedDecoder.pick<Candidate: Owned + Copy>(
     @is_narrowed(old self, result)
       and waiting < result.size
       and identical(result[waiting], offers[place].candidate)
+  }
+
+  claim if succeeds {
+    @has_kept(old self, waiting, place, (old self).pending(), result)
+  }
+
+  claim if fails :unreachable {
+    @window().cannot_keep(waiting, place, priced.price, priced.step)
   }
 
   claim never panics

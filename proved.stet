@@ -420,6 +420,71 @@ pub fn limited_drop_undoes_push<Candidate: Owned + Copy, E>(
   proof_only(pushed.choices.size == 0 and decoder.is_same_as(before))
 }
 
+// If a drop is allowed after a pick, it could have come first. The pick would have emitted the
+// same, and left the same stream. With the next law, that moves a drop back to just after its push.
+pub fn drop_passes_pick<Candidate: Owned + Copy>(
+  before: LimitedDecoder<Candidate>,
+  position: Int,
+  place: Int,
+) -> ProofOnly<Bool> {
+  claim result
+
+  var late = copy before, early = copy before
+  choices = late.pick(position, place) catch _ { return proof_only(true) }
+  spec kept = late
+  late.drop_newest() catch _ { return proof_only(true) }
+
+  early.drop_newest() catch _ { return proof_only(false) }
+  spec shorter = early
+  spec picked = position - before.emitted()
+  proof viterbi.can_keep_after_drop(kept, before, shorter, picked, place, before.pending(), choices)
+  expected = early.pick(position, place) catch _ { return proof_only(false) }
+  proof viterbi.keeps_alike(
+    kept,
+    before,
+    choices,
+    early,
+    shorter,
+    expected,
+    picked,
+    place,
+    before.pending(),
+  )
+  proof viterbi.drop_is_unique(late, early, kept)
+  proof_only(identical(choices, expected) and late.is_same_as(early))
+}
+
+pub fn drop_passes_settle<Candidate: Owned + Copy>(
+  before: LimitedDecoder<Candidate>,
+  count: Int,
+) -> ProofOnly<Bool> {
+  require count >= 0
+
+  claim result
+
+  var late = copy before, early = copy before
+  choices = late.settle(count)
+  spec kept = late
+  late.drop_newest() catch _ { return proof_only(true) }
+
+  early.drop_newest() catch _ { return proof_only(false) }
+  spec shorter = early
+  expected = early.settle(count)
+  prove if count > 0 { early.is_dropped_from(kept) and identical(choices, expected) } by {
+    prove count < before.pending()
+    place = before.window().guessed_place(count, before.pending())
+    steady = before.window().steady_for(count, before.pending())
+    window.same_guesses(before.window(), shorter.window(), count, shorter.pending())
+    prove steady > 0
+    prove place == shorter.window().guessed_place(count, shorter.pending())
+    prove steady - 1 == shorter.window().steady_for(count, shorter.pending())
+    viterbi.keeps_alike(kept, before, choices, early, shorter, expected, count - 1, place, steady)
+  }
+
+  proof viterbi.drop_is_unique(late, early, kept)
+  proof_only(identical(choices, expected) and late.is_same_as(early))
+}
+
 // The rest say that each call ends, and doesn't panic. They aren't claims of the package's own
 // functions, where they would also have to hold for a user's pricing function that panics.
 

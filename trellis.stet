@@ -115,6 +115,19 @@ internal fn cheapest_end(cells: [Cell?]) -> Cell {
   cheapest_arrival(cells, _ => 0) else panic("an unreachable position is never kept")
 }
 
+// Returns just that last index.
+internal fn cheapest_place(cells: [Cell?]) -> Size {
+  proved require has_room(cells, 1 << 56) and any cell in cells { cell is not none }
+
+  claim result == cheapest_index(cells)
+  claim cells.get(result) is some(some(cell))
+    and is_cheapest_end(Cell { total: cell.total, parent: result }, cells)
+
+  end = cheapest_end(cells)
+  proof end_is_unique(end, cells)
+  end.parent
+}
+
 // Returns the index that the cheapest path to this candidate picks at the position before.
 pub fn parent_of(cells: [Cell?], index: Size) -> Size {
   cells[index]?.parent else panic("a path only passes through reachable candidates")

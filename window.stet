@@ -4,7 +4,7 @@
 import ./rules
 import ./trellis { Cell, Column }
 
-part proofs/window, proofs/redo, proofs/spare
+part proofs/window, proofs/redo, proofs/spare, proofs/either_order
 
 // `survives` marks the candidates that some surviving path picks, and `agreed` is the marked one if
 // there's just one. That's worked out only when the marks change, since every push asks it of the
@@ -224,16 +224,20 @@ pub fn Window.spare_for_agreement(self) -> Size {
 internal fn Window.spare_for_guess(self, at: Size) -> Size {
   proved require at < @size() and @has_room(1 << 56)
 
+  claim result == @steady_for(at + 1, @size())
+
   proof layer_is_linked(self, at + 1)
   var places = trellis.own_places(@pending[at].cells)
-  var guessed = places[trellis.cheapest_end(@pending[at].cells).parent], spare: Size = 0
+  var guessed = places[trellis.cheapest_place(@pending[at].cells)], spare: Size = 0
   for later in at + 1..@pending.size {
     invariant @has_places(places, at + 1, later) and spare < later - at
+    invariant guessed is some(last) and last == @guessed_place(at + 1, later)
+    invariant spare == @steady_for(at + 1, later)
 
     proof layer_is_linked(self, later + 1)
     cells = @pending[later].cells
     places = trellis.follow(places, cells)
-    place = places[trellis.cheapest_end(cells).parent]
+    place = places[trellis.cheapest_place(cells)]
     spare = if place == guessed { spare + 1 } else { 0 }
     guessed = place
   }
@@ -253,12 +257,21 @@ internal fn Window.keep_guess<Candidate: Owned + Copy>(
 
   claim @is_narrowed(old self, at, result, candidate_cost, transition_cost)
   claim (old self).guess_starts_with(result[..at + 1])
+  claim @has_kept(
+    old self,
+    at,
+    (old self).guessed_place(at + 1, (old self).size()),
+    result,
+    candidate_cost,
+    transition_cost,
+  )
 
-  var place = trellis.cheapest_end(@newest().cells).parent
+  var place = trellis.cheapest_place(@newest().cells)
   spec end = place
   proof walk_size(@pending.items(), @size())
   for later in reverse at + 1..@pending.size {
     invariant @survives(later, place)
+    invariant place_in(@pending.items(), at + 1, later, place) == @guessed_place(at + 1, @size())
     invariant later <= @path(end).size and identical(@path_at(later, place), @path(end)[..later])
 
     proof walk_size(@pending.items(), later + 1)
@@ -286,6 +299,12 @@ internal fn Window.keep_only<Candidate: Owned + Copy>(
       and identical(choices[at], (old self).layer(at + 1).candidates[place])
   } else {
     identical(self, old self)
+  }
+
+  claim if result is some(choices) {
+    @has_kept(old self, at, place, choices, candidate_cost, transition_cost)
+  } else {
+    @cannot_keep(at, place, candidate_cost, transition_cost)
   }
 
   claim if (old self).survives(at + 1, place) {

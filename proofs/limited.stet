@@ -143,6 +143,53 @@ internal spec fn LimitedDecoder.is_narrowed(
     and has_ruled_out(@window(), earlier.window(), emitted)
 }
 
+// This is `earlier` after it has kept only `place` at the pending position `picked`. That choice
+// would have been the same without `steady` of the newest positions.
+internal spec fn LimitedDecoder.has_kept(
+  self,
+  earlier: LimitedDecoder<Candidate>,
+  picked: Int,
+  place: Int,
+  steady: Int,
+  emitted: [Candidate],
+) -> Bool {
+  @limit == earlier.limit
+    and @accepted() == earlier.accepted()
+    and (any taken: List<Priced<Candidate>> { @has_taken(earlier, picked, place, taken, emitted) })
+    and any spare: Size {
+      @window().can_just_spare(spare)
+        and @droppable() == min(min(earlier.droppable(), steady), spare)
+    }
+}
+
+internal spec fn LimitedDecoder.has_settled(
+  self,
+  earlier: LimitedDecoder<Candidate>,
+  count: Int,
+  emitted: [Candidate],
+) -> Bool {
+  place = earlier.window().guessed_place(count, earlier.pending())
+  @has_kept(
+    earlier,
+    count - 1,
+    place,
+    earlier.window().steady_for(count, earlier.pending()),
+    emitted,
+  )
+}
+
+spec fn LimitedDecoder.has_taken(
+  self,
+  earlier: LimitedDecoder<Candidate>,
+  picked: Int,
+  place: Int,
+  taken: [Priced<Candidate>],
+  emitted: [Candidate],
+) -> Bool {
+  @window().has_kept(earlier.window(), picked, place, taken, priced.price, priced.step)
+    and identical(emitted, priced.candidates_of(taken))
+}
+
 internal spec fn LimitedDecoder.is_same_as(self, other: LimitedDecoder<Candidate>) -> Bool {
   @limit == other.limit and @decoder.is_same_as(other.decoder)
 }
@@ -233,4 +280,107 @@ proof fn push_is_accepted<Candidate: Owned, E>(
     candidate_cost,
     transition_cost,
   )
+}
+
+// If a drop is allowed after a choice is made early, that choice could be made after the drop.
+internal proof fn can_keep_after_drop<Candidate: Owned>(
+  kept: LimitedDecoder<Candidate>,
+  longer: LimitedDecoder<Candidate>,
+  shorter: LimitedDecoder<Candidate>,
+  picked: Int,
+  place: Int,
+  steady: Int,
+  choices: [Candidate],
+) {
+  spec can_keep = picked < shorter.pending()
+    and not shorter.window().cannot_keep(picked, place, priced.price, priced.step)
+
+  require kept.has_kept(longer, picked, place, steady, choices), kept.droppable() > 0
+  require shorter.is_dropped_from(longer)
+
+  claim can_keep
+
+  prove every taken: List<Priced<Candidate>> {
+    if kept.has_taken(longer, picked, place, taken, choices) { can_keep }
+  } by {
+    window.shorter_can_keep(
+      kept.window(),
+      longer.window(),
+      shorter.window(),
+      picked,
+      place,
+      taken,
+      priced.price,
+      priced.step,
+    )
+  }
+}
+
+// It then emits the same, and the streams differ by just the dropped position.
+internal proof fn keeps_alike<Candidate: Owned>(
+  a: LimitedDecoder<Candidate>,
+  longer: LimitedDecoder<Candidate>,
+  choices: [Candidate],
+  b: LimitedDecoder<Candidate>,
+  shorter: LimitedDecoder<Candidate>,
+  expected: [Candidate],
+  picked: Int,
+  place: Int,
+  steady: Int,
+) {
+  require a.has_kept(longer, picked, place, steady, choices), a.droppable() > 0
+  require b.has_kept(shorter, picked, place, steady - 1, expected), shorter.is_dropped_from(longer)
+
+  claim b.is_dropped_from(a) and identical(choices, expected)
+
+  are_alike = a.window().extends(b.window()) and identical(choices, expected)
+  window.can_spare_fewer(a.window(), a.droppable())
+  prove a.window().can_spare(1)
+  prove every more: List<Priced<Candidate>> {
+    if a.has_taken(longer, picked, place, more, choices) { are_alike }
+  } by {
+    prove every fewer: List<Priced<Candidate>> {
+      if b.has_taken(shorter, picked, place, fewer, expected) { are_alike }
+    } by {
+      window.kept_extends(
+        a.window(),
+        longer.window(),
+        more,
+        b.window(),
+        shorter.window(),
+        fewer,
+        picked,
+        place,
+        priced.price,
+        priced.step,
+      )
+    }
+  }
+
+  prove are_alike
+  prove every more: Size {
+    if a.window().can_just_spare(more) {
+      every fewer: Size {
+        if b.window().can_just_spare(fewer) { more == fewer + 1 }
+      }
+    }
+  } by {
+    prove every fewer: Size {
+      if b.window().can_just_spare(fewer) { more == fewer + 1 }
+    } by {
+      window.spares_one_more(a.window(), more, b.window(), fewer)
+    }
+  }
+}
+
+internal proof fn drop_is_unique<Candidate: Owned>(
+  a: LimitedDecoder<Candidate>,
+  b: LimitedDecoder<Candidate>,
+  longer: LimitedDecoder<Candidate>,
+) {
+  require a.is_dropped_from(longer), b.is_dropped_from(longer)
+
+  claim a.is_same_as(b)
+
+  window.same_windows(a.window(), b.window())
 }

@@ -242,6 +242,31 @@ pub spec fn is_cheapest_end(end: Cell, cells: [Cell?]) -> Bool {
   }
 }
 
+// Where the cheapest path to this column ends.
+pub spec fn cheapest_index(cells: [Cell?]) -> Int {
+  opaque
+
+  claim 0 <= result <= cells.size
+
+  range_list(0, cells.size).find_where(index => ends_cheapest(cells, index)) else 0
+}
+
+spec fn ends_cheapest(cells: [Cell?], index: Int) -> Bool {
+  cells.get(index) is some(some(end)) and every other, entry in cells {
+    if entry is some(cell) {
+      end.total < cell.total or (end.total == cell.total and index <= other)
+    }
+  }
+}
+
+pub proof fn end_is_unique(end: Cell, cells: [Cell?]) {
+  require cells.size > 0, is_cheapest_end(end, cells)
+
+  claim end.parent == cheapest_index(cells)
+
+  prove ends_cheapest(cells, range_list(0, cells.size)[end.parent])
+}
+
 // The choices and the cost are those of the path to the first of the cheapest last cells.
 pub spec fn is_answer<Candidate>(
   choices: [Candidate],

@@ -1,0 +1,414 @@
+// Why a choice that's made early is the same without a position that the window can then spare.
+
+part of window
+
+// This is `earlier` with its columns worked out again for the pick, before anything has left it.
+spec fn Window.is_redo_of<Candidate: Owned, E>(
+  self,
+  earlier: Window<Candidate>,
+  picked: Int,
+  place: Int,
+  candidate_cost: fn(Candidate) -> Int fails E,
+  transition_cost: fn(Candidate, Candidate) -> Int? fails E,
+) -> Bool {
+  any columns: List<Column> {
+    earlier.is_redo(columns, picked, place, candidate_cost, transition_cost)
+      and @has_columns(earlier, columns)
+  }
+}
+
+// This is `earlier` after it has kept only `place` at the pending position `picked`, and given up
+// these choices.
+pub spec fn Window.has_kept<Candidate: Owned, E>(
+  self,
+  earlier: Window<Candidate>,
+  picked: Int,
+  place: Int,
+  choices: [Candidate],
+  candidate_cost: fn(Candidate) -> Int fails E,
+  transition_cost: fn(Candidate, Candidate) -> Int? fails E,
+) -> Bool {
+  0 <= picked < earlier.size() - @size() and any redone: Window<Candidate> {
+    redone.is_redo_of(earlier, picked, place, candidate_cost, transition_cost)
+      and @is_left_of(redone, choices)
+  }
+}
+
+spec fn Window.is_left_of(self, earlier: Window<Candidate>, choices: [Candidate]) -> Bool {
+  @is_rest_of(earlier) and identical(choices, @taken_from(earlier))
+}
+
+// Keeping only that place would leave no path.
+pub spec fn Window.cannot_keep<Candidate: Owned, E>(
+  self,
+  picked: Int,
+  place: Int,
+  candidate_cost: fn(Candidate) -> Int fails E,
+  transition_cost: fn(Candidate, Candidate) -> Int? fails E,
+) -> Bool {
+  any columns: List<Column> {
+    @dies_out(columns, picked, place, candidate_cost, transition_cost)
+  }
+}
+
+spec fn Window.dies_out<Candidate: Owned, E>(
+  self,
+  columns: [Column],
+  picked: Int,
+  place: Int,
+  candidate_cost: fn(Candidate) -> Int fails E,
+  transition_cost: fn(Candidate, Candidate) -> Int? fails E,
+) -> Bool {
+  columns.size == @size() + 1
+    and @is_redo(columns, picked, place, candidate_cost, transition_cost)
+    and every cell in columns[@size()] { cell is none }
+}
+
+// The place that the cheapest path to layer `at` picks in layer `from`.
+pub spec fn Window.guessed_place(self, from: Int, at: Int) -> Int {
+  place_in(@pending.items(), from, at, trellis.cheapest_index(@layer(at).cells))
+}
+
+// For how many layers before `at` the cheapest path has picked the same place in layer `from`.
+pub spec fn Window.steady_for(self, from: Int, at: Int) -> Int {
+  claim result >= 0
+
+  if at <= from or at <= 0 or @guessed_place(from, at) != @guessed_place(from, at - 1) { return 0 }
+  @steady_for(from, at - 1) + 1
+}
+
+pub proof fn same_guesses<Candidate: Owned>(
+  longer: Window<Candidate>,
+  shorter: Window<Candidate>,
+  from: Int,
+  at: Int,
+) {
+  require longer.extends(shorter), 0 <= at <= shorter.size()
+
+  claim longer.guessed_place(from, at) == shorter.guessed_place(from, at)
+  claim longer.steady_for(from, at) == shorter.steady_for(from, at)
+
+  same_layers(longer, shorter)
+  same_places(longer.pending.items(), shorter.pending.items(), from, at)
+  prove longer.layer(at).cells == shorter.layer(at).cells
+  if at > 0 { same_guesses(longer, shorter, from, at - 1) }
+}
+
+proof fn same_layers<Candidate: Owned>(longer: Window<Candidate>, shorter: Window<Candidate>) {
+  require longer.extends(shorter)
+
+  claim every at in 0..shorter.size() {
+    longer.pending[at].cells == shorter.pending[at].cells
+      and identical(longer.pending[at].candidates, shorter.pending[at].candidates)
+  } by {
+    prove longer.layer(at + 1).cells == shorter.layer(at + 1).cells
+  }
+}
+
+// A later position makes no difference to the columns that are worked out before it.
+proof fn same_redo<Candidate: Owned, E>(
+  longer: Window<Candidate>,
+  shorter: Window<Candidate>,
+  a: [Column],
+  b: [Column],
+  picked: Int,
+  place: Int,
+  upto: Int,
+  candidate_cost: fn(Candidate) -> Int fails E,
+  transition_cost: fn(Candidate, Candidate) -> Int? fails E,
+) {
+  require longer.extends(shorter), 0 <= upto < a.size, upto < b.size
+  require longer.is_redo(a, picked, place, candidate_cost, transition_cost)
+  require shorter.is_redo(b, picked, place, candidate_cost, transition_cost)
+
+  claim every at in 0..=upto { a[at] == b[at] }
+
+  if upto > 0 {
+    same_redo(longer, shorter, a, b, picked, place, upto - 1, candidate_cost, transition_cost)
+    prove identical(longer.layer(upto).candidates, shorter.layer(upto).candidates)
+    prove identical(longer.layer(upto - 1).candidates, shorter.layer(upto - 1).candidates)
+    prove longer.is_redone(
+      upto,
+      a[upto],
+      a[upto - 1],
+      upto == picked + 1,
+      place,
+      candidate_cost,
+      transition_cost,
+    )
+    prove longer.is_redone(
+      upto,
+      b[upto],
+      a[upto - 1],
+      upto == picked + 1,
+      place,
+      candidate_cost,
+      transition_cost,
+    )
+  }
+
+  prove every index in 0..a[upto].size { a[upto][index] == b[upto][index] }
+}
+
+proof fn redo_extends<Candidate: Owned, E>(
+  a: Window<Candidate>,
+  longer: Window<Candidate>,
+  b: Window<Candidate>,
+  shorter: Window<Candidate>,
+  picked: Int,
+  place: Int,
+  candidate_cost: fn(Candidate) -> Int fails E,
+  transition_cost: fn(Candidate, Candidate) -> Int? fails E,
+) {
+  require longer.extends(shorter)
+  require a.is_redo_of(longer, picked, place, candidate_cost, transition_cost)
+  require b.is_redo_of(shorter, picked, place, candidate_cost, transition_cost)
+
+  claim a.extends(b)
+
+  prove every more: List<Column> {
+    if longer.is_redo(more, picked, place, candidate_cost, transition_cost)
+        and a.has_columns(longer, more) {
+      a.extends(b)
+    }
+  } by {
+    prove every fewer: List<Column> {
+      if shorter.is_redo(fewer, picked, place, candidate_cost, transition_cost)
+          and b.has_columns(shorter, fewer) {
+        a.extends(b)
+      }
+    } by {
+      same_redo(
+        longer,
+        shorter,
+        more,
+        fewer,
+        picked,
+        place,
+        shorter.size(),
+        candidate_cost,
+        transition_cost,
+      )
+    }
+  }
+}
+
+// A path through the pick that reaches the newest position reaches the one before it too.
+pub proof fn shorter_can_keep<Candidate: Owned, E>(
+  rest: Window<Candidate>,
+  longer: Window<Candidate>,
+  shorter: Window<Candidate>,
+  picked: Int,
+  place: Int,
+  choices: [Candidate],
+  candidate_cost: fn(Candidate) -> Int fails E,
+  transition_cost: fn(Candidate, Candidate) -> Int? fails E,
+) {
+  require longer.extends(shorter), rest.size() > 0
+  require rest.has_kept(longer, picked, place, choices, candidate_cost, transition_cost)
+
+  claim not shorter.cannot_keep(picked, place, candidate_cost, transition_cost)
+
+  prove every fewer: List<Column> {
+    if shorter.dies_out(fewer, picked, place, candidate_cost, transition_cost) { false }
+  } by {
+    prove every redone: Window<Candidate> {
+      if redone.is_redo_of(longer, picked, place, candidate_cost, transition_cost) { false }
+    } by {
+      layer_is_linked(redone, shorter.size())
+      prove every more: List<Column> {
+        if longer.is_redo(more, picked, place, candidate_cost, transition_cost)
+            and redone.has_columns(longer, more) {
+          false
+        }
+      } by {
+        same_redo(
+          longer,
+          shorter,
+          more,
+          fewer,
+          picked,
+          place,
+          shorter.size(),
+          candidate_cost,
+          transition_cost,
+        )
+      }
+    }
+  }
+}
+
+// The marked paths to layer `at` all pick this place in layer `from`.
+spec fn Window.marks_pass(self, from: Int, at: Int, place: Int) -> Bool {
+  every index, mark in @layer(at).survives {
+    if mark { place_in(@pending.items(), from, at, index) == place }
+  }
+}
+
+// That's so just when the place is agreed.
+proof fn agreed_is_passed<Candidate: Owned>(
+  window: Window<Candidate>,
+  from: Int,
+  at: Int,
+  place: Size,
+) {
+  require 1 <= from <= at <= window.size()
+
+  claim (window.layer(from).agreed == place) == window.marks_pass(from, at, place)
+
+  if at > from {
+    agreed_is_passed(window, from, at - 1, place)
+    prove window.layer(at).fits_marks_of(window.layer(at - 1))
+    prove if window.marks_pass(from, at, place) { window.marks_pass(from, at - 1, place) }
+    prove if window.marks_pass(from, at - 1, place) { window.marks_pass(from, at, place) }
+  } else {
+    some_path_survives(window, at)
+  }
+}
+
+proof fn agreement_extends<Candidate: Owned>(
+  longer: Window<Candidate>,
+  shorter: Window<Candidate>,
+  at: Int,
+  place: Size,
+) {
+  require longer.extends(shorter), 1 <= at <= shorter.size(), shorter.layer(at).agreed == place
+
+  claim longer.layer(at).agreed == place
+
+  agreed_is_passed(shorter, at, shorter.size(), place)
+  same_layers(longer, shorter)
+  same_places(longer.pending.items(), shorter.pending.items(), at, shorter.size())
+  prove longer.marks_pass(at, shorter.size(), place)
+  agreed_is_passed(longer, at, shorter.size(), place)
+}
+
+// The positions that have left make no difference to the rest of a path.
+proof fn places_shift<Candidate: Owned>(
+  rest: Window<Candidate>,
+  whole: Window<Candidate>,
+  at: Int,
+) {
+  spec taken = whole.size() - rest.size()
+
+  require rest.is_end_of(whole), 0 <= at <= rest.size()
+
+  claim every index: Size {
+    place_in(rest.pending.items(), 0, at, index)
+      == place_in(whole.pending.items(), taken, taken + at, index)
+  }
+
+  prove identical(rest.layer(at), whole.layer(taken + at))
+  if at > 0 { places_shift(rest, whole, at - 1) }
+}
+
+proof fn spare_is_agreed<Candidate: Owned>(
+  rest: Window<Candidate>,
+  longer: Window<Candidate>,
+  shorter: Window<Candidate>,
+  place: Size,
+) {
+  spec taken = longer.size() - rest.size()
+
+  require longer.extends(shorter), rest.is_end_of(longer), taken > 0
+  require rest.can_spare(1), rest.last_place() == place
+
+  claim shorter.layer(taken).agreed == place
+
+  places_shift(rest, longer, rest.size() - 1)
+  same_layers(longer, shorter)
+  same_places(longer.pending.items(), shorter.pending.items(), taken, shorter.size())
+  prove identical(rest.layer(rest.size() - 1), longer.layer(shorter.size()))
+  prove rest.layer(rest.size() - 1).cells == shorter.layer(shorter.size()).cells
+  prove shorter.marks_pass(taken, shorter.size(), place)
+  agreed_is_passed(shorter, taken, shorter.size(), place)
+}
+
+// The same choices leave both windows.
+proof fn rest_extends<Candidate: Owned>(
+  a: Window<Candidate>,
+  longer: Window<Candidate>,
+  choices: [Candidate],
+  b: Window<Candidate>,
+  shorter: Window<Candidate>,
+  expected: [Candidate],
+) {
+  require longer.extends(shorter), a.is_left_of(longer, choices), b.is_left_of(shorter, expected)
+  require a.size() < longer.size(), a.can_spare(1)
+
+  claim a.extends(b) and identical(choices, expected)
+
+  taken = longer.size() - a.size()
+  prove identical(a.layer(0), longer.layer(taken))
+  prove a.last_place() is not none
+  place = a.last_place() else 0
+  spare_is_agreed(a, longer, shorter, place)
+  agreement_goes_back(shorter, taken, place)
+  prove b.size() == 0 or shorter.layer(shorter.size() - b.size() + 1).agreed is none
+  prove longer.layer(taken + 1).agreed is none
+  if taken < shorter.size() and shorter.layer(taken + 1).agreed is some(next) {
+    agreement_extends(longer, shorter, taken + 1, next)
+  }
+
+  prove shorter.size() - b.size() == taken
+  prove identical(b.layer(0), shorter.layer(taken))
+  prove longer.layer(taken).survives == shorter.layer(taken).survives
+  prove identical(a.decided, b.decided)
+  same_layers(longer, shorter)
+  same_walks(longer.pending.items(), shorter.pending.items(), taken)
+}
+
+pub proof fn kept_extends<Candidate: Owned, E>(
+  a: Window<Candidate>,
+  longer: Window<Candidate>,
+  choices: [Candidate],
+  b: Window<Candidate>,
+  shorter: Window<Candidate>,
+  expected: [Candidate],
+  picked: Int,
+  place: Int,
+  candidate_cost: fn(Candidate) -> Int fails E,
+  transition_cost: fn(Candidate, Candidate) -> Int? fails E,
+) {
+  spec are_alike = a.extends(b) and identical(choices, expected)
+
+  require longer.extends(shorter), a.can_spare(1)
+  require a.has_kept(longer, picked, place, choices, candidate_cost, transition_cost)
+  require b.has_kept(shorter, picked, place, expected, candidate_cost, transition_cost)
+
+  claim are_alike
+
+  prove every more: Window<Candidate> {
+    if more.is_redo_of(longer, picked, place, candidate_cost, transition_cost)
+        and a.is_left_of(more, choices) {
+      are_alike
+    }
+  } by {
+    prove every fewer: Window<Candidate> {
+      if fewer.is_redo_of(shorter, picked, place, candidate_cost, transition_cost)
+          and b.is_left_of(fewer, expected) {
+        are_alike
+      }
+    } by {
+      redo_extends(more, longer, fewer, shorter, picked, place, candidate_cost, transition_cost)
+      rest_extends(a, more, choices, b, fewer, expected)
+    }
+  }
+}
+
+pub proof fn spares_one_more<Candidate: Owned>(
+  longer: Window<Candidate>,
+  more: Int,
+  shorter: Window<Candidate>,
+  fewer: Int,
+) {
+  require longer.extends(shorter), longer.can_spare(1)
+  require longer.can_just_spare(more), shorter.can_just_spare(fewer)
+
+  claim more == fewer + 1
+
+  prove more > 0
+
+  same_agreement_at(longer, shorter, longer.size() - more)
+  same_agreement_at(longer, shorter, shorter.size() - fewer)
+}
