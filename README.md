@@ -36,8 +36,8 @@ fn main() {
 }
 ```
 
-demo/keyboard.stet turns sounds into ranked sentences, and demo/roads.stet snaps location fixes to
-roads as they arrive, with and without a limit. Build one with
+demo/keyboard.stet turns sounds into ranked sentences and corrects a wrong one, and demo/roads.stet
+snaps location fixes to roads as they arrive, with and without a limit. Build one with
 `stet build demo/roads.stet -o tmp/roads`.
 
 | Call | What it does |
@@ -46,6 +46,7 @@ roads as they arrive, with and without a limit. Build one with
 | `ranked(positions, count, candidate_cost, transition_cost)` | Returns up to `count` different paths, cheapest first. Candidates need `==`. |
 | `Decoder<Candidate>.new()` | Starts a stream. Its candidates own their data, so use Text and not Str. |
 | `decoder.push(candidates, candidate_cost, transition_cost)` | Adds a position, and returns the choices that are now final, oldest first. |
+| `decoder.drop_newest()` | Removes the newest position, as if it had never been pushed, unless an emitted choice depends on it. See [Backspace](#backspace). |
 | `decoder.pending()` | Counts the positions that have no choice yet. |
 | `decoder.guess()` | Returns what a flush would give now, and changes nothing. |
 | `decoder.flush()` | Returns `Ending { choices, total_cost }`, with the remaining choices and the whole sequence's cost, and starts a new sequence. |
@@ -99,7 +100,7 @@ for candidates in notes {
 | `live.push(candidates, candidate_cost, transition_cost)` | Emits what is agreed. If too many are still pending, it forces the oldest to the guess's choice, and emits that and whatever has become agreed. Returns `Pushed { choices, forced }`. |
 | `live.settle(count)` | Emits the `count` oldest pending choices as the guess has them, or all if there are fewer, and then whatever has become agreed. |
 | `live.pick(position, place)` | Rules out that position's other candidates, and emits whatever is then agreed, which includes everything up to the pick. Positions are counted as in `Unreachable`, and places from 0. |
-| `live.pending()`, `live.guess()`, `live.flush()` | The same as a `Decoder`'s. |
+| `live.drop_newest()`, `live.pending()`, `live.guess()`, `live.flush()` | The same as a `Decoder`'s. |
 
 - **Only the allowed sequences that keep every emitted choice count,** for agreement, the guess,
   refusals and the flush. All of those do, even one that had lost to a path that is now ruled out.
@@ -111,6 +112,39 @@ for candidates in notes {
   its memory depends on its limit and its lists' sizes, and not on its length.
 - **Forcing, settling or picking** goes over the pending positions' pairs once more. Other pushes
   have a `Decoder`'s bound.
+
+## Backspace
+`drop_newest()` removes the newest position of either kind of stream, which goes on exactly as if that
+position had never been pushed. The next position takes its number, and dropping again removes the one
+before. A drop emits nothing and prices nothing, and passes over a push that was refused or failed.
+
+```stet
+var typed = Decoder<Int>.new()
+_ = typed.push([1, 8], price, leap)
+_ = typed.push([2, 9], price, leap)
+typed.drop_newest()
+Console.print("{typed.guess().choices}")  // [1]
+
+Console.print("{typed.push([9, 10], price, leap)}")  // [8]
+typed.drop_newest() catch refusal {
+  Console.print("{refusal}")  // a choice that was emitted depends on the newest position
+}
+```
+
+**A drop never takes back an emitted choice.** It may fail with a `DropRefusal`, and then changes
+nothing.
+
+| Refusal | When |
+|-|-|
+| `:no_position` | No position has been accepted since the last flush, or all have been dropped. |
+| `:relied_on` | The newest position's push emitted a choice, agreed or forced, or a settle or a pick since then would have answered differently without it. |
+
+- **A position that's still pending may be relied on,** as above, where 8 was only emitted because of
+  it. With a limit of 0 every push emits, so nothing can be dropped. To go further back, discard what
+  was emitted and start a new stream.
+- **Time.** A drop goes back over the pending positions' candidates once at most, and only as far as
+  the paths that it brings back. A settle or a pick makes up to two passes over those candidates, to
+  see which positions can still be dropped.
 
 ## What's proved
 rules.stet defines "allowed" and "cost", and proved.stet has the laws about several calls.
@@ -133,24 +167,32 @@ rules.stet defines "allowed" and "cost", and proved.stet has the laws about seve
 - A push that's refused, or whose pricing fails, leaves the decoder unchanged.
 - No choice is held back: while any is pending, two surviving paths pick different places in the
   oldest pending position's list, though those may hold equal candidates. `pending()` is the number
-  of positions accepted since the last flush, less the choices that were emitted.
+  of positions accepted since the last flush, less those that were dropped or have had their choice
+  emitted.
 
-**Streams with a limit,** after any pushes, settles, picks, flushes and refusals
+**Streams with a limit,** after any pushes, settles, picks, drops, flushes and refusals
 - No more positions are pending than the limit.
 - What was emitted, followed by the guess or the flush, is allowed and costs what it says. No allowed
   sequence that keeps the emitted choices is cheaper.
 - A position is refused exactly when no such sequence reaches it. A push that's refused, or whose
   pricing fails, changes nothing, and nor does a refused pick.
 - Until you settle or pick, or a `Decoder` would have more pending than the limit, nothing is forced,
-  and each push, guess, flush and `pending()` gives just what that `Decoder`'s does.
+  and each push, drop, guess, flush and `pending()` gives just what that `Decoder`'s does.
 - What `settle` emits starts with the guess's choices for the positions that you asked for.
 - What `pick` emits has your candidate at your position. It fails with `:not_pending` exactly when the
   position isn't, and otherwise with `:not_in_list` exactly when the place isn't.
 
+**Drops,** in either kind of stream, whatever was done to it before
+- A drop that follows an accepted push succeeds exactly when that push emitted nothing. The stream
+  then holds just the data that it did before the push, including how many more drops it allows.
+- If a drop succeeds after a settle or a pick, it would have succeeded before it. That call would then
+  have emitted the same choices, and left the same data.
+- A refused drop changes nothing. It's `:no_position` exactly when the sequence has none.
+
 **Panics**
-- `best`, `ranked`, `push`, `guess`, `settle`, `pick` and `flush` end, and don't panic, if your
-  functions do the same and memory lasts. The exceptions are a negative `count` or `limit`, and over
-  2^56 positions between two flushes.
+- `best`, `ranked`, `push`, `guess`, `settle`, `pick`, `drop_newest` and `flush` end, and don't panic,
+  if your functions do the same and memory lasts. The exceptions are a negative `count` or `limit`,
+  and over 2^56 positions between two flushes.
 - `best` and either `push` don't panic even if your functions have side effects and change their
   answers. `ranked` needs each candidate and transition to keep its price.
 - `stet add` still counts 6 calls of `panic` and 34 unproved guards, since it doesn't use these
@@ -160,8 +202,8 @@ rules.stet defines "allowed" and "cost", and proved.stet has the laws about seve
 no side effects, and the answers also for the types and functions in demo/ and test/large.stet. They
 aren't checked again for your own types, so they say nothing of one whose `==` calls unlike
 candidates equal. The laws that compare a stream or a ranking with `best` take functions that can't
-fail. So do the laws about several calls on a stream with a limit, which also give every push the same
-two functions.
+fail. So do the laws about a list of calls on a stream with a limit, which also give every push the
+same two functions.
 
 ## What's only tested
 - **The order of ties.** It's compared with trying every sequence, on small generated inputs full of
@@ -173,12 +215,14 @@ two functions.
   a pick is `:unreachable`. tests/limited_model.tests compares each call, ties included, with trying
   every sequence, and with the second model for 20 positions. tests/limited.tests gives each push its
   own functions.
+- **That a drop after a settle or a pick is only refused if it has to be.** tests/limited_model.tests
+  makes the same calls again without the position, and expects a refusal just if an answer changes.
 - **That your functions' failures are passed on.** The claims would let a call ignore one.
 - **Time.** Tests count the pricing calls of `best`, `ranked` and `push`. test/work.stet times them on
   awkward shapes, such as one wide position before a long disagreement, or one that's full of
   repeats, and fails if a step takes ten times as long as in a plain stream. test/large.stet runs up
   to 200,000 positions, 1,000 candidates a position and 100,000 alternatives, each in under a second,
-  and 200,000 positions with a limit of 10.
+  and 200,000 positions with a limit of 10. It also drops 1,999 of 2,000 positions, guessing each time.
 - **A limited stream's memory** was only measured by hand. With 8 candidates a position and a limit of
   10, it's no more after 20 million positions than after 200,000.
 - **Equal candidates with different prices.** tests/repeats.tests compares their rankings with trying

@@ -54,6 +54,15 @@ fn main() {
   Console.print("{live.pick(2, 1)}")
   Console.print("{live.settle(1)}")
   Console.print("{live.flush().total_cost}")
+
+  var typed = Decoder<F64>.new()
+  _ = typed.push([1.0, 8.0], price, (a, b) => leap(a, b, edit calls))
+  _ = typed.push([2.0, 9.0], price, (a, b) => leap(a, b, edit calls))
+  typed.drop_newest()
+  Console.print("{typed.guess().choices}")
+  Console.print("{typed.push([9.0, 10.0], price, (a, b) => leap(a, b, edit calls))}")
+  typed.drop_newest() catch refusal { Console.print("{refusal}") }
+  live.drop_newest() catch refusal { Console.print("{refusal}") }
 }
 END
 
@@ -76,6 +85,10 @@ that position isn't pending
 [4]
 []
 13
+[1]
+[8]
+a choice that was emitted depends on the newest position
+the sequence has no position to drop
 END
 
 # A `proved require` on a `pub` function would make every importer prove much of the package again.
