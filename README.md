@@ -195,7 +195,7 @@ rules.stet defines "allowed" and "cost", and proved.stet has the laws about seve
   and over 2^56 positions between two flushes.
 - `best` and either `push` don't panic even if your functions have side effects and change their
   answers. `ranked` needs each candidate and transition to keep its price.
-- `stet add` still counts 6 calls of `panic` and 34 unproved guards, since it doesn't use these
+- `stet add` still counts 6 calls of `panic` and 39 unproved guards, since it doesn't use these
   proofs. They stay in a build as checks at run time.
 
 **Where the proofs stop.** They're checked for Int candidates, with any pricing functions that have
