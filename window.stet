@@ -111,7 +111,11 @@ fn update_marks<Candidate: Owned>(edit layers: Deque<Layer<Candidate>>) {
 
     parents = layers[at + 1].surviving_parents(layers[at].cells.size)
     if parents == layers[at].survives { break }
+    spec earlier = layers.items()
     layers[at].set_marks(parents)
+
+    // Without this step, the proof takes a minute.
+    proof seam_moves_back(layers.items(), earlier, at)
   }
 }
 

@@ -92,6 +92,29 @@ spec fn is_marked_but_for<Candidate: Owned>(layers: [Layer<Candidate>], seam: In
     and every at in 1..layers.size { at == seam or layers[at].fits_marks_of(layers[at - 1]) }
 }
 
+// Giving the layer before the seam the marks that the next one needs moves the seam back by one.
+proof fn seam_moves_back<Candidate: Owned>(
+  layers: [Layer<Candidate>],
+  earlier: [Layer<Candidate>],
+  at: Int,
+) {
+  require 0 <= at < earlier.size - 1,
+    is_marked_but_for(earlier, at + 1),
+    has_same_paths(layers, earlier)
+  require trellis.has_parents(earlier[at + 1].cells, earlier[at].cells)
+  require every other in 0..layers.size { other == at or identical(layers[other], earlier[other]) }
+  require layers[at].survives.size == layers[at].cells.size
+  require every parent, mark in layers[at].survives {
+    mark
+      == any index in 0..earlier[at + 1].survives.size { earlier[at + 1].leads_from(parent, index) }
+  }
+
+  claim is_marked_but_for(layers, at) and has_same_paths(layers, earlier)
+
+  // These two are all that changes.
+  prove layers[at].is_whole() and layers[at + 1].fits_marks_of(layers[at])
+}
+
 // Candidates, marks and later layers make no difference to the places on a path.
 proof fn same_places<A: Owned, B: Owned>(a: [Layer<A>], b: [Layer<B>], from: Int, at: Int) {
   require 0 <= at <= a.size, at <= b.size, every other in 0..at { a[other].cells == b[other].cells }
