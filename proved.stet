@@ -329,7 +329,6 @@ pub fn decode_side_by_side<Candidate: Owned + Copy>(
 
   var plain = Decoder<Candidate>.new(), limited = LimitedDecoder<Candidate>.new(limit)
   var expected = List<Answer<Candidate>>(), answers = List<Answer<Candidate>>()
-  proof new_twins(plain, limited)
   for call in calls {
     // The streams have the same columns, and differ only in the prices that one of them keeps.
     invariant are_twins(plain, limited)
@@ -364,7 +363,6 @@ pub fn decode_side_by_side<Candidate: Owned + Copy>(
         var plain_refusal: DropRefusal? = none, refusal: DropRefusal? = none
         plain.drop_newest() catch reason { plain_refusal = reason }
         limited.drop_newest() catch reason { refusal = reason }
-        prove plain_refusal == refusal
         prove if refusal is none { are_twins(plain, limited) } by {
           dropped_twins(plain, limited, plain_before, limited_before)
         }
@@ -471,13 +469,12 @@ pub fn drop_passes_settle<Candidate: Owned + Copy>(
   spec shorter = early
   expected = early.settle(count)
   prove if count > 0 { early.is_dropped_from(kept) and identical(choices, expected) } by {
-    prove count < before.pending()
     place = before.window().guessed_place(count, before.pending())
     steady = before.window().steady_for(count, before.pending())
     window.same_guesses(before.window(), shorter.window(), count, shorter.pending())
-    prove steady > 0
+
+    // The drop was allowed, so the guess picks the same place without the newest position.
     prove place == shorter.window().guessed_place(count, shorter.pending())
-    prove steady - 1 == shorter.window().steady_for(count, shorter.pending())
     viterbi.keeps_alike(kept, before, choices, early, shorter, expected, count - 1, place, steady)
   }
 

@@ -38,6 +38,7 @@ internal fn next_column<Candidate, E>(
   var column = Column()
   column.reserve(candidates.size)
   for at, candidate in candidates {
+    // Each cell so far is the cheapest way to its candidate.
     invariant every done in 0..at {
       is_cell(
         column[done],

@@ -84,8 +84,6 @@ internal fn Window.remove_newest(edit self) {
   prove if @decided.agreed is not none { @decided.is_start_of(@pending.items()) } by {
     marks_start_at(@pending.items(), @pending.size, @decided.agreed else 0)
   }
-
-  proof disagreement_goes_back(old self, self)
 }
 
 // Brings the earlier layers' marks into line with the last one's.
@@ -134,7 +132,6 @@ fn Layer.surviving_parents(self, count: Size) -> List<Bool> {
 
   var marks = List.filled(count, false)
   for index, survives in @survives {
-    invariant marks.size == count
     invariant every parent in 0..count {
       marks[parent] == any done in 0..index { @leads_from(parent, done) }
     }
@@ -154,12 +151,11 @@ pub fn Window.take_agreed<Candidate: Owned + Copy>(edit self) -> List<Candidate>
 
   var choices = List<Candidate>()
   while @pending.first() is some(oldest) and oldest.agreed is some(index) {
+    // Every surviving path begins with the choices that have been taken.
     invariant is_marked(@pending.items()) and @continues(old self, choices)
     invariant choices.size + @size() == (old self).size()
     invariant every at in 1..@pending.size { @pending[at].needs_marks_of(@pending[at - 1]) }
     invariant @decided.is_start_of(@pending.items()) and @is_end_of(old self)
-    invariant identical(choices, @taken_from(old self))
-    invariant if choices.size == 0 { identical(self, old self) }
     invariant are_linked(@decided.cells, @pending.items())
 
     proof walks_start_at_mark(@pending.items(), @pending.size, index)

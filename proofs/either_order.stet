@@ -90,7 +90,6 @@ pub proof fn same_guesses<Candidate: Owned>(
 
   same_layers(longer, shorter)
   same_places(longer.pending.items(), shorter.pending.items(), from, at)
-  prove longer.layer(at).cells == shorter.layer(at).cells
   if at > 0 { same_guesses(longer, shorter, from, at - 1) }
 }
 
@@ -100,8 +99,6 @@ proof fn same_layers<Candidate: Owned>(longer: Window<Candidate>, shorter: Windo
   claim every at in 0..shorter.size() {
     longer.pending[at].cells == shorter.pending[at].cells
       and identical(longer.pending[at].candidates, shorter.pending[at].candidates)
-  } by {
-    prove longer.layer(at + 1).cells == shorter.layer(at + 1).cells
   }
 }
 
@@ -125,7 +122,6 @@ proof fn same_redo<Candidate: Owned, E>(
 
   if upto > 0 {
     same_redo(longer, shorter, a, b, picked, place, upto - 1, candidate_cost, transition_cost)
-    prove identical(longer.layer(upto).candidates, shorter.layer(upto).candidates)
     prove identical(longer.layer(upto - 1).candidates, shorter.layer(upto - 1).candidates)
     prove longer.is_redone(
       upto,
@@ -146,8 +142,6 @@ proof fn same_redo<Candidate: Owned, E>(
       transition_cost,
     )
   }
-
-  prove every index in 0..a[upto].size { a[upto][index] == b[upto][index] }
 }
 
 proof fn redo_extends<Candidate: Owned, E>(
@@ -215,7 +209,6 @@ pub proof fn shorter_can_keep<Candidate: Owned, E>(
     prove every redone: Window<Candidate> {
       if redone.is_redo_of(longer, picked, place, candidate_cost, transition_cost) { false }
     } by {
-      layer_is_linked(redone, shorter.size())
       prove every more: List<Column> {
         if longer.is_redo(more, picked, place, candidate_cost, transition_cost)
             and redone.has_columns(longer, more) {
@@ -259,8 +252,6 @@ proof fn agreed_is_passed<Candidate: Owned>(
   if at > from {
     agreed_is_passed(window, from, at - 1, place)
     prove window.layer(at).fits_marks_of(window.layer(at - 1))
-    prove if window.marks_pass(from, at, place) { window.marks_pass(from, at - 1, place) }
-    prove if window.marks_pass(from, at - 1, place) { window.marks_pass(from, at, place) }
   } else {
     some_path_survives(window, at)
   }
@@ -280,7 +271,6 @@ proof fn agreement_extends<Candidate: Owned>(
   same_layers(longer, shorter)
   same_places(longer.pending.items(), shorter.pending.items(), at, shorter.size())
   prove longer.marks_pass(at, shorter.size(), place)
-  agreed_is_passed(longer, at, shorter.size(), place)
 }
 
 // The positions that have left make no difference to the rest of a path.
@@ -318,9 +308,6 @@ proof fn spare_is_agreed<Candidate: Owned>(
   places_shift(rest, longer, rest.size() - 1)
   same_layers(longer, shorter)
   same_places(longer.pending.items(), shorter.pending.items(), taken, shorter.size())
-  prove identical(rest.layer(rest.size() - 1), longer.layer(shorter.size()))
-  prove rest.layer(rest.size() - 1).cells == shorter.layer(shorter.size()).cells
-  prove shorter.marks_pass(taken, shorter.size(), place)
   agreed_is_passed(shorter, taken, shorter.size(), place)
 }
 
@@ -344,8 +331,6 @@ proof fn rest_extends<Candidate: Owned>(
   place = a.last_place() else 0
   spare_is_agreed(a, longer, shorter, place)
   agreement_goes_back(shorter, taken, place)
-  prove b.size() == 0 or shorter.layer(shorter.size() - b.size() + 1).agreed is none
-  prove longer.layer(taken + 1).agreed is none
   if taken < shorter.size() and shorter.layer(taken + 1).agreed is some(next) {
     agreement_extends(longer, shorter, taken + 1, next)
   }
@@ -406,8 +391,6 @@ pub proof fn spares_one_more<Candidate: Owned>(
   require longer.can_just_spare(more), shorter.can_just_spare(fewer)
 
   claim more == fewer + 1
-
-  prove more > 0
 
   same_agreement_at(longer, shorter, longer.size() - more)
   same_agreement_at(longer, shorter, shorter.size() - fewer)

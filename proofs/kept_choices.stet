@@ -375,10 +375,6 @@ proof fn drop_tracks<Candidate: Owned, E>(
   require earlier.extends(window)
 
   claim last >= 0 and tracks(window, positions[..last], emitted, candidate_cost, transition_cost)
-
-  prove last >= emitted.size
-  allowed_ignores_later(positions[..last], positions[last], emitted, transition_cost)
-  prove identical(positions[..last] + [positions[last]], positions)
 }
 
 proof fn refusal_is_right<Candidate: Owned, E>(

@@ -334,8 +334,6 @@ internal proof fn keeps_alike<Candidate: Owned>(
   claim b.is_dropped_from(a) and identical(choices, expected)
 
   are_alike = a.window().extends(b.window()) and identical(choices, expected)
-  window.can_spare_fewer(a.window(), a.droppable())
-  prove a.window().can_spare(1)
   prove every more: List<Priced<Candidate>> {
     if a.has_taken(longer, picked, place, more, choices) { are_alike }
   } by {
@@ -357,7 +355,6 @@ internal proof fn keeps_alike<Candidate: Owned>(
     }
   }
 
-  prove are_alike
   prove every more: Size {
     if a.window().can_just_spare(more) {
       every fewer: Size {

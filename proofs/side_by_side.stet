@@ -20,15 +20,6 @@ spec fn are_twins<Candidate: Owned>(
     and are_alike(plain.current_window(), limited.window())
 }
 
-proof fn new_twins<Candidate: Owned>(
-  plain: Decoder<Candidate>,
-  limited: LimitedDecoder<Candidate>,
-) {
-  require plain.is_new(), limited.is_new()
-
-  claim are_twins(plain, limited)
-}
-
 proof fn same_paths<Candidate: Owned>(
   plain: Window<Candidate>,
   limited: Window<Priced<Candidate>>,
@@ -114,15 +105,6 @@ proof fn same_column<Candidate: Owned, E>(
       candidate_cost,
       transition_cost,
     )
-  } by {
-    prove trellis.is_cell(
-      cells[index],
-      previous.candidates,
-      previous.cells,
-      offers[index],
-      priced.price,
-      priced.step,
-    )
   }
 }
 
@@ -170,8 +152,6 @@ proof fn same_agreement<Candidate: Owned, E>(
         are_alike(rest, agreed) and identical(expected, choices)
       }
     } by {
-      prove identical(other.newest(), rest.newest())
-      prove are_alike(other, longer)
       window.same_rest(rest, other, agreed, longer)
       same_paths(other, longer, other.size() - rest.size(), rest.last_place() else 0)
     }

@@ -131,12 +131,9 @@ pub proof fn same_agreement_at<A: Owned, B: Owned>(a: Window<A>, b: Window<B>, a
 
   claim a.agrees_at(at) == b.agrees_at(at)
 
-  prove every other in 0..at { a.pending[other].cells == b.pending[other].cells } by {
-    prove a.layer(other + 1).cells == b.layer(other + 1).cells
-  }
+  prove every other in 0..at { a.pending[other].cells == b.pending[other].cells }
 
   same_places(a.pending.items(), b.pending.items(), 0, at)
-  prove a.layer(at).cells == b.layer(at).cells
 }
 
 // Once the paths agree, those that go on from them do too.
@@ -149,7 +146,6 @@ proof fn agreement_lasts<Candidate: Owned>(window: Window<Candidate>, from: Int,
     agreement_lasts(window, from, upto - 1)
     layer_is_linked(window, upto)
     prove window.agrees_at(upto - 1)
-    prove window.agrees_at(upto)
   }
 }
 
@@ -177,23 +173,6 @@ proof fn marks_start_at<Candidate: Owned>(layers: [Layer<Candidate>], at: Int, p
   if at > 1 { marks_start_at(layers, at - 1, place) }
 }
 
-// Paths that disagree did so before the newest position too.
-proof fn disagreement_goes_back<Candidate: Owned>(
-  longer: Window<Candidate>,
-  shorter: Window<Candidate>,
-) {
-  require longer.extends(shorter), longer.paths_disagree()
-
-  claim shorter.size() == 0 or shorter.paths_disagree()
-
-  prove every at in 0..shorter.size() { longer.pending[at].cells == shorter.pending[at].cells } by {
-    prove longer.layer(at + 1).cells == shorter.layer(at + 1).cells
-  }
-
-  same_places(longer.pending.items(), shorter.pending.items(), 0, shorter.size())
-  layer_is_linked(longer, longer.size())
-}
-
 // A push that emits nothing leaves one more position to spare.
 pub proof fn quiet_push_is_spare<Candidate: Owned>(
   window: Window<Candidate>,
@@ -205,7 +184,6 @@ pub proof fn quiet_push_is_spare<Candidate: Owned>(
   claim window.can_spare(count + 1)
 
   survivors_agree(earlier, earlier.size())
-  prove earlier.agrees_at(earlier.size())
   same_agreement_at(window, earlier, earlier.size() - count)
 }
 

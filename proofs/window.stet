@@ -308,11 +308,7 @@ pub proof fn same_windows<Candidate: Owned>(a: Window<Candidate>, b: Window<Cand
   claim a.is_same_as(b)
 
   if a.size() > 0 { same_marks(a, b, 1) }
-  prove every at in 0..a.size() { identical(a.pending[at], b.pending[at]) } by {
-    prove identical(a.layer(at + 1), b.layer(at + 1))
-  }
-
-  prove identical(a.pending.items(), b.pending.items())
+  prove every at in 0..a.size() { identical(a.pending[at], b.pending[at]) }
 }
 
 // The columns also settle how many positions are agreed, and on which places.
