@@ -180,14 +180,15 @@ rules.stet defines "allowed" and "cost", and proved.stet has the laws about seve
   and each push, drop, guess, flush and `pending()` gives just what that `Decoder`'s does.
 - What `settle` emits starts with the guess's choices for the positions that you asked for.
 - What `pick` emits has your candidate at your position. It fails with `:not_pending` exactly when the
-  position isn't, and otherwise with `:not_in_list` exactly when the place isn't.
+  position isn't pending, and otherwise with `:not_in_list` exactly when its list has no such place.
 
 **Drops,** in either kind of stream, whatever was done to it before
-- A drop that follows an accepted push succeeds exactly when that push emitted nothing. The stream
-  then holds just the data that it did before the push, including how many more drops it allows.
-- If a drop succeeds after a settle or a pick, it would have succeeded before it. That call would then
-  have emitted the same choices, and left the same data.
-- A refused drop changes nothing. It's `:no_position` exactly when the sequence has none.
+- A drop straight after an accepted push succeeds exactly when that push emitted nothing. The stream
+  is then just as it was before the push, and allows as many more drops as it did then.
+- After a settle or a pick, a drop may be refused even though the push emitted nothing. If it
+  succeeds, the stream and the emitted choices are just as if you had dropped first, and then settled
+  or picked. That it's refused no more often than it has to be is only tested.
+- A refused drop changes nothing. The reason is `:no_position` exactly when the sequence is empty.
 
 **Panics**
 - `best`, `ranked`, `push`, `guess`, `settle`, `pick`, `drop_newest` and `flush` end, and don't panic,
@@ -201,9 +202,12 @@ rules.stet defines "allowed" and "cost", and proved.stet has the laws about seve
 **Where the proofs stop.** They're checked for Int candidates, with any pricing functions that have
 no side effects, and the answers also for the types and functions in demo/ and test/large.stet. They
 aren't checked again for your own types, so they say nothing of one whose `==` calls unlike
-candidates equal. The laws that compare a stream or a ranking with `best` take functions that can't
-fail. So do the laws about a list of calls on a stream with a limit, which also give every push the
-same two functions.
+candidates equal. Some also assume more of your functions:
+- That a stream gives `best`'s answer, and that a ranking starts with it, is proved for functions that
+  can't fail.
+- That a stream with a limit gives the cheapest allowed sequence at its true cost, refuses the right
+  positions and matches a `Decoder` is proved for functions that can't fail and are the same at every
+  push. If yours differ from push to push, as in demo/roads.stet, those rules are only tested.
 
 ## What's only tested
 - **The order of ties.** It's compared with trying every sequence, on small generated inputs full of
