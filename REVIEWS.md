@@ -34,3 +34,45 @@ README.md or NOTES.md names each of these gaps. Those likeliest to hurt a user c
 5. **`ranked` can leave out an alternative without warning,** under the condition in rule 3, which
    you've already accepted. Floats can meet it too. For [1.0, 2.0] and [0.0, -0.0], where only 1.0 to
    0.0 and 2.0 to -0.0 are allowed, it lists just the first of those two paths.
+
+## 2027-01-06, a second look, where the first review didn't go
+**No bug found.**
+
+Tried from separate projects that import the package:
+- 200,000 calls on streams with a limit, with up to 13 candidates a position and 68 positions pending,
+  against a new model. They included 1,086 drops that succeeded after a settle or a pick. Every answer
+  matched, and so did the prices that each push asked for.
+- Eleven other candidate types, such as optionals, trees, Maps, large arrays and an empty record, for
+  225,000 steps each. Streams were copied and restored along the way, and pricing failed part way
+  through a call. Each type answered just as Ints do.
+- A part of that run in development, release and JavaScript builds, which all gave the same answers.
+- Three copies of one stream in three tasks at once, with pricing functions that wait.
+- A million rounds of failed and refused calls on text, which took no more memory than 10,000.
+- Candidates of 40 KB (about 0.1 s to stream a million pairs), and `ranked` with the largest Int as its
+  count, which listed all of a million paths in 1 s.
+- README.md's three examples, its way to price a probability, and both demos. The second example needs
+  `LimitedDecoder` and `Unreachable` added to the import.
+
+### For the owner to decide
+Those likeliest to hurt a user come first.
+1. **Skipping refused positions can lose the rest of the input.** With a limit of 1, where a letter can
+   only follow itself, push [A 1, B 2] twice, which forces A, A. The next 1,000 pushes of [B 2] were all
+   refused, and so was a drop. That follows rule 5. But README.md's example and the roads demo skip
+   every refusal, so a caller who copies them gets nothing more. Should they flush after a few in a row?
+2. **README.md's memory figures are about half the real ones for short lists.** Take a million positions
+   of [A, B], where a letter can only follow itself. A second path from `ranked` took 110 bytes a
+   candidate, where README.md says about 50, and asking for one with just [A] took 216. With all of the
+   million pending, a `LimitedDecoder` took 370 MB, where README.md's figures give 184 MB.
+3. **A nested decoding's `Unreachable` looks like the outer one's.** `best` on the one position [1, 2],
+   where pricing 2 runs a decoding that's refused at its position 3, fails with position 3. README.md
+   names this. The compiler refuses a `catch Unreachable` on that very call, but a caller further up
+   gets the wrong position with no warning.
+4. **Settling a backlog one choice at a time takes the square of its length.** With 10,000 positions
+   pending of the input in the first review's item 2, calling `settle(1)` until none was left took
+   5.8 s, against 7 ms for one `settle(10_000)`. Rule 6 allows it.
+5. **A guess is slower with a limit, even one that's never reached.** Pushing [A, B] 10,000 times, where
+   a letter can only follow itself, and guessing after each took 2 s, against a `Decoder`'s 0.5 s. After
+   a first position of a million candidates, 2,000 of those took 2 s, against 0.03 s. README.md gives no
+   time for a guess.
+6. **A repeated candidate that holds NaN is ranked twice,** since it doesn't equal itself. With every
+   price 0, the top two for [NaN, NaN, 1.0] are NaN and NaN, and 1.0 is left out.
