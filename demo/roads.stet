@@ -34,9 +34,7 @@ fn describe(spots: [Spot]) -> Text {
   spots.map(spot => "{spot.road.name} at {spot.east}").join(", ")
 }
 
-const fixes = [(0, 2), (100, 19), (200, 4), (300, 24), (350, 400), (400, 13), (500, 31)]
-
-fn snap_without_limit() {
+fn snap_without_limit(fixes: [(Int, Int)]) {
   var decoder = Decoder<Spot>.new()
   for (east, north) in fixes {
     fix = Fix { east, north }
@@ -57,7 +55,7 @@ fn snap_without_limit() {
 }
 
 // A forced choice may be wrong, and may leave a later fix unreachable.
-fn snap_with_limit(limit: Int) {
+fn snap_with_limit(fixes: [(Int, Int)], limit: Int) {
   var decoder = LimitedDecoder<Spot>.new(limit)
   for (east, north) in fixes {
     fix = Fix { east, north }
@@ -82,8 +80,9 @@ fn snap_with_limit(limit: Int) {
 }
 
 fn main() {
+  fixes = [(0, 2), (100, 19), (200, 4), (300, 24), (350, 400), (400, 13), (500, 31)]
   Console.print("With no limit:")
-  snap_without_limit()
+  snap_without_limit(fixes)
   Console.print("With a limit of 2:")
-  snap_with_limit(2)
+  snap_with_limit(fixes, 2)
 }
