@@ -28,3 +28,83 @@ test "the car stays on the highway until the ramp, and a stray fix is skipped" {
     "at the end: nothing new, for a total cost of 59",
   ]
 }
+
+// Returns what the demo prints for a drive, apart from its guesses.
+fn printed(fixes: [(Int, Int)], limit: Int?) -> List<Text> {
+  var stdout = FakeStdout.new()
+  with Console = edit stdout, Log = FakeLog.new() {
+    if limit is some(most) { snap_with_limit(fixes, most) } else { snap_without_limit(fixes) }
+  }
+
+  stdout.out.utf8_lossy()
+    .lines()
+    .filter(line => not line.starts_with("  probably"))
+    .map(line => "{line}")
+}
+
+const along_side_road = [
+  (300, 10),
+  (400, 12),
+  (500, 14),
+  (600, 55),
+  (700, 55),
+  (800, 55),
+  (900, 55),
+]
+
+test "the car is found again after a wrong forced choice" {
+  expect printed(along_side_road, 2) == [
+    "fix at 300: nothing new",
+    "fix at 400: nothing new",
+    "fix at 500: highway at 300, highway at 400, highway at 500 (forced)",
+    "fix at 600: skipped, since no road leads there",
+    "fix at 700: skipped, since no road leads there",
+    "sequence ended before 800: nothing new, for a total cost of 36",
+    "fix at 800: side at 800",
+    "fix at 900: side at 900",
+    "at the end: nothing new, for a total cost of 50",
+  ]
+}
+
+test "with no limit, that drive stays on the side road" {
+  expect printed(along_side_road, none) == [
+    "fix at 300: nothing new",
+    "fix at 400: nothing new",
+    "fix at 500: nothing new",
+    "fix at 600: side at 300, side at 400, side at 500, side at 600",
+    "fix at 700: side at 700",
+    "fix at 800: side at 800",
+    "fix at 900: side at 900",
+    "at the end: nothing new, for a total cost of 154",
+  ]
+}
+
+test "an accepted fix starts the count of skipped ones again" {
+  fixes = [(0, -25), (10, 55), (20, 55), (30, -25), (40, 55), (50, 55), (60, -25)]
+  expect printed(fixes, each(none, 2)) == [
+    "fix at 0: highway at 0",
+    "fix at 10: skipped, since no road leads there",
+    "fix at 20: skipped, since no road leads there",
+    "fix at 30: highway at 30",
+    "fix at 40: skipped, since no road leads there",
+    "fix at 50: skipped, since no road leads there",
+    "fix at 60: highway at 60",
+    "at the end: nothing new, for a total cost of 75",
+  ]
+}
+
+test "a fix with no road nearby leaves the count alone" {
+  fixes = [(0, -25), (10, 55), (20, 400), (30, 400), (40, 400), (50, 55), (60, 55), (70, 55)]
+  expect printed(fixes, each(none, 2)) == [
+    "fix at 0: highway at 0",
+    "fix at 10: skipped, since no road leads there",
+    "fix at 20: skipped, since no road leads there",
+    "fix at 30: skipped, since no road leads there",
+    "fix at 40: skipped, since no road leads there",
+    "fix at 50: skipped, since no road leads there",
+    "sequence ended before 60: nothing new, for a total cost of 25",
+    "fix at 60: side at 60",
+    "fix at 70: side at 70",
+    "at the end: nothing new, for a total cost of 50",
+  ]
+}
