@@ -1,3 +1,4 @@
+import random
 import system { FakeLog, FakeStdout }
 
 test "the car stays on the highway until the ramp, and a stray fix is skipped" {
@@ -107,4 +108,47 @@ test "a fix with no road nearby leaves the count alone" {
     "fix at 70: side at 70",
     "at the end: nothing new, for a total cost of 50",
   ]
+}
+
+// Where a fix may lie, including each edge of the search radius.
+table Place      | north: Int | has_road: Bool {
+  far_south      | -51        | false
+  highway_only   | -50        | true
+  nearer_highway | 10         | true
+  midway         | 15         | true
+  nearer_side    | 20         | true
+  side_only      | 80         | true
+  far_north      | 81         | false
+}
+
+test "any drive loses at most two fixes near a road before one is accepted" (seed: u32) {
+  var rng = random.new(seed)
+  places = List.filled_by(60, _ => Place.all[rng.below(Place.all.size)])
+  fixes = List.filled_by(places.size, at => (20 * at, places[at].north))
+  for limit in [none, 0, 1, 2, 5] {
+    lines = printed(fixes, limit)
+    var lost = 0
+    for at, (east, _) in fixes {
+      is_skipped = lines.has("fix at {east}: skipped, since no road leads there")
+      has_road = places[at].has_road
+      expect is_skipped or has_road
+
+      // A sequence isn't given up early, or for a fix that can't start the next.
+      if lines.any(line => line.starts_with("sequence ended before {east}:")) {
+        expect lost == 2 and not is_skipped
+      }
+
+      lost = if is_skipped { lost + Int(has_road) } else { 0 }
+      expect lost <= 2
+      expect times_snapped(east, lines) == if is_skipped { 0 } else { 1 }
+    }
+  }
+}
+
+// Counts the choices that were printed for this fix.
+fn times_snapped(east: Int, lines: [Text]) -> Int {
+  lines.sum(line => {
+    (_, choices) = line.cut(':')
+    "{choices else ""},".replace(" (forced)", "").count(" at {east},")
+  })
 }
