@@ -33,6 +33,7 @@
 12. A drop is refused exactly when the sequence has no position, or an emitted choice depends on the
     newest one: its push emitted something, or a settle or a pick since then would have answered
     differently without it. A refused drop changes nothing.
+13. In the roads demo, at most two fixes with a road nearby are skipped before one is accepted.
 
 ## Other rules
 - An input with no positions has one path, which is empty and costs 0. Flushing a new decoder gives
@@ -64,3 +65,6 @@
   refused for the first of those that's wrong. A negative position or place is refused, and doesn't
   panic.
 - A drop doesn't try a refused push or pick again, even if only the dropped position stood in its way.
+- The roads demo counts the refused fixes that have a road nearby, since the last accepted fix. It
+  skips the first two. At the third it prints the sequence's remaining choices and cost, and starts a
+  new one with that fix. A fix with no road nearby is always skipped, and leaves the count alone.

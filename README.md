@@ -58,7 +58,12 @@ snaps location fixes to roads as they arrive, with and without a limit. Build on
   that is, and so on.
 - **A position that no allowed sequence reaches,** such as an empty one, fails with
   `Unreachable { position }`, counted from 0. A decoder is left as it was, so you can skip that
-  position, or flush and push it again to start a new sequence.
+  position.
+- **Skipping may never recover,** with or without a limit, since every later position may be refused
+  too. So after a few refusals, start again: flush, keep the choices that it returns, and push the
+  refused position again, as in [Deciding early](#deciding-early). Always skip an empty position,
+  which can't start a sequence. The transition across the break is neither priced nor checked, so it
+  may be one that you forbid, and each sequence has its own cost.
 - **The functions may be closures** that keep a cache or fail, and their failures are passed on.
   Each push takes its own, so they can use the latest observation. `ranked` may ask for a price
   twice, and has to get the same answer. It panics at a change that would make its list wrong.
@@ -82,15 +87,34 @@ has to, and the sequence goes on from that choice.
 have accepted. It's never taken back, so the total may be dearer than `best`'s.
 
 ```stet
-var live = LimitedDecoder<Int>.new(1)
-notes: List<List<Int>> = [[1, 8], [2, 9], [12]]
-for candidates in notes {
-  pushed = live.push(candidates, price, leap) catch Unreachable(_) {
-    Console.print("skipped")  // 12 is too far from 2, though `best` gives [8, 9, 12]
-    continue
+import me/viterbi { LimitedDecoder, Unreachable }
+
+fn main() {
+  var live = LimitedDecoder<Int>.new(1), skipped = 0
+  notes: List<List<Int>> = [[1, 8], [2, 9], [12], [13], [], [14], [15]]
+  for candidates in notes {
+    if candidates.is_empty() { continue }  // Even a new sequence would refuse it.
+
+    pushed = live.push(candidates, price, leap) catch Unreachable(_) {
+      if skipped < 2 {
+        Console.print("skipped")  // 12 and 13 are too far from 2, though they could follow 9
+        skipped += 1
+        continue
+      }
+
+      // Skipping may never recover, so end this sequence and start a new one here.
+      ending = live.flush()
+      Console.print("{ending.choices} costs {ending.total_cost}")  // [] costs 5
+      live.push(candidates, price, leap)
+    }
+
+    // This prints [] false and [1, 2] true, and after the break, [14] false and [15] false.
+    Console.print("{pushed.choices} {pushed.forced}")
+    skipped = 0
   }
 
-  Console.print("{pushed.choices} {pushed.forced}")  // [] false, then [1, 2] true
+  ending = live.flush()
+  Console.print("{ending.choices} costs {ending.total_cost}")  // [] costs 31
 }
 ```
 
@@ -235,3 +259,5 @@ candidates equal. Some also assume more of your functions:
   panics, or is right for the prices as they were last given.
 - **Other candidates and functions.** test/importer.sh uses the package from a new project, with
   floats, borrowed text and functions that have side effects.
+- **Starting again after refusals.** demo/roads.tests checks on generated drives that the demo skips
+  at most two fixes near a road before it accepts one. test/importer.sh runs the example of a limit.

@@ -16,6 +16,10 @@ pub data Path<Candidate> { choices: List<Candidate>, cost: i128 }
 
 // No allowed sequence reaches this position, which is counted from 0. Either it has no candidates,
 // or every transition into it from a reachable candidate is forbidden.
+//
+// A stream can skip the position, but may then refuse every later one too. To start again, flush it
+// and push the position again, unless it's empty. The transition across that break is neither
+// priced nor checked.
 pub data Unreachable { position: Size }
 
 Unreachable is Shown {

@@ -3,7 +3,7 @@ import system { FakeLog, FakeStdout }
 
 test "the car stays on the highway until the ramp, and a stray fix is skipped" {
   var stdout = FakeStdout.new()
-  with Console = edit stdout, Log = FakeLog.new() { main() }
+  with Console = edit stdout, Log = FakeLog.new() { expect main() == 0 }
   expect stdout.out.utf8_lossy().lines() == [
     "With no limit:",
     "fix at 0: nothing new",

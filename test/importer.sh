@@ -98,6 +98,25 @@ if grep 'deps/.*: proved' proved.txt; then
   exit 1
 fi
 
+# Apps copy README.md's example of a limit, so it has to get going again after its refusals. It
+# uses the pricing functions of the first example.
+{
+  sed -n '/^import me\/viterbi { LimitedDecoder/,/^}/p' "$package/README.md"
+  sed -n '/^fn price/,/^}/p' "$package/README.md"
+} > src/main.stet
+
+stet run src/main.stet > printed.txt
+diff - printed.txt <<'END'
+[] false
+[1, 2] true
+skipped
+skipped
+[] costs 5
+[14] false
+[15] false
+[] costs 31
+END
+
 # If transition_cost forbids what it once allowed, ranked has to stop and say why.
 cat > src/main.stet <<'END'
 import me/viterbi
