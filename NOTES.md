@@ -34,6 +34,8 @@
     newest one: its push emitted something, or a settle or a pick since then would have answered
     differently without it. A refused drop changes nothing.
 13. In the roads demo, at most two fixes with a road nearby are skipped before one is accepted.
+14. With or without a limit, the work of my guess depends only on the pending choices and the newest
+    position's number of candidates.
 
 ## Other rules
 - An input with no positions has one path, which is empty and costs 0. Flushing a new decoder gives

@@ -74,6 +74,9 @@ snaps location fixes to roads as they arrive, with and without a limit. Build on
   over a stream, and `best` and `push` price each pair at most once. One push may still go back over
   every pending position. Each further path from `ranked` takes about one pass over the candidates, on
   average, so listing all of a very wide position takes the square of its width.
+- **A guess** goes over the newest position's candidates once, and copies each pending choice. It takes
+  the same time with or without a limit, however wide the earlier positions are. So guessing after
+  every push takes the square of the length, for as long as nothing is emitted.
 - **Memory** for `ranked` can grow by about 50 bytes a candidate for each further path, if the paths
   have little in common. 100 separate paths through 1,000 positions of 300 candidates take 1.6 GB.
 - **A `Decoder`'s delay and memory have no limit,** since the paths may disagree for ever. To set one,
@@ -135,7 +138,7 @@ fn main() {
   The stream keeps the pending positions' prices, at about 16 bytes a pair and 60 more a candidate, so
   its memory depends on its limit and its lists' sizes, and not on its length.
 - **Forcing, settling or picking** goes over the pending positions' pairs once more. Other pushes
-  have a `Decoder`'s bound.
+  have a `Decoder`'s bound, though keeping the prices makes them a few times slower.
 
 ## Backspace
 `drop_newest()` removes the newest position of either kind of stream, which goes on exactly as if that
@@ -214,6 +217,11 @@ rules.stet defines "allowed" and "cost", and proved.stet has the laws about seve
   or picked. That it's refused no more often than it has to be is only tested.
 - A refused drop changes nothing. The reason is `:no_position` exactly when the sequence is empty.
 
+**The time of a guess**
+- In either kind of stream, a guess of Ints takes at most 10 steps for each pending choice, 10 for each
+  candidate of the newest position, and 10 more. A step, as Stet counts them, is about one turn of a
+  loop or 16 bytes copied.
+
 **Panics**
 - `best`, `ranked`, `push`, `guess`, `settle`, `pick`, `drop_newest` and `flush` end, and don't panic,
   if your functions do the same and memory lasts. The exceptions are a negative `count` or `limit`,
@@ -246,7 +254,8 @@ candidates equal. Some also assume more of your functions:
 - **That a drop after a settle or a pick is only refused if it has to be.** tests/limited_model.tests
   makes the same calls again without the position, and expects a refusal just if an answer changes.
 - **That your functions' failures are passed on.** The claims would let a call ignore one.
-- **Time.** Tests count the pricing calls of `best`, `ranked` and `push`. test/work.stet times them on
+- **Time,** apart from a guess's steps. test/guess.stet compares a guess's real time with and without a
+  limit. Tests count the pricing calls of `best`, `ranked` and `push`. test/work.stet times them on
   awkward shapes, such as one wide position before a long disagreement, or one that's full of
   repeats, and fails if a step takes ten times as long as in a plain stream. test/large.stet runs up
   to 200,000 positions, 1,000 candidates a position and 100,000 alternatives, each in under a second,

@@ -178,13 +178,15 @@ pub fn LimitedDecoder.drop_newest(edit self) fails DropRefusal {
 pub fn LimitedDecoder.pending(self) -> Size { @decoder.pending() }
 
 // Returns what a flush would give now. Later calls may still change those choices.
+//
+// It goes over the newest position's candidates once, and copies each pending choice.
 pub fn LimitedDecoder.guess<Candidate: Owned + Copy>(self) -> Ending<Candidate> {
   claim @ends_with(result)
   claim never panics
   claim terminates
 
-  ending = @decoder.guess()
-  Ending { choices: priced.unpriced(ending.choices), total_cost: ending.total_cost }
+  // A whole offer has a price for each candidate of the position before, so it's slow to copy.
+  @decoder.guess_by(offer => offer.candidate)
 }
 
 // Ends the sequence, and returns the rest of its cheapest path. The next push starts a new one,

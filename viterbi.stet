@@ -314,13 +314,23 @@ pub fn Decoder.drop_newest(edit self) fails DropRefusal {
 pub fn Decoder.pending(self) -> Size { @window.size() }
 
 // Returns what a flush would give now. Later positions may still change those choices.
+//
+// It goes over the newest position's candidates once, and copies each pending choice.
 pub fn Decoder.guess<Candidate: Owned + Copy>(self) -> Ending<Candidate> {
   claim @ends_with(result)
   claim never panics
   claim terminates
 
+  @guess_by(candidate => candidate)
+}
+
+// Returns the guess, with what `choice_of` gives for each of its candidates.
+fn Decoder.guess_by<Candidate: Owned, Choice: Owned>(
+  self,
+  choice_of: pure fn(Candidate) -> Choice,
+) -> Ending<Choice> {
   end = trellis.cheapest_end(@window.newest().cells)
-  Ending { choices: @window.path_to(end.parent), total_cost: end.total }
+  Ending { choices: @window.path_to(end.parent, choice_of), total_cost: end.total }
 }
 
 // Ends the sequence, and returns the rest of its cheapest path. The next push starts a new one.

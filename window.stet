@@ -175,21 +175,26 @@ fn only_mark(marks: [Bool]) -> Size? {
   if marks[first + 1..].has(true) { none } else { first }
 }
 
-// Returns the pending choices of the surviving path that ends at this index.
-internal fn Window.path_to<Candidate: Owned + Copy>(self, last_index: Size) -> List<Candidate> {
+// Returns the pending choices of the surviving path that ends at this index. `choice_of` copies
+// out just the part of a candidate that's wanted, since the rest may be far larger.
+internal fn Window.path_to<Candidate: Owned, Choice: Owned>(
+  self,
+  last_index: Size,
+  choice_of: pure fn(Candidate) -> Choice,
+) -> List<Choice> {
   proved require @size() == 0 or trellis.has_cell(@newest().cells, last_index)
 
-  claim identical(result, @path(last_index))
+  claim identical(result, @path(last_index).map(choice_of))
 
-  var choices = List<Candidate>(), index = last_index
+  var choices = List<Choice>(), index = last_index
   for at in reverse 0..@pending.size {
     invariant at == 0 or @pending[at - 1].survives.get(index) == true
     invariant identical(
-      walk_back(@pending.items(), at, index) + choices.reversed(),
-      @path(last_index),
+      walk_back(@pending.items(), at, index).map(choice_of) + choices.reversed(),
+      @path(last_index).map(choice_of),
     )
 
-    choices.push(@pending[at].candidates[index])
+    choices.push(choice_of(@pending[at].candidates[index]))
     index = trellis.parent_of(@pending[at].cells, index)
   }
 

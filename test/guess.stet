@@ -2,9 +2,6 @@
 // were wide.
 import viterbi { Decoder, Ending, LimitedDecoder }
 
-// The two take the same time, so this leaves room for a noisy machine.
-const most_times_plain = 3.0
-
 fn keep_letter(before: Int, after: Int) -> Int? {
   if before == after { 0 } else { none }
 }
@@ -64,7 +61,7 @@ fn over_wide_positions() -> Race {
 }
 
 // Compares the quickest of a few runs.
-fn is_even<E>(name: Str, run: fn() -> Race fails E) -> Bool fails E {
+fn is_even<E>(name: Str, most_times_plain: F64, run: fn() -> Race fails E) -> Bool fails E {
   var plain = F64.infinity(), limited = F64.infinity()
   for _ in 0..5 {
     race = run()
@@ -77,9 +74,11 @@ fn is_even<E>(name: Str, run: fn() -> Race fails E) -> Bool fails E {
 }
 
 fn main() -> u8 {
+  // The guesses take the same time, and these leave room for a noisy machine. The push after the
+  // wide start also keeps two million prices, which takes as long as all the guesses together.
   verdicts = [
-    is_even("after a wide start", after_a_wide_start),
-    is_even("over wide positions", over_wide_positions),
+    is_even("after a wide start", 5.0, after_a_wide_start),
+    is_even("over wide positions", 2.0, over_wide_positions),
   ]
 
   if verdicts.has(false) {
