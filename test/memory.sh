@@ -1,0 +1,38 @@
+#!/bin/sh
+# Checks README.md's figures for memory against the peaks that bench/memory.stet measures.
+set -eu
+
+folder=$(mktemp -d)
+trap 'rm -rf "$folder"' EXIT
+stet build bench/memory.stet -o "$folder/peak" > /dev/null
+code=0
+
+# compare WHAT MEASURED DOCUMENTED
+compare() {
+  echo "$1: $2 bytes, where README.md gives $3"
+  if [ $((4 * $2)) -gt $((5 * $3)) ]; then
+    echo "over a quarter more memory than is documented: $1" >&2
+    code=1
+  fi
+}
+
+# further_paths WAY LENGTH WIDTH COUNT
+further_paths() {
+  first=$("$folder/peak" "$1" "$2" "$3" 1)
+  all=$("$folder/peak" "$@")
+  compare "$*" $((all - first)) $((($4 - 1) * $2 * $3 * 50))
+}
+
+# pending LENGTH WIDTH
+pending() {
+  held=$("$folder/peak" limited "$1" "$2" 0)
+  compare "limited $*" "$held" $(($1 * $2 * (60 + $2 * 16)))
+}
+
+further_paths ranked 1000000 1 2
+further_paths ranked 1000000 2 2
+further_paths ranked 1000 100 2
+pending 1000000 2
+pending 1000 100
+
+exit $code
