@@ -1,7 +1,8 @@
 // Decodes LENGTH positions of the same WIDTH letters, and prints the program's peak memory in
 // bytes. test/memory.sh compares that with README.md's figures.
 //
-//   memory ranked LENGTH WIDTH COUNT   lists COUNT paths
+//   memory ranked LENGTH WIDTH COUNT   lists COUNT paths, where a letter can only follow itself
+//   memory dense LENGTH WIDTH COUNT    does the same where every transition is allowed
 //   memory limited LENGTH WIDTH COUNT  leaves every position pending, and then settles COUNT
 import unix { Process }
 import viterbi { LimitedDecoder }
@@ -9,6 +10,8 @@ import viterbi { LimitedDecoder }
 fn keep_letter(before: Int, after: Int) -> Int? {
   if before == after { 0 } else { none }
 }
+
+fn prefer_letter(before: Int, after: Int) -> Int? { Int(before != after) }
 
 fn stream(length: Int, letters: [Int], settled: Int) {
   var live = LimitedDecoder<Int>.new(length)
@@ -25,6 +28,7 @@ fn main() {
   letters = List.filled_by(width, letter => Int(letter))
   match words[0] {
     "ranked" => _ = viterbi.ranked(List.filled(length, letters), count, _ => 0, keep_letter)
+    "dense" => _ = viterbi.ranked(List.filled(length, letters), count, _ => 0, prefer_letter)
     "limited" => stream(length, letters, count)
     else => panic("not a way to decode")
   }

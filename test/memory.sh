@@ -35,4 +35,16 @@ further_paths ranked 1000 100 2
 pending 1000000 2
 pending 1000 100
 
+# A list or a map has the most spare room just after it has doubled, so these lengths and widths are
+# just past a power of two.
+for width in 1 2 3 5 9 17 33 65 129; do
+  length=$((131072 / (width > 1 ? width - 1 : 1) + 2))
+  for way in ranked dense; do
+    for count in 2 5; do further_paths $way $length $width $count; done
+  done
+
+  # A position with one candidate is never left pending.
+  if [ $width -gt 1 ]; then pending $length $width; fi
+done
+
 exit $code
