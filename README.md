@@ -77,8 +77,7 @@ snaps location fixes to roads as they arrive, with and without a limit. Build on
 - **A guess** goes over the newest position's candidates once, and copies each pending choice. It takes
   the same time with or without a limit, however wide the earlier positions are. So guessing after
   every push takes the square of the length, for as long as nothing is emitted.
-- **Memory** for `ranked` can grow by about 50 bytes a candidate for each further path, if the paths
-  have little in common. 100 separate paths through 1,000 positions of 300 candidates take 1.6 GB.
+- **Memory** for `ranked` can grow with each further path. See [Memory](#memory).
 - **A `Decoder`'s delay and memory have no limit,** since the paths may disagree for ever. To set one,
   use a `LimitedDecoder`.
 
@@ -135,8 +134,8 @@ fn main() {
   `:not_in_list`, or `:unreachable` if no sequence that counts runs through that candidate to the
   newest position. A negative `limit` or `count` is your mistake, and panics.
 - **Your functions are only used during their own push,** at most once for each candidate and pair.
-  The stream keeps the pending positions' prices, at about 16 bytes a pair and 60 more a candidate, so
-  its memory depends on its limit and its lists' sizes, and not on its length.
+  The stream keeps the pending positions' prices, so its [memory](#memory) depends on its limit and
+  its lists' sizes, and not on its length.
 - **Forcing, settling or picking** goes over the pending positions' pairs once more. Other pushes
   have a `Decoder`'s bound, though keeping the prices makes them a few times slower.
 
@@ -172,6 +171,28 @@ nothing.
 - **Time.** A drop goes back over the pending positions' candidates once at most, and only as far as
   the paths that it brings back. A settle or a pick makes up to two passes over those candidates, to
   see which positions can still be dropped.
+
+## Memory
+Allow this many bytes at the peak, adding up the columns. A pair is a candidate and one at the
+position before.
+
+| For | A position | A candidate | A pair |
+|-|-:|-:|-:|
+| The first path from `ranked`, with your lists | 120 | 45 | 0 |
+| Each further path | 200 | 70 | 0 |
+| What's pending in a `LimitedDecoder` | 260 | 80 | 16 |
+| Forcing, settling or picking, on top of that while it runs | 50 | 50 | 0 |
+
+So for a million positions of two candidates, allow 340 MB more for a second path, or 484 MB to leave
+them all pending.
+
+- **A further path often takes less,** if it has much in common with earlier ones, or most transitions
+  are forbidden. But 100 separate paths through 1,000 positions of 300 candidates do take 1.7 GB.
+- **`ranked` also needs** 70 bytes, just once, for each candidate of the last position.
+- **A stream holds up to two positions more than its limit:** the last that it emitted, and the one
+  that's being pushed.
+- **The figures are for candidates of 8 bytes,** such as Ints, in an optimized 64-bit build. Add the
+  rest of a larger one's size, with any text that it owns, for each copy in a list or a path.
 
 ## What's proved
 rules.stet defines "allowed" and "cost", and proved.stet has the laws about several calls.
@@ -260,8 +281,10 @@ candidates equal. Some also assume more of your functions:
   repeats, and fails if a step takes ten times as long as in a plain stream. test/large.stet runs up
   to 200,000 positions, 1,000 candidates a position and 100,000 alternatives, each in under a second,
   and 200,000 positions with a limit of 10. It also drops 1,999 of 2,000 positions, guessing each time.
-- **A limited stream's memory** was only measured by hand. With 8 candidates a position and a limit of
-  10, it's no more after 20 million positions than after 200,000.
+- **Memory.** test/memory.sh measures each row of the table, with 1 to 129 candidates a position, and
+  fails if one takes over a quarter more. That a limited stream's memory doesn't grow with its length
+  was only measured by hand. With 8 candidates a position and a limit of 10, it's no more after 20
+  million positions than after 200,000.
 - **Equal candidates with different prices.** tests/repeats.tests compares their rankings with trying
   every sequence.
 - **Prices that change during a ranking.** tests/changed_prices.tests checks that `ranked` either
