@@ -42,7 +42,8 @@
   the same, and so does its guess.
 - `ranked` refuses an unreachable position even when `count` is 0. A negative `count`, limit or number
   to settle is the caller's mistake, and panics.
-- Alternatives that only differ in which copy of a repeated candidate they pick are the same one.
+- To `ranked`, two candidates are the same exactly when they compare equal, and alternatives that only
+  differ in which of those they pick are one. So two NaNs are different, and 0.0 and -0.0 are the same.
 - If the transitions into equal candidates have different prices, `ranked` goes on from the cheapest
   copy. Its paths are still real, different and in order, and start with the best, but it may leave
   out one that needs another copy, or list it at a dearer price.

@@ -70,6 +70,17 @@ snaps location fixes to roads as they arrive, with and without a limit. Build on
 - **Equal candidates** at one position are one choice to `ranked`, and a path goes through the
   cheapest copy. Give the transitions into them the same prices, or it may miss an alternative that
   needs another copy.
+- **Two candidates are the same exactly when they compare equal.** NaN equals nothing, so `ranked`
+  lists each copy of a candidate that holds one. With every price 0, the top three for `[NaN, NaN, 1.0]`
+  are NaN, NaN and 1.0. But 0.0 equals -0.0, so `[0.0, -0.0, 1.0]` gives just 0.0 and 1.0. To avoid
+  both, use ids as candidates, or compare the floats' bits, which only leaves NaNs apart if those differ:
+  ```stet
+  type Reading { value: F64 }
+
+  Reading is Equal {
+    fn equals(self, other: Reading) -> Bool { @value.bits() == other.value.bits() }
+  }
+  ```
 - **Time** for a position is its number of candidates times that of the position before, averaged
   over a stream, and `best` and `push` price each pair at most once. One push may still go back over
   every pending position. Each further path from `ranked` takes about one pass over the candidates, on
@@ -255,7 +266,7 @@ rules.stet defines "allowed" and "cost", and proved.stet has the laws about seve
 **Where the proofs stop.** They're checked for Int candidates, with any pricing functions that have
 no side effects, and the answers also for the types and functions in demo/ and test/large.stet. They
 aren't checked again for your own types, so they say nothing of one whose `==` calls unlike
-candidates equal. Some also assume more of your functions:
+candidates equal, or a candidate unequal to itself. Some also assume more of your functions:
 - That a stream gives `best`'s answer, and that a ranking starts with it, is proved for functions that
   can't fail.
 - That a stream with a limit gives the cheapest allowed sequence at its true cost, refuses the right
@@ -286,7 +297,7 @@ candidates equal. Some also assume more of your functions:
   was only measured by hand. With 8 candidates a position and a limit of 10, it's no more after 20
   million positions than after 200,000.
 - **Equal candidates with different prices.** tests/repeats.tests compares their rankings with trying
-  every sequence.
+  every sequence. It also ranks NaN and the two zeros.
 - **Prices that change during a ranking.** tests/changed_prices.tests checks that `ranked` either
   panics, or is right for the prices as they were last given.
 - **Other candidates and functions.** test/importer.sh uses the package from a new project, with

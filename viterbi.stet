@@ -74,6 +74,10 @@ pub fn best<Candidate: Copy, E>(
 // lists a candidate twice. A path goes through the cheapest of equal candidates, which may have
 // their own prices, but should share those of the transitions into them.
 //
+// Two candidates are the same exactly when they compare equal. So each copy of a NaN is listed, and
+// 0.0 and -0.0 are one choice. To avoid that, use ids, or a type whose `==` compares their
+// `bits()`.
+//
 // A candidate or a transition may be priced a second time, and has to get the same answer. A change
 // that would make the ranking wrong panics.
 pub fn ranked<Candidate: Copy + Equal, E>(

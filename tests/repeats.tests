@@ -99,3 +99,33 @@ test "however twins are priced, paths are real, different and in order" (
     expect places.size == paths.size and places.is_sorted()
   }
 }
+
+// The choices are given as bits, since == can't tell the zeros apart, or match a NaN.
+fn top_three(candidates: List<F64>) -> List<u64> {
+  viterbi.ranked([candidates], 3, _ => 0, (_, _) => 0).map(path => path.choices[0].bits())
+}
+
+fn bits_of(numbers: [F64]) -> List<u64> { numbers.map(number => number.bits()) }
+
+test "each NaN is its own alternative, since it equals nothing" {
+  nan = 0.0 / 0.0
+  expect top_three([nan, nan, 1.0]) == bits_of([nan, nan, 1.0])
+}
+
+test "the two zeros are one alternative, since they're equal" {
+  expect top_three([0.0, -0.0, 1.0]) == bits_of([0.0, 1.0])
+}
+
+// README.md's way to avoid both.
+type Reading { value: F64 }
+
+Reading is Equal {
+  fn equals(self, other: Reading) -> Bool { @value.bits() == other.value.bits() }
+}
+
+test "comparing bits makes copies of a NaN one alternative, and the zeros two" {
+  nan = 0.0 / 0.0
+  readings = [nan, nan, 0.0, -0.0].map(value => Reading { value })
+  paths = viterbi.ranked([readings], 9, _ => 0, (_, _) => 0)
+  expect paths.map(path => path.choices[0].value.bits()) == bits_of([nan, 0.0, -0.0])
+}
