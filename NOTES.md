@@ -1,13 +1,7 @@
 # Notes
 
 ## Open questions
-- **Should a drop be able to undo an emitted choice?** The backspace ticket asks that any stream go on
-  as if its newest position had never been pushed, but that position may be why a choice was emitted,
-  and rule 4 never takes one back. Rule 4 is kept, so just those drops are refused (rule 12), even if
-  the position itself is still pending. A stream with a limit of 0 can therefore never drop.
-- **Is it enough that some later call would have emitted the choice?** Say a push emits A and a pick
-  then emits B, where without that push the pick would have emitted both. Rule 12 goes call by call,
-  and refuses the drop. To allow it, every stream would have to keep positions that it has emitted.
+None.
 
 ## Rules that must always hold
 1. My answer picks one of my candidates at each position, makes no forbidden transition, and costs
@@ -16,8 +10,8 @@
 3. My ranked alternatives are all different and come cheapest first. None that is left out is
    cheaper than one that is listed, provided that the transitions into equal candidates at a position
    have the same prices.
-4. A streamed choice is never taken back. Without a limit, what was emitted, followed by the guess or
-   the flush, is exactly the batch answer, even when there are ties.
+4. A streamed choice is never taken back, even by a drop. Without a limit, what was emitted, followed
+   by the guess or the flush, is exactly the batch answer, even when there are ties.
 5. A position is refused exactly when no allowed sequence reaches it, and a refusal changes nothing.
    In a stream with a limit, only the sequences that keep every emitted choice count.
 6. The work for a position is, on average, the product of its candidate count and the one before
@@ -67,6 +61,11 @@
 - A pick is checked for its position, then its place, and then for a sequence through it, and is
   refused for the first of those that's wrong. A negative position or place is refused, and doesn't
   panic.
+- A drop never undoes an emitted choice, so it may be refused while its position is still pending. A
+  stream with a limit of 0 can never drop.
+- Whether an emitted choice depends on the newest position is judged call by call. If a push emits A
+  and a pick then emits B, the drop is refused, even if the pick alone would have emitted both. Settling
+  makes an extra pass over the pending positions to judge this.
 - A drop doesn't try a refused push or pick again, even if only the dropped position stood in its way.
 - The roads demo counts the refused fixes that have a road nearby, since the last accepted fix. It
   skips the first two. At the third it prints the sequence's remaining choices and cost, and starts a
