@@ -71,9 +71,9 @@ snaps location fixes to roads as they arrive, with and without a limit. Build on
   cheapest copy. Give the transitions into them the same prices, or it may miss an alternative that
   needs another copy.
 - **Two candidates are the same exactly when they compare equal.** NaN equals nothing, so `ranked`
-  lists each copy of a candidate that holds one. With every price 0, the top three for `[NaN, NaN, 1.0]`
-  are NaN, NaN and 1.0. But 0.0 equals -0.0, so `[0.0, -0.0, 1.0]` gives just 0.0 and 1.0. To avoid
-  both, use ids as candidates, or compare the floats' bits, which only leaves NaNs apart if those differ:
+  lists each copy of a candidate that holds one. With every price 0, the top three for
+  `[NaN, NaN, 1.0]` are NaN, NaN and 1.0. But 0.0 equals -0.0, so `[0.0, -0.0, 1.0]` gives just 0.0 and
+  1.0. To avoid both, use ids as candidates, or a type that compares the floats' bits:
   ```stet
   type Reading { value: F64 }
 
@@ -86,7 +86,7 @@ snaps location fixes to roads as they arrive, with and without a limit. Build on
   every pending position. Each further path from `ranked` takes about one pass over the candidates, on
   average, so listing all of a very wide position takes the square of its width.
 - **A guess** goes over the newest position's candidates once, and copies each pending choice. It takes
-  the same time with or without a limit, however wide the earlier positions are. So guessing after
+  the same time with or without a limit, however wide the earlier positions are. Guessing after
   every push takes the square of the length, for as long as nothing is emitted.
 - **Memory** for `ranked` can grow with each further path. See [Memory](#memory).
 - **A `Decoder`'s delay and memory have no limit,** since the paths may disagree for ever. To set one,
@@ -249,11 +249,6 @@ rules.stet defines "allowed" and "cost", and proved.stet has the laws about seve
   or picked. That it's refused no more often than it has to be is only tested.
 - A refused drop changes nothing. The reason is `:no_position` exactly when the sequence is empty.
 
-**The time of a guess**
-- In either kind of stream, a guess of Ints takes at most 10 steps for each pending choice, 10 for each
-  candidate of the newest position, and 10 more. A step, as Stet counts them, is about one turn of a
-  loop or 16 bytes copied.
-
 **Panics**
 - `best`, `ranked`, `push`, `guess`, `settle`, `pick`, `drop_newest` and `flush` end, and don't panic,
   if your functions do the same and memory lasts. The exceptions are a negative `count` or `limit`,
@@ -286,12 +281,13 @@ candidates equal, or a candidate unequal to itself. Some also assume more of you
 - **That a drop after a settle or a pick is only refused if it has to be.** tests/limited_model.tests
   makes the same calls again without the position, and expects a refusal just if an answer changes.
 - **That your functions' failures are passed on.** The claims would let a call ignore one.
-- **Time,** apart from a guess's steps. test/guess.stet compares a guess's real time with and without a
-  limit. Tests count the pricing calls of `best`, `ranked` and `push`. test/work.stet times them on
+- **Time.** Tests count the pricing calls of `best`, `ranked` and `push`. test/work.stet times them on
   awkward shapes, such as one wide position before a long disagreement, or one that's full of
   repeats, and fails if a step takes ten times as long as in a plain stream. test/large.stet runs up
   to 200,000 positions, 1,000 candidates a position and 100,000 alternatives, each in under a second,
   and 200,000 positions with a limit of 10. It also drops 1,999 of 2,000 positions, guessing each time.
+- **The work of a guess.** tests/guess_work.tests counts what it allocates in generated streams, and
+  test/guess.stet times it with and without a limit, and with and without a wide start.
 - **Memory.** test/memory.sh measures each row of the table, with 1 to 129 candidates a position, and
   fails if one takes over a quarter more. That a limited stream's memory doesn't grow with its length
   was only measured by hand. With 8 candidates a position and a limit of 10, it's no more after 20

@@ -1,5 +1,4 @@
 // Laws that are stated on functions which call the package. Users can't import this file.
-import cost
 import ./priced { Priced }
 import ./ranking
 import ./rules { cost_of, is_allowed, is_first_unreachable }
@@ -482,23 +481,6 @@ pub fn drop_passes_settle<Candidate: Owned + Copy>(
   proof viterbi.drop_is_unique(late, early, kept)
   proof_only(identical(choices, expected) and late.is_same_as(early))
 }
-
-// The work of a guess depends only on the pending choices and the newest position's width. Copying
-// counts as work, so these use candidates of a fixed size.
-pub fn guess_is_quick(decoder: Decoder<Int>) -> Ending<Int> {
-  claim cost.steps()
-    <= guess_steps(decoder.pending(), decoder.current_window().newest().candidates.size)
-
-  decoder.guess()
-}
-
-pub fn limited_guess_is_quick(decoder: LimitedDecoder<Int>) -> Ending<Int> {
-  claim cost.steps() <= guess_steps(decoder.pending(), decoder.window().newest().candidates.size)
-
-  decoder.guess()
-}
-
-spec fn guess_steps(pending: Int, newest_width: Int) -> Int { 10 * (pending + newest_width + 1) }
 
 // The rest say that each call ends, and doesn't panic. They aren't claims of the package's own
 // functions, where they would also have to hold for a user's pricing function that panics.

@@ -1,5 +1,5 @@
-// Checks that a guess takes about as long with a limit as without one, where the positions are or
-// were wide.
+// Checks that a guess takes about as long with a limit as without one, however wide the earlier
+// positions are.
 import viterbi { Decoder, Ending, LimitedDecoder }
 
 fn keep_letter(before: Int, after: Int) -> Int? {
@@ -60,8 +60,16 @@ fn over_wide_positions() -> Race {
   race
 }
 
-// Compares the quickest of a few runs.
-fn is_even<E>(name: Str, most_times_plain: F64, run: fn() -> Race fails E) -> Bool fails E {
+// Times just the guesses.
+fn starting_with(width: Size) -> Race {
+  var race = Race.new(1000, [letters(width)].list() + List.filled(99, letters(2)))
+  for _ in 0..100_000 { race.guess(100) }
+  race
+}
+
+data Seconds { plain: F64, limited: F64 }
+
+fn quickest<E>(run: fn() -> Race fails E) -> Seconds fails E {
   var plain = F64.infinity(), limited = F64.infinity()
   for _ in 0..5 {
     race = run()
@@ -69,22 +77,30 @@ fn is_even<E>(name: Str, most_times_plain: F64, run: fn() -> Race fails E) -> Bo
     limited = min(limited, race.limited_time.float_seconds())
   }
 
-  Console.print("{name}: {limited.to_fixed(3)} s with a limit, and {plain.to_fixed(3)} s without")
-  limited <= most_times_plain * plain
+  Seconds { plain, limited }
 }
 
 fn main() -> u8 {
-  // The guesses take the same time, and these leave room for a noisy machine. The push after the
-  // wide start also keeps two million prices, which takes as long as all the guesses together.
-  verdicts = [
-    is_even("after a wide start", 5.0, after_a_wide_start),
-    is_even("over wide positions", 2.0, over_wide_positions),
-  ]
+  rounds = quickest(after_a_wide_start)
+  all_wide = quickest(over_wide_positions)
+  wide = quickest(() => starting_with(50_000))
+  narrow = quickest(() => starting_with(2))
 
-  if verdicts.has(false) {
-    Log.line("a guess is too slow with a limit")
-    return 1
+  // The guesses take the same time, and these leave room for a noisy machine. The first of the
+  // rounds also keeps two million prices, which takes longer than all their guesses together.
+  var code: u8 = 0
+  for (name, time, baseline, most_times) in [
+    ("rounds after a wide start, with a limit", rounds.limited, rounds.plain, 5.0),
+    ("wide positions, with a limit", all_wide.limited, all_wide.plain, 2.0),
+    ("a wide start, with no limit", wide.plain, narrow.plain, 5.0),
+    ("a wide start, with a limit", wide.limited, narrow.plain, 5.0),
+  ] {
+    Console.print("{name}: {time.to_fixed(3)} s, against {baseline.to_fixed(3)} s")
+    if time > most_times * baseline {
+      Log.line("too slow: {name}")
+      code = 1
+    }
   }
 
-  0
+  code
 }
