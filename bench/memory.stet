@@ -6,16 +6,13 @@
 //   memory limited LENGTH WIDTH COUNT  leaves every position pending, and then settles COUNT
 import unix { Process }
 import viterbi { LimitedDecoder }
-
-fn keep_letter(before: Int, after: Int) -> Int? {
-  if before == after { 0 } else { none }
-}
+import ../test/transitions { only_same }
 
 fn prefer_letter(before: Int, after: Int) -> Int? { Int(before != after) }
 
 fn stream(length: Int, letters: [Int], settled: Int) {
   var live = LimitedDecoder<Int>.new(length)
-  for _ in 0..length { _ = live.push(letters, _ => 0, keep_letter) }
+  for _ in 0..length { _ = live.push(letters, _ => 0, only_same) }
   if live.pending() != length { panic("a position isn't pending") }
   _ = live.settle(settled)
 }
@@ -27,7 +24,7 @@ fn main() {
 
   letters = List.filled_by(width, letter => Int(letter))
   match words[0] {
-    "ranked" => _ = viterbi.ranked(List.filled(length, letters), count, _ => 0, keep_letter)
+    "ranked" => _ = viterbi.ranked(List.filled(length, letters), count, _ => 0, only_same)
     "dense" => _ = viterbi.ranked(List.filled(length, letters), count, _ => 0, prefer_letter)
     "limited" => stream(length, letters, count)
     else => panic("not a way to decode")

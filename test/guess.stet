@@ -1,10 +1,7 @@
 // Checks that a guess takes about as long with a limit as without one, however wide the earlier
 // positions are.
 import viterbi { Decoder, Ending, LimitedDecoder }
-
-fn keep_letter(before: Int, after: Int) -> Int? {
-  if before == after { 0 } else { none }
-}
+import ./transitions { only_same }
 
 // The letters are numbers, and A is 0.
 fn letters(count: Size) -> List<Int> { List.filled_by(count, letter => Int(letter)) }
@@ -32,8 +29,8 @@ fn timed<T, E>(edit total: Duration, work: fn() -> T fails E) -> T fails E {
 }
 
 fn Race.push(edit self, candidates: [Int]) {
-  _ = timed(edit @plain_time, () => @plain.push(candidates, _ => 0, keep_letter))
-  _ = timed(edit @limited_time, () => @limited.push(candidates, _ => 0, keep_letter))
+  _ = timed(edit @plain_time, () => @plain.push(candidates, _ => 0, only_same))
+  _ = timed(edit @limited_time, () => @limited.push(candidates, _ => 0, only_same))
 }
 
 fn Race.guess(edit self, length: Size) {

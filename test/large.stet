@@ -3,17 +3,16 @@
 // keep this from finishing.
 import random
 import viterbi { Decoder, LimitedDecoder, Path }
+import ./transitions { distance, only_same }
 
 data Point { lane: Int, price: Int }
 
 fn price(point: Point) -> Int { point.price }
 
-fn change_lane(before: Point, after: Point) -> Int? { (after.lane - before.lane).abs() }
+fn change_lane(before: Point, after: Point) -> Int? { distance(before.lane, after.lane) }
 
 // Under this rule the paths never agree.
-fn keep_lane(before: Point, after: Point) -> Int? {
-  if before.lane == after.lane { 0 } else { none }
-}
+fn keep_lane(before: Point, after: Point) -> Int? { only_same(before.lane, after.lane) }
 
 fn random_positions(length: Size, width: Size) -> List<List<Point>> {
   var rng = random.new(1)

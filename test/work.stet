@@ -3,16 +3,13 @@
 // take about as long for each pair of neighbours as a short, plain input does on this machine. It
 // checks the time that README.md gives for a ranking in the same way.
 import viterbi { Decoder, LimitedDecoder, Unreachable }
+import ./transitions { only_same }
 
 // Every shape takes under twice the plain time. Work that grows with the length, or with an old
 // position's width, takes 30 times or more, so this leaves room for a noisy machine.
 const most_times_plain = 10.0
 
 // Each candidate is a lane that can't be left, so the paths only agree once one lane remains.
-fn keep_lane(before: Int, after: Int) -> Int? {
-  if before == after { 0 } else { none }
-}
-
 fn lanes(from: Int, to: Int) -> List<Int> { List.filled_by(to - from, at => from + at) }
 
 fn pair_count(positions: [List<Int>]) -> Int {
@@ -21,14 +18,14 @@ fn pair_count(positions: [List<Int>]) -> Int {
   pairs
 }
 
-fn batch(positions: [List<Int>]) -> Size { viterbi.best(positions, _ => 0, keep_lane).choices.size }
+fn batch(positions: [List<Int>]) -> Size { viterbi.best(positions, _ => 0, only_same).choices.size }
 
 // Every position is followed by an empty one, which is refused.
 fn stream(positions: [List<Int>]) -> Size {
   var decoder = Decoder<Int>.new(), emitted: Size = 0
   for candidates in positions {
-    emitted += decoder.push(candidates, _ => 0, keep_lane).size
-    _ = decoder.push([], _ => 0, keep_lane) catch _ { continue }
+    emitted += decoder.push(candidates, _ => 0, only_same).size
+    _ = decoder.push([], _ => 0, only_same) catch _ { continue }
     panic("an empty position was accepted")
   }
 
@@ -39,7 +36,7 @@ fn stream(positions: [List<Int>]) -> Size {
 // this takes no longer than the pushes.
 fn dropped(positions: [List<Int>]) -> Size {
   var decoder = Decoder<Int>.new(), gone: Size = 0
-  for candidates in positions { gone += decoder.push(candidates, _ => 0, keep_lane).size }
+  for candidates in positions { gone += decoder.push(candidates, _ => 0, only_same).size }
   loop {
     decoder.drop_newest() catch _ { break }
     gone += 1
@@ -52,7 +49,7 @@ fn dropped(positions: [List<Int>]) -> Size {
 fn limited(positions: [List<Int>]) -> Size {
   var decoder = LimitedDecoder<Int>.new(Int.max_value()), emitted: Size = 0
   for candidates in positions {
-    emitted += decoder.push(candidates, _ => 0, keep_lane).choices.size + decoder.settle(0).size
+    emitted += decoder.push(candidates, _ => 0, only_same).choices.size + decoder.settle(0).size
   }
 
   emitted + decoder.flush().choices.size
@@ -62,7 +59,7 @@ fn limited(positions: [List<Int>]) -> Size {
 fn settled(positions: [List<Int>]) -> Size {
   var decoder = LimitedDecoder<Int>.new(Int.max_value()), emitted: Size = 0
   for candidates in positions {
-    emitted += decoder.push(candidates, _ => 0, keep_lane).choices.size
+    emitted += decoder.push(candidates, _ => 0, only_same).choices.size
   }
 
   emitted + decoder.settle(decoder.pending() / 2).size + decoder.flush().choices.size

@@ -1,11 +1,7 @@
 import viterbi { Path, Unreachable }
+import ../test/transitions { distance, only_rising }
+import ./failure { NoPrice }
 import ./model { Prices, price, transition }
-
-fn distance(before: Int, after: Int) -> Int? { (after - before).abs() }
-
-fn only_rising(before: Int, after: Int) -> Int? {
-  if before < after { 0 } else { none }
-}
 
 test "a dearer candidate wins if it makes the rest cheaper" {
   path = viterbi.best([[1, 8], [9], [2, 9]], n => n, (before, after) => 2 * (after - before).abs())
@@ -75,11 +71,9 @@ test "an unreachable candidate isn't priced, and nor are the transitions out of 
   expect priced == [5, 6, 7] and left == [5, 5, 6]
 }
 
-data NoMap {}
-
 test "a pricing function's failure is passed on" {
-  expect viterbi.best([[1], [2]], n => n, (_, _) => fail NoMap {}) fails NoMap {}
-  expect viterbi.best([[1], [2]], _ => fail NoMap {}, distance) fails NoMap {}
+  expect viterbi.best([[1], [2]], n => n, (_, _) => fail NoPrice {}) fails NoPrice {}
+  expect viterbi.best([[1], [2]], _ => fail NoPrice {}, distance) fails NoPrice {}
 }
 
 test "a nested decoding's Unreachable is passed on as it is" {

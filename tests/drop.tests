@@ -1,6 +1,7 @@
 // Worked cases of dropping a stream's newest position. tests/limited.tests has those that need a
 // limit.
 import viterbi { Decoder, Ending, LimitedDecoder, Unreachable }
+import ./failure { NoPrice }
 
 // A letter and its price.
 type Offer = (Char, Int)
@@ -21,8 +22,6 @@ fn step(changes: [(Char, Char, Int)], before: Offer, after: Offer) -> Int? {
   if before.0 == after.0 { return 0 }
   changes.first_where(change => change.0 == before.0 and change.1 == after.0)?.2
 }
-
-data NoPrice {}
 
 fn price(offer: Offer) -> Int {
   if offer.0 == '?' { fail NoPrice {} }

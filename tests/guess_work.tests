@@ -2,10 +2,7 @@
 import random
 import sim
 import viterbi { Decoder, LimitedDecoder }
-
-fn keep_lane(before: Int, after: Int) -> Int? {
-  if before == after { 0 } else { none }
-}
+import ../test/transitions { only_same }
 
 // A choice takes 8 bytes, and a list that grows by doubling asks for up to four times its size.
 fn most_bytes(pending: Size) -> Int { 32 * (pending + 2) }
@@ -23,8 +20,8 @@ test "what a guess allocates depends only on how many choices are pending" (seed
       else => {
         lanes = List.filled_by([2, 3, 10, 100][rng.below(4)], lane => Int(lane))
         can_switch = rng.below(5) == 0
-        _ = plain.push(lanes, _ => 0, (a, b) => if can_switch { 0 } else { keep_lane(a, b) })
-        _ = limited.push(lanes, _ => 0, (a, b) => if can_switch { 0 } else { keep_lane(a, b) })
+        _ = plain.push(lanes, _ => 0, (a, b) => if can_switch { 0 } else { only_same(a, b) })
+        _ = limited.push(lanes, _ => 0, (a, b) => if can_switch { 0 } else { only_same(a, b) })
       }
     }
 

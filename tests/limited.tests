@@ -1,5 +1,6 @@
 // Worked cases of streams with a limit. tests/limited_model.tests has the generated ones.
 import viterbi { Decoder, Ending, LimitedDecoder, Pushed, Unreachable }
+import ./failure { NoPrice }
 
 // Each position lists its candidates' names and prices. A transition that isn't given is forbidden.
 data Problem { positions: List<List<(Char, Int)>>, transitions: List<(Char, Char, Int)> }
@@ -96,8 +97,6 @@ test "a forced tie goes as the guess's does, and the limit lasts across flushes"
   }
 }
 
-data NoMap {}
-
 test "a push that's refused, or whose pricing fails, forces nothing" {
   var stream = LimitedDecoder<Char>.new(1)
   _ = push(edit stream, roads, 0)
@@ -106,14 +105,14 @@ test "a push that's refused, or whose pricing fails, forces nothing" {
   expect stream.push(names, _ => 0, (_, _) => none) fails Unreachable { position: 1 }
   expect stream.push(
     names,
-    c => if c == 'S' { fail NoMap {} } else { 0 },
+    c => if c == 'S' { fail NoPrice {} } else { 0 },
     (_, _) => 0,
-  ) fails NoMap {}
+  ) fails NoPrice {}
   expect stream.push(
     names,
     _ => 0,
-    (_, c) => if c == 'S' { fail NoMap {} } else { 0 },
-  ) fails NoMap {}
+    (_, c) => if c == 'S' { fail NoPrice {} } else { 0 },
+  ) fails NoPrice {}
   expect stream.pending() == 1 and stream.guess() == ending("H", 1)
   expect stream.push(['S'], _ => 0, (a, b) => roads.step(a, b)) == agreed("SS")
 }

@@ -1,12 +1,10 @@
 import viterbi { Path, Unreachable }
+import ../test/transitions { only_rising, only_same }
+import ./failure { NoPrice }
 import ./long_model
 import ./model { Candidate, Prices, price, transition }
 
 fn free(_before: Int, _after: Int) -> Int? { 0 }
-
-fn only_rising(before: Int, after: Int) -> Int? {
-  if before < after { 0 } else { none }
-}
 
 const all = Int.max_value()
 
@@ -58,8 +56,6 @@ test "a few of 2^5000 paths are found without asking for any price more than twi
   expect candidates <= 2 * 2 * 5000 and priced <= 2 * 4 * 4999
 }
 
-data NoMap {}
-
 test "a failure in the second pricing of a transition is passed on" {
   var priced = 0
   expect viterbi.ranked(
@@ -68,10 +64,10 @@ test "a failure in the second pricing of a transition is passed on" {
     n => n,
     (_, _) => {
       priced += 1
-      if priced == 2 { fail NoMap {} }
+      if priced == 2 { fail NoPrice {} }
       0
     },
-  ) fails NoMap {}
+  ) fails NoPrice {}
 }
 
 test "a failure in the second pricing of a candidate is passed on" {
@@ -79,9 +75,9 @@ test "a failure in the second pricing of a candidate is passed on" {
   expect viterbi.ranked(
     [[1], [2]],
     2,
-    n => if priced.add(n) { n } else { fail NoMap {} },
+    n => if priced.add(n) { n } else { fail NoPrice {} },
     free,
-  ) fails NoMap {}
+  ) fails NoPrice {}
 }
 
 test "the alternatives are the start of the list of every sequence" (seed: u32, prices: Prices) {
@@ -123,7 +119,7 @@ test "long and wide inputs are ranked as the model ranks them" (seed: u32, price
 
 test "the ranking ends when the paths run out, however long they are" {
   positions = List.filled(3000, [2, 1, 2, 3].list())
-  paths = viterbi.ranked(positions, all, n => n, (a, b) => if a == b { 0 } else { none })
+  paths = viterbi.ranked(positions, all, n => n, only_same)
   expect paths == [1, 2, 3].map(n => Path { choices: List.filled(3000, n), cost: 3000 * n })
 }
 

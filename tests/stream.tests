@@ -1,13 +1,9 @@
 import random
 import viterbi { Decoder, Ending, Path, Unreachable }
+import ../test/transitions { distance, only_same }
+import ./failure { NoPrice }
 import ./long_model
 import ./model { Candidate, Prices, price, transition }
-
-fn distance(before: Int, after: Int) -> Int? { (after - before).abs() }
-
-fn only_same(before: Int, after: Int) -> Int? {
-  if before == after { 0 } else { none }
-}
 
 test "a choice waits until the surviving paths agree on it" {
   var decoder = Decoder<Int>.new()
@@ -53,19 +49,21 @@ test "a guess is what a flush would give, and changes nothing" {
   expect decoder.guess() == Ending { choices: [], total_cost: 0 }
 }
 
-data NoMap {}
-
 test "a refusal, or a failure halfway through the pricing, changes nothing" {
   var decoder = Decoder<Int>.new()
   _ = decoder.push([1, 2], n => n, only_same)
   expect decoder.push([], n => n, only_same) fails Unreachable { position: 1 }
   expect decoder.push([3], n => n, only_same) fails Unreachable { position: 1 }
-  expect decoder.push([1, 2], n => if n == 2 { fail NoMap {} } else { n }, only_same) fails NoMap {}
+  expect decoder.push(
+    [1, 2],
+    n => if n == 2 { fail NoPrice {} } else { n },
+    only_same,
+  ) fails NoPrice {}
   expect decoder.push(
     [1, 2],
     n => n,
-    (_, n) => if n == 2 { fail NoMap {} } else { 0 },
-  ) fails NoMap {}
+    (_, n) => if n == 2 { fail NoPrice {} } else { 0 },
+  ) fails NoPrice {}
   expect decoder.pending() == 1
   expect decoder.push([2], n => n, only_same) == [2, 2]
   expect decoder.flush() == Ending { choices: [], total_cost: 4 }
@@ -210,7 +208,7 @@ test "pushes with their own functions, between failures and flushes, give the ba
     broken_name = rng.below(20)
     emitted += decoder.push(
       names,
-      name => if name == broken_name { fail NoMap {} } else { candidates[name].price },
+      name => if name == broken_name { fail NoPrice {} } else { candidates[name].price },
       (before, after) => candidates[after].from[before],
     ) catch failure {
       if failure is Unreachable(refusal) {

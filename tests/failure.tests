@@ -1,0 +1,2 @@
+// What the tests' pricing functions fail with.
+pub data NoPrice {}
