@@ -1,40 +1,11 @@
 // Worked cases of streams with a limit. tests/limited_model.tests has the generated ones.
-import viterbi { Decoder, Ending, LimitedDecoder, Pushed, Unreachable }
+import viterbi { Decoder, LimitedDecoder, Unreachable }
 import ./failure { NoPrice }
-
-// Each position lists its candidates' names and prices. A transition that isn't given is forbidden.
-data Problem { positions: List<List<(Char, Int)>>, transitions: List<(Char, Char, Int)> }
-
-const roads = Problem {
-  positions: [[('H', 1), ('S', 2)], [('H', 1), ('S', 2)], [('H', 9), ('S', 0)]],
-  transitions: [('H', 'H', 0), ('S', 'S', 0)],
-}
+import ./letters { Problem, agreed, ending, forced, push, roads }
 
 const fork = Problem {
   positions: [[('A', 0), ('B', 1)], [('C', 0), ('D', 0)], [('E', 0)]],
-  transitions: [('A', 'C', 0), ('A', 'D', 5), ('B', 'D', 0), ('D', 'E', 0)],
-}
-
-fn Problem.names(self, at: Size) -> List<Char> { @positions[at].map(((name, _)) => name) }
-
-fn Problem.price(self, at: Size, name: Char) -> Int {
-  @positions[at].first_where(offer => offer.0 == name)?.1 else panic("not at this position")
-}
-
-fn Problem.step(self, before: Char, after: Char) -> Int? {
-  @transitions.first_where(pair => pair.0 == before and pair.1 == after)?.2
-}
-
-fn push(edit stream: LimitedDecoder<Char>, problem: Problem, at: Size) -> Pushed<Char> {
-  stream.push(problem.names(at), name => problem.price(at, name), (a, b) => problem.step(a, b))
-}
-
-fn agreed(names: Str) -> Pushed<Char> { Pushed { choices: names.char_list(), forced: false } }
-
-fn forced(names: Str) -> Pushed<Char> { Pushed { choices: names.char_list(), forced: true } }
-
-fn ending(names: Str, cost: Int) -> Ending<Char> {
-  Ending { choices: names.char_list(), total_cost: cost }
+  changes: [('A', 'C', 0), ('A', 'D', 5), ('B', 'D', 0), ('D', 'E', 0)],
 }
 
 test "a limit that isn't reached makes no difference" {
@@ -84,7 +55,7 @@ test "a sequence that had lost counts again once the winner is ruled out" {
 test "a forced tie goes as the guess's does, and the limit lasts across flushes" {
   ties = Problem {
     positions: [[('A', 0), ('B', 0)], [('C', 0), ('D', 0)]],
-    transitions: [('A', 'D', 0), ('B', 'C', 0)],
+    changes: [('A', 'D', 0), ('B', 'C', 0)],
   }
 
   var one = LimitedDecoder<Char>.new(1), zero = LimitedDecoder<Char>.new(0)
@@ -181,7 +152,7 @@ test "a pick keeps a choice that was agreed, though the cheapest path to the pic
       [('C', 0), ('D', 0), ('X', 0), ('Y', 0)],
       [('E', 0), ('F', 0)],
     ],
-    transitions: [
+    changes: [
       ('A', 'C', 0),
       ('A', 'D', 0),
       ('B', 'X', 0),
@@ -205,7 +176,7 @@ test "a pick keeps a choice that was agreed, though the cheapest path to the pic
 test "a pick is refused if its paths end before the newest position" {
   dead_end = Problem {
     positions: [[('A', 0), ('B', 1), ('X', 0)], [('C', 0), ('D', 0)]],
-    transitions: [('A', 'C', 0), ('B', 'D', 0)],
+    changes: [('A', 'C', 0), ('B', 'D', 0)],
   }
 
   var stream = started(dead_end, 2)
@@ -247,14 +218,7 @@ const swing = Problem {
     [('C', 0), ('D', 0)],
     [('C', 0), ('D', 9)],
   ],
-  transitions: [
-    ('A', 'C', 0),
-    ('A', 'D', 5),
-    ('B', 'C', 5),
-    ('B', 'D', 0),
-    ('C', 'C', 0),
-    ('D', 'D', 0),
-  ],
+  changes: [('A', 'C', 0), ('A', 'D', 5), ('B', 'C', 5), ('B', 'D', 0)],
 }
 
 test "after a pick, the later positions can still be dropped" {
@@ -298,17 +262,7 @@ test "a position can't be dropped if it made more choices agreed after an early 
       [('E', 0), ('F', 0), ('D', 0), ('B', 0)],
       [('E', 0), ('F', 0), ('G', 0), ('B', 0)],
     ],
-    transitions: [
-      ('A', 'C', 0),
-      ('A', 'D', 0),
-      ('B', 'B', 0),
-      ('C', 'E', 0),
-      ('C', 'F', 0),
-      ('D', 'D', 0),
-      ('E', 'E', 0),
-      ('E', 'G', 0),
-      ('F', 'F', 0),
-    ],
+    changes: [('A', 'C', 0), ('A', 'D', 0), ('C', 'E', 0), ('C', 'F', 0), ('E', 'G', 0)],
   }
 
   var stream = started(late, 4)
