@@ -232,11 +232,28 @@ test "with drops, each call of a long stream answers as the model does" (
 // Which question a pricing function failed at.
 data Broken { before: Size?, name: Size }
 
-// These two note each question. `broken` lists the names whose price fails, and from 4 up, the
-// names whose transitions do.
-fn noted_price(edit asked: List<Size>, candidate: Candidate, broken: [Int]) -> Int {
+// The names whose prices fail, and the names whose incoming transitions do.
+data Faults { prices: List<Int>, transitions: List<Int> }
+
+// Breaks up to two of the questions that a position may be asked.
+fn draw_faults(edit rng: random.Rng) -> Faults {
+  var faults = Faults { prices: [], transitions: [] }
+  for _ in 0..2 {
+    name = rng.below(model.most_candidates)
+    match rng.below(10) {
+      0 => faults.prices.push(name)
+      1 => faults.transitions.push(name)
+      else => {}
+    }
+  }
+
+  faults
+}
+
+// These two note each question.
+fn noted_price(edit asked: List<Size>, candidate: Candidate, faults: Faults) -> Int {
   asked.push(candidate.name)
-  if broken.has(candidate.name) { fail Broken { before: none, name: candidate.name } }
+  if faults.prices.has(candidate.name) { fail Broken { before: none, name: candidate.name } }
   price(candidate)
 }
 
@@ -244,10 +261,10 @@ fn noted_step(
   edit asked: List<(Size, Size)>,
   before: Candidate,
   after: Candidate,
-  broken: [Int],
+  faults: Faults,
 ) -> Int? {
   asked.push((before.name, after.name))
-  if broken.has(4 + after.name) { fail Broken { before: before.name, name: after.name } }
+  if faults.transitions.has(after.name) { fail Broken { before: before.name, name: after.name } }
   transition(before, after)
 }
 
@@ -261,11 +278,11 @@ test "until it forces, a stream asks and answers as one without a limit" (
   for candidates in model.problem(seed, 40, prices) {
     var names = List<Size>(), pairs = List<(Size, Size)>(), failure = ""
     var plain_names = List<Size>(), plain_pairs = List<(Size, Size)>(), plain_failure = ""
-    broken = List.filled_by(2, _ => rng.below(40))
+    faults = draw_faults(edit rng)
     expected = plain.push(
       candidates,
-      candidate => noted_price(edit plain_names, candidate, broken),
-      (before, after) => noted_step(edit plain_pairs, before, after, broken),
+      candidate => noted_price(edit plain_names, candidate, faults),
+      (before, after) => noted_step(edit plain_pairs, before, after, faults),
     ) catch reason {
       plain_failure = "{reason}"
       []
@@ -273,8 +290,8 @@ test "until it forces, a stream asks and answers as one without a limit" (
 
     pushed = limited.push(
       candidates,
-      candidate => noted_price(edit names, candidate, broken),
-      (before, after) => noted_step(edit pairs, before, after, broken),
+      candidate => noted_price(edit names, candidate, faults),
+      (before, after) => noted_step(edit pairs, before, after, faults),
     ) catch reason {
       failure = "{reason}"
       Pushed { choices: List<Candidate>(), forced: false }

@@ -11,7 +11,7 @@ pub fn price(candidate: Candidate) -> Int { candidate.price }
 
 pub fn transition(before: Candidate, after: Candidate) -> Int? { after.from[before.name] }
 
-const most_candidates = 4
+pub const most_candidates = 4
 
 // Which prices a problem draws from.
 pub type Prices = all_tied | often_tied | varied | extreme
