@@ -110,6 +110,32 @@ test "a fix with no road nearby leaves the count alone" {
   ]
 }
 
+test "the car can change roads only as it leaves the ramp" {
+  limit = each(none, 2)
+  expect printed([(250, -25), (251, 55)], limit) == [
+    "fix at 250: highway at 250",
+    "fix at 251: side at 251",
+    "at the end: nothing new, for a total cost of 60",
+  ]
+
+  expect printed([(249, -25), (250, 55), (251, 55)], limit) == [
+    "fix at 249: highway at 249",
+    "fix at 250: skipped, since no road leads there",
+    "fix at 251: side at 251",
+    "at the end: nothing new, for a total cost of 60",
+  ]
+}
+
+test "a drive that's never near a road ends no sequence early" {
+  expect printed([(0, 400), (10, 400), (20, 400), (30, 400)], each(none, 2)) == [
+    "fix at 0: skipped, since no road leads there",
+    "fix at 10: skipped, since no road leads there",
+    "fix at 20: skipped, since no road leads there",
+    "fix at 30: skipped, since no road leads there",
+    "at the end: nothing new, for a total cost of 0",
+  ]
+}
+
 // Where a fix may lie, including each edge of the search radius.
 table Place      | north: Int | has_road: Bool {
   far_south      | -51        | false

@@ -273,3 +273,57 @@ test "a position can't be dropped if it made more choices agreed after an early 
   expect stream.pick(2, 0) == ['E']
   expect stream.drop_newest() fails :relied_on
 }
+
+const two_letters = Problem {
+  positions: [[('A', 1), ('B', 2)], [('A', 1), ('B', 2)], [('A', 3), ('B', 5)]],
+}
+
+test "a pick in a copy of a stream leaves the original alone" {
+  var stream = started(two_letters, 2), other = copy stream
+  expect other.pick(0, 1) == ['B', 'B']
+  expect other.flush() == ending("", 4)
+  expect stream.pending() == 2 and stream.guess() == ending("AA", 2)
+  stream.drop_newest()
+  expect stream.guess() == ending("A", 1)
+}
+
+test "forcing or picking one copy of a candidate rules out the other" {
+  twice = Problem { positions: [[('A', 1), ('A', 1)]] }
+  var zero = LimitedDecoder<Char>.new(0), one = LimitedDecoder<Char>.new(1)
+  expect push(edit zero, twice, 0) == forced("A")
+  expect push(edit one, twice, 0) == agreed("")
+  expect one.pick(0, 1) == ['A']
+  expect zero.flush() == ending("", 1) and one.flush() == ending("", 1)
+}
+
+test "a pick counts positions from the last flush, and its position is checked first" {
+  var stream = started(two_letters, 2)
+  _ = stream.flush()
+  expect push(edit stream, two_letters, 2) == agreed("")
+  for place in [0, 7] { expect stream.pick(2, place) fails :not_pending }
+  expect stream.pick(0, 7) fails :not_in_list
+  expect stream.pick(0, 1) == ['B']
+  expect stream.flush() == ending("", 5)
+}
+
+test "a position can't be dropped once its push and a pick have each emitted a choice" {
+  split = Problem {
+    positions: [[('A', 1), ('B', 2)], [('C', 3), ('D', 4)]],
+    changes: [('A', 'C', 0), ('A', 'D', 0)],
+  }
+
+  var stream = started(split, 1)
+  expect push(edit stream, split, 1) == agreed("A")
+  expect stream.pick(1, 1) == ['D']
+  expect stream.drop_newest() fails :relied_on
+  expect stream.flush() == ending("", 5)
+}
+
+test "a total can go past the range of an Int when choices are forced" {
+  dearest = Problem { positions: [[('A', Int.max_value()), ('B', Int.max_value())]] }
+  var stream = LimitedDecoder<Char>.new(1)
+  expect push(edit stream, dearest, 0) == agreed("")
+  expect push(edit stream, dearest, 0) == forced("AA")
+  expect push(edit stream, dearest, 0) == agreed("A")
+  expect stream.flush() == ending("", 27670116110564327421)
+}
