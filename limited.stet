@@ -78,8 +78,7 @@ pub fn LimitedDecoder.push<Candidate: Owned + Copy, E>(
   spec first = choices
   forced = @decoder.pending() > @limit
   if forced {
-    @decoder.droppable = 0
-    choices += priced.unpriced(@decoder.window.keep_guess(0, priced.price, priced.step))
+    choices += priced.unpriced(@decoder.force_oldest(priced.price, priced.step))
   }
 
   prove first.size == earlier.size() + 1 - agreed.size() and identical(choices[..first.size], first)
@@ -110,11 +109,7 @@ pub fn LimitedDecoder.settle<Candidate: Owned + Copy>(edit self, count: Int) -> 
   settled = min(count, @pending())
   if settled == 0 { return [] }
 
-  proof window.can_spare_fewer(@decoder.window, @decoder.droppable)
-  @decoder.droppable = min(@decoder.droppable, @decoder.window.spare_for_guess(settled - 1))
-  choices = @decoder.window.keep_guess(settled - 1, priced.price, priced.step)
-  @decoder.droppable = min(@decoder.droppable, @decoder.window.spare_for_agreement())
-  priced.unpriced(choices)
+  priced.unpriced(@decoder.settle_through(settled - 1, priced.price, priced.step))
 }
 
 // Rules out the other candidates of a pending position, and emits whatever is then agreed, which
@@ -155,8 +150,7 @@ pub fn LimitedDecoder.pick<Candidate: Owned + Copy>(
   at = position - oldest
   if not (0 <= place < @decoder.window.width(at)) { fail :not_in_list }
 
-  choices = @decoder.window.keep_only(at, place, priced.price, priced.step) else fail :unreachable
-  @decoder.droppable = min(@decoder.droppable, @decoder.window.spare_for_agreement())
+  choices = @decoder.pick_at(at, place, priced.price, priced.step) else fail :unreachable
   priced.unpriced(choices)
 }
 

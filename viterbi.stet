@@ -6,9 +6,9 @@ import ./priced { Priced }
 import ./ranking { Ranking }
 import ./rules { cost_of, is_allowed, is_first_unreachable }
 import ./trellis { Cell, Column }
-import ./window { Window }
+import ./window { Window, agreement_lasts, layer_is_linked }
 
-part limited, proofs/viterbi, proofs/limited
+part drops, limited, proofs/viterbi, proofs/limited
 
 // A choice for each position, and the sum of their prices and those of the transitions between
 // them.
@@ -218,27 +218,16 @@ fn all_columns<Candidate, E>(
 // Decodes positions as they arrive. It keeps only those that it hasn't made a choice for, but the
 // paths may disagree for ever, and then those grow without limit. A LimitedDecoder has one.
 //
-// `droppable` counts the newest positions that no emitted choice depends on.
+// `droppable` counts the newest positions that no emitted choice depends on. drops.stet has its
+// rules.
 pub type Decoder<Candidate: Owned> { window: Window<Candidate>, accepted: Size, droppable: Size }
   claim trellis.has_room(@cells(), @accepted) and @window.has_room(@accepted)
-  claim @window.can_spare(@droppable)
+  claim @window.can_drop(@droppable)
   // No choice is held back once the surviving paths agree on it.
   claim @window.size() == 0 or @window.paths_disagree()
 
 // What a guess or a flush gives: the choices that weren't emitted, and the whole sequence's cost.
 pub data Ending<Candidate> { choices: List<Candidate>, total_cost: i128 }
-
-// Why a drop was refused. `relied_on` means that an emitted choice depends on the newest position.
-pub type DropRefusal = no_position | relied_on
-
-DropRefusal is Shown {
-  fn text(self) -> Text {
-    match self {
-      :no_position => "the sequence has no position to drop"
-      :relied_on => "a choice that was emitted depends on the newest position"
-    }
-  }
-}
 
 pub fn Decoder.new() -> Decoder<Candidate> {
   claim result.is_new()
@@ -283,35 +272,15 @@ pub fn Decoder.push<Candidate: Owned + Copy, E>(
   @accepted = Size.of(@accepted + 1) else stream_is_full()
   @window.add(candidates, cells)
   prove @window.has_room(@accepted)
-  proof window.quiet_push_is_spare(@window, old @window, @droppable)
+  proof window.quiet_push_is_droppable(@window, old @window, @droppable)
   choices = @window.take_agreed()
-  @droppable = if choices.is_empty() { @droppable + 1 } else { 0 }
+  @droppable = droppable_after_push(@droppable, not choices.is_empty())
   choices
 }
 
 // At a position every nanosecond, this limit is over two years away.
 fn stream_is_full() -> never {
   panic("a stream has room for 2^56 positions between flushes")
-}
-
-// Removes the newest position, and goes on as if it had never been pushed. A choice is never taken
-// back, so this is refused if that position's push emitted any. A refusal changes nothing.
-pub fn Decoder.drop_newest(edit self) fails DropRefusal {
-  claim (fails :no_position) == (old @accepted == 0)
-  claim succeeds == (old @droppable > 0)
-  claim if succeeds { @is_dropped_from(old self) }
-  claim if fails { identical(self, old self) }
-  claim never panics
-  claim terminates
-
-  if @accepted == 0 { fail :no_position }
-  if @droppable == 0 { fail :relied_on }
-
-  proof window.can_spare_fewer(@window, @droppable)
-  @window.remove_newest()
-  proof window.same_agreement_at(@window, old @window, @window.size() + 1 - @droppable)
-  @accepted -= 1
-  @droppable -= 1
 }
 
 // Returns how many positions are still waiting for a choice.

@@ -4,7 +4,7 @@
 import ./rules
 import ./trellis { Cell, Column }
 
-part proofs/window, proofs/redo, proofs/spare, proofs/either_order
+part proofs/window, proofs/redo, proofs/drops, proofs/either_order
 
 // `survives` marks the candidates that some surviving path picks, and `agreed` is the marked one if
 // there's just one. That's worked out only when the marks change, since every push asks it of the
@@ -13,7 +13,7 @@ pub type Layer<Candidate: Owned> {
   pub readonly candidates: List<Candidate>,
   pub readonly cells: Column,
   survives: List<Bool>,
-  agreed: Size?,
+  pub readonly agreed: Size?,
 }
   claim is_only_mark(@agreed, @survives)
 
@@ -29,7 +29,10 @@ fn Layer.set_marks(edit self, take marks: List<Bool>) {
 
 // `decided` is the last position that left the window, or an empty one at the start. It's kept
 // because the next transitions start from it if nothing is pending.
-pub type Window<Candidate: Owned> { decided: Layer<Candidate>, pending: Deque<Layer<Candidate>> }
+pub type Window<Candidate: Owned> {
+  pub readonly decided: Layer<Candidate>,
+  pub readonly pending: Deque<Layer<Candidate>>,
+}
   claim @decided.candidates.size == @decided.cells.size and is_marked(@pending.items())
   claim every at in 1..@pending.size { @pending[at].needs_marks_of(@pending[at - 1]) }
   claim @newest().cells.size == 0 or any cell in @newest().cells { cell is not none }
@@ -69,7 +72,7 @@ internal fn Window.add(edit self, take candidates: List<Candidate>, take cells: 
 
 // Removes the newest position, and marks again the paths that it had ended.
 internal fn Window.remove_newest(edit self) {
-  proved require @can_spare(1) and @paths_disagree()
+  proved require @can_drop(1) and @paths_disagree()
 
   claim (old self).extends(self)
   claim @size() == 0 or @paths_disagree()
@@ -200,54 +203,6 @@ internal fn Window.path_to<Candidate: Owned, Choice: Owned>(
 
   choices.reverse()
   choices
-}
-
-// Counts the newest positions that could be removed, with the surviving paths still agreeing on
-// every choice that has left the window.
-pub fn Window.spare_for_agreement(self) -> Size {
-  claim @can_just_spare(result)
-
-  emitted = @decided.agreed else return @size()
-  var places = trellis.own_places(@decided.cells)
-  for at, layer in @pending {
-    invariant @has_places(places, 0, at) and every earlier in 0..at { not @agrees_at(earlier) }
-
-    if places.all(place => place is none or place == emitted) {
-      proof agreement_lasts(self, at, @size())
-      return @size() - at
-    }
-
-    proof layer_is_linked(self, at + 1)
-    places = trellis.follow(places, layer.cells)
-  }
-
-  0
-}
-
-// Counts the newest positions that could be removed, one by one, without ever changing the place
-// that the cheapest surviving path picks at the pending position `at`.
-internal fn Window.spare_for_guess(self, at: Size) -> Size {
-  proved require at < @size() and @has_room(1 << 56)
-
-  claim result == @steady_for(at + 1, @size())
-
-  proof layer_is_linked(self, at + 1)
-  var places = trellis.own_places(@pending[at].cells)
-  var guessed = places[trellis.cheapest_place(@pending[at].cells)], spare: Size = 0
-  for later in at + 1..@pending.size {
-    invariant @has_places(places, at + 1, later) and spare < later - at
-    invariant guessed is some(last) and last == @guessed_place(at + 1, later)
-    invariant spare == @steady_for(at + 1, later)
-
-    proof layer_is_linked(self, later + 1)
-    cells = @pending[later].cells
-    places = trellis.follow(places, cells)
-    place = places[trellis.cheapest_place(cells)]
-    spare = if place == guessed { spare + 1 } else { 0 }
-    guessed = place
-  }
-
-  spare
 }
 
 // Decides the pending position `at` as the cheapest surviving path does, and returns the choices

@@ -1,4 +1,4 @@
-// Why a choice that's made early is the same without a position that the window can then spare.
+// Why a choice that's made early is the same without a position that can then be dropped.
 
 part of window
 
@@ -292,7 +292,7 @@ proof fn places_shift<Candidate: Owned>(
   if at > 0 { places_shift(rest, whole, at - 1) }
 }
 
-proof fn spare_is_agreed<Candidate: Owned>(
+proof fn droppable_is_agreed<Candidate: Owned>(
   rest: Window<Candidate>,
   longer: Window<Candidate>,
   shorter: Window<Candidate>,
@@ -301,7 +301,7 @@ proof fn spare_is_agreed<Candidate: Owned>(
   spec taken = longer.size() - rest.size()
 
   require longer.extends(shorter), rest.is_end_of(longer), taken > 0
-  require rest.can_spare(1), rest.last_place() == place
+  require rest.can_drop(1), rest.last_place() == place
 
   claim shorter.layer(taken).agreed == place
 
@@ -321,7 +321,7 @@ proof fn rest_extends<Candidate: Owned>(
   expected: [Candidate],
 ) {
   require longer.extends(shorter), a.is_left_of(longer, choices), b.is_left_of(shorter, expected)
-  require a.size() < longer.size(), a.can_spare(1)
+  require a.size() < longer.size(), a.can_drop(1)
 
   claim a.extends(b) and identical(choices, expected)
 
@@ -329,7 +329,7 @@ proof fn rest_extends<Candidate: Owned>(
   prove identical(a.layer(0), longer.layer(taken))
   prove a.last_place() is not none
   place = a.last_place() else 0
-  spare_is_agreed(a, longer, shorter, place)
+  droppable_is_agreed(a, longer, shorter, place)
   agreement_goes_back(shorter, taken, place)
   if taken < shorter.size() and shorter.layer(taken + 1).agreed is some(next) {
     agreement_extends(longer, shorter, taken + 1, next)
@@ -357,7 +357,7 @@ pub proof fn kept_extends<Candidate: Owned, E>(
 ) {
   spec are_alike = a.extends(b) and identical(choices, expected)
 
-  require longer.extends(shorter), a.can_spare(1)
+  require longer.extends(shorter), a.can_drop(1)
   require a.has_kept(longer, picked, place, choices, candidate_cost, transition_cost)
   require b.has_kept(shorter, picked, place, expected, candidate_cost, transition_cost)
 
@@ -381,14 +381,14 @@ pub proof fn kept_extends<Candidate: Owned, E>(
   }
 }
 
-pub proof fn spares_one_more<Candidate: Owned>(
+pub proof fn can_drop_one_more<Candidate: Owned>(
   longer: Window<Candidate>,
   more: Int,
   shorter: Window<Candidate>,
   fewer: Int,
 ) {
-  require longer.extends(shorter), longer.can_spare(1)
-  require longer.can_just_spare(more), shorter.can_just_spare(fewer)
+  require longer.extends(shorter), longer.can_drop(1)
+  require longer.can_drop_just(more), shorter.can_drop_just(fewer)
 
   claim more == fewer + 1
 

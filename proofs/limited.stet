@@ -156,9 +156,9 @@ internal spec fn LimitedDecoder.has_kept(
   @limit == earlier.limit
     and @accepted() == earlier.accepted()
     and (any taken: List<Priced<Candidate>> { @has_taken(earlier, picked, place, taken, emitted) })
-    and any spare: Size {
-      @window().can_just_spare(spare)
-        and @droppable() == min(min(earlier.droppable(), steady), spare)
+    and any droppable: Size {
+      @window().can_drop_just(droppable)
+        and @droppable() == min(min(earlier.droppable(), steady), droppable)
     }
 }
 
@@ -356,16 +356,16 @@ internal proof fn keeps_alike<Candidate: Owned>(
   }
 
   prove every more: Size {
-    if a.window().can_just_spare(more) {
+    if a.window().can_drop_just(more) {
       every fewer: Size {
-        if b.window().can_just_spare(fewer) { more == fewer + 1 }
+        if b.window().can_drop_just(fewer) { more == fewer + 1 }
       }
     }
   } by {
     prove every fewer: Size {
-      if b.window().can_just_spare(fewer) { more == fewer + 1 }
+      if b.window().can_drop_just(fewer) { more == fewer + 1 }
     } by {
-      window.spares_one_more(a.window(), more, b.window(), fewer)
+      window.can_drop_one_more(a.window(), more, b.window(), fewer)
     }
   }
 }

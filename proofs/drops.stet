@@ -1,4 +1,4 @@
-// Which of a window's newest positions it can do without.
+// Which of a window's newest positions can be dropped.
 
 part of window
 
@@ -26,7 +26,7 @@ spec fn place_in<Candidate: Owned>(
 }
 
 // These are the places that the paths to layer `at` pick in layer `from`.
-spec fn Window.has_places(self, places: [Size?], from: Int, at: Int) -> Bool {
+pub spec fn Window.has_places(self, places: [Size?], from: Int, at: Int) -> Bool {
   places.size == @layer(at).cells.size and every index, entry in places {
     if entry is some(place) {
       @layer(at).cells[index] is not none and place == place_in(@pending.items(), from, at, index)
@@ -48,12 +48,12 @@ pub spec fn Window.agrees_at(self, at: Int) -> Bool {
 }
 
 // The emitted choices would be agreed without this many of the newest positions.
-pub spec fn Window.can_spare(self, count: Int) -> Bool {
+pub spec fn Window.can_drop(self, count: Int) -> Bool {
   count == 0 or (0 < count <= @size() and @agrees_at(@size() - count))
 }
 
 // They wouldn't be without any more than that.
-pub spec fn Window.can_just_spare(self, count: Int) -> Bool {
+pub spec fn Window.can_drop_just(self, count: Int) -> Bool {
   0 <= count <= @size() and every at in 0..@size() { @agrees_at(at) == (at >= @size() - count) }
 }
 
@@ -137,7 +137,7 @@ pub proof fn same_agreement_at<A: Owned, B: Owned>(a: Window<A>, b: Window<B>, a
 }
 
 // Once the paths agree, those that go on from them do too.
-proof fn agreement_lasts<Candidate: Owned>(window: Window<Candidate>, from: Int, upto: Int) {
+pub proof fn agreement_lasts<Candidate: Owned>(window: Window<Candidate>, from: Int, upto: Int) {
   require 0 <= from <= upto <= window.size(), window.agrees_at(from)
 
   claim every at in from..=upto { window.agrees_at(at) }
@@ -149,7 +149,7 @@ proof fn agreement_lasts<Candidate: Owned>(window: Window<Candidate>, from: Int,
   }
 }
 
-proof fn layer_is_linked<Candidate: Owned>(window: Window<Candidate>, at: Int) {
+pub proof fn layer_is_linked<Candidate: Owned>(window: Window<Candidate>, at: Int) {
   require 1 <= at <= window.size()
 
   claim trellis.has_parents(window.layer(at).cells, window.layer(at - 1).cells)
@@ -173,15 +173,15 @@ proof fn marks_start_at<Candidate: Owned>(layers: [Layer<Candidate>], at: Int, p
   if at > 1 { marks_start_at(layers, at - 1, place) }
 }
 
-// A push that emits nothing leaves one more position to spare.
-pub proof fn quiet_push_is_spare<Candidate: Owned>(
+// A push that emits nothing leaves one more position that can be dropped.
+pub proof fn quiet_push_is_droppable<Candidate: Owned>(
   window: Window<Candidate>,
   earlier: Window<Candidate>,
   count: Int,
 ) {
-  require window.extends(earlier), earlier.can_spare(count)
+  require window.extends(earlier), earlier.can_drop(count)
 
-  claim window.can_spare(count + 1)
+  claim window.can_drop(count + 1)
 
   survivors_agree(earlier, earlier.size())
   same_agreement_at(window, earlier, earlier.size() - count)
@@ -199,10 +199,10 @@ proof fn survivors_agree<Candidate: Owned>(window: Window<Candidate>, at: Int) {
   if at > 0 { survivors_agree(window, at - 1) }
 }
 
-pub proof fn can_spare_fewer<Candidate: Owned>(window: Window<Candidate>, count: Int) {
-  require window.can_spare(count)
+pub proof fn can_drop_fewer<Candidate: Owned>(window: Window<Candidate>, count: Int) {
+  require window.can_drop(count)
 
-  claim every fewer in 0..=count { window.can_spare(fewer) }
+  claim every fewer in 0..=count { window.can_drop(fewer) }
 
   if count > 0 {
     agreement_lasts(window, window.size() - count, window.size())
