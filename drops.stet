@@ -121,7 +121,7 @@ fn droppable_for_agreement<Candidate: Owned>(window: Window<Candidate>) -> Size 
 // Counts the newest positions that could be dropped, one by one, without ever changing the place
 // that the cheapest surviving path picks at the pending position `at`.
 fn droppable_for_guess<Candidate: Owned>(window: Window<Candidate>, at: Size) -> Size {
-  proved require at < window.size() and window.has_room(1 << 56)
+  proved require at < window.size() and window.has_room(longest_stream)
 
   claim result == window.steady_for(at + 1, window.size())
 

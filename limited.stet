@@ -62,7 +62,7 @@ pub fn LimitedDecoder.push<Candidate: Owned + Copy, E>(
     @droppable() == if result.choices.size == 0 { (old self).droppable() + 1 } else { 0 }
   }
 
-  claim if (old self).accepted() < 1 << 56 { stream_is_full never called }
+  claim if (old self).accepted() < longest_stream { stream_is_full never called }
 
   newest = @decoder.window.newest()
   offers =

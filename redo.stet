@@ -94,7 +94,7 @@ fn Window.columns_through(
   candidate_cost: fn(Candidate) -> Int,
   transition_cost: fn(Candidate, Candidate) -> Int?,
 ) -> List<Column> {
-  proved require @has_room(1 << 56)
+  proved require @has_room(longest_stream)
 
   claim result.size == @size() + 1 and @is_redo(result, at, place, candidate_cost, transition_cost)
 
@@ -103,7 +103,7 @@ fn Window.columns_through(
   for position, layer in @pending {
     invariant columns.size == position + 1
       and @is_redo(columns, at, place, candidate_cost, transition_cost)
-    invariant trellis.has_room(columns[position], (1 << 56) - @size() + position)
+    invariant trellis.has_room(columns[position], longest_stream - @size() + position)
 
     cells = trellis.next_column(
       @before(position).candidates,

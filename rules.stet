@@ -1,6 +1,10 @@
 // What the claims mean by a sequence and its cost. This follows SPEC.md, and knows nothing of how
 // the package finds one.
 
+// The most positions that a stream accepts between two flushes. It counts them in a Size, and this
+// is the largest.
+pub const longest_stream = 1 << 56
+
 // A failure of a pricing function ends the call that met it. The defaults in these two only give a
 // meaning to prices that the call never asked for.
 pub spec fn price<Candidate, E>(

@@ -1,7 +1,7 @@
 // One step of the Viterbi algorithm. Every way of decoding goes through it, so that they all break
 // ties alike.
 
-import ./rules
+import ./rules { longest_stream }
 
 part proofs/trellis
 
@@ -24,7 +24,7 @@ internal fn next_column<Candidate, E>(
   transition_cost: fn(Candidate, Candidate) -> Int? fails E,
 ) -> Column fails E {
   require previous.size == previous_cells.size
-  proved require has_room(previous_cells, 1 << 56)
+  proved require has_room(previous_cells, longest_stream)
 
   // This one holds even if the functions have side effects, or change their answers.
   claim if succeeds {
@@ -64,7 +64,7 @@ internal fn next_column<Candidate, E>(
 // Returns the cheapest way to go on from one of these cells, where `step_cost` prices the step from
 // each index. A tie goes to the lowest index. With no cells, the sequence starts here, for free.
 fn cheapest_arrival<E>(cells: [Cell?], step_cost: fn(Size) -> Int? fails E) -> Cell? fails E {
-  proved require has_room(cells, 1 << 56)
+  proved require has_room(cells, longest_stream)
 
   claim if succeeds and result is some(cell) { continues(cell, cells, 1) }
   claim if succeeds and cells.size == 0 { result == Cell { total: 0, parent: 0 } }
@@ -108,7 +108,7 @@ pub fn is_reachable(cells: [Cell?]) -> Bool { cells.any(cell => cell is not none
 
 // Returns the cost of the cheapest path that ends in this column, with its last index as `parent`.
 internal fn cheapest_end(cells: [Cell?]) -> Cell {
-  proved require has_room(cells, 1 << 56)
+  proved require has_room(cells, longest_stream)
   proved require cells.size == 0 or any cell in cells { cell is not none }
 
   claim is_cheapest_end(result, cells)
@@ -118,7 +118,7 @@ internal fn cheapest_end(cells: [Cell?]) -> Cell {
 
 // Returns just that last index.
 internal fn cheapest_place(cells: [Cell?]) -> Size {
-  proved require has_room(cells, 1 << 56) and any cell in cells { cell is not none }
+  proved require has_room(cells, longest_stream) and any cell in cells { cell is not none }
 
   claim result == cheapest_index(cells)
   claim cells.get(result) is some(some(cell))

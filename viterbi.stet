@@ -4,7 +4,7 @@ pub module
 
 import ./priced { Priced }
 import ./ranking { Ranking }
-import ./rules { cost_of, is_allowed, is_first_unreachable }
+import ./rules { cost_of, is_allowed, is_first_unreachable, longest_stream }
 import ./trellis { Cell, Column }
 import ./window { Window, agreement_lasts, layer_is_linked }
 
@@ -261,7 +261,7 @@ pub fn Decoder.push<Candidate: Owned + Copy, E>(
   }
 
   // The one panic that's left (proved.stet) needs a stream that's really this long.
-  claim if (old @accepted) < 1 << 56 { stream_is_full never called }
+  claim if (old @accepted) < longest_stream { stream_is_full never called }
 
   newest = @window.newest()
   cells = trellis.next_column(

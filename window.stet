@@ -4,7 +4,7 @@
 // This file keeps those paths marked, and gives up the choices that they agree on. redo.stet makes
 // a choice before they agree.
 
-import ./rules
+import ./rules { longest_stream }
 import ./trellis { Cell, Column }
 
 part redo, proofs/window, proofs/redo, proofs/drops, proofs/either_order

@@ -43,7 +43,7 @@ pub spec fn Window.can_redo<Candidate: Owned, E>(
   candidate_cost: fn(Candidate) -> Int fails E,
   transition_cost: fn(Candidate, Candidate) -> Int? fails E,
 ) -> Bool {
-  @has_room(1 << 56) and @is_trellis(candidate_cost, transition_cost)
+  @has_room(longest_stream) and @is_trellis(candidate_cost, transition_cost)
 }
 
 // Each cell is right, given the column before it, but only this place may have one if `is_picked`.
