@@ -113,8 +113,8 @@ pub fn LimitedDecoder.settle<Candidate: Owned + Copy>(edit self, count: Int) -> 
 }
 
 // Rules out the other candidates of a pending position, and emits whatever is then agreed, which
-// includes everything up to the pick. `position` is counted as in `Unreachable`, and `place` is an
-// index in that position's list. A refusal changes nothing.
+// includes everything up to the pick. `position` is counted as in `Unreachable`, and `place` is
+// counted from 0 in that position's list. A refusal changes nothing.
 pub fn LimitedDecoder.pick<Candidate: Owned + Copy>(
   edit self,
   position: Int,

@@ -6,7 +6,7 @@ import ./trellis { Cell }
 
 part proofs/priced
 
-// `place` is the candidate's index in its list, and `steps` prices the transition from each place
+// `place` is where the candidate is in its list, and `steps` prices the transition from each place
 // at the position before. What no path reaches isn't priced: a step from there is none, and its
 // `price` is 0. Ruling paths out can't make it reachable, so neither is ever used.
 pub data Priced<Candidate> { candidate: Candidate, place: Size, price: Int, steps: List<Int?> }

@@ -46,11 +46,11 @@ pub fn decode_as_stream<Candidate: Owned + Copy>(
       fail refusal
     }
 
-    prove every index, entry in decoder.cells() {
+    prove every place, entry in decoder.cells() {
       if entry is some(cell) {
         identical(
-          trellis.walk_back(positions, columns + [decoder.cells()], position + 1, index),
-          trellis.walk_back(positions, columns, position, cell.parent) + [candidates[index]],
+          trellis.walk_back(positions, columns + [decoder.cells()], position + 1, place),
+          trellis.walk_back(positions, columns, position, cell.parent) + [candidates[place]],
         )
       }
     } by {

@@ -11,7 +11,7 @@ part proofs/ranking, proofs/ranked_paths, proofs/steady_prices
 
 // A candidate, by its place. The end of the sequence is a node too, just past the last position,
 // and every last candidate steps into it for free.
-type Node { position: Size, index: Size }
+type Node { position: Size, place: Size }
 
 // A node only gets an entry in `opened` when its second path is needed. Its first is in `columns`.
 pub type Ranking<Candidate: Equal> {
@@ -55,7 +55,7 @@ internal fn Ranking.find<Candidate: Equal, E>(
   claim if succeeds { @is_priced_by(transition_cost) }
   claim if (old self).is_steady(candidate_cost, transition_cost) { prices_changed never called }
 
-  end = Node { position: @positions.size, index: 0 }
+  end = Node { position: @positions.size, place: 0 }
   @open(end, candidate_cost, transition_cost)
   for found in 1..count {
     invariant @has_trellis_of(old self)
@@ -107,7 +107,7 @@ fn Ranking.open<Candidate: Equal, E>(
     step = if node.position == @positions.size {
       0
     } else {
-      transition_cost(@positions[before][parent], @positions[node.position][node.index])
+      transition_cost(@positions[before][parent], @positions[node.position][node.place])
         else continue
     }
 
@@ -124,9 +124,9 @@ fn Ranking.open<Candidate: Equal, E>(
 
   // A node's first path is read from its cell, and the others from its ways. If those disagreed, a
   // path could be listed twice, or at the wrong cost.
-  if node.position < @columns.size and @columns[node.position][node.index] is some(cell) {
+  if node.position < @columns.size and @columns[node.position][node.place] is some(cell) {
     first = started.last()
-    total = first.cost + candidate_cost(@positions[node.position][node.index])
+    total = first.cost + candidate_cost(@positions[node.position][node.place])
     if first.parent != cell.parent or total != cell.total { prices_changed() }
   }
 
@@ -170,12 +170,12 @@ fn Ranking.extend<Candidate: Equal, E>(
     proof chain_grows(
       waiting,
       node,
-      Node { position: node.position - 1, index: last.parent },
+      Node { position: node.position - 1, place: last.parent },
       target,
       @opened,
     )
     waiting.push(node)
-    node = Node { position: node.position - 1, index: last.parent }
+    node = Node { position: node.position - 1, place: last.parent }
     proof if @is_right_for(candidate_cost, transition_cost) {
       costs_have_room(self, candidate_cost, transition_cost)
     }
@@ -244,7 +244,7 @@ fn Ranking.advance(edit self, node: Node) {
   spec earlier = @opened
   before = node.position - 1
   last = @ways_of(node).last()
-  successor = @successor(Node { position: before, index: last.parent }, last)
+  successor = @successor(Node { position: before, place: last.parent }, last)
   parents = @positions[before]
   @ways_of(node).advance(successor, parents)
   proof if earlier.get(node) is some(was) and @opened.get(node) is some(now) {
@@ -253,40 +253,40 @@ fn Ranking.advance(edit self, node: Node) {
   }
 }
 
-// Returns the index at each position of the path that takes this way into the end.
-internal fn Ranking.indexes_along(self, last: Way) -> List<Size> {
+// Returns the place at each position of the path that takes this way into the end.
+internal fn Ranking.places_along(self, last: Way) -> List<Size> {
   proved require @has_path(@positions.size - 1, last.parent, last.rank)
 
   claim result.size == @positions.size and @whole_path(last).size == @positions.size
-  claim every at, index in result {
-    index < @positions[at].size and identical(@positions[at][index], @whole_path(last)[at])
+  claim every at, place in result {
+    place < @positions[at].size and identical(@positions[at][place], @whole_path(last)[at])
   }
 
   spec whole = @whole_path(last)
-  var indexes = List<Size>(), index = last.parent, rank = last.rank
-  proof path_size(self, @positions.size - 1, index, rank)
+  var places = List<Size>(), place = last.parent, rank = last.rank
+  proof path_size(self, @positions.size - 1, place, rank)
   for position in reverse 0..@positions.size {
-    invariant indexes.size == @positions.size - position
+    invariant places.size == @positions.size - position
     invariant if position > 0 {
-      @has_path(position - 1, index, rank)
-        and identical(@path(position - 1, index, rank), whole[..position])
+      @has_path(position - 1, place, rank)
+        and identical(@path(position - 1, place, rank), whole[..position])
     }
 
-    invariant every back, picked in indexes {
+    invariant every back, picked in places {
       at = @positions.size - 1 - back
       picked < @positions[at].size and identical(@positions[at][picked], whole[at])
     }
 
-    proof path_unfolds(self, position, index, rank)
-    indexes.push(index)
+    proof path_unfolds(self, position, place, rank)
+    places.push(place)
     if rank == 0 {
-      index = trellis.parent_of(@columns[position], index)
+      place = trellis.parent_of(@columns[position], place)
     } else {
-      way = @ways_of(Node { position, index }).found[rank]
-      (index, rank) = (way.parent, way.rank)
+      way = @ways_of(Node { position, place }).found[rank]
+      (place, rank) = (way.parent, way.rank)
     }
   }
 
-  indexes.reverse()
-  indexes
+  places.reverse()
+  places
 }

@@ -1,11 +1,13 @@
 // One step of the Viterbi algorithm. Every way of decoding goes through it, so that they all break
 // ties alike.
+//
+// Throughout the package, a candidate's place is where it is in its position's list, from 0.
 
 import ./rules { longest_stream }
 
 part proofs/trellis
 
-// The cheapest path that ends at some candidate. `parent` is the index of the candidate that the
+// The cheapest path that ends at some candidate. `parent` is the place of the candidate that the
 // path picks at the position before, and means nothing at the first position.
 //
 // A position adds two Ints to a total, so an i128 has room for 2^63 positions at any prices.
@@ -37,9 +39,9 @@ internal fn next_column<Candidate, E>(
 
   var column = Column()
   column.reserve(candidates.size)
-  for at, candidate in candidates {
+  for place, candidate in candidates {
     // Each cell so far is the cheapest way to its candidate.
-    invariant every done in 0..at {
+    invariant every done in 0..place {
       is_cell(
         column[done],
         previous,
@@ -62,21 +64,21 @@ internal fn next_column<Candidate, E>(
 }
 
 // Returns the cheapest way to go on from one of these cells, where `step_cost` prices the step from
-// each index. A tie goes to the lowest index. With no cells, the sequence starts here, for free.
+// each place. A tie goes to the lowest place. With no cells, the sequence starts here, for free.
 fn cheapest_arrival<E>(cells: [Cell?], step_cost: fn(Size) -> Int? fails E) -> Cell? fails E {
   proved require has_room(cells, longest_stream)
 
   claim if succeeds and result is some(cell) { continues(cell, cells, 1) }
   claim if succeeds and cells.size == 0 { result == Cell { total: 0, parent: 0 } }
   claim if succeeds and cells.size > 0 {
-    is_cheapest(result, cells, cells.size, index => step_cost(index) catch _ { none }, 0)
+    is_cheapest(result, cells, cells.size, place => step_cost(place) catch _ { none }, 0)
   }
 
   if cells.is_empty() { return Cell { total: 0, parent: 0 } }
 
   var cheapest: Cell? = none
   for parent, entry in cells {
-    invariant is_cheapest(cheapest, cells, parent, index => step_cost(index) catch _ { none }, 0)
+    invariant is_cheapest(cheapest, cells, parent, place => step_cost(place) catch _ { none }, 0)
 
     cell = entry else continue
     step = step_cost(parent) else continue
@@ -89,13 +91,13 @@ fn cheapest_arrival<E>(cells: [Cell?], step_cost: fn(Size) -> Int? fails E) -> C
 }
 
 // Returns the column with every candidate but this one ruled out.
-pub fn only(cells: [Cell?], place: Size) -> Column {
-  List.filled_by(cells.size, index => if index == place { cells[index] } else { none })
+pub fn only(cells: [Cell?], kept: Size) -> Column {
+  List.filled_by(cells.size, place => if place == kept { cells[place] } else { none })
 }
 
-// Returns the index of each reachable candidate, for `follow` to carry forward.
+// Returns the place of each reachable candidate, for `follow` to carry forward.
 pub fn own_places(cells: [Cell?]) -> List<Size?> {
-  List.filled_by(cells.size, index => if cells[index] is none { none } else { index })
+  List.filled_by(cells.size, place => if cells[place] is none { none } else { place })
 }
 
 // Given the place that each path to the position before picks at some earlier one, returns the same
@@ -106,7 +108,7 @@ pub fn follow(places: [Size?], cells: [Cell?]) -> List<Size?> {
 
 pub fn is_reachable(cells: [Cell?]) -> Bool { cells.any(cell => cell is not none) }
 
-// Returns the cost of the cheapest path that ends in this column, with its last index as `parent`.
+// Returns the cost of the cheapest path that ends in this column, with its last place as `parent`.
 internal fn cheapest_end(cells: [Cell?]) -> Cell {
   proved require has_room(cells, longest_stream)
   proved require cells.size == 0 or any cell in cells { cell is not none }
@@ -116,11 +118,11 @@ internal fn cheapest_end(cells: [Cell?]) -> Cell {
   cheapest_arrival(cells, _ => 0) else panic("an unreachable position is never kept")
 }
 
-// Returns just that last index.
+// Returns just that last place.
 internal fn cheapest_place(cells: [Cell?]) -> Size {
   proved require has_room(cells, longest_stream) and any cell in cells { cell is not none }
 
-  claim result == cheapest_index(cells)
+  claim result == place_of_cheapest(cells)
   claim cells.get(result) is some(some(cell))
     and is_cheapest_end(Cell { total: cell.total, parent: result }, cells)
 
@@ -129,33 +131,33 @@ internal fn cheapest_place(cells: [Cell?]) -> Size {
   end.parent
 }
 
-// Returns the index that the cheapest path to this candidate picks at the position before.
-pub fn parent_of(cells: [Cell?], index: Size) -> Size {
-  cells[index]?.parent else panic("a path only passes through reachable candidates")
+// Returns the place that the cheapest path to this candidate picks at the position before.
+pub fn parent_of(cells: [Cell?], place: Size) -> Size {
+  cells[place]?.parent else panic("a path only passes through reachable candidates")
 }
 
-// Returns the choices of the cheapest path that ends at this index of the last position.
+// Returns the choices of the cheapest path that ends at this place of the last position.
 internal fn path_to<Candidate: Copy>(
   positions: [List<Candidate>],
   columns: [Column],
-  last_index: Size,
+  last_place: Size,
 ) -> List<Candidate> {
   require positions.size == columns.size
   proved require is_well_formed(columns, positions)
-  proved require columns.size > 0 and has_cell(columns[columns.size - 1], last_index)
+  proved require columns.size > 0 and has_cell(columns[columns.size - 1], last_place)
 
-  claim identical(result, walk_back(positions, columns, columns.size, last_index))
+  claim identical(result, walk_back(positions, columns, columns.size, last_place))
 
-  var choices = List<Candidate>(), index = last_index
+  var choices = List<Candidate>(), place = last_place
   for position in reverse 0..positions.size {
-    invariant position == 0 or has_cell(columns[position - 1], index)
+    invariant position == 0 or has_cell(columns[position - 1], place)
     invariant identical(
-      walk_back(positions, columns, position, index) + choices.reversed(),
-      walk_back(positions, columns, columns.size, last_index),
+      walk_back(positions, columns, position, place) + choices.reversed(),
+      walk_back(positions, columns, columns.size, last_place),
     )
 
-    choices.push(positions[position][index])
-    index = parent_of(columns[position], index)
+    choices.push(positions[position][place])
+    place = parent_of(columns[position], place)
   }
 
   choices.reverse()

@@ -144,13 +144,13 @@ pub fn ranked<Candidate: Copy + Equal, E>(
       path.cost == found[rank].cost and identical(path.choices, search.whole_path(found[rank]))
     }
 
-    indexes = search.indexes_along(way)
+    places = search.places_along(way)
     var choices = List<Candidate>()
-    choices.reserve(indexes.size)
-    for at, index in indexes {
+    choices.reserve(places.size)
+    for at, place in places {
       invariant identical(choices, search.whole_path(way)[..at])
 
-      choices.push(positions[at][index])
+      choices.push(positions[at][place])
     }
 
     paths.push(Path { choices, cost: way.cost })

@@ -15,20 +15,18 @@ pub type Ways {
   pub readonly frontier: Frontier,
   pub readonly firsts: ProofOnly<List<Way?>>,
   pub readonly repeats: ProofOnly<List<Bool>>,
-  pub readonly places: ProofOnly<List<List<Size>>>,
+  pub readonly slots: ProofOnly<List<List<Size>>>,
 }
-  claim @firsts.size == @places.size,
-    @repeats.size == @places.size,
-    @frontier.heads.size == @places.size
+  claim @firsts.size == @slots.size,
+    @repeats.size == @slots.size,
+    @frontier.heads.size == @slots.size
   claim @found.size > 0 and is_top(@found[0], @firsts) and @found[0].rank == 0
-  claim is_cheapest_first(@found) and is_placed(@found, @places)
+  claim is_cheapest_first(@found) and has_slots(@found, @slots)
   claim every parent, repeats in @repeats {
-    if repeats {
-      @places[parent].size == 0 and @frontier.heads[parent] is none
-    }
+    if repeats { @slots[parent].size == 0 and @frontier.heads[parent] is none }
   }
   claim @frontier.size() == 0 or is_top(@found[@found.size - 1], @frontier.heads)
-  claim are_next(@frontier.heads, @places, @found[@found.size - 1].parent)
+  claim are_next(@frontier.heads, @slots, @found[@found.size - 1].parent)
 
 // Starts from the cheapest way through each parent that has one. Returns none if none has.
 internal fn Ways.start(take ways: List<Way>, firsts: ProofOnly<List<Way?>>) -> Ways? {
@@ -50,13 +48,13 @@ internal fn Ways.start(take ways: List<Way>, firsts: ProofOnly<List<Way?>>) -> W
   next = Frontier.new(ways, firsts)
   first = try next.peek()
   spec nowhere: List<Size> = []
-  spec places = firsts.map(_ => nowhere).with_item_at(first.parent, [0])
+  spec slots = firsts.map(_ => nowhere).with_item_at(first.parent, [0])
   Ways {
     found: [first],
     frontier: next,
     firsts,
     repeats: proof_only(firsts.map(_ => false)),
-    places: proof_only(places),
+    slots: proof_only(slots),
   }
 }
 
@@ -86,7 +84,7 @@ internal fn Ways.advance<Candidate: Equal>(edit self, successor: i128?, parents:
 
     invariant @repeats.size == offered.size and every parent, repeats in @repeats {
       if repeats {
-        @places[parent].size == 0
+        @slots[parent].size == 0
           and @frontier.heads[parent] is none
           and any taken in @found { parents[taken.parent] == parents[parent] }
       } else {
@@ -98,8 +96,8 @@ internal fn Ways.advance<Candidate: Equal>(edit self, successor: i128?, parents:
 
     if way.rank > 0 or not is_repeat(@found, parents, way.parent) {
       // A parent that offers its second way has had its first taken.
-      prove if way.rank > 0 { @found[@places[way.parent][0]].parent == way.parent }
-      @places = proof_only(@places.with_item_at(way.parent, @places[way.parent] + [@found.size]))
+      prove if way.rank > 0 { @found[@slots[way.parent][0]].parent == way.parent }
+      @slots = proof_only(@slots.with_item_at(way.parent, @slots[way.parent] + [@found.size]))
       return @found.push(way)
     }
 

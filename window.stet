@@ -64,9 +64,9 @@ internal fn Window.add(edit self, take candidates: List<Candidate>, take cells: 
 
   claim @size() == (old self).size() + 1 and @extends(old self)
   claim identical(@newest().candidates, old candidates) and @newest().cells == old cells
-  claim every index, entry in old cells {
+  claim every place, entry in old cells {
     if entry is some(cell) {
-      identical(@path(index), (old self).path(cell.parent) + [(old candidates)[index]])
+      identical(@path(place), (old self).path(cell.parent) + [(old candidates)[place]])
     }
   }
 
@@ -128,24 +128,24 @@ fn update_marks<Candidate: Owned>(edit layers: Deque<Layer<Candidate>>) {
 
 // Marks the candidates that the surviving paths pick at the position before, which has `count`.
 fn Layer.surviving_parents(self, count: Size) -> List<Bool> {
-  proved require every index, survives in @survives {
+  proved require every place, survives in @survives {
     if survives {
-      @cells.get(index) is some(some(cell)) and cell.parent < count
+      @cells.get(place) is some(some(cell)) and cell.parent < count
     }
   }
 
   claim result.size == count
   claim every parent in 0..count {
-    result[parent] == any index in 0..@survives.size { @leads_from(parent, index) }
+    result[parent] == any place in 0..@survives.size { @leads_from(parent, place) }
   }
 
   var marks = List.filled(count, false)
-  for index, survives in @survives {
+  for place, survives in @survives {
     invariant every parent in 0..count {
-      marks[parent] == any done in 0..index { @leads_from(parent, done) }
+      marks[parent] == any done in 0..place { @leads_from(parent, done) }
     }
 
-    if survives { marks[trellis.parent_of(@cells, index)] = true }
+    if survives { marks[trellis.parent_of(@cells, place)] = true }
   }
 
   marks
@@ -159,7 +159,7 @@ pub fn Window.take_agreed<Candidate: Owned + Copy>(edit self) -> List<Candidate>
   claim if result.size == 0 { identical(self, old self) }
 
   var choices = List<Candidate>()
-  while @pending.first() is some(oldest) and oldest.agreed is some(index) {
+  while @pending.first() is some(oldest) and oldest.agreed is some(place) {
     // Every surviving path begins with the choices that have been taken.
     invariant is_marked(@pending.items()) and @continues(old self, choices)
     invariant choices.size + @size() == (old self).size()
@@ -167,10 +167,10 @@ pub fn Window.take_agreed<Candidate: Owned + Copy>(edit self) -> List<Candidate>
     invariant @decided.is_start_of(@pending.items()) and @is_end_of(old self)
     invariant are_linked(@decided.cells, @pending.items())
 
-    proof walks_start_at_mark(@pending.items(), @pending.size, index)
-    proof taken_grows(old self, choices.size, index)
+    proof walks_start_at_mark(@pending.items(), @pending.size, place)
+    proof taken_grows(old self, choices.size, place)
     @decided = @pending.remove(0)
-    choices.push(@decided.candidates[index])
+    choices.push(@decided.candidates[place])
   }
 
   proof unagreed_paths_disagree(self)
@@ -184,27 +184,27 @@ fn only_mark(marks: [Bool]) -> Size? {
   if marks[first + 1..].has(true) { none } else { first }
 }
 
-// Returns the pending choices of the surviving path that ends at this index. `choice_of` copies
+// Returns the pending choices of the surviving path that ends at this place. `choice_of` copies
 // out just the part of a candidate that's wanted, since the rest may be far larger.
 internal fn Window.path_to<Candidate: Owned, Choice: Owned>(
   self,
-  last_index: Size,
+  last_place: Size,
   choice_of: pure fn(Candidate) -> Choice,
 ) -> List<Choice> {
-  proved require @size() == 0 or trellis.has_cell(@newest().cells, last_index)
+  proved require @size() == 0 or trellis.has_cell(@newest().cells, last_place)
 
-  claim identical(result, @path(last_index).map(choice_of))
+  claim identical(result, @path(last_place).map(choice_of))
 
-  var choices = List<Choice>(), index = last_index
+  var choices = List<Choice>(), place = last_place
   for at in reverse 0..@pending.size {
-    invariant at == 0 or @pending[at - 1].survives.get(index) == true
+    invariant at == 0 or @pending[at - 1].survives.get(place) == true
     invariant identical(
-      walk_back(@pending.items(), at, index).map(choice_of) + choices.reversed(),
-      @path(last_index).map(choice_of),
+      walk_back(@pending.items(), at, place).map(choice_of) + choices.reversed(),
+      @path(last_place).map(choice_of),
     )
 
-    choices.push(choice_of(@pending[at].candidates[index]))
-    index = trellis.parent_of(@pending[at].cells, index)
+    choices.push(choice_of(@pending[at].candidates[place]))
+    place = trellis.parent_of(@pending[at].cells, place)
   }
 
   choices.reverse()

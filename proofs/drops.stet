@@ -12,26 +12,26 @@ spec fn are_linked<Candidate: Owned>(start: [Cell?], layers: [Layer<Candidate>])
   }
 }
 
-// The place that the path to this index of layer `at` picks in layer `from`. Layers are numbered
+// The place that the path to this place of layer `at` picks in layer `from`. Layers are numbered
 // as in `Window.layer`.
 spec fn place_in<Candidate: Owned>(
   layers: [Layer<Candidate>],
   from: Int,
   at: Int,
-  index: Int,
+  place: Int,
 ) -> Int {
-  if at <= from or at <= 0 or at > layers.size { return index }
-  cell = (layers[at - 1].cells.get(index) else none) else return index
+  if at <= from or at <= 0 or at > layers.size { return place }
+  cell = (layers[at - 1].cells.get(place) else none) else return place
   place_in(layers, from, at - 1, cell.parent)
 }
 
 // These are the places that the paths to layer `at` pick in layer `from`.
 pub spec fn Window.has_places(self, places: [Size?], from: Int, at: Int) -> Bool {
-  places.size == @layer(at).cells.size and every index, entry in places {
-    if entry is some(place) {
-      @layer(at).cells[index] is not none and place == place_in(@pending.items(), from, at, index)
+  places.size == @layer(at).cells.size and every place, entry in places {
+    if entry is some(picked) {
+      @layer(at).cells[place] is not none and picked == place_in(@pending.items(), from, at, place)
     } else {
-      @layer(at).cells[index] is none
+      @layer(at).cells[place] is none
     }
   }
 }
@@ -40,9 +40,9 @@ pub spec fn Window.has_places(self, places: [Size?], from: Int, at: Int) -> Bool
 pub spec fn Window.agrees_at(self, at: Int) -> Bool {
   opaque
 
-  every index, cell in @layer(at).cells {
-    if cell is not none and @decided.agreed is some(place) {
-      place_in(@pending.items(), 0, at, index) == place
+  every place, cell in @layer(at).cells {
+    if cell is not none and @decided.agreed is some(emitted) {
+      place_in(@pending.items(), 0, at, place) == emitted
     }
   }
 }
@@ -62,23 +62,23 @@ spec fn Layer.is_whole(self) -> Bool {
   @cells.size > 0
     and @cells.size == @candidates.size
     and @cells.size == @survives.size
-    and every index, mark in @survives {
-      if mark { @cells[index] is not none }
+    and every place, mark in @survives {
+      if mark { @cells[place] is not none }
     }
 }
 
 // The layer before has just the marks that this one's paths need.
 spec fn Layer.fits_marks_of(self, before: Layer<Candidate>) -> Bool {
-  @needs_marks_of(before) and every index, entry in @cells {
-    if @survives.get(index) == true and entry is some(cell) {
+  @needs_marks_of(before) and every place, entry in @cells {
+    if @survives.get(place) == true and entry is some(cell) {
       cell.parent < before.survives.size and before.survives[cell.parent]
     }
   }
 }
 
 spec fn Layer.has_no_more_marks(self, earlier: Layer<Candidate>) -> Bool {
-  every index, mark in @survives {
-    if mark { earlier.survives.get(index) == true }
+  every place, mark in @survives {
+    if mark { earlier.survives.get(place) == true }
   }
 }
 
@@ -86,8 +86,8 @@ spec fn Layer.has_no_more_marks(self, earlier: Layer<Candidate>) -> Bool {
 spec fn is_marked_but_for<Candidate: Owned>(layers: [Layer<Candidate>], seam: Int) -> Bool {
   layers.size > 0
     and (every layer in layers { layer.is_whole() })
-    and (every index, cell in layers[layers.size - 1].cells {
-      cell is none or layers[layers.size - 1].survives.get(index) == true
+    and (every place, cell in layers[layers.size - 1].cells {
+      cell is none or layers[layers.size - 1].survives.get(place) == true
     })
     and every at in 1..layers.size { at == seam or layers[at].fits_marks_of(layers[at - 1]) }
 }
@@ -106,7 +106,7 @@ proof fn seam_moves_back<Candidate: Owned>(
   require layers[at].survives.size == layers[at].cells.size
   require every parent, mark in layers[at].survives {
     mark
-      == any index in 0..earlier[at + 1].survives.size { earlier[at + 1].leads_from(parent, index) }
+      == any place in 0..earlier[at + 1].survives.size { earlier[at + 1].leads_from(parent, place) }
   }
 
   claim is_marked_but_for(layers, at) and has_same_paths(layers, earlier)
@@ -119,14 +119,14 @@ proof fn seam_moves_back<Candidate: Owned>(
 proof fn same_places<A: Owned, B: Owned>(a: [Layer<A>], b: [Layer<B>], from: Int, at: Int) {
   require 0 <= at <= a.size, at <= b.size, every other in 0..at { a[other].cells == b[other].cells }
 
-  claim every index: Size { place_in(a, from, at, index) == place_in(b, from, at, index) }
-  claim every index: Size { origin(a, at, index) == origin(b, at, index) }
+  claim every place: Size { place_in(a, from, at, place) == place_in(b, from, at, place) }
+  claim every place: Size { origin(a, at, place) == origin(b, at, place) }
 
   if at > 0 { same_places(a, b, from, at - 1) }
 }
 
 pub proof fn same_agreement_at<A: Owned, B: Owned>(a: Window<A>, b: Window<B>, at: Int) {
-  require 0 <= at <= a.size(), at <= b.size(), a.last_place() == b.last_place()
+  require 0 <= at <= a.size(), at <= b.size(), a.emitted_place() == b.emitted_place()
   require every other in 0..=at { a.layer(other).cells == b.layer(other).cells }
 
   claim a.agrees_at(at) == b.agrees_at(at)
@@ -159,18 +159,18 @@ pub proof fn layer_is_linked<Candidate: Owned>(window: Window<Candidate>, at: In
 }
 
 // If the marked paths to some layer all go on from this place, so do those to the first.
-proof fn marks_start_at<Candidate: Owned>(layers: [Layer<Candidate>], at: Int, place: Int) {
+proof fn marks_start_at<Candidate: Owned>(layers: [Layer<Candidate>], at: Int, emitted: Int) {
   require 1 <= at <= layers.size, is_marked(layers)
   require every other in 1..layers.size { layers[other].needs_marks_of(layers[other - 1]) }
-  require every index, mark in layers[at - 1].survives {
-    if mark { place_in(layers, 0, at, index) == place }
+  require every place, mark in layers[at - 1].survives {
+    if mark { place_in(layers, 0, at, place) == emitted }
   }
 
-  claim every index, entry in layers[0].cells {
-    if layers[0].survives.get(index) == true and entry is some(cell) { cell.parent == place }
+  claim every place, entry in layers[0].cells {
+    if layers[0].survives.get(place) == true and entry is some(cell) { cell.parent == emitted }
   }
 
-  if at > 1 { marks_start_at(layers, at - 1, place) }
+  if at > 1 { marks_start_at(layers, at - 1, emitted) }
 }
 
 // A push that emits nothing leaves one more position that can be dropped.
@@ -190,9 +190,9 @@ pub proof fn quiet_push_is_droppable<Candidate: Owned>(
 proof fn survivors_agree<Candidate: Owned>(window: Window<Candidate>, at: Int) {
   require 0 <= at <= window.size()
 
-  claim every index, mark in window.layer(at).survives {
-    if mark and window.last_place() is some(place) {
-      place_in(window.pending.items(), 0, at, index) == place
+  claim every place, mark in window.layer(at).survives {
+    if mark and window.emitted_place() is some(emitted) {
+      place_in(window.pending.items(), 0, at, place) == emitted
     }
   }
 

@@ -66,7 +66,7 @@ spec fn Window.dies_out<Candidate: Owned, E>(
 
 // The place that the cheapest path to layer `at` picks in layer `from`.
 pub spec fn Window.guessed_place(self, from: Int, at: Int) -> Int {
-  place_in(@pending.items(), from, at, trellis.cheapest_index(@layer(at).cells))
+  place_in(@pending.items(), from, at, trellis.place_of_cheapest(@layer(at).cells))
 }
 
 // For how many layers before `at` the cheapest path has picked the same place in layer `from`.
@@ -232,9 +232,9 @@ pub proof fn shorter_can_keep<Candidate: Owned, E>(
 }
 
 // The marked paths to layer `at` all pick this place in layer `from`.
-spec fn Window.marks_pass(self, from: Int, at: Int, place: Int) -> Bool {
-  every index, mark in @layer(at).survives {
-    if mark { place_in(@pending.items(), from, at, index) == place }
+spec fn Window.marks_pass(self, from: Int, at: Int, passed: Int) -> Bool {
+  every place, mark in @layer(at).survives {
+    if mark { place_in(@pending.items(), from, at, place) == passed }
   }
 }
 
@@ -283,9 +283,9 @@ proof fn places_shift<Candidate: Owned>(
 
   require rest.is_end_of(whole), 0 <= at <= rest.size()
 
-  claim every index: Size {
-    place_in(rest.pending.items(), 0, at, index)
-      == place_in(whole.pending.items(), taken, taken + at, index)
+  claim every place: Size {
+    place_in(rest.pending.items(), 0, at, place)
+      == place_in(whole.pending.items(), taken, taken + at, place)
   }
 
   prove identical(rest.layer(at), whole.layer(taken + at))
@@ -301,7 +301,7 @@ proof fn droppable_is_agreed<Candidate: Owned>(
   spec taken = longer.size() - rest.size()
 
   require longer.extends(shorter), rest.is_end_of(longer), taken > 0
-  require rest.can_drop(1), rest.last_place() == place
+  require rest.can_drop(1), rest.emitted_place() == place
 
   claim shorter.layer(taken).agreed == place
 
@@ -327,8 +327,8 @@ proof fn rest_extends<Candidate: Owned>(
 
   taken = longer.size() - a.size()
   prove identical(a.layer(0), longer.layer(taken))
-  prove a.last_place() is not none
-  place = a.last_place() else 0
+  prove a.emitted_place() is not none
+  place = a.emitted_place() else 0
   droppable_is_agreed(a, longer, shorter, place)
   agreement_goes_back(shorter, taken, place)
   if taken < shorter.size() and shorter.layer(taken + 1).agreed is some(next) {

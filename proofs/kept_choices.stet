@@ -28,23 +28,23 @@ spec fn starts_from<Candidate: Owned, E>(
 ) -> Bool {
   if emitted.size == 0 { return window.layer(0).cells.size == 0 }
 
-  window.last_place() is some(place)
+  window.emitted_place() is some(place)
     and ends_at(window.layer(0), place, emitted, candidate_cost, transition_cost)
 }
 
 // The sequence ends with this layer's candidate, and costs the total in its cell.
 spec fn ends_at<Candidate: Owned, E>(
   layer: Layer<Priced<Candidate>>,
-  index: Int,
+  place: Int,
   sequence: [Candidate],
   candidate_cost: fn(Candidate) -> Int fails E,
   transition_cost: fn(Candidate, Candidate) -> Int? fails E,
 ) -> Bool {
   sequence.size > 0
-    and 0 <= index < layer.candidates.size
-    and index < layer.cells.size
-    and identical(layer.candidates[index].candidate, sequence[sequence.size - 1])
-    and layer.cells[index] is some(cell)
+    and 0 <= place < layer.candidates.size
+    and place < layer.cells.size
+    and identical(layer.candidates[place].candidate, sequence[sequence.size - 1])
+    and layer.cells[place] is some(cell)
     and cell.total == cost_of(sequence, candidate_cost, transition_cost)
 }
 
@@ -97,21 +97,21 @@ proof fn path_is_real<Candidate: Owned, E>(
   positions: [List<Candidate>],
   emitted: [Candidate],
   at: Int,
-  index: Int,
+  place: Int,
   candidate_cost: fn(Candidate) -> Int fails E,
   transition_cost: fn(Candidate, Candidate) -> Int? fails E,
 ) {
-  spec choices = emitted + priced.candidates_of(window.path_at(at, index))
+  spec choices = emitted + priced.candidates_of(window.path_at(at, place))
 
   require tracks(window, positions, emitted, candidate_cost, transition_cost)
   require window.is_joined(priced.price, priced.step)
-  require 0 <= at <= window.size(), emitted.size + at > 0, window.survives(at, index)
+  require 0 <= at <= window.size(), emitted.size + at > 0, window.survives(at, place)
 
   claim choices.size == emitted.size + at and is_allowed(positions, choices, transition_cost)
-  claim ends_at(window.layer(at), index, choices, candidate_cost, transition_cost)
+  claim ends_at(window.layer(at), place, choices, candidate_cost, transition_cost)
 
-  if at > 0 and window.layer(at).cells[index] is some(cell) {
-    offer = window.layer(at).candidates[index]
+  if at > 0 and window.layer(at).cells[place] is some(cell) {
+    offer = window.layer(at).candidates[place]
     before = emitted + priced.candidates_of(window.path_at(at - 1, cell.parent))
     prove identical(choices, before + [offer.candidate])
     prove identical(choices[..choices.size - 1], before)
@@ -128,16 +128,16 @@ proof fn path_is_real<Candidate: Owned, E>(
 // The sequence ends with one of this layer's reachable candidates, and costs at least its total.
 spec fn is_matched<Candidate: Owned, E>(
   layer: Layer<Priced<Candidate>>,
-  index: Int,
+  place: Int,
   sequence: [Candidate],
   candidate_cost: fn(Candidate) -> Int fails E,
   transition_cost: fn(Candidate, Candidate) -> Int? fails E,
 ) -> Bool {
   sequence.size > 0
-    and 0 <= index < layer.candidates.size
-    and index < layer.cells.size
-    and identical(layer.candidates[index].candidate, sequence[sequence.size - 1])
-    and layer.cells[index] is some(cell)
+    and 0 <= place < layer.candidates.size
+    and place < layer.cells.size
+    and identical(layer.candidates[place].candidate, sequence[sequence.size - 1])
+    and layer.cells[place] is some(cell)
     and cell.total <= cost_of(sequence, candidate_cost, transition_cost)
 }
 
@@ -158,8 +158,8 @@ proof fn nothing_kept_is_cheaper<Candidate: Owned, E>(
   require 0 <= at <= window.size(), last >= 0, identical(other[..emitted.size], emitted)
   require is_allowed(positions, other, transition_cost)
 
-  claim any index in 0..window.layer(at).cells.size {
-    is_matched(window.layer(at), index, other, candidate_cost, transition_cost)
+  claim any place in 0..window.layer(at).cells.size {
+    is_matched(window.layer(at), place, other, candidate_cost, transition_cost)
   }
 
   if at > 0 {
@@ -174,15 +174,15 @@ proof fn nothing_kept_is_cheaper<Candidate: Owned, E>(
       )
     }
 
-    prove every index, candidate in positions[last] {
+    prove every place, candidate in positions[last] {
       if identical(candidate, other[last]) {
-        is_matched(window.layer(at), index, other, candidate_cost, transition_cost)
+        is_matched(window.layer(at), place, other, candidate_cost, transition_cost)
       }
     } by {
-      offer = window.layer(at).candidates[index]
+      offer = window.layer(at).candidates[place]
       before = window.layer(at - 1)
       prove trellis.is_cell(
-        window.layer(at).cells[index],
+        window.layer(at).cells[place],
         before.candidates,
         before.cells,
         offer,
@@ -218,8 +218,8 @@ proof fn rest_tracks<Candidate: Owned, E>(
 
   prove identical(rest.layer(0), window.layer(taken))
   if taken > 0 {
-    prove rest.last_place() is not none
-    if rest.last_place() is some(place) {
+    prove rest.emitted_place() is not none
+    if rest.emitted_place() is some(place) {
       path_is_real(window, positions, emitted, taken, place, candidate_cost, transition_cost)
     }
   } else {
@@ -435,14 +435,14 @@ proof fn ending_is_best<Candidate: Owned, E>(
 
   trellis_is_joined(window)
   cells = window.newest().cells
-  prove every index in 0..cells.size {
-    if trellis.is_cheapest_end(Cell { total: ending.total_cost, parent: index }, cells)
-        and identical(ending.choices, priced.candidates_of(window.path(index))) {
+  prove every place in 0..cells.size {
+    if trellis.is_cheapest_end(Cell { total: ending.total_cost, parent: place }, cells)
+        and identical(ending.choices, priced.candidates_of(window.path(place))) {
       choices.size == positions.size
         and is_allowed(positions, choices, transition_cost)
         and ending.total_cost == cost_of(choices, candidate_cost, transition_cost)
     }
   } by {
-    path_is_real(window, positions, emitted, window.size(), index, candidate_cost, transition_cost)
+    path_is_real(window, positions, emitted, window.size(), place, candidate_cost, transition_cost)
   }
 }

@@ -202,19 +202,19 @@ internal spec fn LimitedDecoder.is_dropped_from(self, earlier: LimitedDecoder<Ca
 // The ending is the rest of the cheapest surviving path.
 internal spec fn LimitedDecoder.ends_with(self, ending: Ending<Candidate>) -> Bool {
   cells = @decoder.cells()
-  any index in 0..max(cells.size, 1) {
-    trellis.is_cheapest_end(Cell { total: ending.total_cost, parent: index }, cells)
-      and identical(ending.choices, priced.candidates_of(@window().path(index)))
+  any place in 0..max(cells.size, 1) {
+    trellis.is_cheapest_end(Cell { total: ending.total_cost, parent: place }, cells)
+      and identical(ending.choices, priced.candidates_of(@window().path(place)))
   }
 }
 
 // The guess starts with these choices.
 internal spec fn LimitedDecoder.guess_starts_with(self, choices: [Candidate]) -> Bool {
   cells = @decoder.cells()
-  choices.size == 0 or any index in 0..cells.size {
-    path = priced.candidates_of(@window().path(index))
-    cells[index] is some(cell)
-      and trellis.is_cheapest_end(Cell { total: cell.total, parent: index }, cells)
+  choices.size == 0 or any place in 0..cells.size {
+    path = priced.candidates_of(@window().path(place))
+    cells[place] is some(cell)
+      and trellis.is_cheapest_end(Cell { total: cell.total, parent: place }, cells)
       and choices.size <= path.size
       and identical(choices, path[..choices.size])
   }

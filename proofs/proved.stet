@@ -7,8 +7,8 @@ spec fn is_untagged<Candidate>(
   tagged: [List<Offered<Candidate>>],
 ) -> Bool {
   plain.size == tagged.size and every at in 0..plain.size {
-    plain[at].size == tagged[at].size and every index in 0..plain[at].size {
-      identical(plain[at][index], tagged[at][index].candidate)
+    plain[at].size == tagged[at].size and every place in 0..plain[at].size {
+      identical(plain[at][place], tagged[at][place].candidate)
     }
   }
 }
@@ -21,10 +21,10 @@ proof fn walks_are_untagged<Candidate>(
 ) {
   require is_untagged(plain, tagged)
 
-  claim every index: Size {
+  claim every place: Size {
     identical(
-      trellis.walk_back(plain, columns, count, index),
-      trellis.walk_back(tagged, columns, count, index).map(offered => offered.candidate),
+      trellis.walk_back(plain, columns, count, place),
+      trellis.walk_back(tagged, columns, count, place).map(offered => offered.candidate),
     )
   }
 

@@ -10,11 +10,11 @@ spec fn step_into<Candidate, E>(
   transition_cost: fn(Candidate, Candidate) -> Int? fails E,
 ) -> Int? {
   if node.position >= positions.size { return 0 }
-  if node.position == 0 or node.index >= positions[node.position].size { return none }
+  if node.position == 0 or node.place >= positions[node.position].size { return none }
   if not (0 <= parent < positions[node.position - 1].size) { return none }
   rules.step(
     positions[node.position - 1][parent],
-    positions[node.position][node.index],
+    positions[node.position][node.place],
     transition_cost,
   )
 }
@@ -59,63 +59,63 @@ pub spec fn Ranking.is_right_for<Candidate: Equal, E>(
 }
 
 // The choices of the path of this rank into a candidate, up to and including that one.
-pub spec fn Ranking.path(self, position: Int, index: Int, rank: Int) -> [Candidate] {
+pub spec fn Ranking.path(self, position: Int, place: Int, rank: Int) -> [Candidate] {
   if rank <= 0 {
-    return trellis.walk_back(@positions, @columns, position + 1, index)
+    return trellis.walk_back(@positions, @columns, position + 1, place)
   }
 
-  if not (0 <= position < @positions.size and 0 <= index < @positions[position].size) { return [] }
-  entry = entry_at(@opened, position, index) else return []
+  if not (0 <= position < @positions.size and 0 <= place < @positions[position].size) { return [] }
+  entry = entry_at(@opened, position, place) else return []
   way = entry.found.get(rank) else return []
-  @path(position - 1, way.parent, way.rank) + [@positions[position][index]]
+  @path(position - 1, way.parent, way.rank) + [@positions[position][place]]
 }
 
 // The candidate is reachable, and has found a path of this rank.
-pub spec fn Ranking.has_path(self, position: Int, index: Int, rank: Int) -> Bool {
+pub spec fn Ranking.has_path(self, position: Int, place: Int, rank: Int) -> Bool {
   0 <= position < @columns.size
-    and trellis.has_cell(@columns[position], index)
-    and 0 <= rank < found_count(entry_at(@opened, position, index))
+    and trellis.has_cell(@columns[position], place)
+    and 0 <= rank < found_count(entry_at(@opened, position, place))
 }
 
-// The index and the rank that a path has at the position before.
-spec fn Ranking.step_back(self, position: Int, index: Int, rank: Int) -> (Int, Int) {
-  if not @has_path(position, index, rank) { return (0, 0) }
-  if rank > 0 and entry_at(@opened, position, index) is some(entry) {
+// The place and the rank that a path has at the position before.
+spec fn Ranking.step_back(self, position: Int, place: Int, rank: Int) -> (Int, Int) {
+  if not @has_path(position, place, rank) { return (0, 0) }
+  if rank > 0 and entry_at(@opened, position, place) is some(entry) {
     return (entry.found[rank].parent, entry.found[rank].rank)
   }
 
-  (@columns[position][index]?.parent else 0, 0)
+  (@columns[position][place]?.parent else 0, 0)
 }
 
 proof fn path_unfolds<Candidate: Equal>(
   ranking: Ranking<Candidate>,
   position: Int,
-  index: Int,
+  place: Int,
   rank: Int,
 ) {
-  spec back = ranking.step_back(position, index, rank)
+  spec back = ranking.step_back(position, place, rank)
 
-  require ranking.has_path(position, index, rank)
+  require ranking.has_path(position, place, rank)
 
   claim if position > 0 { ranking.has_path(position - 1, back.0, back.1) }
   claim identical(
-    ranking.path(position, index, rank),
-    ranking.path(position - 1, back.0, back.1) + [ranking.positions[position][index]],
+    ranking.path(position, place, rank),
+    ranking.path(position - 1, back.0, back.1) + [ranking.positions[position][place]],
   )
 }
 
 proof fn path_size<Candidate: Equal>(
   ranking: Ranking<Candidate>,
   position: Int,
-  index: Int,
+  place: Int,
   rank: Int,
 ) {
-  require ranking.has_path(position, index, rank)
+  require ranking.has_path(position, place, rank)
   decreases position
 
-  claim ranking.path(position, index, rank).size == position + 1
+  claim ranking.path(position, place, rank).size == position + 1
 
-  back = ranking.step_back(position, index, rank)
+  back = ranking.step_back(position, place, rank)
   if position > 0 { path_size(ranking, position - 1, back.0, back.1) }
 }
 
@@ -132,18 +132,18 @@ proof fn paths_take_ways<Candidate: Equal, E>(
   candidate_cost: fn(Candidate) -> Int fails E,
   transition_cost: fn(Candidate, Candidate) -> Int? fails E,
 ) {
-  spec candidate = ranking.positions[node.position][node.index]
+  spec candidate = ranking.positions[node.position][node.place]
   spec first = entry.found[0]
 
   require ranking.is_right_for(candidate_cost, transition_cost)
   require identical(ranking.opened.get(node), entry), node.position < ranking.positions.size
 
-  claim ranking.columns[node.position][node.index] is some(cell)
+  claim ranking.columns[node.position][node.place] is some(cell)
     and cell.parent == first.parent
     and cell.total == first.cost + rules.price(candidate, candidate_cost)
   claim every rank, way in entry.found {
     identical(
-      ranking.path(node.position, node.index, rank),
+      ranking.path(node.position, node.place, rank),
       ranking.path_before(node, way) + [candidate],
     )
   }
@@ -151,7 +151,7 @@ proof fn paths_take_ways<Candidate: Equal, E>(
   prove fits(entry, node, ranking.positions, ranking.columns)
   prove are_firsts(entry.firsts, node, ranking.positions, ranking.columns, transition_cost)
   prove trellis.is_cell(
-    ranking.columns[node.position][node.index],
+    ranking.columns[node.position][node.place],
     ranking.positions[node.position - 1],
     ranking.columns[node.position - 1],
     candidate,
@@ -164,27 +164,27 @@ proof fn paths_take_ways<Candidate: Equal, E>(
 proof fn path_is_real<Candidate: Equal, E>(
   ranking: Ranking<Candidate>,
   position: Int,
-  index: Int,
+  place: Int,
   rank: Int,
   candidate_cost: fn(Candidate) -> Int fails E,
   transition_cost: fn(Candidate, Candidate) -> Int? fails E,
 ) {
-  spec choices = ranking.path(position, index, rank)
-  spec source = entry_at(ranking.opened, position, index)
+  spec choices = ranking.path(position, place, rank)
+  spec source = entry_at(ranking.opened, position, place)
 
   require ranking.is_right_for(candidate_cost, transition_cost)
-  require 0 <= position < ranking.columns.size, trellis.has_cell(ranking.columns[position], index)
+  require 0 <= position < ranking.columns.size, trellis.has_cell(ranking.columns[position], place)
   require 0 <= rank < found_count(source)
   decreases position
 
   claim choices.size == position + 1
-    and identical(choices[position], ranking.positions[position][index])
+    and identical(choices[position], ranking.positions[position][place])
   claim rules.is_allowed(ranking.positions, choices, transition_cost)
-  claim ranking.columns[position][index] is some(cell)
+  claim ranking.columns[position][place] is some(cell)
     and cell.total + extra(source, rank) == rules.cost_of(choices, candidate_cost, transition_cost)
 
   if rank > 0 and source is some(entry) {
-    node = Node { position, index }
+    node = Node { position, place }
     way = entry.found[rank]
     paths_take_ways(ranking, node, entry, candidate_cost, transition_cost)
     prove is_real(way, entry, node, ranking.opened)
@@ -195,7 +195,7 @@ proof fn path_is_real<Candidate: Equal, E>(
       ranking.positions,
       ranking.columns,
       position + 1,
-      index,
+      place,
       candidate_cost,
       transition_cost,
     )
@@ -246,7 +246,7 @@ proof fn paths_differ<Candidate: Equal, E>(
   one = entry.found[a]
   other = entry.found[b]
   prove is_real(one, entry, node, ranking.opened) and is_real(other, entry, node, ranking.opened)
-  parent = Node { position: node.position - 1, index: one.parent }
+  parent = Node { position: node.position - 1, place: one.parent }
 
   // Ways through different parents end in unequal candidates, since a node takes one of each.
   if one.parent == other.parent and ranking.opened.get(parent) is some(source) {
@@ -274,14 +274,14 @@ spec fn Ranking.accounts_for(
 spec fn Ranking.covers(
   self,
   position: Int,
-  index: Int,
+  place: Int,
   choices: [Candidate],
   extra_cost: Int,
 ) -> Bool {
   opaque
 
-  source = entry_at(@opened, position, index)
-  (any rank in 0..found_count(source) { identical(choices, @path(position, index, rank)) })
+  source = entry_at(@opened, position, place)
+  (any rank in 0..found_count(source) { identical(choices, @path(position, place, rank)) })
     or (position > 0
       and not has_run_out(source)
       and extra(source, found_count(source) - 1) <= extra_cost)
@@ -317,8 +317,8 @@ proof fn way_is_not_missed<Candidate: Equal, E>(
   if range_list(0, found_count(source))
         .first_where(at => identical(choices, ranking.path(before, parent, at)))
       is some(rank) {
-    if rank < entry.places[parent].size {
-      prove identical(choices, ranking.path_before(node, entry.found[entry.places[parent][rank]]))
+    if rank < entry.slots[parent].size {
+      prove identical(choices, ranking.path_before(node, entry.found[entry.slots[parent][rank]]))
     } else {
       path_is_real(ranking, before, parent, rank, candidate_cost, transition_cost)
       prove entry.frontier.heads[parent] is some(head)
@@ -346,7 +346,7 @@ proof fn nothing_is_missed<Candidate: Equal, E>(
   require if node.position == positions.size {
     cost == rules.cost_of(choices, candidate_cost, transition_cost)
   } else {
-    rules.step(choices[before], positions[node.position][node.index], transition_cost) is some(step)
+    rules.step(choices[before], positions[node.position][node.place], transition_cost) is some(step)
       and cost == rules.cost_of(choices, candidate_cost, transition_cost) + step
   }
 
@@ -365,12 +365,12 @@ proof fn nothing_is_missed<Candidate: Equal, E>(
 
   if range_list(0, positions[before].size)
           .first_where(at => positions[before][at] == choices[before] and not entry.repeats[at])
-        is some(index)
-      and ranking.columns[before][index] is some(cell) {
-    parent = Node { position: before, index }
+        is some(place)
+      and ranking.columns[before][place] is some(cell) {
+    parent = Node { position: before, place }
     so_far = rules.cost_of(choices, candidate_cost, transition_cost)
-    prove identical(positions[before][index], choices[before]) and not entry.repeats[index]
-    prove ranking.covers(before, index, choices, so_far - cell.total) by {
+    prove identical(positions[before][place], choices[before]) and not entry.repeats[place]
+    prove ranking.covers(before, place, choices, so_far - cell.total) by {
       if ranking.opened.get(parent) is some(source) {
         arrival = so_far - rules.price(choices[before], candidate_cost)
         nothing_is_missed(
@@ -384,11 +384,11 @@ proof fn nothing_is_missed<Candidate: Equal, E>(
         )
         paths_take_ways(ranking, parent, source, candidate_cost, transition_cost)
       } else if before == 0 {
-        prove identical(choices, ranking.path(0, index, 0))
+        prove identical(choices, ranking.path(0, place, 0))
       }
     }
 
-    way_is_not_missed(ranking, node, entry, index, choices, cost, candidate_cost, transition_cost)
+    way_is_not_missed(ranking, node, entry, place, choices, cost, candidate_cost, transition_cost)
   }
 }
 
@@ -410,7 +410,7 @@ pub proof fn found_are_cheapest<Candidate: Equal, E>(
       and rules.is_allowed(positions, ranking.whole_path(way), transition_cost)
       and way.cost == rules.cost_of(ranking.whole_path(way), candidate_cost, transition_cost)
   } by {
-    end = Node { position: positions.size, index: 0 }
+    end = Node { position: positions.size, place: 0 }
     if ranking.opened.get(end) is some(entry) {
       way_is_real(ranking, end, entry, way, candidate_cost, transition_cost)
     }
@@ -422,7 +422,7 @@ pub proof fn found_are_cheapest<Candidate: Equal, E>(
         and ranking.whole_path(found[earlier]) != ranking.whole_path(found[later])
     }
   } by {
-    end = Node { position: positions.size, index: 0 }
+    end = Node { position: positions.size, place: 0 }
     if ranking.opened.get(end) is some(entry) {
       paths_differ(ranking, end, entry, earlier, later, candidate_cost, transition_cost)
     }
@@ -436,7 +436,7 @@ pub proof fn found_are_cheapest<Candidate: Equal, E>(
         })
     }
   } by {
-    end = Node { position: positions.size, index: 0 }
+    end = Node { position: positions.size, place: 0 }
     if ranking.opened.get(end) is some(entry) {
       cost = rules.cost_of(other, candidate_cost, transition_cost)
       nothing_is_missed(ranking, end, entry, other, cost, candidate_cost, transition_cost)
@@ -464,7 +464,7 @@ pub proof fn first_is_answer<Candidate: Equal, E>(
       transition_cost,
     )
 
-  end = Node { position: ranking.positions.size, index: 0 }
+  end = Node { position: ranking.positions.size, place: 0 }
   if ranking.opened.get(end) is some(entry) {
     prove trellis.is_cheapest_end(
       trellis.Cell { total: found[0].cost, parent: found[0].parent },

@@ -17,9 +17,9 @@ pub spec fn Ranking.has_found(self, found: [Way], count: Int) -> Bool {
     and (found.size == count or (found.size < count and entry.is_exhausted()))
 }
 
-spec fn entry_at(opened: Map<Node, Ways>, position: Int, index: Int) -> Ways? {
-  if not (0 <= position <= 1 << 56 and 0 <= index <= 1 << 56) { return none }
-  opened.get(Node { position, index })
+spec fn entry_at(opened: Map<Node, Ways>, position: Int, place: Int) -> Ways? {
+  if not (0 <= position <= 1 << 56 and 0 <= place <= 1 << 56) { return none }
+  opened.get(Node { position, place })
 }
 
 // A node that hasn't been opened has just its first path.
@@ -42,10 +42,10 @@ spec fn extra(entry: Ways?, rank: Int) -> Int {
 spec fn is_inner(node: Node, columns: [Column]) -> Bool {
   node.position > 0
     and (node.position == columns.size
-      or (node.position < columns.size and trellis.has_cell(columns[node.position], node.index)))
+      or (node.position < columns.size and trellis.has_cell(columns[node.position], node.place)))
 }
 
-// The entry has a place for each candidate before its node, and ways only through reachable ones.
+// The entry has an item for each candidate before its node, and ways only through reachable ones.
 spec fn fits<Candidate: Equal>(
   entry: Ways,
   node: Node,
@@ -82,7 +82,7 @@ spec fn is_fed(entry: Ways, node: Node, opened: Map<Node, Ways>) -> Bool {
         entry.firsts[parent] is none
           or entry.repeats[parent]
           or ((node.position == 1 or has_run_out(source))
-            and entry.places[parent].size == found_count(source))
+            and entry.slots[parent].size == found_count(source))
       }
     }
 }
@@ -110,7 +110,7 @@ spec fn waits_for(child: Node, parent: Node, opened: Map<Node, Ways>) -> Bool {
   opened.get(child) is some(entry)
     and not entry.is_exhausted()
     and parent.position == child.position - 1
-    and parent.index == entry.last().parent
+    and parent.place == entry.last().parent
 }
 
 // The nodes go back from the target, each waiting for the next.

@@ -53,21 +53,21 @@ pub spec fn Window.is_redone<Candidate: Owned, E>(
   cells: [Cell?],
   previous: [Cell?],
   is_picked: Bool,
-  place: Int,
+  kept: Int,
   candidate_cost: fn(Candidate) -> Int fails E,
   transition_cost: fn(Candidate, Candidate) -> Int? fails E,
 ) -> Bool {
   cells.size == @layer(at).candidates.size
     and previous.size == @layer(at - 1).candidates.size
-    and every index in 0..cells.size {
-      if is_picked and index != place {
-        cells[index] is none
+    and every place in 0..cells.size {
+      if is_picked and place != kept {
+        cells[place] is none
       } else {
         trellis.is_cell(
-          cells[index],
+          cells[place],
           @layer(at - 1).candidates,
           previous,
-          @layer(at).candidates[index],
+          @layer(at).candidates[place],
           candidate_cost,
           transition_cost,
         )
@@ -76,19 +76,19 @@ pub spec fn Window.is_redone<Candidate: Owned, E>(
 }
 
 // These are the first layers' columns, for the sequences that keep the emitted choices and pick
-// `place` at the pending position `picked`.
+// `kept` at the pending position `picked`.
 pub spec fn Window.is_redo<Candidate: Owned, E>(
   self,
   columns: [Column],
   picked: Int,
-  place: Int,
+  kept: Int,
   candidate_cost: fn(Candidate) -> Int fails E,
   transition_cost: fn(Candidate, Candidate) -> Int? fails E,
 ) -> Bool {
   1 <= columns.size <= @size() + 1
     and columns[0].size == @decided.cells.size
-    and (every index, entry in columns[0] {
-      if @decided.agreed == index { entry == @decided.cells[index] } else { entry is none }
+    and (every place, entry in columns[0] {
+      if @decided.agreed == place { entry == @decided.cells[place] } else { entry is none }
     })
     and every at in 1..columns.size {
       @is_redone(
@@ -96,7 +96,7 @@ pub spec fn Window.is_redo<Candidate: Owned, E>(
         columns[at],
         columns[at - 1],
         at == picked + 1,
-        place,
+        kept,
         candidate_cost,
         transition_cost,
       )
@@ -105,8 +105,8 @@ pub spec fn Window.is_redo<Candidate: Owned, E>(
 
 // Each of these cells has one in `wider` that's no dearer.
 pub spec fn is_within(cells: [Cell?], wider: [Cell?]) -> Bool {
-  cells.size == wider.size and every index, entry in cells {
-    if entry is some(cell) { wider[index] is some(other) and other.total <= cell.total }
+  cells.size == wider.size and every place, entry in cells {
+    if entry is some(cell) { wider[place] is some(other) and other.total <= cell.total }
   }
 }
 
@@ -116,41 +116,41 @@ proof fn redo_narrows<Candidate: Owned, E>(
   window: Window<Candidate>,
   columns: [Column],
   picked: Int,
-  place: Int,
+  kept: Int,
   count: Int,
   candidate_cost: fn(Candidate) -> Int fails E,
   transition_cost: fn(Candidate, Candidate) -> Int? fails E,
 ) {
   require 0 <= count < columns.size, 0 <= picked, window.is_trellis(candidate_cost, transition_cost)
-  require window.is_redo(columns, picked, place, candidate_cost, transition_cost)
+  require window.is_redo(columns, picked, kept, candidate_cost, transition_cost)
 
   claim every at in 0..=count { is_within(columns[at], window.layer(at).cells) }
   claim every at in 0..=count {
-    every index in 0..columns[at].size {
-      if window.survives(at, index) and (at <= picked or (at == picked + 1 and index == place)) {
-        columns[at][index] == window.layer(at).cells[index]
+    every place in 0..columns[at].size {
+      if window.survives(at, place) and (at <= picked or (at == picked + 1 and place == kept)) {
+        columns[at][place] == window.layer(at).cells[place]
       }
     }
   }
 
-  claim if count > picked and window.survives(picked + 1, place) {
-    any index in 0..columns[count].size {
-      window.survives(count, index) and columns[count][index] is not none
+  claim if count > picked and window.survives(picked + 1, kept) {
+    any place in 0..columns[count].size {
+      window.survives(count, place) and columns[count][place] is not none
     }
   }
 
   if count > 0 {
-    redo_narrows(window, columns, picked, place, count - 1, candidate_cost, transition_cost)
+    redo_narrows(window, columns, picked, kept, count - 1, candidate_cost, transition_cost)
     prove every parent in 0..columns[count - 1].size {
       if count > picked + 1
           and window.survives(count - 1, parent)
           and columns[count - 1][parent] is not none {
-        any index in 0..columns[count].size {
-          window.survives(count, index) and columns[count][index] is not none
+        any place in 0..columns[count].size {
+          window.survives(count, place) and columns[count][place] is not none
         }
       }
     } by {
-      prove any index in 0..columns[count].size { window.layer(count).leads_from(parent, index) }
+      prove any place in 0..columns[count].size { window.layer(count).leads_from(parent, place) }
     }
   }
 }
@@ -159,7 +159,7 @@ spec fn Window.can_set(self, columns: [Column]) -> Bool {
   columns.size == @size() + 1
     and @size() > 0
     and (any cell in columns[@size()] { cell is not none })
-    and (every index, cell in columns[0] { cell is none or @decided.agreed == index })
+    and (every place, cell in columns[0] { cell is none or @decided.agreed == place })
     and (every at, cells in columns { cells.size == @layer(at).candidates.size })
     and every at in 1..columns.size { trellis.is_linked(columns[at], columns[at - 1]) }
 }
@@ -180,15 +180,15 @@ spec fn is_marked_from<Candidate: Owned>(layers: [Layer<Candidate>], first: Int)
   every at, layer in layers {
     if at >= first {
       layer.cells.size == layer.survives.size
-        and (every index in 0..layer.cells.size {
-          if layer.survives[index] {
-            layer.cells[index] is some(cell)
+        and (every place in 0..layer.cells.size {
+          if layer.survives[place] {
+            layer.cells[place] is some(cell)
               and (at <= first
                 or at == 0
                 or (cell.parent < layers[at - 1].survives.size
                   and layers[at - 1].survives[cell.parent]))
           } else {
-            at < layers.size - 1 or layer.cells[index] is none
+            at < layers.size - 1 or layer.cells[place] is none
           }
         })
         and (at <= first or at == 0 or layer.needs_marks_of(layers[at - 1]))
@@ -203,10 +203,10 @@ pub spec fn Window.is_joined<Candidate: Owned, E>(
   transition_cost: fn(Candidate, Candidate) -> Int? fails E,
 ) -> Bool {
   every at in 1..=@size() {
-    every index, entry in @layer(at).cells {
-      if @survives(at, index) and entry is some(cell) {
+    every place, entry in @layer(at).cells {
+      if @survives(at, place) and entry is some(cell) {
         before = @layer(at - 1)
-        candidate = @layer(at).candidates[index]
+        candidate = @layer(at).candidates[place]
         if before.cells.size == 0 {
           cell.total == rules.price(candidate, candidate_cost)
         } else {
@@ -267,25 +267,25 @@ pub spec fn Window.is_narrowed<Candidate: Owned, E>(
 
 // The cheapest surviving path starts with these choices.
 pub spec fn Window.guess_starts_with(self, choices: [Candidate]) -> Bool {
-  any index in 0..@newest().cells.size {
-    @newest().cells[index] is some(cell)
-      and trellis.is_cheapest_end(Cell { total: cell.total, parent: index }, @newest().cells)
-      and choices.size <= @path(index).size
-      and identical(choices, @path(index)[..choices.size])
+  any place in 0..@newest().cells.size {
+    @newest().cells[place] is some(cell)
+      and trellis.is_cheapest_end(Cell { total: cell.total, parent: place }, @newest().cells)
+      and choices.size <= @path(place).size
+      and identical(choices, @path(place)[..choices.size])
   }
 }
 
 // If one layer has a single mark, so has each before it.
-proof fn agreement_goes_back<Candidate: Owned>(window: Window<Candidate>, at: Int, place: Int) {
+proof fn agreement_goes_back<Candidate: Owned>(window: Window<Candidate>, at: Int, agreed: Int) {
   require 1 <= at <= window.size()
-  require every index, mark in window.layer(at).survives {
-    if mark { index == place }
+  require every place, mark in window.layer(at).survives {
+    if mark { place == agreed }
   }
 
   claim every earlier in 1..=at { window.layer(earlier).agreed is not none }
 
   some_path_survives(window, at)
-  if at > 1 and window.layer(at).cells.get(place) is some(some(cell)) {
+  if at > 1 and window.layer(at).cells.get(agreed) is some(some(cell)) {
     agreement_goes_back(window, at - 1, cell.parent)
   }
 }
@@ -293,7 +293,7 @@ proof fn agreement_goes_back<Candidate: Owned>(window: Window<Candidate>, at: In
 proof fn some_path_survives<Candidate: Owned>(window: Window<Candidate>, at: Int) {
   require 1 <= at <= window.size()
 
-  claim any index in 0..window.layer(at).survives.size { window.layer(at).survives[index] }
+  claim any place in 0..window.layer(at).survives.size { window.layer(at).survives[place] }
 
   decreases window.size() - at
 
@@ -305,19 +305,19 @@ proof fn agreed_walks<Candidate: Owned>(
   window: Window<Candidate>,
   count: Int,
   at: Int,
-  place: Size,
+  agreed: Size,
 ) {
-  require 1 <= at <= count <= window.size(), window.layer(at).agreed == place
+  require 1 <= at <= count <= window.size(), window.layer(at).agreed == agreed
 
-  claim every index, mark in window.layer(count).survives {
+  claim every place, mark in window.layer(count).survives {
     if mark {
-      window.path_at(count, index).size == count
-        and identical(window.path_at(count, index)[..at], window.path_at(at, place))
+      window.path_at(count, place).size == count
+        and identical(window.path_at(count, place)[..at], window.path_at(at, agreed))
     }
   }
 
   walk_size(window.pending.items(), count)
-  if count > at { agreed_walks(window, count - 1, at, place) }
+  if count > at { agreed_walks(window, count - 1, at, agreed) }
 }
 
 // A surviving path is the same in a window that has kept its cells.
@@ -325,20 +325,20 @@ proof fn kept_walk<Candidate: Owned>(
   a: Window<Candidate>,
   b: Window<Candidate>,
   count: Int,
-  index: Int,
+  place: Int,
 ) {
-  require 1 <= count <= a.size(), a.size() == b.size(), a.survives(count, index)
+  require 1 <= count <= a.size(), a.size() == b.size(), a.survives(count, place)
   require every at in 1..=count { identical(a.layer(at).candidates, b.layer(at).candidates) }
-  require a.layer(count).cells[index] == b.layer(count).cells[index]
+  require a.layer(count).cells[place] == b.layer(count).cells[place]
   require every at in 1..count {
     every other in 0..a.layer(at).cells.size {
       if a.survives(at, other) { a.layer(at).cells[other] == b.layer(at).cells[other] }
     }
   }
 
-  claim identical(a.path_at(count, index), b.path_at(count, index))
+  claim identical(a.path_at(count, place), b.path_at(count, place))
 
-  if count > 1 and a.layer(count).cells[index] is some(cell) {
+  if count > 1 and a.layer(count).cells[place] is some(cell) {
     kept_walk(a, b, count - 1, cell.parent)
   }
 }
@@ -350,7 +350,7 @@ proof fn redo_has_room<Candidate: Owned>(
   upto: Int,
 ) {
   require window.has_room(count), window.can_set(columns), 0 <= upto < columns.size
-  require every index, entry in columns[0] { entry is none or entry == window.decided.cells[index] }
+  require every place, entry in columns[0] { entry is none or entry == window.decided.cells[place] }
 
   claim every at in 0..=upto { trellis.has_room(columns[at], count - window.size() + at) }
 

@@ -24,13 +24,13 @@ proof fn same_paths<Candidate: Owned>(
   plain: Window<Candidate>,
   limited: Window<Priced<Candidate>>,
   at: Int,
-  index: Int,
+  place: Int,
 ) {
   require are_alike(plain, limited), 0 <= at <= plain.size()
 
-  claim identical(plain.path_at(at, index), priced.candidates_of(limited.path_at(at, index)))
+  claim identical(plain.path_at(at, place), priced.candidates_of(limited.path_at(at, place)))
 
-  if at > 0 and plain.layer(at).cells.get(index) is some(some(cell)) {
+  if at > 0 and plain.layer(at).cells.get(place) is some(some(cell)) {
     same_paths(plain, limited, at - 1, cell.parent)
   }
 }
@@ -41,10 +41,10 @@ proof fn same_whole_paths<Candidate: Owned>(
 ) {
   require are_alike(plain, limited)
 
-  claim every index: Size {
-    identical(plain.path(index), priced.candidates_of(limited.path(index)))
+  claim every place: Size {
+    identical(plain.path(place), priced.candidates_of(limited.path(place)))
   } by {
-    same_paths(plain, limited, plain.size(), index)
+    same_paths(plain, limited, plain.size(), place)
   }
 }
 
@@ -96,12 +96,12 @@ proof fn same_column<Candidate: Owned, E>(
   prove trellis.is_column(
     cells, previous.candidates, previous.cells, offers, priced.price, priced.step,
   )
-  prove every index in 0..cells.size {
+  prove every place in 0..cells.size {
     trellis.is_cell(
-      cells[index],
+      cells[place],
       plain.newest().candidates,
       previous.cells,
-      candidates[index],
+      candidates[place],
       candidate_cost,
       transition_cost,
     )
@@ -153,7 +153,7 @@ proof fn same_agreement<Candidate: Owned, E>(
       }
     } by {
       window.same_rest(rest, other, agreed, longer)
-      same_paths(other, longer, other.size() - rest.size(), rest.last_place() else 0)
+      same_paths(other, longer, other.size() - rest.size(), rest.emitted_place() else 0)
     }
   }
 }

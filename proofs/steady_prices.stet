@@ -47,12 +47,12 @@ proof fn cost_has_room<Candidate: Equal, E>(
 
   claim trellis.is_sum_of(2 * node.position + 1, way.cost)
 
-  parent = Node { position: node.position - 1, index: way.parent }
+  parent = Node { position: node.position - 1, place: way.parent }
   prove are_firsts(entry.firsts, node, ranking.positions, ranking.columns, transition_cost)
   if ranking.opened.get(parent) is some(source) {
     prove fits(source, parent, ranking.positions, ranking.columns)
     prove are_firsts(source.firsts, parent, ranking.positions, ranking.columns, transition_cost)
-    prove ranking.columns[parent.position][parent.index] is some(cell)
+    prove ranking.columns[parent.position][parent.place] is some(cell)
       and cell.total <= source.found[0].cost + (1 << 63)
     cost_has_room(ranking, parent, source, source.found[way.rank], candidate_cost, transition_cost)
   }

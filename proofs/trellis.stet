@@ -2,8 +2,8 @@
 
 part of trellis
 
-pub spec fn has_cell(cells: [Cell?], index: Int) -> Bool {
-  0 <= index < cells.size and cells[index] is not none
+pub spec fn has_cell(cells: [Cell?], place: Int) -> Bool {
+  0 <= place < cells.size and cells[place] is not none
 }
 
 // The sum of `count` Ints can be this number.
@@ -52,7 +52,7 @@ pub spec fn is_well_formed<Candidate>(columns: [Column], positions: [List<Candid
 }
 
 // `entry` is the cheapest way to go on from one of the first `count` cells and then pay `price`,
-// with a tie going to the lowest index. It's none only if there's no way.
+// with a tie going to the lowest place. It's none only if there's no way.
 pub spec fn is_cheapest(
   entry: Cell?,
   cells: [Cell?],
@@ -114,8 +114,15 @@ pub spec fn is_column<Candidate, E>(
 ) -> Bool {
   cells.size == candidates.size
     and previous.size == previous_cells.size
-    and every at in 0..cells.size {
-      is_cell(cells[at], previous, previous_cells, candidates[at], candidate_cost, transition_cost)
+    and every place in 0..cells.size {
+      is_cell(
+        cells[place],
+        previous,
+        previous_cells,
+        candidates[place],
+        candidate_cost,
+        transition_cost,
+      )
     }
 }
 
@@ -143,17 +150,17 @@ pub spec fn is_trellis<Candidate, E>(
   }
 }
 
-// The choices at the first `count` positions, found by following parents from `index` in the last.
+// The choices at the first `count` positions, found by following parents from `place` in the last.
 pub spec fn walk_back<Candidate>(
   positions: [List<Candidate>],
   columns: [Column],
   count: Int,
-  index: Int,
+  place: Int,
 ) -> [Candidate] {
   if count <= 0 or count > positions.size or count > columns.size { return [] }
-  if not (0 <= index < positions[count - 1].size and index < columns[count - 1].size) { return [] }
-  cell = columns[count - 1][index] else return []
-  walk_back(positions, columns, count - 1, cell.parent) + [positions[count - 1][index]]
+  if not (0 <= place < positions[count - 1].size and place < columns[count - 1].size) { return [] }
+  cell = columns[count - 1][place] else return []
+  walk_back(positions, columns, count - 1, cell.parent) + [positions[count - 1][place]]
 }
 
 // Following parents from a cell gives an allowed sequence, which costs that cell's total.
@@ -161,22 +168,22 @@ pub proof fn walk_is_real<Candidate, E>(
   positions: [List<Candidate>],
   columns: [Column],
   count: Int,
-  index: Int,
+  place: Int,
   candidate_cost: fn(Candidate) -> Int fails E,
   transition_cost: fn(Candidate, Candidate) -> Int? fails E,
 ) {
-  spec choices = walk_back(positions, columns, count, index)
+  spec choices = walk_back(positions, columns, count, place)
 
   require is_trellis(columns, positions, candidate_cost, transition_cost)
-  require 1 <= count <= columns.size, 0 <= index < columns[count - 1].size
-  require columns[count - 1][index] is not none
+  require 1 <= count <= columns.size, 0 <= place < columns[count - 1].size
+  require columns[count - 1][place] is not none
 
-  claim choices.size == count and identical(choices[count - 1], positions[count - 1][index])
+  claim choices.size == count and identical(choices[count - 1], positions[count - 1][place])
   claim rules.is_allowed(positions, choices, transition_cost)
-  claim columns[count - 1][index] is some(cell)
+  claim columns[count - 1][place] is some(cell)
     and cell.total == rules.cost_of(choices, candidate_cost, transition_cost)
 
-  if count > 1 and columns[count - 1][index] is some(cell) {
+  if count > 1 and columns[count - 1][place] is some(cell) {
     walk_is_real(positions, columns, count - 1, cell.parent, candidate_cost, transition_cost)
   }
 }
@@ -195,9 +202,9 @@ pub proof fn nothing_is_cheaper<Candidate, E>(
   require is_trellis(columns, positions, candidate_cost, transition_cost)
   require 1 <= choices.size <= columns.size, rules.is_allowed(positions, choices, transition_cost)
 
-  claim every index, candidate in positions[last] {
+  claim every place, candidate in positions[last] {
     if identical(candidate, choices[last]) {
-      columns[last][index] is some(cell)
+      columns[last][place] is some(cell)
         and cell.total <= rules.cost_of(choices, candidate_cost, transition_cost)
     }
   }
@@ -223,8 +230,8 @@ pub proof fn dead_end_is_real<Candidate, E>(
 
   claim rules.is_first_unreachable(positions, last, transition_cost)
 
-  if last > 0 and columns[last - 1].find_where(cell => cell is not none) is some(index) {
-    walk_is_real(positions, columns, last, index, candidate_cost, transition_cost)
+  if last > 0 and columns[last - 1].find_where(cell => cell is not none) is some(place) {
+    walk_is_real(positions, columns, last, place, candidate_cost, transition_cost)
   }
 
   prove every choices: List<Candidate> {
@@ -243,18 +250,18 @@ pub spec fn is_cheapest_end(end: Cell, cells: [Cell?]) -> Bool {
 }
 
 // Where the cheapest path to this column ends.
-pub spec fn cheapest_index(cells: [Cell?]) -> Int {
+pub spec fn place_of_cheapest(cells: [Cell?]) -> Int {
   opaque
 
   claim 0 <= result <= cells.size
 
-  range_list(0, cells.size).find_where(index => ends_cheapest(cells, index)) else 0
+  range_list(0, cells.size).find_where(place => ends_cheapest(cells, place)) else 0
 }
 
-spec fn ends_cheapest(cells: [Cell?], index: Int) -> Bool {
-  cells.get(index) is some(some(end)) and every other, entry in cells {
+spec fn ends_cheapest(cells: [Cell?], place: Int) -> Bool {
+  cells.get(place) is some(some(end)) and every other, entry in cells {
     if entry is some(cell) {
-      end.total < cell.total or (end.total == cell.total and index <= other)
+      end.total < cell.total or (end.total == cell.total and place <= other)
     }
   }
 }
@@ -262,7 +269,7 @@ spec fn ends_cheapest(cells: [Cell?], index: Int) -> Bool {
 pub proof fn end_is_unique(end: Cell, cells: [Cell?]) {
   require cells.size > 0, is_cheapest_end(end, cells)
 
-  claim end.parent == cheapest_index(cells)
+  claim end.parent == place_of_cheapest(cells)
 
   prove ends_cheapest(cells, range_list(0, cells.size)[end.parent])
 }
@@ -277,9 +284,9 @@ pub spec fn is_answer<Candidate>(
   if columns.size == 0 { return choices.size == 0 and cost == 0 }
 
   last = columns[columns.size - 1]
-  any index in 0..last.size {
-    is_cheapest_end(Cell { total: cost, parent: index }, last)
-      and identical(choices, walk_back(positions, columns, columns.size, index))
+  any place in 0..last.size {
+    is_cheapest_end(Cell { total: cost, parent: place }, last)
+      and identical(choices, walk_back(positions, columns, columns.size, place))
   }
 }
 
@@ -357,9 +364,9 @@ pub proof fn answer_is_best<Candidate, E>(
   if columns.size > 0 {
     last = columns[columns.size - 1]
     if range_list(0, last.size)
-          .first_where(at => is_cheapest_end(Cell { total: cost, parent: at }, last))
-        is some(index) {
-      walk_is_real(positions, columns, columns.size, index, candidate_cost, transition_cost)
+          .first_where(end => is_cheapest_end(Cell { total: cost, parent: end }, last))
+        is some(place) {
+      walk_is_real(positions, columns, columns.size, place, candidate_cost, transition_cost)
     }
   }
 }
@@ -370,18 +377,18 @@ pub proof fn walk_ignores_later<Candidate>(
   columns: [Column],
   later: Column,
   count: Int,
-  index: Int,
+  place: Int,
 ) {
   require count <= columns.size
 
   claim identical(
-    walk_back(positions, columns + [later], count, index),
-    walk_back(positions, columns, count, index),
+    walk_back(positions, columns + [later], count, place),
+    walk_back(positions, columns, count, place),
   )
 
   if count > 0
-      and 0 <= index < columns[count - 1].size
-      and columns[count - 1][index] is some(cell) {
+      and 0 <= place < columns[count - 1].size
+      and columns[count - 1][place] is some(cell) {
     walk_ignores_later(positions, columns, later, count - 1, cell.parent)
   }
 }
@@ -395,11 +402,11 @@ pub proof fn walks_grow<Candidate>(
 ) {
   require positions.size == columns.size, candidates.size == cells.size
 
-  claim every index, entry in cells {
+  claim every place, entry in cells {
     if entry is some(cell) {
       identical(
-        walk_back(positions + [candidates], columns + [cells], columns.size + 1, index),
-        walk_back(positions, columns, columns.size, cell.parent) + [candidates[index]],
+        walk_back(positions + [candidates], columns + [cells], columns.size + 1, place),
+        walk_back(positions, columns, columns.size, cell.parent) + [candidates[place]],
       )
     }
   }
@@ -420,8 +427,8 @@ pub proof fn last_is_reached<Candidate, E>(
 
   claim rules.has_allowed(positions, transition_cost)
 
-  if columns[count - 1].find_where(cell => cell is not none) is some(index) {
-    walk_is_real(positions, columns, count, index, candidate_cost, transition_cost)
+  if columns[count - 1].find_where(cell => cell is not none) is some(place) {
+    walk_is_real(positions, columns, count, place, candidate_cost, transition_cost)
   }
 }
 

@@ -51,11 +51,11 @@ internal spec fn Decoder.follows<Candidate: Owned, E>(
       transition_cost,
     )
     and (any cell in @cells() { cell is not none })
-    and every index, entry in @cells() {
+    and every place, entry in @cells() {
       if entry is some(cell) {
         identical(
-          emitted + @window.path(index),
-          earlier.window.path(cell.parent) + [candidates[index]],
+          emitted + @window.path(place),
+          earlier.window.path(cell.parent) + [candidates[place]],
         )
       }
     }
@@ -74,9 +74,9 @@ internal spec fn Decoder.is_dropped_from(self, earlier: Decoder<Candidate>) -> B
 
 // The ending is the rest of the cheapest surviving path.
 internal spec fn Decoder.ends_with(self, ending: Ending<Candidate>) -> Bool {
-  any index in 0..max(@cells().size, 1) {
-    trellis.is_cheapest_end(Cell { total: ending.total_cost, parent: index }, @cells())
-      and identical(ending.choices, @window.path(index))
+  any place in 0..max(@cells().size, 1) {
+    trellis.is_cheapest_end(Cell { total: ending.total_cost, parent: place }, @cells())
+      and identical(ending.choices, @window.path(place))
   }
 }
 
@@ -96,11 +96,11 @@ internal spec fn Decoder.matches(
     and identical(@window.newest().candidates, positions[count - 1])
     and @cells() == columns[count - 1]
     and (any cell in @cells() { cell is not none })
-    and every index, cell in @cells() {
+    and every place, cell in @cells() {
       if cell is not none {
         identical(
-          emitted + @window.path(index),
-          trellis.walk_back(positions, columns, count, index),
+          emitted + @window.path(place),
+          trellis.walk_back(positions, columns, count, place),
         )
       }
     }

@@ -24,27 +24,27 @@ spec fn is_cheapest_first(ways: [Way]) -> Bool {
   }
 }
 
-// The way with some parent and rank is at `places[parent][rank]`. So none is found twice, and no
+// The way with some parent and rank is at `slots[parent][rank]`. So none is found twice, and no
 // parent's ranks have a gap.
-spec fn is_placed(found: [Way], places: [List<Size>]) -> Bool {
-  (every place, way in found {
-    way.parent < places.size
-      and way.rank < places[way.parent].size
-      and places[way.parent][way.rank] == place
+spec fn has_slots(found: [Way], slots: [List<Size>]) -> Bool {
+  (every slot, way in found {
+    way.parent < slots.size
+      and way.rank < slots[way.parent].size
+      and slots[way.parent][way.rank] == slot
   })
-    and every parent, ranks in places {
-      every rank, place in ranks {
-        place < found.size and found[place].parent == parent and found[place].rank == rank
+    and every parent, ranks in slots {
+      every rank, slot in ranks {
+        slot < found.size and found[slot].parent == parent and found[slot].rank == rank
       }
     }
 }
 
 // Each head is its parent's first way that hasn't been found, except the one that was found last.
-spec fn are_next(heads: [Way?], places: [List<Size>], last_parent: Int) -> Bool {
-  heads.size == places.size and every parent, head in heads {
+spec fn are_next(heads: [Way?], slots: [List<Size>], last_parent: Int) -> Bool {
+  heads.size == slots.size and every parent, head in heads {
     if head is some(way) {
       way.parent == parent
-        and places[parent].size == way.rank + if parent == last_parent { 1 } else { 0 }
+        and slots[parent].size == way.rank + if parent == last_parent { 1 } else { 0 }
     }
   }
 }
@@ -66,7 +66,7 @@ pub spec fn Ways.follows(self, earlier: Ways, successor: i128?) -> Bool {
           head == earlier.frontier.heads[parent]
         }
       } else {
-        @places[parent] == earlier.places[parent]
+        @slots[parent] == earlier.slots[parent]
           and (@repeats[parent]
             or if parent == last.parent {
               successor is none

@@ -2,9 +2,9 @@
 
 part of window
 
-// The pending choices of the path that ends at this index of the newest position.
-pub spec fn Window.path(self, index: Int) -> [Candidate] {
-  walk_back(@pending.items(), @pending.size, index)
+// The pending choices of the path that ends at this place of the newest position.
+pub spec fn Window.path(self, place: Int) -> [Candidate] {
+  walk_back(@pending.items(), @pending.size, place)
 }
 
 // The cells are for these candidates, and each goes on from a reachable one in the newest layer.
@@ -21,21 +21,21 @@ pub spec fn Window.can_add(self, candidates: [Candidate], cells: [Cell?]) -> Boo
 
 // This is `earlier` after these choices have left it, and every surviving path began with them.
 pub spec fn Window.continues(self, earlier: Window<Candidate>, choices: [Candidate]) -> Bool {
-  identical(@newest(), earlier.newest()) and every index, cell in earlier.newest().cells {
-    if cell is not none { identical(choices + @path(index), earlier.path(index)) }
+  identical(@newest(), earlier.newest()) and every place, cell in earlier.newest().cells {
+    if cell is not none { identical(choices + @path(place), earlier.path(place)) }
   }
 }
 
 spec fn walk_back<Candidate: Owned>(
   layers: [Layer<Candidate>],
   count: Int,
-  index: Int,
+  place: Int,
 ) -> [Candidate] {
   if count <= 0 or count > layers.size { return [] }
   layer = layers[count - 1]
-  if not (0 <= index < layer.candidates.size and index < layer.cells.size) { return [] }
-  cell = layer.cells[index] else return []
-  walk_back(layers, count - 1, cell.parent) + [layer.candidates[index]]
+  if not (0 <= place < layer.candidates.size and place < layer.cells.size) { return [] }
+  cell = layer.cells[place] else return []
+  walk_back(layers, count - 1, cell.parent) + [layer.candidates[place]]
 }
 
 // No candidate that's on a surviving path has lost its mark.
@@ -44,37 +44,37 @@ spec fn is_marked<Candidate: Owned>(layers: [Layer<Candidate>]) -> Bool {
     layer.cells.size > 0
       and layer.cells.size == layer.candidates.size
       and layer.cells.size == layer.survives.size
-      and every index in 0..layer.cells.size {
-        if layer.survives[index] {
-          layer.cells[index] is some(cell)
+      and every place in 0..layer.cells.size {
+        if layer.survives[place] {
+          layer.cells[place] is some(cell)
             and (at == 0
               or (cell.parent < layers[at - 1].survives.size
                 and layers[at - 1].survives[cell.parent]))
         } else {
-          at < layers.size - 1 or layer.cells[index] is none
+          at < layers.size - 1 or layer.cells[place] is none
         }
       }
   }
 }
 
-// `only` is the one index that's marked, or none if there are several or none.
+// `only` is the one place that's marked, or none if there are several or none.
 spec fn is_only_mark(only: Size?, marks: [Bool]) -> Bool {
   if only is some(marked) {
-    marked < marks.size and every index, mark in marks { mark == (index == marked) }
+    marked < marks.size and every place, mark in marks { mark == (place == marked) }
   } else {
-    every index, mark in marks {
+    every place, mark in marks {
       if mark {
-        any other in 0..marks.size { other != index and marks[other] }
+        any other in 0..marks.size { other != place and marks[other] }
       }
     }
   }
 }
 
-spec fn Layer.leads_from(self, parent: Int, index: Int) -> Bool {
-  0 <= index < @survives.size
-    and index < @cells.size
-    and @survives[index]
-    and @cells[index] is some(cell)
+spec fn Layer.leads_from(self, parent: Int, place: Int) -> Bool {
+  0 <= place < @survives.size
+    and place < @cells.size
+    and @survives[place]
+    and @cells[place] is some(cell)
     and cell.parent == parent
 }
 
@@ -82,15 +82,15 @@ spec fn Layer.leads_from(self, parent: Int, index: Int) -> Bool {
 spec fn Layer.needs_marks_of(self, before: Layer<Candidate>) -> Bool {
   every parent, mark in before.survives {
     if mark {
-      any index in 0..@survives.size { @leads_from(parent, index) }
+      any place in 0..@survives.size { @leads_from(parent, place) }
     }
   }
 }
 
-// The index that the path to this one, in the last of `count` layers, picks in the first.
-spec fn origin<Candidate: Owned>(layers: [Layer<Candidate>], count: Int, index: Int) -> Int {
-  if count <= 1 or count > layers.size { return index }
-  cell = (layers[count - 1].cells.get(index) else none) else return index
+// The place that the path to this one, in the last of `count` layers, picks in the first.
+spec fn origin<Candidate: Owned>(layers: [Layer<Candidate>], count: Int, place: Int) -> Int {
+  if count <= 1 or count > layers.size { return place }
+  cell = (layers[count - 1].cells.get(place) else none) else return place
   origin(layers, count - 1, cell.parent)
 }
 
@@ -111,14 +111,14 @@ proof fn marks_are_origins<Candidate: Owned>(layers: [Layer<Candidate>], count: 
   require 1 <= count <= layers.size, is_marked(layers)
   require every at in 1..layers.size { layers[at].needs_marks_of(layers[at - 1]) }
 
-  claim every index, mark in layers[count - 1].survives {
-    if mark { layers[0].survives.get(origin(layers, count, index)) == true }
+  claim every place, mark in layers[count - 1].survives {
+    if mark { layers[0].survives.get(origin(layers, count, place)) == true }
   }
 
   claim every first, mark in layers[0].survives {
     if mark {
-      any index in 0..layers[count - 1].survives.size {
-        layers[count - 1].survives[index] and origin(layers, count, index) == first
+      any place in 0..layers[count - 1].survives.size {
+        layers[count - 1].survives[place] and origin(layers, count, place) == first
       }
     }
   }
@@ -148,8 +148,8 @@ spec fn has_same_paths<Candidate: Owned>(a: [Layer<Candidate>], b: [Layer<Candid
 proof fn same_walks<Candidate: Owned>(a: [Layer<Candidate>], b: [Layer<Candidate>], count: Int) {
   require 0 <= count <= a.size, count <= b.size, has_same_paths(a[..count], b[..count])
 
-  claim every index: Size {
-    identical(walk_back(a, count, index), walk_back(b, count, index))
+  claim every place: Size {
+    identical(walk_back(a, count, place), walk_back(b, count, place))
   }
 
   if count > 0 { same_walks(a, b, count - 1) }
@@ -162,11 +162,11 @@ proof fn walks_start_at_mark<Candidate: Owned>(layers: [Layer<Candidate>], count
     if mark { other == only }
   }
 
-  claim every index, mark in layers[count - 1].survives {
+  claim every place, mark in layers[count - 1].survives {
     if mark {
       identical(
-        walk_back(layers, count, index),
-        [layers[0].candidates[only]] + walk_back(layers[1..], count - 1, index),
+        walk_back(layers, count, place),
+        [layers[0].candidates[only]] + walk_back(layers[1..], count - 1, place),
       )
     }
   }
@@ -180,28 +180,28 @@ pub spec fn Window.layer(self, at: Int) -> Layer<Candidate> {
 }
 
 // The place of the last choice that was emitted.
-pub spec fn Window.last_place(self) -> Size? { @decided.agreed }
+pub spec fn Window.emitted_place(self) -> Size? { @decided.agreed }
 
-// Some surviving path picks this index in this layer.
-pub spec fn Window.survives(self, at: Int, index: Int) -> Bool {
-  0 <= index < @layer(at).survives.size and @layer(at).survives[index]
+// Some surviving path picks this place in this layer.
+pub spec fn Window.survives(self, at: Int, place: Int) -> Bool {
+  0 <= place < @layer(at).survives.size and @layer(at).survives[place]
 }
 
-// The pending choices of the path that ends at this index of this layer.
-pub spec fn Window.path_at(self, at: Int, index: Int) -> [Candidate] {
-  walk_back(@pending.items(), at, index)
+// The pending choices of the path that ends at this place of this layer.
+pub spec fn Window.path_at(self, at: Int, place: Int) -> [Candidate] {
+  walk_back(@pending.items(), at, place)
 }
 
 // Every surviving path goes on from the choice that was emitted for this layer, if there is one.
 spec fn Layer.is_start_of(self, later: [Layer<Candidate>]) -> Bool {
-  place = @agreed else return @cells.size == 0
-  if not (@survives.size == @cells.size and trellis.has_cell(@cells, place)) { return false }
+  emitted = @agreed else return @cells.size == 0
+  if not (@survives.size == @cells.size and trellis.has_cell(@cells, emitted)) { return false }
 
   if later.size == 0 {
-    every index, cell in @cells { cell is none or index == place }
+    every place, cell in @cells { cell is none or place == emitted }
   } else {
-    every index, entry in later[0].cells {
-      if later[0].survives.get(index) == true and entry is some(cell) { cell.parent == place }
+    every place, entry in later[0].cells {
+      if later[0].survives.get(place) == true and entry is some(cell) { cell.parent == emitted }
     }
   }
 }
@@ -244,23 +244,23 @@ pub spec fn Window.is_pushed(self, earlier: Window<Candidate>, choices: [Candida
 proof fn walk_size<Candidate: Owned>(layers: [Layer<Candidate>], count: Int) {
   require is_marked(layers), 1 <= count <= layers.size
 
-  claim every index, mark in layers[count - 1].survives {
-    if mark { walk_back(layers, count, index).size == count }
+  claim every place, mark in layers[count - 1].survives {
+    if mark { walk_back(layers, count, place).size == count }
   }
 
   if count > 1 { walk_size(layers, count - 1) }
 }
 
 // The path to an agreed candidate goes on from the agreed one before it.
-proof fn taken_grows<Candidate: Owned>(window: Window<Candidate>, taken: Int, index: Size) {
-  require 0 <= taken < window.size(), window.layer(taken + 1).agreed == index
+proof fn taken_grows<Candidate: Owned>(window: Window<Candidate>, taken: Int, place: Size) {
+  require 0 <= taken < window.size(), window.layer(taken + 1).agreed == place
   require taken == 0 or window.layer(taken).agreed is not none
 
-  claim index < window.layer(taken + 1).candidates.size
+  claim place < window.layer(taken + 1).candidates.size
     and identical(
-      window.path_at(taken + 1, index),
+      window.path_at(taken + 1, place),
       window.path_at(taken, window.layer(taken).agreed else 0)
-        + [window.layer(taken + 1).candidates[index]],
+        + [window.layer(taken + 1).candidates[place]],
     )
 }
 
@@ -274,8 +274,8 @@ proof fn only_mark_is_unique(a: Size?, b: Size?, marks: [Bool]) {
 
   claim a == b
 
-  prove if a is some(index) { marks[index] }
-  prove if b is some(index) { marks[index] }
+  prove if a is some(place) { marks[place] }
+  prove if b is some(place) { marks[place] }
 }
 
 // The columns alone settle the marks.
@@ -289,8 +289,8 @@ proof fn same_marks<A: Owned, B: Owned>(a: Window<A>, b: Window<B>, from: Int) {
   decreases a.size() - from
 
   if from < a.size() { same_marks(a, b, from + 1) }
-  prove every index in 0..a.layer(from).cells.size {
-    a.layer(from).survives[index] == b.layer(from).survives[index]
+  prove every place in 0..a.layer(from).cells.size {
+    a.layer(from).survives[place] == b.layer(from).survives[place]
   }
 
   only_mark_is_unique(a.layer(from).agreed, b.layer(from).agreed, a.layer(from).survives)
@@ -321,7 +321,7 @@ pub proof fn same_rest<A: Owned, B: Owned>(
   require have_same_cells(a, b), a.size() > 0, a_rest.is_rest_of(a), b_rest.is_rest_of(b)
 
   claim have_same_cells(a_rest, b_rest)
-  claim a_rest.size() == a.size() or a_rest.last_place() == b_rest.last_place()
+  claim a_rest.size() == a.size() or a_rest.emitted_place() == b_rest.emitted_place()
 
   same_marks(a, b, 1)
   prove a_rest.size() == 0 or a.layer(a.size() - a_rest.size() + 1).agreed is none
