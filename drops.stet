@@ -102,17 +102,17 @@ fn droppable_for_agreement<Candidate: Owned>(window: Window<Candidate>) -> Size 
 
   emitted = window.decided.agreed else return window.size()
   var places = trellis.own_places(window.decided.cells)
-  for at, layer in window.pending {
-    invariant window.has_places(places, 0, at)
-      and every earlier in 0..at { not window.agrees_at(earlier) }
+  for level, next in window.pending {
+    invariant window.has_places(places, 0, level)
+      and every earlier in 0..level { not window.agrees_at(earlier) }
 
     if places.all(place => place is none or place == emitted) {
-      proof agreement_lasts(window, at, window.size())
-      return window.size() - at
+      proof agreement_lasts(window, level, window.size())
+      return window.size() - level
     }
 
-    proof layer_is_linked(window, at + 1)
-    places = trellis.follow(places, layer.cells)
+    proof layer_is_linked(window, level + 1)
+    places = trellis.follow(places, next.cells)
   }
 
   0

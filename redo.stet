@@ -100,19 +100,19 @@ fn Window.columns_through(
 
   start = if @decided.agreed is some(emitted) { trellis.only(@decided.cells, emitted) } else { [] }
   var columns: List<Column> = [start]
-  for position, layer in @pending {
-    invariant columns.size == position + 1
+  for other, layer in @pending {
+    invariant columns.size == other + 1
       and @is_redo(columns, at, place, candidate_cost, transition_cost)
-    invariant trellis.has_room(columns[position], longest_stream - @size() + position)
+    invariant trellis.has_room(columns[other], longest_stream - @size() + other)
 
     cells = trellis.next_column(
-      @before(position).candidates,
-      columns[position],
+      @before(other).candidates,
+      columns[other],
       layer.candidates,
       candidate_cost,
       transition_cost,
     )
-    columns.push(if position == at { trellis.only(cells, place) } else { cells })
+    columns.push(if other == at { trellis.only(cells, place) } else { cells })
   }
 
   columns

@@ -35,6 +35,9 @@ fn Layer.set_marks(edit self, take marks: List<Bool>) {
 
 // `decided` is the last position that left the window, or an empty one at the start. It's kept
 // because the next transitions start from it if nothing is pending.
+//
+// `at` is always a pending position, counted from the oldest. A `level` counts the decided one too,
+// so the pending position `at` has the level `at + 1`.
 pub type Window<Candidate: Owned> {
   pub readonly decided: Layer<Candidate>,
   pub readonly pending: Deque<Layer<Candidate>>,

@@ -12,37 +12,37 @@ spec fn are_linked<Candidate: Owned>(start: [Cell?], layers: [Layer<Candidate>])
   }
 }
 
-// The place that the path to this place of layer `at` picks in layer `from`. Layers are numbered
-// as in `Window.layer`.
+// The place that the path to this place of `level` picks at the level `from`.
 spec fn place_in<Candidate: Owned>(
   layers: [Layer<Candidate>],
   from: Int,
-  at: Int,
+  level: Int,
   place: Int,
 ) -> Int {
-  if at <= from or at <= 0 or at > layers.size { return place }
-  cell = (layers[at - 1].cells.get(place) else none) else return place
-  place_in(layers, from, at - 1, cell.parent)
+  if level <= from or level <= 0 or level > layers.size { return place }
+  cell = (layers[level - 1].cells.get(place) else none) else return place
+  place_in(layers, from, level - 1, cell.parent)
 }
 
-// These are the places that the paths to layer `at` pick in layer `from`.
-pub spec fn Window.has_places(self, places: [Size?], from: Int, at: Int) -> Bool {
-  places.size == @layer(at).cells.size and every place, entry in places {
+// These are the places that the paths to `level` pick at the level `from`.
+pub spec fn Window.has_places(self, places: [Size?], from: Int, level: Int) -> Bool {
+  places.size == @layer(level).cells.size and every place, entry in places {
     if entry is some(picked) {
-      @layer(at).cells[place] is not none and picked == place_in(@pending.items(), from, at, place)
+      @layer(level).cells[place] is not none
+        and picked == place_in(@pending.items(), from, level, place)
     } else {
-      @layer(at).cells[place] is none
+      @layer(level).cells[place] is none
     }
   }
 }
 
 // The path to each reachable candidate of this layer keeps the emitted choices.
-pub spec fn Window.agrees_at(self, at: Int) -> Bool {
+pub spec fn Window.agrees_at(self, level: Int) -> Bool {
   opaque
 
-  every place, cell in @layer(at).cells {
+  every place, cell in @layer(level).cells {
     if cell is not none and @decided.agreed is some(emitted) {
-      place_in(@pending.items(), 0, at, place) == emitted
+      place_in(@pending.items(), 0, level, place) == emitted
     }
   }
 }
@@ -54,7 +54,8 @@ pub spec fn Window.can_drop(self, count: Int) -> Bool {
 
 // They wouldn't be without any more than that.
 pub spec fn Window.can_drop_just(self, count: Int) -> Bool {
-  0 <= count <= @size() and every at in 0..@size() { @agrees_at(at) == (at >= @size() - count) }
+  0 <= count <= @size()
+    and every level in 0..@size() { @agrees_at(level) == (level >= @size() - count) }
 }
 
 // The layer has a cell and a mark for each candidate, and only marks those that are reachable.
@@ -116,31 +117,36 @@ proof fn seam_moves_back<Candidate: Owned>(
 }
 
 // Candidates, marks and later layers make no difference to the places on a path.
-proof fn same_places<A: Owned, B: Owned>(a: [Layer<A>], b: [Layer<B>], from: Int, at: Int) {
-  require 0 <= at <= a.size, at <= b.size, every other in 0..at { a[other].cells == b[other].cells }
+proof fn same_places<A: Owned, B: Owned>(a: [Layer<A>], b: [Layer<B>], from: Int, level: Int) {
+  require 0 <= level <= a.size,
+    level <= b.size,
+    every other in 0..level { a[other].cells == b[other].cells }
 
-  claim every place: Size { place_in(a, from, at, place) == place_in(b, from, at, place) }
-  claim every place: Size { origin(a, at, place) == origin(b, at, place) }
+  claim every place: Size {
+    place_in(a, from, level, place) == place_in(b, from, level, place)
+  }
 
-  if at > 0 { same_places(a, b, from, at - 1) }
+  claim every place: Size { origin(a, level, place) == origin(b, level, place) }
+
+  if level > 0 { same_places(a, b, from, level - 1) }
 }
 
-pub proof fn same_agreement_at<A: Owned, B: Owned>(a: Window<A>, b: Window<B>, at: Int) {
-  require 0 <= at <= a.size(), at <= b.size(), a.emitted_place() == b.emitted_place()
-  require every other in 0..=at { a.layer(other).cells == b.layer(other).cells }
+pub proof fn same_agreement_at<A: Owned, B: Owned>(a: Window<A>, b: Window<B>, level: Int) {
+  require 0 <= level <= a.size(), level <= b.size(), a.emitted_place() == b.emitted_place()
+  require every other in 0..=level { a.layer(other).cells == b.layer(other).cells }
 
-  claim a.agrees_at(at) == b.agrees_at(at)
+  claim a.agrees_at(level) == b.agrees_at(level)
 
-  prove every other in 0..at { a.pending[other].cells == b.pending[other].cells }
+  prove every other in 0..level { a.pending[other].cells == b.pending[other].cells }
 
-  same_places(a.pending.items(), b.pending.items(), 0, at)
+  same_places(a.pending.items(), b.pending.items(), 0, level)
 }
 
 // Once the paths agree, those that go on from them do too.
 pub proof fn agreement_lasts<Candidate: Owned>(window: Window<Candidate>, from: Int, upto: Int) {
   require 0 <= from <= upto <= window.size(), window.agrees_at(from)
 
-  claim every at in from..=upto { window.agrees_at(at) }
+  claim every level in from..=upto { window.agrees_at(level) }
 
   if upto > from {
     agreement_lasts(window, from, upto - 1)
@@ -149,28 +155,28 @@ pub proof fn agreement_lasts<Candidate: Owned>(window: Window<Candidate>, from: 
   }
 }
 
-pub proof fn layer_is_linked<Candidate: Owned>(window: Window<Candidate>, at: Int) {
-  require 1 <= at <= window.size()
+pub proof fn layer_is_linked<Candidate: Owned>(window: Window<Candidate>, level: Int) {
+  require 1 <= level <= window.size()
 
-  claim trellis.has_parents(window.layer(at).cells, window.layer(at - 1).cells)
-  claim any cell in window.layer(at).cells { cell is not none }
+  claim trellis.has_parents(window.layer(level).cells, window.layer(level - 1).cells)
+  claim any cell in window.layer(level).cells { cell is not none }
 
-  some_path_survives(window, at)
+  some_path_survives(window, level)
 }
 
 // If the marked paths to some layer all go on from this place, so do those to the first.
-proof fn marks_start_at<Candidate: Owned>(layers: [Layer<Candidate>], at: Int, emitted: Int) {
-  require 1 <= at <= layers.size, is_marked(layers)
+proof fn marks_start_at<Candidate: Owned>(layers: [Layer<Candidate>], level: Int, emitted: Int) {
+  require 1 <= level <= layers.size, is_marked(layers)
   require every other in 1..layers.size { layers[other].needs_marks_of(layers[other - 1]) }
-  require every place, mark in layers[at - 1].survives {
-    if mark { place_in(layers, 0, at, place) == emitted }
+  require every place, mark in layers[level - 1].survives {
+    if mark { place_in(layers, 0, level, place) == emitted }
   }
 
   claim every place, entry in layers[0].cells {
     if layers[0].survives.get(place) == true and entry is some(cell) { cell.parent == emitted }
   }
 
-  if at > 1 { marks_start_at(layers, at - 1, emitted) }
+  if level > 1 { marks_start_at(layers, level - 1, emitted) }
 }
 
 // A push that emits nothing leaves one more position that can be dropped.
@@ -187,16 +193,16 @@ pub proof fn quiet_push_is_droppable<Candidate: Owned>(
   same_agreement_at(window, earlier, earlier.size() - count)
 }
 
-proof fn survivors_agree<Candidate: Owned>(window: Window<Candidate>, at: Int) {
-  require 0 <= at <= window.size()
+proof fn survivors_agree<Candidate: Owned>(window: Window<Candidate>, level: Int) {
+  require 0 <= level <= window.size()
 
-  claim every place, mark in window.layer(at).survives {
+  claim every place, mark in window.layer(level).survives {
     if mark and window.emitted_place() is some(emitted) {
-      place_in(window.pending.items(), 0, at, place) == emitted
+      place_in(window.pending.items(), 0, level, place) == emitted
     }
   }
 
-  if at > 0 { survivors_agree(window, at - 1) }
+  if level > 0 { survivors_agree(window, level - 1) }
 }
 
 pub proof fn can_drop_fewer<Candidate: Owned>(window: Window<Candidate>, count: Int) {

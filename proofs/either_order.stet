@@ -64,33 +64,37 @@ spec fn Window.dies_out<Candidate: Owned, E>(
     and every cell in columns[@size()] { cell is none }
 }
 
-// The place that the cheapest path to layer `at` picks in layer `from`.
-pub spec fn Window.guessed_place(self, from: Int, at: Int) -> Int {
-  place_in(@pending.items(), from, at, trellis.place_of_cheapest(@layer(at).cells))
+// The place that the cheapest path to `level` picks at the level `from`.
+pub spec fn Window.guessed_place(self, from: Int, level: Int) -> Int {
+  place_in(@pending.items(), from, level, trellis.place_of_cheapest(@layer(level).cells))
 }
 
-// For how many layers before `at` the cheapest path has picked the same place in layer `from`.
-pub spec fn Window.steady_for(self, from: Int, at: Int) -> Int {
+// For how many layers before `level` the cheapest path has picked the same place at the level
+// `from`.
+pub spec fn Window.steady_for(self, from: Int, level: Int) -> Int {
   claim result >= 0
 
-  if at <= from or at <= 0 or @guessed_place(from, at) != @guessed_place(from, at - 1) { return 0 }
-  @steady_for(from, at - 1) + 1
+  if level <= from or level <= 0 or @guessed_place(from, level) != @guessed_place(from, level - 1) {
+    return 0
+  }
+
+  @steady_for(from, level - 1) + 1
 }
 
 pub proof fn same_guesses<Candidate: Owned>(
   longer: Window<Candidate>,
   shorter: Window<Candidate>,
   from: Int,
-  at: Int,
+  level: Int,
 ) {
-  require longer.extends(shorter), 0 <= at <= shorter.size()
+  require longer.extends(shorter), 0 <= level <= shorter.size()
 
-  claim longer.guessed_place(from, at) == shorter.guessed_place(from, at)
-  claim longer.steady_for(from, at) == shorter.steady_for(from, at)
+  claim longer.guessed_place(from, level) == shorter.guessed_place(from, level)
+  claim longer.steady_for(from, level) == shorter.steady_for(from, level)
 
   same_layers(longer, shorter)
-  same_places(longer.pending.items(), shorter.pending.items(), from, at)
-  if at > 0 { same_guesses(longer, shorter, from, at - 1) }
+  same_places(longer.pending.items(), shorter.pending.items(), from, level)
+  if level > 0 { same_guesses(longer, shorter, from, level - 1) }
 }
 
 proof fn same_layers<Candidate: Owned>(longer: Window<Candidate>, shorter: Window<Candidate>) {
@@ -118,7 +122,7 @@ proof fn same_redo<Candidate: Owned, E>(
   require longer.is_redo(a, picked, place, candidate_cost, transition_cost)
   require shorter.is_redo(b, picked, place, candidate_cost, transition_cost)
 
-  claim every at in 0..=upto { a[at] == b[at] }
+  claim every level in 0..=upto { a[level] == b[level] }
 
   if upto > 0 {
     same_redo(longer, shorter, a, b, picked, place, upto - 1, candidate_cost, transition_cost)
@@ -231,10 +235,10 @@ pub proof fn shorter_can_keep<Candidate: Owned, E>(
   }
 }
 
-// The marked paths to layer `at` all pick this place in layer `from`.
-spec fn Window.marks_pass(self, from: Int, at: Int, passed: Int) -> Bool {
-  every place, mark in @layer(at).survives {
-    if mark { place_in(@pending.items(), from, at, place) == passed }
+// The marked paths to `level` all pick this place at the level `from`.
+spec fn Window.marks_pass(self, from: Int, level: Int, passed: Int) -> Bool {
+  every place, mark in @layer(level).survives {
+    if mark { place_in(@pending.items(), from, level, place) == passed }
   }
 }
 
@@ -242,54 +246,56 @@ spec fn Window.marks_pass(self, from: Int, at: Int, passed: Int) -> Bool {
 proof fn agreed_is_passed<Candidate: Owned>(
   window: Window<Candidate>,
   from: Int,
-  at: Int,
+  level: Int,
   place: Size,
 ) {
-  require 1 <= from <= at <= window.size()
+  require 1 <= from <= level <= window.size()
 
-  claim (window.layer(from).agreed == place) == window.marks_pass(from, at, place)
+  claim (window.layer(from).agreed == place) == window.marks_pass(from, level, place)
 
-  if at > from {
-    agreed_is_passed(window, from, at - 1, place)
-    prove window.layer(at).fits_marks_of(window.layer(at - 1))
+  if level > from {
+    agreed_is_passed(window, from, level - 1, place)
+    prove window.layer(level).fits_marks_of(window.layer(level - 1))
   } else {
-    some_path_survives(window, at)
+    some_path_survives(window, level)
   }
 }
 
 proof fn agreement_extends<Candidate: Owned>(
   longer: Window<Candidate>,
   shorter: Window<Candidate>,
-  at: Int,
+  level: Int,
   place: Size,
 ) {
-  require longer.extends(shorter), 1 <= at <= shorter.size(), shorter.layer(at).agreed == place
+  require longer.extends(shorter),
+    1 <= level <= shorter.size(),
+    shorter.layer(level).agreed == place
 
-  claim longer.layer(at).agreed == place
+  claim longer.layer(level).agreed == place
 
-  agreed_is_passed(shorter, at, shorter.size(), place)
+  agreed_is_passed(shorter, level, shorter.size(), place)
   same_layers(longer, shorter)
-  same_places(longer.pending.items(), shorter.pending.items(), at, shorter.size())
-  prove longer.marks_pass(at, shorter.size(), place)
+  same_places(longer.pending.items(), shorter.pending.items(), level, shorter.size())
+  prove longer.marks_pass(level, shorter.size(), place)
 }
 
 // The positions that have left make no difference to the rest of a path.
 proof fn places_shift<Candidate: Owned>(
   rest: Window<Candidate>,
   whole: Window<Candidate>,
-  at: Int,
+  level: Int,
 ) {
   spec taken = whole.size() - rest.size()
 
-  require rest.is_end_of(whole), 0 <= at <= rest.size()
+  require rest.is_end_of(whole), 0 <= level <= rest.size()
 
   claim every place: Size {
-    place_in(rest.pending.items(), 0, at, place)
-      == place_in(whole.pending.items(), taken, taken + at, place)
+    place_in(rest.pending.items(), 0, level, place)
+      == place_in(whole.pending.items(), taken, taken + level, place)
   }
 
-  prove identical(rest.layer(at), whole.layer(taken + at))
-  if at > 0 { places_shift(rest, whole, at - 1) }
+  prove identical(rest.layer(level), whole.layer(taken + level))
+  if level > 0 { places_shift(rest, whole, level - 1) }
 }
 
 proof fn droppable_is_agreed<Candidate: Owned>(

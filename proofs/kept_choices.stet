@@ -52,8 +52,8 @@ spec fn has_positions<Candidate: Owned>(
   window: Window<Priced<Candidate>>,
   pending: [List<Candidate>],
 ) -> Bool {
-  pending.size == window.size() and every at in 1..=window.size() {
-    priced.are_for(window.layer(at).candidates, pending[at - 1])
+  pending.size == window.size() and every level in 1..=window.size() {
+    priced.are_for(window.layer(level).candidates, pending[level - 1])
   }
 }
 
@@ -62,11 +62,11 @@ spec fn has_prices<Candidate: Owned, E>(
   candidate_cost: fn(Candidate) -> Int fails E,
   transition_cost: fn(Candidate, Candidate) -> Int? fails E,
 ) -> Bool {
-  every at in 1..=window.size() {
+  every level in 1..=window.size() {
     priced.are_right(
-      window.layer(at).candidates,
-      window.layer(at - 1).candidates,
-      window.layer(at - 1).cells,
+      window.layer(level).candidates,
+      window.layer(level - 1).candidates,
+      window.layer(level - 1).cells,
       candidate_cost,
       transition_cost,
     )
@@ -96,28 +96,36 @@ proof fn path_is_real<Candidate: Owned, E>(
   window: Window<Priced<Candidate>>,
   positions: [List<Candidate>],
   emitted: [Candidate],
-  at: Int,
+  level: Int,
   place: Int,
   candidate_cost: fn(Candidate) -> Int fails E,
   transition_cost: fn(Candidate, Candidate) -> Int? fails E,
 ) {
-  spec choices = emitted + priced.candidates_of(window.path_at(at, place))
+  spec choices = emitted + priced.candidates_of(window.path_at(level, place))
 
   require tracks(window, positions, emitted, candidate_cost, transition_cost)
   require window.is_joined(priced.price, priced.step)
-  require 0 <= at <= window.size(), emitted.size + at > 0, window.survives(at, place)
+  require 0 <= level <= window.size(), emitted.size + level > 0, window.survives(level, place)
 
-  claim choices.size == emitted.size + at and is_allowed(positions, choices, transition_cost)
-  claim ends_at(window.layer(at), place, choices, candidate_cost, transition_cost)
+  claim choices.size == emitted.size + level and is_allowed(positions, choices, transition_cost)
+  claim ends_at(window.layer(level), place, choices, candidate_cost, transition_cost)
 
-  if at > 0 and window.layer(at).cells[place] is some(cell) {
-    offer = window.layer(at).candidates[place]
-    before = emitted + priced.candidates_of(window.path_at(at - 1, cell.parent))
+  if level > 0 and window.layer(level).cells[place] is some(cell) {
+    offer = window.layer(level).candidates[place]
+    before = emitted + priced.candidates_of(window.path_at(level - 1, cell.parent))
     prove identical(choices, before + [offer.candidate])
     prove identical(choices[..choices.size - 1], before)
-    if emitted.size + at > 1 {
-      path_is_real(window, positions, emitted, at - 1, cell.parent, candidate_cost, transition_cost)
-      parent = window.layer(at - 1).candidates[cell.parent]
+    if emitted.size + level > 1 {
+      path_is_real(
+        window,
+        positions,
+        emitted,
+        level - 1,
+        cell.parent,
+        candidate_cost,
+        transition_cost,
+      )
+      parent = window.layer(level - 1).candidates[cell.parent]
       prove priced.step(parent, offer) is not none
       prove priced.step(parent, offer)
         == rules.step(parent.candidate, offer.candidate, transition_cost)
@@ -150,19 +158,19 @@ proof fn nothing_kept_is_cheaper<Candidate: Owned, E>(
   candidate_cost: fn(Candidate) -> Int fails E,
   transition_cost: fn(Candidate, Candidate) -> Int? fails E,
 ) {
-  spec at = other.size - emitted.size
+  spec level = other.size - emitted.size
   spec last = other.size - 1
 
   require tracks(window, positions, emitted, candidate_cost, transition_cost)
   require window.is_trellis(priced.price, priced.step)
-  require 0 <= at <= window.size(), last >= 0, identical(other[..emitted.size], emitted)
+  require 0 <= level <= window.size(), last >= 0, identical(other[..emitted.size], emitted)
   require is_allowed(positions, other, transition_cost)
 
-  claim any place in 0..window.layer(at).cells.size {
-    is_matched(window.layer(at), place, other, candidate_cost, transition_cost)
+  claim any place in 0..window.layer(level).cells.size {
+    is_matched(window.layer(level), place, other, candidate_cost, transition_cost)
   }
 
-  if at > 0 {
+  if level > 0 {
     if last > 0 {
       nothing_kept_is_cheaper(
         window,
@@ -176,13 +184,13 @@ proof fn nothing_kept_is_cheaper<Candidate: Owned, E>(
 
     prove every place, candidate in positions[last] {
       if identical(candidate, other[last]) {
-        is_matched(window.layer(at), place, other, candidate_cost, transition_cost)
+        is_matched(window.layer(level), place, other, candidate_cost, transition_cost)
       }
     } by {
-      offer = window.layer(at).candidates[place]
-      before = window.layer(at - 1)
+      offer = window.layer(level).candidates[place]
+      before = window.layer(level - 1)
       prove trellis.is_cell(
-        window.layer(at).cells[place],
+        window.layer(level).cells[place],
         before.candidates,
         before.cells,
         offer,

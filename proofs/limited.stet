@@ -17,7 +17,7 @@ internal spec fn LimitedDecoder.is_new(self) -> Bool { @decoder.is_new() }
 // The columns are those of the prices that the candidates carry.
 internal spec fn can_be_redone<Candidate: Owned>(window: Window<Priced<Candidate>>) -> Bool {
   window.is_trellis(priced.price, priced.step)
-    and every at in 0..=window.size() { priced.are_placed(window.layer(at).candidates) }
+    and every level in 0..=window.size() { priced.are_placed(window.layer(level).candidates) }
 }
 
 // Every transition from a reachable candidate into these is forbidden.

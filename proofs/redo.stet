@@ -4,14 +4,15 @@ part of window
 
 // No total is too large, if the newest position is the last of `count`.
 pub spec fn Window.has_room(self, count: Int) -> Bool {
-  @size() <= count
-    and every at in 0..=@size() { trellis.has_room(@layer(at).cells, count - @size() + at) }
+  @size() <= count and every level in 0..=@size() {
+    trellis.has_room(@layer(level).cells, count - @size() + level)
+  }
 }
 
 // The cells are right for this layer's candidates, given the column before it.
 pub spec fn Window.is_column<Candidate: Owned, E>(
   self,
-  at: Int,
+  level: Int,
   cells: [Cell?],
   previous: [Cell?],
   candidate_cost: fn(Candidate) -> Int fails E,
@@ -19,9 +20,9 @@ pub spec fn Window.is_column<Candidate: Owned, E>(
 ) -> Bool {
   trellis.is_column(
     cells,
-    @layer(at - 1).candidates,
+    @layer(level - 1).candidates,
     previous,
-    @layer(at).candidates,
+    @layer(level).candidates,
     candidate_cost,
     transition_cost,
   )
@@ -33,8 +34,8 @@ pub spec fn Window.is_trellis<Candidate: Owned, E>(
   candidate_cost: fn(Candidate) -> Int fails E,
   transition_cost: fn(Candidate, Candidate) -> Int? fails E,
 ) -> Bool {
-  every at in 1..=@size() {
-    @is_column(at, @layer(at).cells, @layer(at - 1).cells, candidate_cost, transition_cost)
+  every level in 1..=@size() {
+    @is_column(level, @layer(level).cells, @layer(level - 1).cells, candidate_cost, transition_cost)
   }
 }
 
@@ -49,7 +50,7 @@ pub spec fn Window.can_redo<Candidate: Owned, E>(
 // Each cell is right, given the column before it, but only this place may have one if `is_picked`.
 pub spec fn Window.is_redone<Candidate: Owned, E>(
   self,
-  at: Int,
+  level: Int,
   cells: [Cell?],
   previous: [Cell?],
   is_picked: Bool,
@@ -57,17 +58,17 @@ pub spec fn Window.is_redone<Candidate: Owned, E>(
   candidate_cost: fn(Candidate) -> Int fails E,
   transition_cost: fn(Candidate, Candidate) -> Int? fails E,
 ) -> Bool {
-  cells.size == @layer(at).candidates.size
-    and previous.size == @layer(at - 1).candidates.size
+  cells.size == @layer(level).candidates.size
+    and previous.size == @layer(level - 1).candidates.size
     and every place in 0..cells.size {
       if is_picked and place != kept {
         cells[place] is none
       } else {
         trellis.is_cell(
           cells[place],
-          @layer(at - 1).candidates,
+          @layer(level - 1).candidates,
           previous,
-          @layer(at).candidates[place],
+          @layer(level).candidates[place],
           candidate_cost,
           transition_cost,
         )
@@ -90,12 +91,12 @@ pub spec fn Window.is_redo<Candidate: Owned, E>(
     and (every place, entry in columns[0] {
       if @decided.agreed == place { entry == @decided.cells[place] } else { entry is none }
     })
-    and every at in 1..columns.size {
+    and every level in 1..columns.size {
       @is_redone(
-        at,
-        columns[at],
-        columns[at - 1],
-        at == picked + 1,
+        level,
+        columns[level],
+        columns[level - 1],
+        level == picked + 1,
         kept,
         candidate_cost,
         transition_cost,
@@ -117,40 +118,41 @@ proof fn redo_narrows<Candidate: Owned, E>(
   columns: [Column],
   picked: Int,
   kept: Int,
-  count: Int,
+  upto: Int,
   candidate_cost: fn(Candidate) -> Int fails E,
   transition_cost: fn(Candidate, Candidate) -> Int? fails E,
 ) {
-  require 0 <= count < columns.size, 0 <= picked, window.is_trellis(candidate_cost, transition_cost)
+  require 0 <= upto < columns.size, 0 <= picked, window.is_trellis(candidate_cost, transition_cost)
   require window.is_redo(columns, picked, kept, candidate_cost, transition_cost)
 
-  claim every at in 0..=count { is_within(columns[at], window.layer(at).cells) }
-  claim every at in 0..=count {
-    every place in 0..columns[at].size {
-      if window.survives(at, place) and (at <= picked or (at == picked + 1 and place == kept)) {
-        columns[at][place] == window.layer(at).cells[place]
+  claim every level in 0..=upto { is_within(columns[level], window.layer(level).cells) }
+  claim every level in 0..=upto {
+    every place in 0..columns[level].size {
+      if window.survives(level, place)
+          and (level <= picked or (level == picked + 1 and place == kept)) {
+        columns[level][place] == window.layer(level).cells[place]
       }
     }
   }
 
-  claim if count > picked and window.survives(picked + 1, kept) {
-    any place in 0..columns[count].size {
-      window.survives(count, place) and columns[count][place] is not none
+  claim if upto > picked and window.survives(picked + 1, kept) {
+    any place in 0..columns[upto].size {
+      window.survives(upto, place) and columns[upto][place] is not none
     }
   }
 
-  if count > 0 {
-    redo_narrows(window, columns, picked, kept, count - 1, candidate_cost, transition_cost)
-    prove every parent in 0..columns[count - 1].size {
-      if count > picked + 1
-          and window.survives(count - 1, parent)
-          and columns[count - 1][parent] is not none {
-        any place in 0..columns[count].size {
-          window.survives(count, place) and columns[count][place] is not none
+  if upto > 0 {
+    redo_narrows(window, columns, picked, kept, upto - 1, candidate_cost, transition_cost)
+    prove every parent in 0..columns[upto - 1].size {
+      if upto > picked + 1
+          and window.survives(upto - 1, parent)
+          and columns[upto - 1][parent] is not none {
+        any place in 0..columns[upto].size {
+          window.survives(upto, place) and columns[upto][place] is not none
         }
       }
     } by {
-      prove any place in 0..columns[count].size { window.layer(count).leads_from(parent, place) }
+      prove any place in 0..columns[upto].size { window.layer(upto).leads_from(parent, place) }
     }
   }
 }
@@ -160,8 +162,8 @@ spec fn Window.can_set(self, columns: [Column]) -> Bool {
     and @size() > 0
     and (any cell in columns[@size()] { cell is not none })
     and (every place, cell in columns[0] { cell is none or @decided.agreed == place })
-    and (every at, cells in columns { cells.size == @layer(at).candidates.size })
-    and every at in 1..columns.size { trellis.is_linked(columns[at], columns[at - 1]) }
+    and (every level, cells in columns { cells.size == @layer(level).candidates.size })
+    and every level in 1..columns.size { trellis.is_linked(columns[level], columns[level - 1]) }
 }
 
 // This is `earlier` with these columns for its pending positions.
@@ -169,9 +171,9 @@ pub spec fn Window.has_columns(self, earlier: Window<Candidate>, columns: [Colum
   @size() == earlier.size()
     and columns.size == @size() + 1
     and identical(@decided, earlier.decided)
-    and every at in 1..=@size() {
-      identical(@layer(at).candidates, earlier.layer(at).candidates)
-        and @layer(at).cells == columns[at]
+    and every level in 1..=@size() {
+      identical(@layer(level).candidates, earlier.layer(level).candidates)
+        and @layer(level).cells == columns[level]
     }
 }
 
@@ -202,11 +204,11 @@ pub spec fn Window.is_joined<Candidate: Owned, E>(
   candidate_cost: fn(Candidate) -> Int fails E,
   transition_cost: fn(Candidate, Candidate) -> Int? fails E,
 ) -> Bool {
-  every at in 1..=@size() {
-    every place, entry in @layer(at).cells {
-      if @survives(at, place) and entry is some(cell) {
-        before = @layer(at - 1)
-        candidate = @layer(at).candidates[place]
+  every level in 1..=@size() {
+    every place, entry in @layer(level).cells {
+      if @survives(level, place) and entry is some(cell) {
+        before = @layer(level - 1)
+        candidate = @layer(level).candidates[place]
         if before.cells.size == 0 {
           cell.total == rules.price(candidate, candidate_cost)
         } else {
@@ -221,10 +223,12 @@ pub spec fn Window.is_joined<Candidate: Owned, E>(
 
 // This has the positions of `earlier`, and reaches no candidate that it didn't.
 pub spec fn Window.is_within(self, earlier: Window<Candidate>) -> Bool {
-  @size() == earlier.size() and identical(@decided, earlier.decided) and every at in 0..=@size() {
-    identical(@layer(at).candidates, earlier.layer(at).candidates)
-      and is_within(@layer(at).cells, earlier.layer(at).cells)
-  }
+  @size() == earlier.size()
+    and identical(@decided, earlier.decided)
+    and every level in 0..=@size() {
+      identical(@layer(level).candidates, earlier.layer(level).candidates)
+        and is_within(@layer(level).cells, earlier.layer(level).cells)
+    }
 }
 
 // This is `earlier` after some of its paths were ruled out, and it then gave up these choices.
@@ -259,8 +263,8 @@ pub spec fn Window.is_narrowed<Candidate: Owned, E>(
     and (every count: Size {
       if earlier.has_room(count) { @has_room(count) }
     })
-    and (every layer in 0..=@size() {
-      identical(@layer(layer).candidates, earlier.layer(choices.size + layer).candidates)
+    and (every level in 0..=@size() {
+      identical(@layer(level).candidates, earlier.layer(choices.size + level).candidates)
     })
     and @is_ruled_out(earlier, candidate_cost, transition_cost, choices)
 }
@@ -276,70 +280,73 @@ pub spec fn Window.guess_starts_with(self, choices: [Candidate]) -> Bool {
 }
 
 // If one layer has a single mark, so has each before it.
-proof fn agreement_goes_back<Candidate: Owned>(window: Window<Candidate>, at: Int, agreed: Int) {
-  require 1 <= at <= window.size()
-  require every place, mark in window.layer(at).survives {
+proof fn agreement_goes_back<Candidate: Owned>(window: Window<Candidate>, level: Int, agreed: Int) {
+  require 1 <= level <= window.size()
+  require every place, mark in window.layer(level).survives {
     if mark { place == agreed }
   }
 
-  claim every earlier in 1..=at { window.layer(earlier).agreed is not none }
+  claim every earlier in 1..=level { window.layer(earlier).agreed is not none }
 
-  some_path_survives(window, at)
-  if at > 1 and window.layer(at).cells.get(agreed) is some(some(cell)) {
-    agreement_goes_back(window, at - 1, cell.parent)
+  some_path_survives(window, level)
+  if level > 1 and window.layer(level).cells.get(agreed) is some(some(cell)) {
+    agreement_goes_back(window, level - 1, cell.parent)
   }
 }
 
-proof fn some_path_survives<Candidate: Owned>(window: Window<Candidate>, at: Int) {
-  require 1 <= at <= window.size()
+proof fn some_path_survives<Candidate: Owned>(window: Window<Candidate>, level: Int) {
+  require 1 <= level <= window.size()
 
-  claim any place in 0..window.layer(at).survives.size { window.layer(at).survives[place] }
+  claim any place in 0..window.layer(level).survives.size { window.layer(level).survives[place] }
 
-  decreases window.size() - at
+  decreases window.size() - level
 
-  if at < window.size() { some_path_survives(window, at + 1) }
+  if level < window.size() { some_path_survives(window, level + 1) }
 }
 
 // The path to an agreed candidate begins with the agreed one of each layer before it.
 proof fn agreed_walks<Candidate: Owned>(
   window: Window<Candidate>,
-  count: Int,
-  at: Int,
+  upto: Int,
+  level: Int,
   agreed: Size,
 ) {
-  require 1 <= at <= count <= window.size(), window.layer(at).agreed == agreed
+  require 1 <= level <= upto <= window.size(), window.layer(level).agreed == agreed
 
-  claim every place, mark in window.layer(count).survives {
+  claim every place, mark in window.layer(upto).survives {
     if mark {
-      window.path_at(count, place).size == count
-        and identical(window.path_at(count, place)[..at], window.path_at(at, agreed))
+      window.path_at(upto, place).size == upto
+        and identical(window.path_at(upto, place)[..level], window.path_at(level, agreed))
     }
   }
 
-  walk_size(window.pending.items(), count)
-  if count > at { agreed_walks(window, count - 1, at, agreed) }
+  walk_size(window.pending.items(), upto)
+  if upto > level { agreed_walks(window, upto - 1, level, agreed) }
 }
 
 // A surviving path is the same in a window that has kept its cells.
 proof fn kept_walk<Candidate: Owned>(
   a: Window<Candidate>,
   b: Window<Candidate>,
-  count: Int,
+  upto: Int,
   place: Int,
 ) {
-  require 1 <= count <= a.size(), a.size() == b.size(), a.survives(count, place)
-  require every at in 1..=count { identical(a.layer(at).candidates, b.layer(at).candidates) }
-  require a.layer(count).cells[place] == b.layer(count).cells[place]
-  require every at in 1..count {
-    every other in 0..a.layer(at).cells.size {
-      if a.survives(at, other) { a.layer(at).cells[other] == b.layer(at).cells[other] }
+  require 1 <= upto <= a.size(), a.size() == b.size(), a.survives(upto, place)
+  require every level in 1..=upto {
+    identical(a.layer(level).candidates, b.layer(level).candidates)
+  }
+
+  require a.layer(upto).cells[place] == b.layer(upto).cells[place]
+  require every level in 1..upto {
+    every other in 0..a.layer(level).cells.size {
+      if a.survives(level, other) { a.layer(level).cells[other] == b.layer(level).cells[other] }
     }
   }
 
-  claim identical(a.path_at(count, place), b.path_at(count, place))
+  claim identical(a.path_at(upto, place), b.path_at(upto, place))
 
-  if count > 1 and a.layer(count).cells[place] is some(cell) {
-    kept_walk(a, b, count - 1, cell.parent)
+  if upto > 1 and a.layer(upto).cells[place] is some(cell) {
+    kept_walk(a, b, upto - 1, cell.parent)
   }
 }
 
@@ -352,7 +359,9 @@ proof fn redo_has_room<Candidate: Owned>(
   require window.has_room(count), window.can_set(columns), 0 <= upto < columns.size
   require every place, entry in columns[0] { entry is none or entry == window.decided.cells[place] }
 
-  claim every at in 0..=upto { trellis.has_room(columns[at], count - window.size() + at) }
+  claim every level in 0..=upto {
+    trellis.has_room(columns[level], count - window.size() + level)
+  }
 
   if upto > 0 { redo_has_room(window, columns, count, upto - 1) }
 }

@@ -7,8 +7,8 @@ spec fn are_alike<Candidate: Owned>(
   plain: Window<Candidate>,
   limited: Window<Priced<Candidate>>,
 ) -> Bool {
-  window.have_same_cells(plain, limited) and every at in 0..=plain.size() {
-    priced.are_for(limited.layer(at).candidates, plain.layer(at).candidates)
+  window.have_same_cells(plain, limited) and every level in 0..=plain.size() {
+    priced.are_for(limited.layer(level).candidates, plain.layer(level).candidates)
   }
 }
 
@@ -23,15 +23,15 @@ spec fn are_twins<Candidate: Owned>(
 proof fn same_paths<Candidate: Owned>(
   plain: Window<Candidate>,
   limited: Window<Priced<Candidate>>,
-  at: Int,
+  level: Int,
   place: Int,
 ) {
-  require are_alike(plain, limited), 0 <= at <= plain.size()
+  require are_alike(plain, limited), 0 <= level <= plain.size()
 
-  claim identical(plain.path_at(at, place), priced.candidates_of(limited.path_at(at, place)))
+  claim identical(plain.path_at(level, place), priced.candidates_of(limited.path_at(level, place)))
 
-  if at > 0 and plain.layer(at).cells.get(place) is some(some(cell)) {
-    same_paths(plain, limited, at - 1, cell.parent)
+  if level > 0 and plain.layer(level).cells.get(place) is some(some(cell)) {
+    same_paths(plain, limited, level - 1, cell.parent)
   }
 }
 

@@ -174,22 +174,22 @@ proof fn walks_start_at_mark<Candidate: Owned>(layers: [Layer<Candidate>], count
   if count > 1 { walks_start_at_mark(layers, count - 1, only) }
 }
 
-// Layer 0 is the decided position, and the pending ones follow it.
-pub spec fn Window.layer(self, at: Int) -> Layer<Candidate> {
-  if 1 <= at <= @pending.size { @pending[at - 1] } else { @decided }
+// Level 0 is the decided position, and the pending ones follow it.
+pub spec fn Window.layer(self, level: Int) -> Layer<Candidate> {
+  if 1 <= level <= @pending.size { @pending[level - 1] } else { @decided }
 }
 
 // The place of the last choice that was emitted.
 pub spec fn Window.emitted_place(self) -> Size? { @decided.agreed }
 
 // Some surviving path picks this place in this layer.
-pub spec fn Window.survives(self, at: Int, place: Int) -> Bool {
-  0 <= place < @layer(at).survives.size and @layer(at).survives[place]
+pub spec fn Window.survives(self, level: Int, place: Int) -> Bool {
+  0 <= place < @layer(level).survives.size and @layer(level).survives[place]
 }
 
 // The pending choices of the path that ends at this place of this layer.
-pub spec fn Window.path_at(self, at: Int, place: Int) -> [Candidate] {
-  walk_back(@pending.items(), at, place)
+pub spec fn Window.path_at(self, level: Int, place: Int) -> [Candidate] {
+  walk_back(@pending.items(), level, place)
 }
 
 // Every surviving path goes on from the choice that was emitted for this layer, if there is one.
@@ -210,9 +210,9 @@ spec fn Layer.is_start_of(self, later: [Layer<Candidate>]) -> Bool {
 pub spec fn Window.extends(self, earlier: Window<Candidate>) -> Bool {
   @size() == earlier.size() + 1
     and identical(@decided, earlier.decided)
-    and every at in 0..=earlier.size() {
-      identical(@layer(at).candidates, earlier.layer(at).candidates)
-        and @layer(at).cells == earlier.layer(at).cells
+    and every level in 0..=earlier.size() {
+      identical(@layer(level).candidates, earlier.layer(level).candidates)
+        and @layer(level).cells == earlier.layer(level).cells
     }
 }
 
@@ -220,8 +220,8 @@ pub spec fn Window.extends(self, earlier: Window<Candidate>) -> Bool {
 pub spec fn Window.is_end_of(self, earlier: Window<Candidate>) -> Bool {
   taken = earlier.size() - @size()
   taken >= 0
-    and (every at in 0..=@size() { identical(@layer(at), earlier.layer(taken + at)) })
-    and every at in 1..=taken { earlier.layer(at).agreed is not none }
+    and (every level in 0..=@size() { identical(@layer(level), earlier.layer(taken + level)) })
+    and every level in 1..=taken { earlier.layer(level).agreed is not none }
 }
 
 // This is `earlier` after all that was agreed has left it.
@@ -266,7 +266,8 @@ proof fn taken_grows<Candidate: Owned>(window: Window<Candidate>, taken: Int, pl
 
 // The windows have the same columns, whatever their candidates are.
 pub spec fn have_same_cells<A: Owned, B: Owned>(a: Window<A>, b: Window<B>) -> Bool {
-  a.size() == b.size() and every at in 0..=a.size() { a.layer(at).cells == b.layer(at).cells }
+  a.size() == b.size()
+    and every level in 0..=a.size() { a.layer(level).cells == b.layer(level).cells }
 }
 
 proof fn only_mark_is_unique(a: Size?, b: Size?, marks: [Bool]) {
@@ -282,8 +283,9 @@ proof fn only_mark_is_unique(a: Size?, b: Size?, marks: [Bool]) {
 proof fn same_marks<A: Owned, B: Owned>(a: Window<A>, b: Window<B>, from: Int) {
   require have_same_cells(a, b), 1 <= from <= a.size()
 
-  claim every at in from..=a.size() {
-    a.layer(at).survives == b.layer(at).survives and a.layer(at).agreed == b.layer(at).agreed
+  claim every level in from..=a.size() {
+    a.layer(level).survives == b.layer(level).survives
+      and a.layer(level).agreed == b.layer(level).agreed
   }
 
   decreases a.size() - from
@@ -303,7 +305,9 @@ pub spec fn Window.is_same_as(self, other: Window<Candidate>) -> Bool {
 
 pub proof fn same_windows<Candidate: Owned>(a: Window<Candidate>, b: Window<Candidate>) {
   require have_same_cells(a, b), identical(a.decided, b.decided)
-  require every at in 1..=a.size() { identical(a.layer(at).candidates, b.layer(at).candidates) }
+  require every level in 1..=a.size() {
+    identical(a.layer(level).candidates, b.layer(level).candidates)
+  }
 
   claim a.is_same_as(b)
 
