@@ -138,7 +138,7 @@ fn Window.set_columns(edit self, take columns: List<Column>) {
         and (other < at or layer.cells == all[other + 1])
     }
 
-    invariant is_marked_from(@pending.items(), at)
+    invariant every done in at..@pending.size { has_right_marks(@pending.items(), done) }
 
     cells = columns.remove(at + 1)
     marks = if at == @pending.size - 1 {

@@ -7,7 +7,7 @@
 import ./rules { longest_stream }
 import ./trellis { Cell, Column }
 
-part redo, proofs/window, proofs/redo, proofs/drops, proofs/either_order
+part redo, proofs/marks, proofs/window, proofs/redo, proofs/drops, proofs/either_order
 
 // `survives` marks the candidates that some surviving path picks, and `agreed` is the marked one if
 // there's just one. That's worked out only when the marks change, since every push asks it of the
@@ -43,7 +43,6 @@ pub type Window<Candidate: Owned> {
   pub readonly pending: Deque<Layer<Candidate>>,
 }
   claim @decided.candidates.size == @decided.cells.size and is_marked(@pending.items())
-  claim every at in 1..@pending.size { @pending[at].needs_marks_of(@pending[at - 1]) }
   claim @newest().cells.size == 0 or any cell in @newest().cells { cell is not none }
   claim @decided.is_start_of(@pending.items())
   claim are_linked(@decided.cells, @pending.items())
@@ -104,20 +103,22 @@ internal fn Window.remove_newest(edit self) {
 // are only added, a layer can only change as often as it or the next one has marks to lose, so over
 // a whole stream this takes a few steps for each pair of neighbouring candidates.
 fn update_marks<Candidate: Owned>(edit layers: Deque<Layer<Candidate>>) {
-  proved require is_marked_but_for(layers.items(), layers.size - 1)
+  spec last = (old layers).size - 1
+  spec lacks_no_mark = last == 0 or (old layers)[last].has_marked_parents((old layers)[last - 1])
+
+  proved require layers.size > 0 and is_marked_but_for(layers.items(), last - 1)
   proved require every at in 1..layers.size {
     trellis.has_parents(layers[at].cells, layers[at - 1].cells)
   }
 
   claim has_same_paths(layers.items(), (old layers).items()) and is_marked(layers.items())
-  claim every at in 1..layers.size { layers[at].needs_marks_of(layers[at - 1]) }
-  claim if is_marked((old layers).items()) { layers[0].has_no_more_marks((old layers)[0]) }
+  claim if lacks_no_mark { layers[0].has_no_more_marks((old layers)[0]) }
 
   spec before = layers.items()
   for at in reverse 0..layers.size - 1 {
-    invariant has_same_paths(layers.items(), before) and is_marked_but_for(layers.items(), at)
+    invariant has_same_paths(layers.items(), before) and is_marked_but_for(layers.items(), at - 1)
     invariant every other in 0..at { identical(layers[other], before[other]) }
-    invariant if is_marked(before) { layers[at].has_no_more_marks(before[at]) }
+    invariant if lacks_no_mark { layers[at].has_no_more_marks(before[at]) }
 
     parents = layers[at + 1].surviving_parents(layers[at].cells.size)
     if parents == layers[at].survives { break }
@@ -125,7 +126,7 @@ fn update_marks<Candidate: Owned>(edit layers: Deque<Layer<Candidate>>) {
     layers[at].set_marks(parents)
 
     // Without this step, the proof takes a minute.
-    proof seam_moves_back(layers.items(), earlier, at)
+    proof staleness_moves_back(layers.items(), earlier, at)
   }
 }
 
@@ -166,7 +167,6 @@ pub fn Window.take_agreed<Candidate: Owned + Copy>(edit self) -> List<Candidate>
     // Every surviving path begins with the choices that have been taken.
     invariant is_marked(@pending.items()) and @continues(old self, choices)
     invariant choices.size + @size() == (old self).size()
-    invariant every at in 1..@pending.size { @pending[at].needs_marks_of(@pending[at - 1]) }
     invariant @decided.is_start_of(@pending.items()) and @is_end_of(old self)
     invariant are_linked(@decided.cells, @pending.items())
 

@@ -58,64 +58,6 @@ pub spec fn Window.can_drop_just(self, count: Int) -> Bool {
     and every level in 0..@size() { @agrees_at(level) == (level >= @size() - count) }
 }
 
-// The layer has a cell and a mark for each candidate, and only marks those that are reachable.
-spec fn Layer.is_whole(self) -> Bool {
-  @cells.size > 0
-    and @cells.size == @candidates.size
-    and @cells.size == @survives.size
-    and every place, mark in @survives {
-      if mark { @cells[place] is not none }
-    }
-}
-
-// The layer before has just the marks that this one's paths need.
-spec fn Layer.fits_marks_of(self, before: Layer<Candidate>) -> Bool {
-  @needs_marks_of(before) and every place, entry in @cells {
-    if @survives.get(place) == true and entry is some(cell) {
-      cell.parent < before.survives.size and before.survives[cell.parent]
-    }
-  }
-}
-
-spec fn Layer.has_no_more_marks(self, earlier: Layer<Candidate>) -> Bool {
-  every place, mark in @survives {
-    if mark { earlier.survives.get(place) == true }
-  }
-}
-
-// The marks are right, except that those before `seam` may not fit those from there on.
-spec fn is_marked_but_for<Candidate: Owned>(layers: [Layer<Candidate>], seam: Int) -> Bool {
-  layers.size > 0
-    and (every layer in layers { layer.is_whole() })
-    and (every place, cell in layers[layers.size - 1].cells {
-      cell is none or layers[layers.size - 1].survives.get(place) == true
-    })
-    and every at in 1..layers.size { at == seam or layers[at].fits_marks_of(layers[at - 1]) }
-}
-
-// Giving the layer before the seam the marks that the next one needs moves the seam back by one.
-proof fn seam_moves_back<Candidate: Owned>(
-  layers: [Layer<Candidate>],
-  earlier: [Layer<Candidate>],
-  at: Int,
-) {
-  require 0 <= at < earlier.size - 1,
-    is_marked_but_for(earlier, at + 1),
-    has_same_paths(layers, earlier)
-  require trellis.has_parents(earlier[at + 1].cells, earlier[at].cells)
-  require every other in 0..layers.size { other == at or identical(layers[other], earlier[other]) }
-  require layers[at].survives.size == layers[at].cells.size
-  require every parent, mark in layers[at].survives {
-    mark
-      == any place in 0..earlier[at + 1].survives.size { earlier[at + 1].leads_from(parent, place) }
-  }
-
-  claim is_marked_but_for(layers, at) and has_same_paths(layers, earlier)
-
-  // These two are all that changes.
-  prove layers[at].is_whole() and layers[at + 1].fits_marks_of(layers[at])
-}
-
 // Candidates, marks and later layers make no difference to the places on a path.
 proof fn same_places<A: Owned, B: Owned>(a: [Layer<A>], b: [Layer<B>], from: Int, level: Int) {
   require 0 <= level <= a.size,
@@ -167,7 +109,6 @@ pub proof fn layer_is_linked<Candidate: Owned>(window: Window<Candidate>, level:
 // If the marked paths to some layer all go on from this place, so do those to the first.
 proof fn marks_start_at<Candidate: Owned>(layers: [Layer<Candidate>], level: Int, emitted: Int) {
   require 1 <= level <= layers.size, is_marked(layers)
-  require every other in 1..layers.size { layers[other].needs_marks_of(layers[other - 1]) }
   require every place, mark in layers[level - 1].survives {
     if mark { place_in(layers, 0, level, place) == emitted }
   }

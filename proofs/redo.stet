@@ -177,27 +177,6 @@ pub spec fn Window.has_columns(self, earlier: Window<Candidate>, columns: [Colum
     }
 }
 
-// The layers from `first` on have just the marks that their paths need.
-spec fn is_marked_from<Candidate: Owned>(layers: [Layer<Candidate>], first: Int) -> Bool {
-  every at, layer in layers {
-    if at >= first {
-      layer.cells.size == layer.survives.size
-        and (every place in 0..layer.cells.size {
-          if layer.survives[place] {
-            layer.cells[place] is some(cell)
-              and (at <= first
-                or at == 0
-                or (cell.parent < layers[at - 1].survives.size
-                  and layers[at - 1].survives[cell.parent]))
-          } else {
-            at < layers.size - 1 or layer.cells[place] is none
-          }
-        })
-        and (at <= first or at == 0 or layer.needs_marks_of(layers[at - 1]))
-    }
-  }
-}
-
 // Each cell is the cost of some way to its candidate from the column before, if not the cheapest.
 pub spec fn Window.is_joined<Candidate: Owned, E>(
   self,

@@ -38,55 +38,6 @@ spec fn walk_back<Candidate: Owned>(
   walk_back(layers, count - 1, cell.parent) + [layer.candidates[place]]
 }
 
-// No candidate that's on a surviving path has lost its mark.
-spec fn is_marked<Candidate: Owned>(layers: [Layer<Candidate>]) -> Bool {
-  every at, layer in layers {
-    layer.cells.size > 0
-      and layer.cells.size == layer.candidates.size
-      and layer.cells.size == layer.survives.size
-      and every place in 0..layer.cells.size {
-        if layer.survives[place] {
-          layer.cells[place] is some(cell)
-            and (at == 0
-              or (cell.parent < layers[at - 1].survives.size
-                and layers[at - 1].survives[cell.parent]))
-        } else {
-          at < layers.size - 1 or layer.cells[place] is none
-        }
-      }
-  }
-}
-
-// `only` is the one place that's marked, or none if there are several or none.
-spec fn is_only_mark(only: Size?, marks: [Bool]) -> Bool {
-  if only is some(marked) {
-    marked < marks.size and every place, mark in marks { mark == (place == marked) }
-  } else {
-    every place, mark in marks {
-      if mark {
-        any other in 0..marks.size { other != place and marks[other] }
-      }
-    }
-  }
-}
-
-spec fn Layer.leads_from(self, parent: Int, place: Int) -> Bool {
-  0 <= place < @survives.size
-    and place < @cells.size
-    and @survives[place]
-    and @cells[place] is some(cell)
-    and cell.parent == parent
-}
-
-// No mark of the layer before is left over from a path that has ended.
-spec fn Layer.needs_marks_of(self, before: Layer<Candidate>) -> Bool {
-  every parent, mark in before.survives {
-    if mark {
-      any place in 0..@survives.size { @leads_from(parent, place) }
-    }
-  }
-}
-
 // The place that the path to this one, in the last of `count` layers, picks in the first.
 spec fn origin<Candidate: Owned>(layers: [Layer<Candidate>], count: Int, place: Int) -> Int {
   if count <= 1 or count > layers.size { return place }
@@ -109,7 +60,6 @@ pub spec fn Window.paths_disagree(self) -> Bool {
 // The first layer's marks are exactly where the marked paths start.
 proof fn marks_are_origins<Candidate: Owned>(layers: [Layer<Candidate>], count: Int) {
   require 1 <= count <= layers.size, is_marked(layers)
-  require every at in 1..layers.size { layers[at].needs_marks_of(layers[at - 1]) }
 
   claim every place, mark in layers[count - 1].survives {
     if mark { layers[0].survives.get(origin(layers, count, place)) == true }
@@ -291,6 +241,8 @@ proof fn same_marks<A: Owned, B: Owned>(a: Window<A>, b: Window<B>, from: Int) {
   decreases a.size() - from
 
   if from < a.size() { same_marks(a, b, from + 1) }
+  prove if from < a.size() { a.layer(from + 1).fits_marks_of(a.layer(from)) }
+  prove if from < a.size() { b.layer(from + 1).fits_marks_of(b.layer(from)) }
   prove every place in 0..a.layer(from).cells.size {
     a.layer(from).survives[place] == b.layer(from).survives[place]
   }
