@@ -92,6 +92,7 @@ internal fn Window.remove_newest(edit self) {
   update_marks(edit @pending)
   proof layer_is_linked(old self, @pending.size)
   proof same_places(@pending.items(), before, 0, @pending.size)
+  proof same_places(@pending.items(), before, 1, @pending.size)
   prove if @decided.agreed is not none { @decided.is_start_of(@pending.items()) } by {
     marks_start_at(@pending.items(), @pending.size, @decided.agreed else 0)
   }

@@ -12,18 +12,6 @@ spec fn are_linked<Candidate: Owned>(start: [Cell?], layers: [Layer<Candidate>])
   }
 }
 
-// The place that the path to this place of `level` picks at the level `from`.
-spec fn place_in<Candidate: Owned>(
-  layers: [Layer<Candidate>],
-  from: Int,
-  level: Int,
-  place: Int,
-) -> Int {
-  if level <= from or level <= 0 or level > layers.size { return place }
-  cell = (layers[level - 1].cells.get(place) else none) else return place
-  place_in(layers, from, level - 1, cell.parent)
-}
-
 // These are the places that the paths to `level` pick at the level `from`.
 pub spec fn Window.has_places(self, places: [Size?], from: Int, level: Int) -> Bool {
   places.size == @layer(level).cells.size and every place, entry in places {
@@ -67,8 +55,6 @@ proof fn same_places<A: Owned, B: Owned>(a: [Layer<A>], b: [Layer<B>], from: Int
   claim every place: Size {
     place_in(a, from, level, place) == place_in(b, from, level, place)
   }
-
-  claim every place: Size { origin(a, level, place) == origin(b, level, place) }
 
   if level > 0 { same_places(a, b, from, level - 1) }
 }

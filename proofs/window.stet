@@ -38,11 +38,16 @@ spec fn walk_back<Candidate: Owned>(
   walk_back(layers, count - 1, cell.parent) + [layer.candidates[place]]
 }
 
-// The place that the path to this one, in the last of `count` layers, picks in the first.
-spec fn origin<Candidate: Owned>(layers: [Layer<Candidate>], count: Int, place: Int) -> Int {
-  if count <= 1 or count > layers.size { return place }
-  cell = (layers[count - 1].cells.get(place) else none) else return place
-  origin(layers, count - 1, cell.parent)
+// The place that the path to this place of `level` picks at the level `from`.
+spec fn place_in<Candidate: Owned>(
+  layers: [Layer<Candidate>],
+  from: Int,
+  level: Int,
+  place: Int,
+) -> Int {
+  if level <= from or level <= 0 or level > layers.size { return place }
+  cell = (layers[level - 1].cells.get(place) else none) else return place
+  place_in(layers, from, level - 1, cell.parent)
 }
 
 // Two of the surviving paths pick different candidates at the oldest pending position.
@@ -52,28 +57,30 @@ pub spec fn Window.paths_disagree(self) -> Bool {
     any b in 0..cells.size {
       cells[a] is not none
         and cells[b] is not none
-        and origin(@pending.items(), @size(), a) != origin(@pending.items(), @size(), b)
+        and place_in(@pending.items(), 1, @size(), a) != place_in(@pending.items(), 1, @size(), b)
     }
   }
 }
 
 // The first layer's marks are exactly where the marked paths start.
-proof fn marks_are_origins<Candidate: Owned>(layers: [Layer<Candidate>], count: Int) {
+proof fn first_marks_are_starts<Candidate: Owned>(layers: [Layer<Candidate>], count: Int) {
   require 1 <= count <= layers.size, is_marked(layers)
 
   claim every place, mark in layers[count - 1].survives {
-    if mark { layers[0].survives.get(origin(layers, count, place)) == true }
+    if mark {
+      layers[0].survives.get(place_in(layers, 1, count, place)) == true
+    }
   }
 
   claim every first, mark in layers[0].survives {
     if mark {
       any place in 0..layers[count - 1].survives.size {
-        layers[count - 1].survives[place] and origin(layers, count, place) == first
+        layers[count - 1].survives[place] and place_in(layers, 1, count, place) == first
       }
     }
   }
 
-  if count > 1 { marks_are_origins(layers, count - 1) }
+  if count > 1 { first_marks_are_starts(layers, count - 1) }
 }
 
 proof fn unagreed_paths_disagree<Candidate: Owned>(window: Window<Candidate>) {
@@ -82,7 +89,7 @@ proof fn unagreed_paths_disagree<Candidate: Owned>(window: Window<Candidate>) {
   claim window.size() == 0 or window.paths_disagree()
 
   if window.size() > 0 {
-    marks_are_origins(window.pending.items(), window.size())
+    first_marks_are_starts(window.pending.items(), window.size())
     some_path_survives(window, 1)
   }
 }
