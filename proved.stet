@@ -33,7 +33,7 @@ pub fn decode_as_stream<Candidate: Owned + Copy>(
   for position, candidates in positions {
     invariant columns.size == position
       and trellis.is_trellis(columns, positions, candidate_cost, transition_cost)
-    invariant decoder.matches(positions, columns, emitted)
+    invariant decoder.matches(positions[..position], columns, emitted)
 
     choices = decoder.push(candidates, candidate_cost, transition_cost) catch refusal {
       spec nothing: Cell? = none
@@ -46,19 +46,8 @@ pub fn decode_as_stream<Candidate: Owned + Copy>(
       fail refusal
     }
 
-    prove every place, entry in decoder.cells() {
-      if entry is some(cell) {
-        identical(
-          trellis.walk_back(positions, columns + [decoder.cells()], position + 1, place),
-          trellis.walk_back(positions, columns, position, cell.parent) + [candidates[place]],
-        )
-      }
-    } by {
-      if entry is some(way) {
-        trellis.walk_ignores_later(positions, columns, decoder.cells(), position, way.parent)
-      }
-    }
-
+    proof trellis.walks_grow(positions[..position], columns, candidates, decoder.cells())
+    prove identical(positions[..position + 1], positions[..position] + [candidates])
     spec columns = columns + [decoder.cells()]
     emitted += choices
   }

@@ -371,28 +371,6 @@ pub proof fn answer_is_best<Candidate, E>(
   }
 }
 
-// A new column doesn't change the paths to the ones before it.
-pub proof fn walk_ignores_later<Candidate>(
-  positions: [List<Candidate>],
-  columns: [Column],
-  later: Column,
-  count: Int,
-  place: Int,
-) {
-  require count <= columns.size
-
-  claim identical(
-    walk_back(positions, columns + [later], count, place),
-    walk_back(positions, columns, count, place),
-  )
-
-  if count > 0
-      and 0 <= place < columns[count - 1].size
-      and columns[count - 1][place] is some(cell) {
-    walk_ignores_later(positions, columns, later, count - 1, cell.parent)
-  }
-}
-
 // After one more position, each path is an earlier one and a new choice.
 pub proof fn walks_grow<Candidate>(
   positions: [List<Candidate>],
