@@ -50,7 +50,7 @@ pub fn LimitedDecoder.push<Candidate: Owned + Copy, E>(
   claim @most_pending() == (old self).most_pending()
   claim if fails { identical(self, old self) }
   claim if fails Unreachable(refusal) {
-    refusal.position == @accepted() and @cannot_reach(old candidates, transition_cost)
+    refusal.position == @accepted_count() and @cannot_reach(old candidates, transition_cost)
   }
 
   claim if succeeds {
@@ -59,10 +59,11 @@ pub fn LimitedDecoder.push<Candidate: Owned + Copy, E>(
 
   claim if succeeds { result.choices.size + @pending() == (old self).pending() + 1 }
   claim if succeeds {
-    @droppable() == if result.choices.size == 0 { (old self).droppable() + 1 } else { 0 }
+    @droppable_count()
+      == if result.choices.size == 0 { (old self).droppable_count() + 1 } else { 0 }
   }
 
-  claim if (old self).accepted() < longest_stream { stream_is_full never called }
+  claim if (old self).accepted_count() < longest_stream { stream_is_full never called }
 
   newest = @decoder.window.newest()
   offers =
@@ -120,8 +121,8 @@ pub fn LimitedDecoder.pick<Candidate: Owned + Copy>(
   position: Int,
   place: Int,
 ) -> List<Candidate> fails PickRefusal {
-  spec waiting = position - (old self).emitted()
-  spec offers = (old self).window().layer(waiting + 1).candidates
+  spec waiting = position - (old self).emitted_count()
+  spec offers = (old self).current_window().layer(waiting + 1).candidates
 
   claim (fails :not_pending) == not (0 <= waiting < (old self).pending())
   claim (fails :not_in_list)
@@ -138,7 +139,7 @@ pub fn LimitedDecoder.pick<Candidate: Owned + Copy>(
   }
 
   claim if fails :unreachable {
-    @window().cannot_keep(waiting, place, priced.price, priced.step)
+    @current_window().cannot_keep(waiting, place, priced.price, priced.step)
   }
 
   claim never panics
@@ -158,8 +159,8 @@ pub fn LimitedDecoder.pick<Candidate: Owned + Copy>(
 // back, so this is refused if that position's push emitted any, or if a settle or a pick since then
 // would have answered differently without it. A refusal changes nothing.
 pub fn LimitedDecoder.drop_newest(edit self) fails DropRefusal {
-  claim (fails :no_position) == ((old self).accepted() == 0)
-  claim succeeds == ((old self).droppable() > 0)
+  claim (fails :no_position) == ((old self).accepted_count() == 0)
+  claim succeeds == ((old self).droppable_count() > 0)
   claim if succeeds { @is_dropped_from(old self) }
   claim if fails { identical(self, old self) }
   claim never panics

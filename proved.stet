@@ -226,7 +226,7 @@ pub fn decode_with_limit<Candidate: Owned + Copy>(
   var decoder = LimitedDecoder<Candidate>.new(limit)
   var accepted = List<List<Candidate>>(), emitted = List<Candidate>()
   for call in calls {
-    invariant tracks(decoder.window(), accepted, emitted, candidate_cost, transition_cost)
+    invariant tracks(decoder.current_window(), accepted, emitted, candidate_cost, transition_cost)
 
     spec earlier = decoder
     match call {
@@ -261,8 +261,8 @@ pub fn decode_with_limit<Candidate: Owned + Copy>(
       :drop_newest => {
         decoder.drop_newest() catch _ { continue }
         proof drop_tracks(
-          decoder.window(),
-          earlier.window(),
+          decoder.current_window(),
+          earlier.current_window(),
           accepted,
           emitted,
           candidate_cost,
@@ -321,7 +321,7 @@ pub fn decode_side_by_side<Candidate: Owned + Copy>(
   for call in calls {
     // The streams have the same columns, and differ only in the prices that one of them keeps.
     invariant are_twins(plain, limited)
-    invariant plain.droppable_count() == limited.droppable()
+    invariant plain.droppable_count() == limited.droppable_count()
 
     spec plain_before = plain
     spec limited_before = limited
@@ -403,7 +403,7 @@ pub fn limited_drop_undoes_push<Candidate: Owned + Copy, E>(
   var decoder = copy before
   pushed = decoder.push(candidates, candidate_cost, transition_cost)
   decoder.drop_newest() catch _ { return proof_only(pushed.choices.size > 0) }
-  proof window.same_windows(decoder.window(), before.window())
+  proof window.same_windows(decoder.current_window(), before.current_window())
   proof_only(pushed.choices.size == 0 and decoder.is_same_as(before))
 }
 
@@ -423,7 +423,7 @@ pub fn drop_passes_pick<Candidate: Owned + Copy>(
 
   early.drop_newest() catch _ { return proof_only(false) }
   spec shorter = early
-  spec picked = position - before.emitted()
+  spec picked = position - before.emitted_count()
   proof viterbi.can_keep_after_drop(kept, before, shorter, picked, place, before.pending(), choices)
   expected = early.pick(position, place) catch _ { return proof_only(false) }
   proof viterbi.keeps_alike(
@@ -458,12 +458,12 @@ pub fn drop_passes_settle<Candidate: Owned + Copy>(
   spec shorter = early
   expected = early.settle(count)
   prove if count > 0 { early.is_dropped_from(kept) and identical(choices, expected) } by {
-    place = before.window().guessed_place(count, before.pending())
-    steady = before.window().steady_for(count, before.pending())
-    window.same_guesses(before.window(), shorter.window(), count, shorter.pending())
+    place = before.current_window().guessed_place(count, before.pending())
+    steady = before.current_window().steady_for(count, before.pending())
+    window.same_guesses(before.current_window(), shorter.current_window(), count, shorter.pending())
 
     // The drop was allowed, so the guess picks the same place without the newest position.
-    prove place == shorter.window().guessed_place(count, shorter.pending())
+    prove place == shorter.current_window().guessed_place(count, shorter.pending())
     viterbi.keeps_alike(kept, before, choices, early, shorter, expected, count - 1, place, steady)
   }
 

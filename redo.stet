@@ -96,13 +96,14 @@ fn Window.columns_through(
 ) -> List<Column> {
   proved require @has_room(longest_stream)
 
-  claim result.size == @size() + 1 and @is_redo(result, at, place, candidate_cost, transition_cost)
+  claim result.size == @size() + 1
+    and @are_redone_columns(result, at, place, candidate_cost, transition_cost)
 
   start = if @decided.agreed is some(emitted) { trellis.only(@decided.cells, emitted) } else { [] }
   var columns: List<Column> = [start]
   for other, layer in @pending {
     invariant columns.size == other + 1
-      and @is_redo(columns, at, place, candidate_cost, transition_cost)
+      and @are_redone_columns(columns, at, place, candidate_cost, transition_cost)
     invariant trellis.has_room(columns[other], longest_stream - @size() + other)
 
     cells = trellis.next_column(

@@ -160,7 +160,7 @@ fn Layer.surviving_parents(self, count: Size) -> List<Bool> {
 pub fn Window.take_agreed<Candidate: Owned + Copy>(edit self) -> List<Candidate> {
   claim @continues(old self, result) and result.size + @size() == (old self).size()
   claim @size() == 0 or @paths_disagree()
-  claim @is_rest_of(old self) and identical(result, @taken_from(old self))
+  claim @gave_up_all_agreed(old self) and identical(result, @taken_from(old self))
   claim if result.size == 0 { identical(self, old self) }
 
   var choices = List<Candidate>()
@@ -168,7 +168,7 @@ pub fn Window.take_agreed<Candidate: Owned + Copy>(edit self) -> List<Candidate>
     // Every surviving path begins with the choices that have been taken.
     invariant is_marked(@pending.items()) and @continues(old self, choices)
     invariant choices.size + @size() == (old self).size()
-    invariant @decided.is_start_of(@pending.items()) and @is_end_of(old self)
+    invariant @decided.is_start_of(@pending.items()) and @gave_up_some_agreed(old self)
     invariant are_linked(@decided.cells, @pending.items())
 
     proof walks_start_at_mark(@pending.items(), @pending.size, place)

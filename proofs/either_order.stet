@@ -3,7 +3,7 @@
 part of window
 
 // This is `earlier` with its columns worked out again for the pick, before anything has left it.
-spec fn Window.is_redo_of<Candidate: Owned, E>(
+spec fn Window.is_redone_window<Candidate: Owned, E>(
   self,
   earlier: Window<Candidate>,
   picked: Int,
@@ -12,7 +12,7 @@ spec fn Window.is_redo_of<Candidate: Owned, E>(
   transition_cost: fn(Candidate, Candidate) -> Int? fails E,
 ) -> Bool {
   any columns: List<Column> {
-    earlier.is_redo(columns, picked, place, candidate_cost, transition_cost)
+    earlier.are_redone_columns(columns, picked, place, candidate_cost, transition_cost)
       and @has_columns(earlier, columns)
   }
 }
@@ -29,13 +29,9 @@ pub spec fn Window.has_kept<Candidate: Owned, E>(
   transition_cost: fn(Candidate, Candidate) -> Int? fails E,
 ) -> Bool {
   0 <= picked < earlier.size() - @size() and any redone: Window<Candidate> {
-    redone.is_redo_of(earlier, picked, place, candidate_cost, transition_cost)
-      and @is_left_of(redone, choices)
+    redone.is_redone_window(earlier, picked, place, candidate_cost, transition_cost)
+      and @gave_up_agreed_as(redone, choices)
   }
-}
-
-spec fn Window.is_left_of(self, earlier: Window<Candidate>, choices: [Candidate]) -> Bool {
-  @is_rest_of(earlier) and identical(choices, @taken_from(earlier))
 }
 
 // Keeping only that place would leave no path.
@@ -60,7 +56,7 @@ spec fn Window.dies_out<Candidate: Owned, E>(
   transition_cost: fn(Candidate, Candidate) -> Int? fails E,
 ) -> Bool {
   columns.size == @size() + 1
-    and @is_redo(columns, picked, place, candidate_cost, transition_cost)
+    and @are_redone_columns(columns, picked, place, candidate_cost, transition_cost)
     and every cell in columns[@size()] { cell is none }
 }
 
@@ -119,15 +115,15 @@ proof fn same_redo<Candidate: Owned, E>(
   transition_cost: fn(Candidate, Candidate) -> Int? fails E,
 ) {
   require longer.extends(shorter), 0 <= upto < a.size, upto < b.size
-  require longer.is_redo(a, picked, place, candidate_cost, transition_cost)
-  require shorter.is_redo(b, picked, place, candidate_cost, transition_cost)
+  require longer.are_redone_columns(a, picked, place, candidate_cost, transition_cost)
+  require shorter.are_redone_columns(b, picked, place, candidate_cost, transition_cost)
 
   claim every level in 0..=upto { a[level] == b[level] }
 
   if upto > 0 {
     same_redo(longer, shorter, a, b, picked, place, upto - 1, candidate_cost, transition_cost)
     prove identical(longer.layer(upto - 1).candidates, shorter.layer(upto - 1).candidates)
-    prove longer.is_redone(
+    prove longer.is_redone_column(
       upto,
       a[upto],
       a[upto - 1],
@@ -136,7 +132,7 @@ proof fn same_redo<Candidate: Owned, E>(
       candidate_cost,
       transition_cost,
     )
-    prove longer.is_redone(
+    prove longer.is_redone_column(
       upto,
       b[upto],
       a[upto - 1],
@@ -159,19 +155,19 @@ proof fn redo_extends<Candidate: Owned, E>(
   transition_cost: fn(Candidate, Candidate) -> Int? fails E,
 ) {
   require longer.extends(shorter)
-  require a.is_redo_of(longer, picked, place, candidate_cost, transition_cost)
-  require b.is_redo_of(shorter, picked, place, candidate_cost, transition_cost)
+  require a.is_redone_window(longer, picked, place, candidate_cost, transition_cost)
+  require b.is_redone_window(shorter, picked, place, candidate_cost, transition_cost)
 
   claim a.extends(b)
 
   prove every more: List<Column> {
-    if longer.is_redo(more, picked, place, candidate_cost, transition_cost)
+    if longer.are_redone_columns(more, picked, place, candidate_cost, transition_cost)
         and a.has_columns(longer, more) {
       a.extends(b)
     }
   } by {
     prove every fewer: List<Column> {
-      if shorter.is_redo(fewer, picked, place, candidate_cost, transition_cost)
+      if shorter.are_redone_columns(fewer, picked, place, candidate_cost, transition_cost)
           and b.has_columns(shorter, fewer) {
         a.extends(b)
       }
@@ -211,10 +207,10 @@ pub proof fn shorter_can_keep<Candidate: Owned, E>(
     if shorter.dies_out(fewer, picked, place, candidate_cost, transition_cost) { false }
   } by {
     prove every redone: Window<Candidate> {
-      if redone.is_redo_of(longer, picked, place, candidate_cost, transition_cost) { false }
+      if redone.is_redone_window(longer, picked, place, candidate_cost, transition_cost) { false }
     } by {
       prove every more: List<Column> {
-        if longer.is_redo(more, picked, place, candidate_cost, transition_cost)
+        if longer.are_redone_columns(more, picked, place, candidate_cost, transition_cost)
             and redone.has_columns(longer, more) {
           false
         }
@@ -287,7 +283,7 @@ proof fn places_shift<Candidate: Owned>(
 ) {
   spec taken = whole.size() - rest.size()
 
-  require rest.is_end_of(whole), 0 <= level <= rest.size()
+  require rest.gave_up_some_agreed(whole), 0 <= level <= rest.size()
 
   claim every place: Size {
     place_in(rest.pending.items(), 0, level, place)
@@ -306,7 +302,7 @@ proof fn droppable_is_agreed<Candidate: Owned>(
 ) {
   spec taken = longer.size() - rest.size()
 
-  require longer.extends(shorter), rest.is_end_of(longer), taken > 0
+  require longer.extends(shorter), rest.gave_up_some_agreed(longer), taken > 0
   require rest.can_drop(1), rest.emitted_place() == place
 
   claim shorter.layer(taken).agreed == place
@@ -326,7 +322,9 @@ proof fn rest_extends<Candidate: Owned>(
   shorter: Window<Candidate>,
   expected: [Candidate],
 ) {
-  require longer.extends(shorter), a.is_left_of(longer, choices), b.is_left_of(shorter, expected)
+  require longer.extends(shorter),
+    a.gave_up_agreed_as(longer, choices),
+    b.gave_up_agreed_as(shorter, expected)
   require a.size() < longer.size(), a.can_drop(1)
 
   claim a.extends(b) and identical(choices, expected)
@@ -370,14 +368,14 @@ pub proof fn kept_extends<Candidate: Owned, E>(
   claim are_alike
 
   prove every more: Window<Candidate> {
-    if more.is_redo_of(longer, picked, place, candidate_cost, transition_cost)
-        and a.is_left_of(more, choices) {
+    if more.is_redone_window(longer, picked, place, candidate_cost, transition_cost)
+        and a.gave_up_agreed_as(more, choices) {
       are_alike
     }
   } by {
     prove every fewer: Window<Candidate> {
-      if fewer.is_redo_of(shorter, picked, place, candidate_cost, transition_cost)
-          and b.is_left_of(fewer, expected) {
+      if fewer.is_redone_window(shorter, picked, place, candidate_cost, transition_cost)
+          and b.gave_up_agreed_as(fewer, expected) {
         are_alike
       }
     } by {

@@ -220,7 +220,7 @@ proof fn rest_tracks<Candidate: Owned, E>(
   spec taken = window.size() - rest.size()
 
   require tracks(window, positions, emitted, candidate_cost, transition_cost)
-  require window.is_joined(priced.price, priced.step), rest.is_end_of(window)
+  require window.is_joined(priced.price, priced.step), rest.gave_up_some_agreed(window)
 
   claim tracks(rest, positions, choices, candidate_cost, transition_cost)
 
@@ -301,7 +301,7 @@ proof fn ruling_out_tracks<Candidate: Owned, E>(
   prove every redone: Window<Priced<Candidate>> {
     if redone.is_within(earlier)
         and redone.is_joined(priced.price, priced.step)
-        and window.is_rest_of(redone)
+        and window.gave_up_all_agreed(redone)
         and identical(choices, priced.candidates_of(window.taken_from(redone))) {
       tracks(window, positions, emitted + choices, candidate_cost, transition_cost)
     }
@@ -321,11 +321,11 @@ proof fn push_tracks<Candidate: Owned, E>(
   candidate_cost: fn(Candidate) -> Int fails E,
   transition_cost: fn(Candidate, Candidate) -> Int? fails E,
 ) {
-  require tracks(earlier.window(), positions, emitted, candidate_cost, transition_cost)
+  require tracks(earlier.current_window(), positions, emitted, candidate_cost, transition_cost)
   require decoder.follows(earlier, candidates, pushed, candidate_cost, transition_cost)
 
   claim tracks(
-    decoder.window(),
+    decoder.current_window(),
     positions + [candidates],
     emitted + pushed.choices,
     candidate_cost,
@@ -335,7 +335,7 @@ proof fn push_tracks<Candidate: Owned, E>(
   prove every agreed: Window<Priced<Candidate>> {
     if decoder.follows_by(agreed, earlier, candidates, pushed, candidate_cost, transition_cost) {
       tracks(
-        decoder.window(),
+        decoder.current_window(),
         positions + [candidates],
         emitted + pushed.choices,
         candidate_cost,
@@ -347,7 +347,7 @@ proof fn push_tracks<Candidate: Owned, E>(
     first = pushed.choices[..count]
     accepting_tracks(
       agreed,
-      earlier.window(),
+      earlier.current_window(),
       positions,
       emitted,
       candidates,
@@ -357,7 +357,7 @@ proof fn push_tracks<Candidate: Owned, E>(
     )
     if pushed.forced {
       ruling_out_tracks(
-        decoder.window(),
+        decoder.current_window(),
         agreed,
         positions + [candidates],
         emitted + first,
@@ -394,7 +394,7 @@ proof fn refusal_is_right<Candidate: Owned, E>(
   candidate_cost: fn(Candidate) -> Int fails E,
   transition_cost: fn(Candidate, Candidate) -> Int? fails E,
 ) {
-  require tracks(decoder.window(), positions, emitted, candidate_cost, transition_cost)
+  require tracks(decoder.current_window(), positions, emitted, candidate_cost, transition_cost)
   require decoder.cannot_reach(candidates, transition_cost)
 
   claim not counts(other, positions + [candidates], emitted, transition_cost)
@@ -403,7 +403,7 @@ proof fn refusal_is_right<Candidate: Owned, E>(
     before = other[..positions.size]
     allowed_ignores_later(positions, candidates, before, transition_cost)
     nothing_kept_is_cheaper(
-      decoder.window(),
+      decoder.current_window(),
       positions,
       emitted,
       before,
@@ -421,7 +421,7 @@ proof fn ending_is_best<Candidate: Owned, E>(
   candidate_cost: fn(Candidate) -> Int fails E,
   transition_cost: fn(Candidate, Candidate) -> Int? fails E,
 ) {
-  spec window = decoder.window()
+  spec window = decoder.current_window()
   spec choices = emitted + ending.choices
 
   require tracks(window, positions, emitted, candidate_cost, transition_cost),

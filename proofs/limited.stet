@@ -4,13 +4,15 @@ part of viterbi
 
 internal spec fn LimitedDecoder.most_pending(self) -> Int { @limit }
 
-internal spec fn LimitedDecoder.accepted(self) -> Int { @decoder.accepted }
+internal spec fn LimitedDecoder.accepted_count(self) -> Int { @decoder.accepted }
 
-internal spec fn LimitedDecoder.emitted(self) -> Int { @decoder.accepted - @pending() }
+internal spec fn LimitedDecoder.emitted_count(self) -> Int { @decoder.accepted - @pending() }
 
-internal spec fn LimitedDecoder.droppable(self) -> Int { @decoder.droppable }
+internal spec fn LimitedDecoder.droppable_count(self) -> Int { @decoder.droppable }
 
-internal spec fn LimitedDecoder.window(self) -> Window<Priced<Candidate>> { @decoder.window }
+internal spec fn LimitedDecoder.current_window(self) -> Window<Priced<Candidate>> {
+  @decoder.window
+}
 
 internal spec fn LimitedDecoder.is_new(self) -> Bool { @decoder.is_new() }
 
@@ -69,7 +71,7 @@ internal spec fn accepts_by<Candidate: Owned, E>(
       candidate_cost,
       transition_cost,
     )
-    and window.is_rest_of(longer)
+    and window.gave_up_all_agreed(longer)
     and identical(emitted, priced.candidates_of(window.taken_from(longer)))
 }
 
@@ -83,7 +85,7 @@ internal spec fn has_ruled_out<Candidate: Owned>(
   any redone: Window<Priced<Candidate>> {
     redone.is_within(earlier)
       and redone.is_joined(priced.price, priced.step)
-      and window.is_rest_of(redone)
+      and window.gave_up_all_agreed(redone)
       and identical(emitted, priced.candidates_of(window.taken_from(redone)))
   }
 }
@@ -97,7 +99,7 @@ internal spec fn LimitedDecoder.follows<Candidate: Owned, E>(
   candidate_cost: fn(Candidate) -> Int fails E,
   transition_cost: fn(Candidate, Candidate) -> Int? fails E,
 ) -> Bool {
-  @accepted() == earlier.accepted() + 1 and any agreed: Window<Priced<Candidate>> {
+  @accepted_count() == earlier.accepted_count() + 1 and any agreed: Window<Priced<Candidate>> {
     @follows_by(agreed, earlier, candidates, pushed, candidate_cost, transition_cost)
   }
 }
@@ -116,7 +118,7 @@ internal spec fn LimitedDecoder.follows_by<Candidate: Owned, E>(
   0 <= count <= pushed.choices.size
     and has_accepted(
       agreed,
-      earlier.window(),
+      earlier.current_window(),
       candidates,
       pushed.choices[..count],
       candidate_cost,
@@ -124,9 +126,9 @@ internal spec fn LimitedDecoder.follows_by<Candidate: Owned, E>(
     )
     and pushed.forced == (agreed.size() > @limit)
     and if pushed.forced {
-      has_ruled_out(@window(), agreed, pushed.choices[count..])
+      has_ruled_out(@current_window(), agreed, pushed.choices[count..])
     } else {
-      identical(@window(), agreed) and count == pushed.choices.size
+      identical(@current_window(), agreed) and count == pushed.choices.size
     }
 }
 
@@ -139,8 +141,8 @@ internal spec fn LimitedDecoder.is_narrowed(
   if emitted.size == 0 { return identical(self, earlier) }
 
   @limit == earlier.limit
-    and @accepted() == earlier.accepted()
-    and has_ruled_out(@window(), earlier.window(), emitted)
+    and @accepted_count() == earlier.accepted_count()
+    and has_ruled_out(@current_window(), earlier.current_window(), emitted)
 }
 
 // This is `earlier` after it has kept only `place` at the pending position `picked`. That choice
@@ -154,11 +156,11 @@ internal spec fn LimitedDecoder.has_kept(
   emitted: [Candidate],
 ) -> Bool {
   @limit == earlier.limit
-    and @accepted() == earlier.accepted()
+    and @accepted_count() == earlier.accepted_count()
     and (any taken: List<Priced<Candidate>> { @has_taken(earlier, picked, place, taken, emitted) })
     and any droppable: Size {
-      @window().can_drop_just(droppable)
-        and @droppable() == min(min(earlier.droppable(), steady), droppable)
+      @current_window().can_drop_just(droppable)
+        and @droppable_count() == min(min(earlier.droppable_count(), steady), droppable)
     }
 }
 
@@ -168,12 +170,12 @@ internal spec fn LimitedDecoder.has_settled(
   count: Int,
   emitted: [Candidate],
 ) -> Bool {
-  place = earlier.window().guessed_place(count, earlier.pending())
+  place = earlier.current_window().guessed_place(count, earlier.pending())
   @has_kept(
     earlier,
     count - 1,
     place,
-    earlier.window().steady_for(count, earlier.pending()),
+    earlier.current_window().steady_for(count, earlier.pending()),
     emitted,
   )
 }
@@ -186,7 +188,8 @@ spec fn LimitedDecoder.has_taken(
   taken: [Priced<Candidate>],
   emitted: [Candidate],
 ) -> Bool {
-  @window().has_kept(earlier.window(), picked, place, taken, priced.price, priced.step)
+  @current_window()
+      .has_kept(earlier.current_window(), picked, place, taken, priced.price, priced.step)
     and identical(emitted, priced.candidates_of(taken))
 }
 
@@ -204,7 +207,7 @@ internal spec fn LimitedDecoder.ends_with(self, ending: Ending<Candidate>) -> Bo
   cells = @decoder.cells()
   any place in 0..max(cells.size, 1) {
     trellis.is_cheapest_end(Cell { total: ending.total_cost, parent: place }, cells)
-      and identical(ending.choices, priced.candidates_of(@window().path(place)))
+      and identical(ending.choices, priced.candidates_of(@current_window().path(place)))
   }
 }
 
@@ -212,7 +215,7 @@ internal spec fn LimitedDecoder.ends_with(self, ending: Ending<Candidate>) -> Bo
 internal spec fn LimitedDecoder.guess_starts_with(self, choices: [Candidate]) -> Bool {
   cells = @decoder.cells()
   choices.size == 0 or any place in 0..cells.size {
-    path = priced.candidates_of(@window().path(place))
+    path = priced.candidates_of(@current_window().path(place))
     cells[place] is some(cell)
       and trellis.is_cheapest_end(Cell { total: cell.total, parent: place }, cells)
       and choices.size <= path.size
@@ -243,7 +246,7 @@ proof fn push_can_be_redone<Candidate: Owned>(
 
   claim can_be_redone(window) and window.has_room(count)
   claim every longer: Window<Priced<Candidate>> {
-    if longer.extends(earlier) and window.is_rest_of(longer) {
+    if longer.extends(earlier) and window.gave_up_all_agreed(longer) {
       identical(longer.newest(), window.newest())
         and can_be_redone(longer)
         and longer.has_room(count)
@@ -267,7 +270,7 @@ proof fn push_is_accepted<Candidate: Owned, E>(
     offers, previous.candidates, previous.cells, candidate_cost, transition_cost,
   )
   require every longer: Window<Priced<Candidate>> {
-    if longer.extends(earlier) and window.is_rest_of(longer) {
+    if longer.extends(earlier) and window.gave_up_all_agreed(longer) {
       identical(longer.newest(), window.newest()) and can_be_redone(longer)
     }
   }
@@ -293,9 +296,9 @@ internal proof fn can_keep_after_drop<Candidate: Owned>(
   choices: [Candidate],
 ) {
   spec can_keep = picked < shorter.pending()
-    and not shorter.window().cannot_keep(picked, place, priced.price, priced.step)
+    and not shorter.current_window().cannot_keep(picked, place, priced.price, priced.step)
 
-  require kept.has_kept(longer, picked, place, steady, choices), kept.droppable() > 0
+  require kept.has_kept(longer, picked, place, steady, choices), kept.droppable_count() > 0
   require shorter.is_dropped_from(longer)
 
   claim can_keep
@@ -304,9 +307,9 @@ internal proof fn can_keep_after_drop<Candidate: Owned>(
     if kept.has_taken(longer, picked, place, taken, choices) { can_keep }
   } by {
     window.shorter_can_keep(
-      kept.window(),
-      longer.window(),
-      shorter.window(),
+      kept.current_window(),
+      longer.current_window(),
+      shorter.current_window(),
       picked,
       place,
       taken,
@@ -328,12 +331,12 @@ internal proof fn keeps_alike<Candidate: Owned>(
   place: Int,
   steady: Int,
 ) {
-  require a.has_kept(longer, picked, place, steady, choices), a.droppable() > 0
+  require a.has_kept(longer, picked, place, steady, choices), a.droppable_count() > 0
   require b.has_kept(shorter, picked, place, steady - 1, expected), shorter.is_dropped_from(longer)
 
   claim b.is_dropped_from(a) and identical(choices, expected)
 
-  are_alike = a.window().extends(b.window()) and identical(choices, expected)
+  are_alike = a.current_window().extends(b.current_window()) and identical(choices, expected)
   prove every more: List<Priced<Candidate>> {
     if a.has_taken(longer, picked, place, more, choices) { are_alike }
   } by {
@@ -341,11 +344,11 @@ internal proof fn keeps_alike<Candidate: Owned>(
       if b.has_taken(shorter, picked, place, fewer, expected) { are_alike }
     } by {
       window.kept_extends(
-        a.window(),
-        longer.window(),
+        a.current_window(),
+        longer.current_window(),
         more,
-        b.window(),
-        shorter.window(),
+        b.current_window(),
+        shorter.current_window(),
         fewer,
         picked,
         place,
@@ -356,16 +359,16 @@ internal proof fn keeps_alike<Candidate: Owned>(
   }
 
   prove every more: Size {
-    if a.window().can_drop_just(more) {
+    if a.current_window().can_drop_just(more) {
       every fewer: Size {
-        if b.window().can_drop_just(fewer) { more == fewer + 1 }
+        if b.current_window().can_drop_just(fewer) { more == fewer + 1 }
       }
     }
   } by {
     prove every fewer: Size {
-      if b.window().can_drop_just(fewer) { more == fewer + 1 }
+      if b.current_window().can_drop_just(fewer) { more == fewer + 1 }
     } by {
-      window.can_drop_one_more(a.window(), more, b.window(), fewer)
+      window.can_drop_one_more(a.current_window(), more, b.current_window(), fewer)
     }
   }
 }
@@ -379,5 +382,5 @@ internal proof fn drop_is_unique<Candidate: Owned>(
 
   claim a.is_same_as(b)
 
-  window.same_windows(a.window(), b.window())
+  window.same_windows(a.current_window(), b.current_window())
 }

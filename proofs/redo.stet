@@ -47,8 +47,8 @@ pub spec fn Window.can_redo<Candidate: Owned, E>(
   @has_room(longest_stream) and @is_trellis(candidate_cost, transition_cost)
 }
 
-// Each cell is right, given the column before it, but only this place may have one if `is_picked`.
-pub spec fn Window.is_redone<Candidate: Owned, E>(
+// Each cell is right, given the column before it, but only `kept` may have one if `is_picked`.
+pub spec fn Window.is_redone_column<Candidate: Owned, E>(
   self,
   level: Int,
   cells: [Cell?],
@@ -78,7 +78,7 @@ pub spec fn Window.is_redone<Candidate: Owned, E>(
 
 // These are the first layers' columns, for the sequences that keep the emitted choices and pick
 // `kept` at the pending position `picked`.
-pub spec fn Window.is_redo<Candidate: Owned, E>(
+pub spec fn Window.are_redone_columns<Candidate: Owned, E>(
   self,
   columns: [Column],
   picked: Int,
@@ -92,7 +92,7 @@ pub spec fn Window.is_redo<Candidate: Owned, E>(
       if @decided.agreed == place { entry == @decided.cells[place] } else { entry is none }
     })
     and every level in 1..columns.size {
-      @is_redone(
+      @is_redone_column(
         level,
         columns[level],
         columns[level - 1],
@@ -123,7 +123,7 @@ proof fn redo_narrows<Candidate: Owned, E>(
   transition_cost: fn(Candidate, Candidate) -> Int? fails E,
 ) {
   require 0 <= upto < columns.size, 0 <= picked, window.is_trellis(candidate_cost, transition_cost)
-  require window.is_redo(columns, picked, kept, candidate_cost, transition_cost)
+  require window.are_redone_columns(columns, picked, kept, candidate_cost, transition_cost)
 
   claim every level in 0..=upto { is_within(columns[level], window.layer(level).cells) }
   claim every level in 0..=upto {
@@ -221,7 +221,7 @@ pub spec fn Window.is_ruled_out<Candidate: Owned, E>(
   any redone: Window<Candidate> {
     redone.is_within(earlier)
       and redone.is_joined(candidate_cost, transition_cost)
-      and @is_rest_of(redone)
+      and @gave_up_all_agreed(redone)
       and identical(choices, @taken_from(redone))
   }
 }
@@ -358,8 +358,10 @@ proof fn rest_is_trellis<Candidate: Owned, E>(
 ) {
   spec taken = redone.size() - rest.size()
 
-  require earlier.is_redo(columns, picked, place, candidate_cost, transition_cost)
-  require redone.has_columns(earlier, columns), rest.is_end_of(redone), 0 <= picked < taken
+  require earlier.are_redone_columns(columns, picked, place, candidate_cost, transition_cost)
+  require redone.has_columns(earlier, columns),
+    rest.gave_up_some_agreed(redone),
+    0 <= picked < taken
 
   claim rest.is_trellis(candidate_cost, transition_cost)
 }
@@ -378,9 +380,9 @@ proof fn redo_is_taken<Candidate: Owned, E>(
   spec choices = rest.taken_from(redone)
 
   require 0 <= picked < earlier.size(), earlier.is_trellis(candidate_cost, transition_cost)
-  require earlier.is_redo(columns, picked, place, candidate_cost, transition_cost)
+  require earlier.are_redone_columns(columns, picked, place, candidate_cost, transition_cost)
   require earlier.can_set(columns), redone.has_columns(earlier, columns)
-  require rest.is_rest_of(redone), rest.size() == 0 or rest.paths_disagree()
+  require rest.gave_up_all_agreed(redone), rest.size() == 0 or rest.paths_disagree()
 
   claim rest.is_narrowed(earlier, picked, choices, candidate_cost, transition_cost)
   claim identical(choices[picked], earlier.layer(picked + 1).candidates[place])

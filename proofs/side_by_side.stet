@@ -16,8 +16,8 @@ spec fn are_twins<Candidate: Owned>(
   plain: Decoder<Candidate>,
   limited: LimitedDecoder<Candidate>,
 ) -> Bool {
-  plain.accepted_count() == limited.accepted()
-    and are_alike(plain.current_window(), limited.window())
+  plain.accepted_count() == limited.accepted_count()
+    and are_alike(plain.current_window(), limited.current_window())
 }
 
 proof fn same_paths<Candidate: Owned>(
@@ -58,8 +58,8 @@ proof fn same_endings<Candidate: Owned>(
 
   claim identical(expected, ending) and plain.pending() == limited.pending()
 
-  same_whole_paths(plain.current_window(), limited.window())
-  prove plain.cells() == limited.window().newest().cells
+  same_whole_paths(plain.current_window(), limited.current_window())
+  prove plain.cells() == limited.current_window().newest().cells
 }
 
 // The prices that the candidates carry give the same column as the functions do.
@@ -147,7 +147,7 @@ proof fn same_agreement<Candidate: Owned, E>(
     prove longer.newest().cells == plain.cells()
     prove every other: Window<Candidate> {
       if other.extends(plain_before.current_window())
-          and rest.is_rest_of(other)
+          and rest.gave_up_all_agreed(other)
           and identical(expected, rest.taken_from(other)) {
         are_alike(rest, agreed) and identical(expected, choices)
       }
@@ -183,7 +183,7 @@ proof fn pushed_twins<Candidate: Owned, E>(
   require match reply {
     :pushed(pushed) => limited.follows(before, candidates, pushed, candidate_cost, transition_cost)
     :refused(refusal) => identical(limited, before)
-      and refusal.position == limited.accepted()
+      and refusal.position == limited.accepted_count()
       and limited.cannot_reach(candidates, transition_cost)
     :dropped(_) | :flushed(_) => false
   }
@@ -191,8 +191,8 @@ proof fn pushed_twins<Candidate: Owned, E>(
   claim are_twins(plain, limited) and identical(expected, reply)
 
   earlier = plain_before.current_window()
-  prove earlier.newest().cells == before.window().newest().cells
-  prove priced.are_for(before.window().newest().candidates, earlier.newest().candidates)
+  prove earlier.newest().cells == before.current_window().newest().cells
+  prove priced.are_for(before.current_window().newest().candidates, earlier.newest().candidates)
   if reply is :pushed(pushed) {
     prove every agreed: Window<Priced<Candidate>> {
       if limited.follows_by(agreed, before, candidates, pushed, candidate_cost, transition_cost) {
@@ -205,7 +205,7 @@ proof fn pushed_twins<Candidate: Owned, E>(
           plain,
           agreed,
           plain_before,
-          before.window(),
+          before.current_window(),
           candidates,
           wanted.choices,
           choices,
@@ -217,7 +217,7 @@ proof fn pushed_twins<Candidate: Owned, E>(
           not viterbi.accepts_by(
             longer,
             agreed,
-            before.window(),
+            before.current_window(),
             candidates,
             choices,
             candidate_cost,
@@ -227,7 +227,7 @@ proof fn pushed_twins<Candidate: Owned, E>(
           if viterbi.accepts_by(
             longer,
             agreed,
-            before.window(),
+            before.current_window(),
             candidates,
             choices,
             candidate_cost,
@@ -235,7 +235,7 @@ proof fn pushed_twins<Candidate: Owned, E>(
           ) {
             same_column(
               earlier,
-              before.window(),
+              before.current_window(),
               longer,
               candidates,
               candidate_cost,

@@ -174,7 +174,7 @@ pub spec fn Window.extends(self, earlier: Window<Candidate>) -> Bool {
 }
 
 // This is `earlier` after some of its oldest positions, which were agreed, have left it.
-pub spec fn Window.is_end_of(self, earlier: Window<Candidate>) -> Bool {
+pub spec fn Window.gave_up_some_agreed(self, earlier: Window<Candidate>) -> Bool {
   taken = earlier.size() - @size()
   taken >= 0
     and (every level in 0..=@size() { identical(@layer(level), earlier.layer(taken + level)) })
@@ -182,8 +182,8 @@ pub spec fn Window.is_end_of(self, earlier: Window<Candidate>) -> Bool {
 }
 
 // This is `earlier` after all that was agreed has left it.
-pub spec fn Window.is_rest_of(self, earlier: Window<Candidate>) -> Bool {
-  @is_end_of(earlier) and (@size() == 0 or @layer(1).agreed is none)
+pub spec fn Window.gave_up_all_agreed(self, earlier: Window<Candidate>) -> Bool {
+  @gave_up_some_agreed(earlier) and (@size() == 0 or @layer(1).agreed is none)
 }
 
 // The choices for the positions that have left since `earlier`.
@@ -191,10 +191,21 @@ pub spec fn Window.taken_from(self, earlier: Window<Candidate>) -> [Candidate] {
   earlier.path_at(earlier.size() - @size(), @decided.agreed else 0)
 }
 
+// This is `earlier` after all that was agreed has left it, as these choices.
+pub spec fn Window.gave_up_agreed_as(
+  self,
+  earlier: Window<Candidate>,
+  choices: [Candidate],
+) -> Bool {
+  @gave_up_all_agreed(earlier) and identical(choices, @taken_from(earlier))
+}
+
 // This is `earlier` after it has gained a position, and then given up these choices.
 pub spec fn Window.is_pushed(self, earlier: Window<Candidate>, choices: [Candidate]) -> Bool {
   any longer: Window<Candidate> {
-    longer.extends(earlier) and @is_rest_of(longer) and identical(choices, @taken_from(longer))
+    longer.extends(earlier)
+      and @gave_up_all_agreed(longer)
+      and identical(choices, @taken_from(longer))
   }
 }
 
@@ -281,7 +292,10 @@ pub proof fn same_rest<A: Owned, B: Owned>(
   b_rest: Window<B>,
   b: Window<B>,
 ) {
-  require have_same_cells(a, b), a.size() > 0, a_rest.is_rest_of(a), b_rest.is_rest_of(b)
+  require have_same_cells(a, b),
+    a.size() > 0,
+    a_rest.gave_up_all_agreed(a),
+    b_rest.gave_up_all_agreed(b)
 
   claim have_same_cells(a_rest, b_rest)
   claim a_rest.size() == a.size() or a_rest.emitted_place() == b_rest.emitted_place()
