@@ -33,9 +33,7 @@ test "the car stays on the highway until the ramp, and a stray fix is skipped" {
 // Returns what the demo prints for a drive, apart from its guesses.
 fn printed(fixes: [(Int, Int)], limit: Int?) -> List<Text> {
   var stdout = FakeStdout.new()
-  with Console = edit stdout, Log = FakeLog.new() {
-    if limit is some(most) { snap_with_limit(fixes, most) } else { snap_without_limit(fixes) }
-  }
+  with Console = edit stdout, Log = FakeLog.new() { snap(fixes, limit) }
 
   stdout.out.utf8_lossy()
     .lines()
