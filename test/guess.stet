@@ -1,6 +1,7 @@
 // Checks that a guess takes about as long with a limit as without one, however wide the earlier
 // positions are.
 import viterbi { Decoder, Ending, LimitedDecoder }
+import ./timing { Report, quickest, timed }
 import ./transitions { only_same }
 
 // The letters are numbers, and A is 0.
@@ -21,13 +22,6 @@ fn Race.new(limit: Int, positions: [List<Int>]) -> Race {
   Race { ..race, plain_time: 0s, limited_time: 0s }
 }
 
-fn timed<T, E>(edit total: Duration, work: fn() -> T fails E) -> T fails E {
-  start = Clock.monotonic()
-  answer = work()
-  total += Clock.monotonic() - start
-  answer
-}
-
 fn Race.push(edit self, candidates: [Int]) {
   _ = timed(edit @plain_time, () => @plain.push(candidates, _ => 0, only_same))
   _ = timed(edit @limited_time, () => @limited.push(candidates, _ => 0, only_same))
@@ -40,6 +34,8 @@ fn Race.guess(edit self, length: Size) {
     panic("a limited guess is wrong")
   }
 }
+
+fn Race.times(self) -> [Duration; 2] { [@plain_time, @limited_time] }
 
 fn after_a_wide_start() -> Race {
   var race = Race.new(10_000, [letters(1_000_000)])
@@ -64,40 +60,18 @@ fn starting_with(width: Size) -> Race {
   race
 }
 
-data Seconds { plain: F64, limited: F64 }
-
-fn quickest<E>(run: fn() -> Race fails E) -> Seconds fails E {
-  var plain = F64.infinity(), limited = F64.infinity()
-  for _ in 0..5 {
-    race = run()
-    plain = min(plain, race.plain_time.float_seconds())
-    limited = min(limited, race.limited_time.float_seconds())
-  }
-
-  Seconds { plain, limited }
-}
-
 fn main() -> u8 {
-  rounds = quickest(after_a_wide_start)
-  all_wide = quickest(over_wide_positions)
-  wide = quickest(() => starting_with(50_000))
-  narrow = quickest(() => starting_with(2))
+  [rounds, limited_rounds] = quickest(() => after_a_wide_start().times())
+  [all_wide, limited_all_wide] = quickest(() => over_wide_positions().times())
+  [wide, limited_wide] = quickest(() => starting_with(50_000).times())
+  [narrow, _] = quickest(() => starting_with(2).times())
 
   // The guesses take the same time, and these leave room for a noisy machine. The first of the
   // rounds also keeps two million prices, which takes longer than all their guesses together.
-  var code: u8 = 0
-  for (name, time, baseline, most_times) in [
-    ("rounds after a wide start, with a limit", rounds.limited, rounds.plain, 5.0),
-    ("wide positions, with a limit", all_wide.limited, all_wide.plain, 2.0),
-    ("a wide start, with no limit", wide.plain, narrow.plain, 5.0),
-    ("a wide start, with a limit", wide.limited, narrow.plain, 5.0),
-  ] {
-    Console.print("{name}: {time.to_fixed(3)} s, against {baseline.to_fixed(3)} s")
-    if time > most_times * baseline {
-      Log.line("too slow: {name}")
-      code = 1
-    }
-  }
-
-  code
+  var report = Report.new()
+  report.check("rounds after a wide start, with a limit", limited_rounds, 5.0 * rounds, "s")
+  report.check("wide positions, with a limit", limited_all_wide, 2.0 * all_wide, "s")
+  report.check("a wide start, with no limit", wide, 5.0 * narrow, "s")
+  report.check("a wide start, with a limit", limited_wide, 5.0 * narrow, "s")
+  report.exit_code()
 }

@@ -3,6 +3,7 @@
 // keep this from finishing.
 import random
 import viterbi { Decoder, LimitedDecoder, Path }
+import ./timing { timed }
 import ./transitions { distance, only_same }
 
 data Point { lane: Int, price: Int }
@@ -19,10 +20,10 @@ fn random_positions(length: Size, width: Size) -> List<List<Point>> {
   List.filled_by(length, _ => List.filled_by(width, lane => Point { lane, price: rng.below(1000) }))
 }
 
-fn timed<T, E>(label: Str, work: fn() -> T fails E) -> T fails E {
-  start = Clock.monotonic()
-  answer = work()
-  Console.print("  {label}: {(Clock.monotonic() - start).ms()} ms")
+fn printing_time<T, E>(label: Str, work: fn() -> T fails E) -> T fails E {
+  var time = 0s
+  answer = timed(edit time, work)
+  Console.print("  {label}: {time.ms()} ms")
   answer
 }
 
@@ -45,9 +46,9 @@ fn costs_what_it_says(path: Path<Point>, transition: fn(Point, Point) -> Int?) -
 fn run(length: Size, width: Size, count: Size, transition: fn(Point, Point) -> Int?) {
   Console.print("{length} positions of {width} candidates")
   positions = random_positions(length, width)
-  best = timed("best", () => viterbi.best(positions, price, transition))
-  stream = timed("stream", () => streamed(positions, transition))
-  paths = timed("{count} ranked", () => viterbi.ranked(positions, count, price, transition))
+  best = printing_time("best", () => viterbi.best(positions, price, transition))
+  stream = printing_time("stream", () => streamed(positions, transition))
+  paths = printing_time("{count} ranked", () => viterbi.ranked(positions, count, price, transition))
 
   if stream != best { panic("the stream differs from the batch answer") }
   if paths.size != count or paths[0] != best { panic("the ranking doesn't start with the best") }
@@ -70,23 +71,24 @@ fn change_rarely(before: Stop, after: Stop) -> Int? {
 fn run_limited(length: Size, width: Size, limit: Size) {
   Console.print("{length} positions of {width} candidates, with a limit of {limit}")
   var rng = random.new(1), decoder = LimitedDecoder<Stop>.new(limit)
-  var choices = List<Stop>(), forced = 0
-  start = Clock.monotonic()
-  for position in 0..length {
-    stops = List.filled_by(width, lane => Stop {
-      position,
-      point: Point { lane, price: rng.below(1000) },
-    })
+  var choices = List<Stop>(), forced = 0, time = 0s
+  ending = timed(edit time, () => {
+    for position in 0..length {
+      stops = List.filled_by(width, lane => Stop {
+        position,
+        point: Point { lane, price: rng.below(1000) },
+      })
 
-    pushed = decoder.push(stops, stop => stop.point.price, change_rarely)
-    choices += pushed.choices
-    forced += Int(pushed.forced)
-    if position + 1 - choices.size > limit { panic("too many positions are pending") }
-  }
+      pushed = decoder.push(stops, stop => stop.point.price, change_rarely)
+      choices += pushed.choices
+      forced += Int(pushed.forced)
+      if position + 1 - choices.size > limit { panic("too many positions are pending") }
+    }
 
-  ending = decoder.flush()
+    decoder.flush()
+  })
+
   choices += ending.choices
-  time = Clock.monotonic() - start
   Console.print("  stream: {time.ms()} ms, with {forced} choices forced")
 
   var cost = choices.sum(stop => stop.point.price)
@@ -107,18 +109,18 @@ fn run_limited(length: Size, width: Size, limit: Size) {
 fn run_drops(length: Size, width: Size) {
   Console.print("{length} positions of {width} candidates, dropped one by one")
   points = List.filled_by(width, lane => Point { lane, price: lane + 1 })
-  var decoder = Decoder<Point>.new()
-  start = Clock.monotonic()
-  for _ in 0..length { _ = decoder.push(points, price, keep_lane) }
-  for left in reverse 1..length {
-    decoder.drop_newest()
-    guess = decoder.guess()
-    if guess.choices != List.filled(left, points[0]) or guess.total_cost != left {
-      panic("the guess is wrong after a drop")
+  var decoder = Decoder<Point>.new(), time = 0s
+  timed(edit time, () => {
+    for _ in 0..length { _ = decoder.push(points, price, keep_lane) }
+    for left in reverse 1..length {
+      decoder.drop_newest()
+      guess = decoder.guess()
+      if guess.choices != List.filled(left, points[0]) or guess.total_cost != left {
+        panic("the guess is wrong after a drop")
+      }
     }
-  }
+  })
 
-  time = Clock.monotonic() - start
   Console.print("  stream: {time.ms()} ms")
   if time > 10s { panic("dropping is too slow") }
 }

@@ -3,6 +3,7 @@
 // take about as long for each pair of neighbours as a short, plain input does on this machine. It
 // checks the time that README.md gives for a ranking in the same way.
 import viterbi { Decoder, LimitedDecoder, Unreachable }
+import ./timing { Report, quickest, timed }
 import ./transitions { only_same }
 
 // Every shape takes under twice the plain time. Work that grows with the length, or with an old
@@ -45,36 +46,30 @@ fn dropped(positions: [List<Int>]) -> Size {
   gone + decoder.flush().choices.size
 }
 
-// The limit is never reached, so no push may redo the pending positions' work.
-fn limited(positions: [List<Int>]) -> Size {
+// The limit is never reached, so no push may redo the pending positions' work, and nor may settling
+// nothing. Settling this percentage of them at the end may only redo it once.
+fn limited(positions: [List<Int>], settled_percent: Int) -> Size {
   var decoder = LimitedDecoder<Int>.new(Int.max_value()), emitted: Size = 0
   for candidates in positions {
     emitted += decoder.push(candidates, _ => 0, only_same).choices.size + decoder.settle(0).size
   }
 
+  emitted += decoder.settle(decoder.pending() * settled_percent / 100).size
   emitted + decoder.flush().choices.size
-}
-
-// Settles half of what's pending at the end, which may only redo their work once.
-fn settled(positions: [List<Int>]) -> Size {
-  var decoder = LimitedDecoder<Int>.new(Int.max_value()), emitted: Size = 0
-  for candidates in positions {
-    emitted += decoder.push(candidates, _ => 0, only_same).choices.size
-  }
-
-  emitted + decoder.settle(decoder.pending() / 2).size + decoder.flush().choices.size
 }
 
 // Returns the nanoseconds that the quickest of a few runs took.
 fn quickest_time(positions: [List<Int>], decode: fn([List<Int>]) -> Size fails Unreachable) -> F64 {
-  var quickest = F64.infinity()
-  for _ in 0..5 {
-    start = Clock.monotonic()
-    if decode(positions) != positions.size { panic("a position got no choice") }
-    quickest = min(quickest, (Clock.monotonic() - start).float_seconds())
-  }
+  [seconds] = quickest(() => {
+    var time = 0s
+    if timed(edit time, () => decode(positions)) != positions.size {
+      panic("a position got no choice")
+    }
 
-  1e9 * quickest
+    [time]
+  })
+
+  1e9 * seconds
 }
 
 fn time_per_pair(positions: [List<Int>], decode: fn([List<Int>]) -> Size fails Unreachable) -> F64 {
@@ -141,48 +136,32 @@ fn ranking_shapes() -> List<Shape> {
 }
 
 fn main() -> u8 {
-  plain = time_per_pair(List.filled(2000, lanes(0, 2)), stream)
-  Console.print("a plain stream: {plain.to_fixed(1)} ns a pair")
+  short = List.filled(2000, lanes(0, 2))
+  most = most_times_plain * time_per_pair(short, stream)
 
-  var code: u8 = 0
-  for shape in shapes() {
-    for (way, time) in [
-      ("best", time_per_pair(shape.positions, batch)),
-      ("stream", time_per_pair(shape.positions, stream)),
-      ("dropped", time_per_pair(shape.positions, dropped)),
-    ] {
-      Console.print("{shape.name}, {way}: {time.to_fixed(1)} ns a pair")
-      if time > most_times_plain * plain {
-        Log.line("too slow: {shape.name}, {way}")
-        code = 1
-      }
-    }
-  }
+  // Keeping the prices costs more for each pair, so a stream with a limit has its own plain time.
+  most_limited = most_times_plain * time_per_pair(short, positions => limited(positions, 0))
 
-  // Keeping the prices costs more for each pair, so these have their own plain time.
-  plain_limited = time_per_pair(List.filled(2000, lanes(0, 2)), limited)
-  Console.print("a plain stream with a limit: {plain_limited.to_fixed(1)} ns a pair")
+  var report = Report.new()
   for shape in shapes() {
-    for (way, time) in [
-      ("limited", time_per_pair(shape.positions, limited)),
-      ("settled", time_per_pair(shape.positions, settled)),
+    for (way, time, allowed) in [
+      ("best", time_per_pair(shape.positions, batch), most),
+      ("stream", time_per_pair(shape.positions, stream), most),
+      ("dropped", time_per_pair(shape.positions, dropped), most),
+      ("limited", time_per_pair(shape.positions, positions => limited(positions, 0)), most_limited),
+      (
+        "settled",
+        time_per_pair(shape.positions, positions => limited(positions, 50)),
+        most_limited,
+      ),
     ] {
-      Console.print("{shape.name}, {way}: {time.to_fixed(1)} ns a pair")
-      if time > most_times_plain * plain_limited {
-        Log.line("too slow: {shape.name}, {way}")
-        code = 1
-      }
+      report.check("{shape.name}, {way}", time, allowed, "ns a pair")
     }
   }
 
   for shape in ranking_shapes() {
-    time = time_per_ranking_step(shape.positions)
-    Console.print("{shape.name}, ranked: {time.to_fixed(1)} ns a step")
-    if time > most_times_plain * plain {
-      Log.line("too slow: {shape.name}, ranked")
-      code = 1
-    }
+    report.check("{shape.name}, ranked", time_per_ranking_step(shape.positions), most, "ns a step")
   }
 
-  code
+  report.exit_code()
 }
