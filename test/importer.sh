@@ -1,16 +1,10 @@
 #!/bin/sh
-# Uses the package from a new project, with what the proofs leave out: floats and borrowed text as
-# candidates, and pricing functions that have side effects.
+# Uses the package from a new project. Each check is a function, and writes its own src/main.stet.
 set -eu
 
-package=$(pwd)
-project=$(mktemp -d)
-trap 'rm -rf "$project"' EXIT
-cd "$project"
-stet new . tool empty > /dev/null
-stet add "$package" me/viterbi > /dev/null
-
-cat > src/main.stet <<'END'
+# Writes a program that makes each of the package's calls.
+write_every_call() {
+  cat > src/main.stet <<'END'
 import me/viterbi { Decoder, LimitedDecoder, Unreachable }
 
 fn price(note: F64) -> Int { note.to_int_clamped(0, 99) }
@@ -65,9 +59,14 @@ fn main() {
   live.drop_newest() catch refusal { Console.print("{refusal}") }
 }
 END
+}
 
-stet run src/main.stet > printed.txt
-diff - printed.txt <<'END'
+# The proofs leave out floats and borrowed text as candidates, and pricing functions that have side
+# effects.
+other_candidates_and_functions_work() {
+  write_every_call
+  stet run src/main.stet > printed.txt
+  diff - printed.txt <<'END'
 [8, 9, 9] costs 28
 [8, 9, 9] costs 28
 [8, 9, 5] costs 32
@@ -90,23 +89,28 @@ that position isn't pending
 a choice that was emitted depends on the newest position
 the sequence has no position to drop
 END
+}
 
 # A `proved require` on a `pub` function would make every importer prove much of the package again.
-stet prove -v > proved.txt 2>&1
-if grep 'deps/.*: proved' proved.txt; then
-  echo "an importer has to prove the package's claims" >&2
-  exit 1
-fi
+importer_proves_nothing_again() {
+  write_every_call
+  stet prove -v > proved.txt 2>&1
+  if grep 'deps/.*: proved' proved.txt; then
+    echo "an importer has to prove the package's claims" >&2
+    exit 1
+  fi
+}
 
 # Apps copy README.md's example of a limit, so it has to get going again after its refusals. It
 # uses the pricing functions of the first example.
-{
-  sed -n '/^import me\/viterbi { LimitedDecoder/,/^}/p' "$package/README.md"
-  sed -n '/^fn price/,/^}/p' "$package/README.md"
-} > src/main.stet
+readme_examples_run() {
+  {
+    sed -n '/^import me\/viterbi { LimitedDecoder/,/^}/p' "$package/README.md"
+    sed -n '/^fn price/,/^}/p' "$package/README.md"
+  } > src/main.stet
 
-stet run src/main.stet > printed.txt
-diff - printed.txt <<'END'
+  stet run src/main.stet > printed.txt
+  diff - printed.txt <<'END'
 [] false
 [1, 2] true
 skipped
@@ -116,9 +120,11 @@ skipped
 [15] false
 [] costs 31
 END
+}
 
 # If transition_cost forbids what it once allowed, ranked has to stop and say why.
-cat > src/main.stet <<'END'
+changed_price_panics() {
+  cat > src/main.stet <<'END'
 import me/viterbi
 
 fn main() {
@@ -132,15 +138,17 @@ fn main() {
 }
 END
 
-if stet run src/main.stet > printed.txt 2>&1; then
-  echo "a changed price went unnoticed" >&2
-  exit 1
-fi
+  if stet run src/main.stet > printed.txt 2>&1; then
+    echo "a changed price went unnoticed" >&2
+    exit 1
+  fi
 
-grep -q 'two different answers to one question' printed.txt
+  grep -q 'two different answers to one question' printed.txt
+}
 
 # A negative limit or number to settle is the caller's mistake, and stops it at that line.
-cat > src/main.stet <<'END'
+negative_count_panics() {
+  cat > src/main.stet <<'END'
 import me/viterbi { LimitedDecoder }
 
 fn main() {
@@ -150,13 +158,32 @@ fn main() {
 }
 END
 
-stet run src/main.stet -- 0 0 > printed.txt
-for mistake in 'limit -1 0 5' 'count 0 -1 6'; do
-  set -- $mistake
-  if stet run src/main.stet -- "$2" "$3" > printed.txt 2>&1; then
-    echo "a negative $1 went unnoticed" >&2
-    exit 1
-  fi
+  stet run src/main.stet -- 0 0 > printed.txt
+  for mistake in 'limit -1 0 5' 'count 0 -1 6'; do
+    set -- $mistake
+    if stet run src/main.stet -- "$2" "$3" > printed.txt 2>&1; then
+      echo "a negative $1 went unnoticed" >&2
+      exit 1
+    fi
 
-  grep -q "Requires at src/main.stet:$4" printed.txt
+    grep -q "Requires at src/main.stet:$4" printed.txt
+  done
+}
+
+package=$(pwd)
+project=$(mktemp -d)
+trap 'rm -rf "$project"' EXIT
+cd "$project"
+stet new . tool empty > /dev/null
+stet add "$package" me/viterbi > /dev/null
+
+for check in \
+  other_candidates_and_functions_work \
+  importer_proves_nothing_again \
+  readme_examples_run \
+  changed_price_panics \
+  negative_count_panics
+do
+  echo "$check"
+  "$check"
 done
