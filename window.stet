@@ -160,7 +160,7 @@ fn Layer.surviving_parents(self, count: Size) -> List<Bool> {
 pub fn Window.take_agreed<Candidate: Owned + Copy>(edit self) -> List<Candidate> {
   claim @continues(old self, result) and result.size + @size() == (old self).size()
   claim @size() == 0 or @paths_disagree()
-  claim @gave_up_all_agreed(old self) and identical(result, @taken_from(old self))
+  claim @gave_up_agreed_as(old self, result)
   claim if result.size == 0 { identical(self, old self) }
 
   var choices = List<Candidate>()

@@ -221,8 +221,7 @@ pub spec fn Window.is_ruled_out<Candidate: Owned, E>(
   any redone: Window<Candidate> {
     redone.is_within(earlier)
       and redone.is_joined(candidate_cost, transition_cost)
-      and @gave_up_all_agreed(redone)
-      and identical(choices, @taken_from(redone))
+      and @gave_up_agreed_as(redone, choices)
   }
 }
 

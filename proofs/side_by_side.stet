@@ -146,9 +146,7 @@ proof fn same_agreement<Candidate: Owned, E>(
     )
     prove longer.newest().cells == plain.cells()
     prove every other: Window<Candidate> {
-      if other.extends(plain_before.current_window())
-          and rest.gave_up_all_agreed(other)
-          and identical(expected, rest.taken_from(other)) {
+      if other.extends(plain_before.current_window()) and rest.gave_up_agreed_as(other, expected) {
         are_alike(rest, agreed) and identical(expected, choices)
       }
     } by {

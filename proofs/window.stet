@@ -203,9 +203,7 @@ pub spec fn Window.gave_up_agreed_as(
 // This is `earlier` after it has gained a position, and then given up these choices.
 pub spec fn Window.is_pushed(self, earlier: Window<Candidate>, choices: [Candidate]) -> Bool {
   any longer: Window<Candidate> {
-    longer.extends(earlier)
-      and @gave_up_all_agreed(longer)
-      and identical(choices, @taken_from(longer))
+    longer.extends(earlier) and @gave_up_agreed_as(longer, choices)
   }
 }
 
