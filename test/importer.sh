@@ -101,25 +101,21 @@ importer_proves_nothing_again() {
   fi
 }
 
-# Apps copy README.md's example of a limit, so it has to get going again after its refusals. It
-# uses the pricing functions of the first example.
-readme_examples_run() {
-  {
-    sed -n '/^import me\/viterbi { LimitedDecoder/,/^}/p' "$package/README.md"
-    sed -n '/^fn price/,/^}/p' "$package/README.md"
-  } > src/main.stet
+# readme_block LANGUAGE NUMBER prints one of README.md's blocks in that language, counted from 1.
+readme_block() {
+  awk -v fence="\`\`\`$1" -v wanted="$2" '
+    /^ *```/ { is_inside = $1 == fence && ++seen == wanted; next }
+    is_inside' "$package/README.md"
+}
 
-  stet run src/main.stet > printed.txt
-  diff - printed.txt <<'END'
-[] false
-[1, 2] true
-skipped
-skipped
-[] costs 5
-[14] false
-[15] false
-[] costs 31
-END
+# Apps copy README.md's examples, so each has to print just what the page says.
+readme_examples_run() {
+  count=$(grep -c '^ *```stet' "$package/README.md")
+  for number in $(seq "$count"); do
+    readme_block stet "$number" > src/main.stet
+    stet run src/main.stet > printed.txt
+    readme_block text "$number" | diff - printed.txt
+  done
 }
 
 # If transition_cost forbids what it once allowed, ranked has to stop and say why.
