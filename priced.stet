@@ -35,6 +35,7 @@ internal fn price_all<Candidate: Owned, E>(
   var all = List<Priced<Candidate>>()
   all.reserve(candidates.size)
   for place, candidate in take candidates {
+    // Each candidate so far has its place, and every price that a path to it could pay.
     invariant are_for(all, (old candidates)[..place]) and are_placed(all)
     invariant if are_placed(previous) {
       are_right(all, previous, previous_cells, candidate_cost, transition_cost)

@@ -146,6 +146,7 @@ fn Layer.surviving_parents(self, count: Size) -> List<Bool> {
 
   var marks = List.filled(count, false)
   for place, survives in @survives {
+    // The marks are the parents of the survivors so far.
     invariant every parent in 0..count {
       marks[parent] == any done in 0..place { @leads_from(parent, done) }
     }

@@ -122,7 +122,6 @@ proof fn same_redo<Candidate: Owned, E>(
 
   if upto > 0 {
     same_redo(longer, shorter, a, b, picked, place, upto - 1, candidate_cost, transition_cost)
-    prove identical(longer.layer(upto - 1).candidates, shorter.layer(upto - 1).candidates)
     prove longer.is_redone_column(
       upto,
       a[upto],
@@ -342,7 +341,6 @@ proof fn rest_extends<Candidate: Owned>(
   prove shorter.size() - b.size() == taken
   prove identical(b.layer(0), shorter.layer(taken))
   prove longer.layer(taken).survives == shorter.layer(taken).survives
-  prove identical(a.decided, b.decided)
   same_layers(longer, shorter)
   same_walks(longer.pending.items(), shorter.pending.items(), taken)
 }

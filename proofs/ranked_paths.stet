@@ -440,7 +440,6 @@ pub proof fn found_are_cheapest<Candidate: Equal, E>(
     if ranking.opened.get(end) is some(entry) {
       cost = rules.cost_of(other, candidate_cost, transition_cost)
       nothing_is_missed(ranking, end, entry, other, cost, candidate_cost, transition_cost)
-      unfold ranking.accounts_for(end, entry, other, cost)
     }
   }
 }

@@ -51,9 +51,6 @@ proof fn cost_has_room<Candidate: Equal, E>(
   prove are_firsts(entry.firsts, node, ranking.positions, ranking.columns, transition_cost)
   if ranking.opened.get(parent) is some(source) {
     prove fits(source, parent, ranking.positions, ranking.columns)
-    prove are_firsts(source.firsts, parent, ranking.positions, ranking.columns, transition_cost)
-    prove ranking.columns[parent.position][parent.place] is some(cell)
-      and cell.total <= source.found[0].cost + (1 << 63)
     cost_has_room(ranking, parent, source, source.found[way.rank], candidate_cost, transition_cost)
   }
 }

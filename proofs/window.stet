@@ -259,9 +259,6 @@ proof fn same_marks<A: Owned, B: Owned>(a: Window<A>, b: Window<B>, from: Int) {
   if from < a.size() { same_marks(a, b, from + 1) }
   prove if from < a.size() { a.layer(from + 1).fits_marks_of(a.layer(from)) }
   prove if from < a.size() { b.layer(from + 1).fits_marks_of(b.layer(from)) }
-  prove every place in 0..a.layer(from).cells.size {
-    a.layer(from).survives[place] == b.layer(from).survives[place]
-  }
 
   only_mark_is_unique(a.layer(from).agreed, b.layer(from).agreed, a.layer(from).survives)
 }
@@ -299,6 +296,5 @@ pub proof fn same_rest<A: Owned, B: Owned>(
   claim a_rest.size() == a.size() or a_rest.emitted_place() == b_rest.emitted_place()
 
   same_marks(a, b, 1)
-  prove a_rest.size() == 0 or a.layer(a.size() - a_rest.size() + 1).agreed is none
   prove b_rest.size() == 0 or b.layer(b.size() - b_rest.size() + 1).agreed is none
 }
