@@ -77,11 +77,11 @@ fn print_accepted(fix: Fix, pushed: Pushed<Spot>, stream: Stream) {
 
 const most_misses = 2
 
-fn snap(fixes: [(Int, Int)], limit: Int?) {
-  var stream = Stream.new(limit)
+// Counts the refused fixes that had a road nearby, since the last one that was accepted.
+type Misses = Int where 0 <= it <= most_misses
 
-  // Counts the refused fixes that had a road nearby, since the last one that was accepted.
-  var misses = 0
+fn snap(fixes: [(Int, Int)], limit: Int?) {
+  var stream = Stream.new(limit), misses: Misses = 0
   for (east, north) in fixes {
     fix = Fix { east, north }
     spots = spots_near(fix)
